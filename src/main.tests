@@ -1,0 +1,14 @@
+// Tests of the server as a whole. Each module's own scenes are beside it.
+import server/scenarios { day, wait }
+import ./scenes { sign_up, with_server }
+
+with scenarios
+
+test "an old session needs the password to delete the account" {
+  with_server(() => {
+    ann = sign_up("ann")
+    wait(day)
+    expect ann.delete("/me").status() == 403
+    expect ann.call("DELETE", "/me", `{"password":"ann sails far"}`).status() == 204
+  })
+}

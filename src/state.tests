@@ -1,0 +1,28 @@
+// These tests break each rule in `State.rules` on purpose. The routes never do, so nothing else
+// would notice if a rule were weakened or removed.
+
+// Returns the name of the rule that this edit breaks, if any. Only "chair" is on the committee.
+fn broken_rule(user_id: Str, make_edit: fn(edit State)) -> Text? {
+  before = sample_state()
+  role = if user_id == "chair" { access.committee_role } else { 0 }
+  var after = copy before, tx = saved_state.fake_tx(user_id, now, role)
+  make_edit(edit after)
+  saved_state.run_rules(before, after, edit tx)
+  tx.broken_rule.map(rule => "{rule}")
+}
+
+const now = Moment.from_seconds(1_000_000)
+const committee_only = "only the committee changes the federation's records"
+
+fn sample_state() -> State {
+  var state = State {}
+  state.boats.put("solo", new_boat())
+  state
+}
+
+fn new_boat() -> Boat { Boat { name: "Boat", starting_number: 1000 } }
+
+test "only the committee registers a boat" {
+  expect broken_rule("chair", state => state.boats.put("ok", new_boat())) is none
+  expect broken_rule("ann", state => state.boats.put("ok", new_boat())) == committee_only
+}

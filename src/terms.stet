@@ -1,0 +1,21 @@
+// The values that the whole service speaks in, and their bounds.
+import unicode
+
+// A handicap. A finishing time is scaled by 1000 / number, so a slower boat has a higher one.
+pub type Number = Int where 100 <= it <= 9_999
+
+// What a kind of boat or a club goes by in paths and results, such as "ilca-7".
+pub type Code = Text where is_code(it), "must be 1 to 40 lower-case letters, digits or hyphens"
+
+pub type Name = Text where is_filled(it, 120), "must have 1 to 120 bytes, and not be blank"
+
+fn is_code(text: Str) -> Bool {
+  1 <= text.size <= 40 and text.bytes.all(byte => byte is 'a'..='z' | '0'..='9' | '-')
+}
+
+fn is_filled(text: Str, max_size: Int) -> Bool {
+  1 <= text.size <= max_size and not unicode.trim(text).is_empty()
+}
+
+expect is_code("ilca-7") and not is_code("") and not is_code("ILCA") and not is_code("a/b")
+expect is_filled("a b", 3) and not is_filled("a b", 2) and not is_filled(" \u{a0}\n", 9)
