@@ -14,11 +14,15 @@ import server/saved_state
 import ./access
 import ./accounts
 import ./boats
+import ./clubs
+import ./committee
 import ./state { database }
 
 fn add_routes(edit router: http.Router<Text>) {
   accounts.add_routes(edit router)
   boats.add_routes(edit router)
+  clubs.add_routes(edit router)
+  committee.add_routes(edit router)
   router.health("/healthz", () => true)
 }
 

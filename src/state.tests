@@ -17,6 +17,7 @@ const committee_only = "only the committee changes the federation's records"
 fn sample_state() -> State {
   var state = State {}
   state.boats.put("solo", new_boat())
+  state.secretaries.put(("ann", "north"), Appointment { at: now })
   state
 }
 
@@ -25,4 +26,20 @@ fn new_boat() -> Boat { Boat { name: "Boat", starting_number: 1000 } }
 test "only the committee registers a boat" {
   expect broken_rule("chair", state => state.boats.put("ok", new_boat())) is none
   expect broken_rule("ann", state => state.boats.put("ok", new_boat())) == committee_only
+}
+
+test "a secretary may leave, but can't appoint or dismiss anyone" {
+  rule = "only the committee chooses secretaries"
+  appointment = Appointment { at: now }
+  expect broken_rule("ann", state => state.secretaries.remove(("ann", "north"))) is none
+  expect broken_rule("bo", state => state.secretaries.remove(("ann", "north"))) == rule
+  expect broken_rule("ann", state => state.secretaries.put(("ann", "south"), appointment)) == rule
+  expect broken_rule("ann", state => state.clubs.put("south", Club { name: "S" })) == committee_only
+}
+
+test "a removed member's appointments end, and nobody else's do" {
+  var state = sample_state(), tx = saved_state.fake_tx("ann", now)
+  state.secretaries.put(("bo", "north"), Appointment { at: now })
+  state.remove_member(edit tx, "ann")
+  expect state.secretaries.all().keys() == [("bo", "north")]
 }
