@@ -3,6 +3,7 @@ import error
 import json { Json }
 import server/http { Anyone, Created, Reply, Request, Response, Staff }
 import server/verbs { Verbs }
+import ./history { History }
 import ./state { Boat, database }
 import ./terms { Code, Name, Number }
 
@@ -20,7 +21,7 @@ data Register is Json { boats: List<BoatView> }
 fn list(_: Anyone, request: Request) -> Register {
   database.read(request, state => Register {
     boats: state.boats.all().to_list().map(((code, boat)) => {
-      BoatView { code, name: boat.name, starting_number: boat.starting_number }
+      BoatView { code, name: boat.name, starting_number: boat.history.ratings[0].number }
     }),
   })
 }
@@ -32,7 +33,7 @@ fn register(caller: Staff<Text>, request: Request, new: Registration) -> Respons
       fail error.conflict("there are too many boats", code: "quota")
     }
 
-    state.boats.insert(new.code, Boat { name: new.name, starting_number: new.starting_number })
+    state.boats.insert(new.code, Boat { name: new.name, history: History(new.starting_number) })
     Created(new).respond()
   })
 }

@@ -2,10 +2,11 @@
 import server/saved_state { Tx }
 import server/store
 import ./access
-import ./terms { Code, Name, Number }
+import ./history { History }
+import ./terms { Name }
 
 // A kind of boat.
-pub data Boat { name: Name, starting_number: Number }
+pub data Boat { name: Name, history: History }
 
 pub data Club { name: Name }
 pub data Appointment { at: Moment }

@@ -21,7 +21,7 @@ fn sample_state() -> State {
   state
 }
 
-fn new_boat() -> Boat { Boat { name: "Boat", starting_number: 1000 } }
+fn new_boat() -> Boat { Boat { name: "Boat", history: History(1000) } }
 
 test "only the committee registers a boat" {
   expect broken_rule("chair", state => state.boats.put("ok", new_boat())) is none

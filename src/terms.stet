@@ -9,6 +9,14 @@ pub type Code = Text where is_code(it), "must be 1 to 40 lower-case letters, dig
 
 pub type Name = Text where is_filled(it, 120), "must have 1 to 120 bytes, and not be blank"
 
+// Why the committee set a number itself.
+pub type Reason = Text where is_filled(it, 1_000), "must have 1 to 1000 bytes, and not be blank"
+
+// How far a number may move from one list to the next with no reason given.
+pub type LimitPercent = Int where 1 <= it <= 100
+
+pub type Year = Int where 1970 <= it <= 9_999
+
 fn is_code(text: Str) -> Bool {
   1 <= text.size <= 40 and text.bytes.all(byte => byte is 'a'..='z' | '0'..='9' | '-')
 }
