@@ -1,6 +1,7 @@
 // Who may do what. A route that takes `Staff` is for the committee.
 import error
 import server/http { Staff }
+import ./state { State }
 
 pub const public_role = 0
 pub const committee_role = 1
@@ -12,4 +13,12 @@ pub fn check_admin(caller: Staff<Text>) {
   claim succeeds == (caller.role >= admin_role)
 
   if caller.role < admin_role { fail error.forbidden("only an admin appoints the committee") }
+}
+
+// A club's results are for its secretaries and the committee, who may all read and change them.
+pub fn check_club(state: State, member: Str, role: Int, club: Str) {
+  if not state.clubs.has(club) { fail error.not_found() }
+  if role < committee_role and not state.secretaries.has((member, club)) {
+    fail error.forbidden("you aren't a secretary of that club")
+  }
 }

@@ -16,6 +16,7 @@ import ./accounts
 import ./boats
 import ./clubs
 import ./committee
+import ./races
 import ./state { database }
 
 fn add_routes(edit router: http.Router<Text>) {
@@ -23,6 +24,7 @@ fn add_routes(edit router: http.Router<Text>) {
   boats.add_routes(edit router)
   clubs.add_routes(edit router)
   committee.add_routes(edit router)
+  races.add_routes(edit router)
   router.health("/healthz", () => true)
 }
 

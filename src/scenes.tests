@@ -22,3 +22,34 @@ pub fn add_boat(client: TestClient, code: Str, number: Int) -> Reply {
   body = json.object().put("code", code).put("name", "The {code}").put("starting_number", number)
   client.post("/boats", body.finish())
 }
+
+// Root is the admin, Ann is the secretary of the club "north", and Bo is that of "south".
+pub data People { root: TestClient, ann: TestClient, bo: TestClient }
+
+pub fn federation() -> People {
+  root = log_in("root")
+  for (code, number) in [("laser", 1000), ("solo", 1100), ("topper", 1300)] {
+    expect add_boat(root, code, number).status() == 201
+  }
+
+  People { root, ann: add_club(root, "north", "ann"), bo: add_club(root, "south", "bo") }
+}
+
+// Returns the new club's secretary.
+pub fn add_club(root: TestClient, club: Str, secretary: Str) -> TestClient {
+  client = sign_up(secretary)
+  expect root.post("/clubs", json.object().put("code", club).put("name", "A club").finish())
+      .status()
+    == 201
+  expect root.put("/clubs/{club}/secretaries/{secretary}", "").status() == 204
+  client
+}
+
+data Finish is json.Json { sail: Text, boat: Text, seconds: Int }
+
+pub fn send_race(client: TestClient, club: Str, start: Str, times: [(Str, Int)]) -> Reply {
+  results =
+    List.filled_by(times.size, i => Finish { sail: "{i}", boat: times[i].0, seconds: times[i].1 })
+  body = json.object().put("name", "Race").put("started_at", start).put("results", results)
+  client.post("/clubs/{club}/races", body.finish())
+}

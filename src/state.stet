@@ -1,9 +1,12 @@
 // The stored data, and the rules that every change to it has to pass.
+import time
+import unicode
 import server/saved_state { Tx }
 import server/store
 import ./access
 import ./history { History }
-import ./terms { Name }
+import ./race { Race, Score }
+import ./terms { Name, Number }
 
 // A kind of boat.
 pub data Boat { name: Name, history: History }
@@ -11,15 +14,41 @@ pub data Boat { name: Name, history: History }
 pub data Club { name: Name }
 pub data Appointment { at: Moment }
 
+pub data RaceIndexes {
+  start: store.Index<Moment>,
+  season: store.Index<(Text, Int)>,             // club and year
+  identity: store.Index<(Text, Moment, Text)>,  // club, start and name
+}
+
+pub RaceIndexes is store.Indexes<(Text, Text), Race> {
+  fn add_keys(edit self, key: (Text, Text), sailed: Race) {
+    @start.add(sailed.started_at)
+    @season.add((key.0, time.date(sailed.started_at).year))
+    @identity.add_unique((key.0, sailed.started_at, unicode.name_key(sailed.name)))
+  }
+}
+
 pub type State {
   pub boats: store.Table<Text, Boat> = store.Table(),                       // by code
   pub clubs: store.Table<Text, Club> = store.Table(),                       // by code
   pub secretaries: store.Table<(Text, Text), Appointment> = store.Table(),  // by member and club
+  // By club and id.
+  pub races: store.Table<(Text, Text), Race, store.InMemory, RaceIndexes> = store.Table(),
 }
 
 pub State is store.Tables
 
 pub const database = saved_state.Database<State>.new()
+
+// Scores a race by the numbers that applied when it started.
+pub fn State.score(self, sailed: Race) -> List<Score> {
+  numbers: List<Number> = sailed.starters.map(starter => {
+    @boats.read(starter.boat, boat => boat.history.at(sailed.started_at).number)
+      else panic("a race's boats are registered, and no boat is removed")
+  })
+
+  race.score(sailed.starters, numbers)
+}
 
 // Ends a removed member's appointments. The library calls it as that member.
 pub fn State.remove_member(edit self, edit tx: Tx, _member_id: Str) {
@@ -31,7 +60,7 @@ pub State is saved_state.Stored {
 
   fn rules(before: State, after: State, edit tx: Tx) {
     // A new table won't compile until it's listed here.
-    State { boats, clubs, secretaries } = after
+    State { boats, clubs, secretaries, races } = after
     is_committee = tx.role >= access.committee_role
 
     same_records = boats.all_changes(before.boats, (_, _, _) => false)
@@ -46,5 +75,11 @@ pub State is saved_state.Stored {
     })
 
     tx.guard_rule("only the committee chooses secretaries", is_committee or only_leaves)
+
+    by_own_club = races.all_changes(before.races, ((club, _), _, _) => {
+      before.secretaries.has((tx.user_id, club))
+    })
+
+    tx.guard_rule("a secretary changes only their own club's results", is_committee or by_own_club)
   }
 }

@@ -43,3 +43,12 @@ test "a removed member's appointments end, and nobody else's do" {
   state.remove_member(edit tx, "ann")
   expect state.secretaries.all().keys() == [("bo", "north")]
 }
+
+fn race_at(started_at: Moment) -> Race { Race { name: "Race", started_at, starters: [] } }
+
+test "a secretary changes only their own club's results" {
+  sailed = race_at(Moment.epoch())
+  expect broken_rule("ann", state => state.races.put(("north", "1"), sailed)) is none
+  expect broken_rule("ann", state => state.races.put(("south", "1"), sailed))
+    == "a secretary changes only their own club's results"
+}

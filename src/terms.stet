@@ -17,6 +17,8 @@ pub type LimitPercent = Int where 1 <= it <= 100
 
 pub type Year = Int where 1970 <= it <= 9_999
 
+pub type PageSize = Int where 1 <= it <= 100
+
 fn is_code(text: Str) -> Bool {
   1 <= text.size <= 40 and text.bytes.all(byte => byte is 'a'..='z' | '0'..='9' | '-')
 }

@@ -1,0 +1,63 @@
+import tasks
+import server/scenarios
+import ./scenes { federation, send_race, with_server }
+
+with scenarios
+
+const last_june = "2026-06-01T11:00:00Z"
+
+test "a secretary sends in a race, sees it scored and withdraws it" {
+  with_server(() => {
+    ann = federation().ann
+    id = send_race(ann, "north", last_june, [("laser", 3600), ("solo", 3850)]).text_at("id")
+    expect ann.get("/clubs/north/races/{id}").json_at("results.1.score")
+      == `{"number":1100,"corrected_seconds":3500,"place":1}`
+    expect ann.get("/clubs/north/races").text_at("races.0.id") == id
+    expect ann.delete("/clubs/north/races/{id}").status() == 204
+    expect ann.delete("/clubs/north/races/{id}").status() == 404
+  })
+}
+
+test "a club's results are only for its secretaries and the committee" {
+  with_server(() => {
+    scenes.People { root, ann, bo } = federation()
+    id = send_race(ann, "north", last_june, [("laser", 3600)]).text_at("id")
+    expect root.delete("/clubs/north/secretaries/ann").status() == 204
+    for outsider in [ann, bo] {
+      expect send_race(outsider, "north", last_june, [("laser", 1)]).status() == 403
+      expect outsider.get("/clubs/north/races").status() == 403
+      expect outsider.get("/clubs/north/races/{id}").status() == 403
+      expect outsider.delete("/clubs/north/races/{id}").status() == 403
+    }
+
+    expect bo.get("/clubs/south/races/{id}").status() == 404
+    expect root.get("/clubs/north/races/{id}").status() == 200
+    expect send_race(root, "nowhere", last_june, [("laser", 1)]).status() == 404
+  })
+}
+
+test "a race has to have started, with registered boats and real times" {
+  with_server(() => {
+    ann = federation().ann
+    for start in ["2027-03-01T10:00:00Z", "0026-06-01T11:00:00Z"] {
+      expect send_race(ann, "north", start, [("laser", 1)]).text_at("error") == "bad_start"
+    }
+
+    expect send_race(ann, "north", last_june, [("ark", 1)]).text_at("error") == "unknown_boat"
+    expect send_race(ann, "north", last_june, [("laser", 0)]).text_at("field")
+      == "results[0].seconds"
+    expect send_race(ann, "north", last_june, []).text_at("field") == "results"
+  })
+}
+
+test "a race that's sent twice at once is saved once" {
+  with_server(() => {
+    ann = federation().ann
+    starts = [last_june, "2026-06-01T12:00:00+01:00"]
+    statuses = simulate(only: [], () => {
+      tasks.map_index(2, i => send_race(ann, "north", starts[i], [("laser", 3600)]).status())
+    })
+
+    expect statuses.sorted() == [201, 409]
+  })
+}
