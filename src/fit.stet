@@ -1,0 +1,84 @@
+// Places every boat against the reference, through the chains of links between them.
+import graph
+import json { Json }
+import ./links { Link }
+
+// How a boat's races connect it to the reference.
+pub type Chain =
+  | missing
+  | one_club       // Some club's results are in every chain.
+  | several_clubs  // A chain is left whichever club's results are taken away.
+
+pub Chain is Json
+
+pub fn chains(links: [Link], boat_count: Size, reference: Size) -> List<Chain> {
+  var found: List<Chain> = connected(links, boat_count, reference).map(is_connected => {
+    if is_connected { Chain.several_clubs } else { Chain.missing }
+  })
+
+  for club in Set.of(links.filter_map(link => link.only_club)) {
+    others = links.filter(link => link.only_club != club)
+    for boat, is_connected in connected(others, boat_count, reference) {
+      if not is_connected and found[boat] is :several_clubs { found[boat] = :one_club }
+    }
+  }
+
+  found
+}
+
+fn connected(links: [Link], boat_count: Size, reference: Size) -> List<Bool> {
+  var groups = graph.UnionFind.new()
+  for link in links { _ = groups.union(link.from, link.to) }
+
+  List.filled_by(boat_count, boat => groups.find(boat) == groups.find(reference))
+}
+
+// Returns how much slower each boat is than the reference, as a logarithm, or none if no chain
+// connects them. Where chains disagree, this is the weighted least-squares fit to the links.
+pub fn gaps_to_reference(links: [Link], boat_count: Size, reference: Size) -> List<F64?> {
+  // A boat's equation says that it's at the weighted mean of where its links put it.
+  var matrix = List.filled(boat_count, List.filled(boat_count, 0.0))
+  var totals = List.filled(boat_count, 0.0)
+  for link in links {
+    weight = F64(link.weight)
+    for (boat, rival, gap) in [(link.to, link.from, link.gap), (link.from, link.to, -link.gap)] {
+      matrix[boat][boat] += weight
+      matrix[boat][rival] -= weight
+      totals[boat] += weight * gap
+    }
+  }
+
+  // Pinning these to 0 leaves exactly one solution.
+  is_connected = connected(links, boat_count, reference)
+  for boat in 0..boat_count {
+    if boat == reference or not is_connected[boat] {
+      matrix[boat] = List.filled_by(boat_count, other => if other == boat { 1.0 } else { 0.0 })
+      totals[boat] = 0.0
+    }
+  }
+
+  gaps = solve(matrix, totals)
+  List.filled_by(boat_count, boat => if is_connected[boat] { some(gaps[boat]) } else { none })
+}
+
+// Gaussian elimination. The matrix is diagonally dominant, so it needs no pivoting.
+fn solve(take matrix: List<List<F64>>, take values: List<F64>) -> List<F64> {
+  size = values.size
+  for pivot in 0..size {
+    pivot_row = copy matrix[pivot]
+    for below in pivot + 1..size {
+      edit row = matrix[below]
+      factor = row[pivot] / pivot_row[pivot]
+      if factor == 0.0 { continue }
+      for column in pivot..size { row[column] -= factor * pivot_row[column] }
+      values[below] -= factor * values[pivot]
+    }
+  }
+
+  for pivot in reverse 0..size {
+    for column in pivot + 1..size { values[pivot] -= matrix[pivot][column] * values[column] }
+    values[pivot] /= matrix[pivot][pivot]
+  }
+
+  values
+}
