@@ -35,12 +35,9 @@ pub fn counted_races(sent: [Size]) -> List<Size> {
 
   var counted = copy sent
   busiest = sent.find_max_by(count => count) else return counted
-  var cap: Size = 1
-  for club, count in sent {
-    if club != busiest { cap = max(cap, count) }
-  }
-
-  counted[busiest] = min(sent[busiest], cap)
+  counted[busiest] = 0
+  next_busiest = counted.max() else panic("there's at least one club")
+  counted[busiest] = min(sent[busiest], max(next_busiest, 1))
   counted
 }
 
