@@ -1,0 +1,123 @@
+// Turns race results into evidence about each kind of boat.
+import json { Json }
+import ./fit { Chain }
+import ./links { Heat, Pace }
+import ./race { Race }
+import ./terms { Number }
+
+// A straggler's corrected time is more than this many times that of the race's middle finisher.
+const straggler_ratio = 1.1
+
+pub data Evidence {
+  races: Int = 0,          // Races in which it was compared with another kind.
+  counted_races: Int = 0,  // The same, once the busiest club is capped.
+  clubs: Int = 0,
+  finishes: Int = 0,    // Finishes that were used.
+  stragglers: Int = 0,  // Finishes that were left out for being too slow.
+  chain: Chain = :missing,
+  estimate: Number?,  // The number that it sailed to, if it has a chain and that's on the scale.
+}
+
+pub Evidence is Json
+
+// One race's finishers, of which several may be of one kind.
+data Finishers { club: Size, paces: List<Pace> }
+
+pub type Survey {
+  numbers: List<Number>,
+  boat_positions: Map<Text, Size>,
+  club_positions: Map<Text, Size> = Map(),
+  races: List<Finishers> = [],
+}
+
+// Takes each boat's code and present number.
+pub fn Survey.new(boats: [(Text, Number)]) -> Survey {
+  var boat_positions = Map<Text, Size>()
+  for position, (code, _) in boats { boat_positions[code] = position }
+
+  Survey { numbers: boats.map(boat => boat.1), boat_positions }
+}
+
+fn Survey.position(self, boat: Str) -> Size {
+  @boat_positions.get(boat) else panic("a survey has every registered boat")
+}
+
+pub fn Survey.add(edit self, club: Str, sailed: Race) {
+  paces = sailed.starters.filter_map(starter => {
+    lap_time = F64(try starter.seconds) / F64(starter.laps)
+    Pace { boat: @position(starter.boat), log_time: lap_time.ln() }
+  })
+
+  // A race of one kind says nothing about handicaps.
+  if paces.all(pace => pace.boat == paces[0].boat) { return }
+  next_position = @club_positions.size
+  @races.push(Finishers { club: @club_positions.get_or_insert(club, next_position), paces })
+}
+
+// Returns the evidence for each boat, in the order that `new` was given them.
+pub fn Survey.evidence(self, reference_code: Str) -> List<Evidence> {
+  (boat_count, reference) = (@numbers.size, @position(reference_code))
+  var found = List.filled(boat_count, Evidence { estimate: none }), heats = List<Heat>()
+  var races_by_club = List.filled(boat_count, Map<Size, Size>())
+  rough = @rough_handicaps(reference)
+  for finishers in @races {
+    (kept, stragglers) = finishers.split_off_stragglers(rough)
+    for pace in stragglers { found[pace.boat].stragglers += 1 }
+
+    heat = kept.heat(times => links.median(times))
+    if heat.paces.size < 2 { continue }
+    for pace in kept.paces { found[pace.boat].finishes += 1 }
+    for pace in heat.paces { races_by_club[pace.boat].get_or_insert(heat.club, 0) += 1 }
+    heats.push(heat)
+  }
+
+  pairs = links.between_boats(heats, boat_count)
+  chains = fit.chains(pairs, boat_count, reference)
+  gaps = fit.gaps_to_reference(pairs, boat_count, reference)
+  for boat, edit evidence in found {
+    sent = races_by_club[boat].values()
+    evidence.races = sent.sum()
+    evidence.counted_races = links.counted_races(sent).sum()
+    evidence.clubs = sent.size
+    evidence.chain = chains[boat]
+    evidence.estimate = number_at_gap(@numbers[reference], gaps[boat])
+  }
+
+  found
+}
+
+// Returns the logarithm of a handicap for each boat, to judge stragglers by. It comes from a first
+// fit to all the results. By the published numbers, a kind whose number is far too low would always
+// straggle, and so would never be put right.
+fn Survey.rough_handicaps(self, reference: Size) -> List<F64> {
+  heats = @races.map(finishers => finishers.heat(times => faster_middle(times)))
+  gaps = fit.gaps_to_reference(links.between_boats(heats, @numbers.size), @numbers.size, reference)
+
+  // Boats with no chain only race one another, so their own numbers will do.
+  List.filled_by(gaps.size, boat => gaps[boat] else F64(@numbers[boat]).ln())
+}
+
+fn Finishers.split_off_stragglers(self, log_handicaps: [F64]) -> (Finishers, List<Pace>) {
+  corrected = @paces.map(pace => pace.log_time - log_handicaps[pace.boat])
+  cutoff = faster_middle(corrected) + straggler_ratio.ln()
+  var kept = List<Pace>(), stragglers = List<Pace>()
+  for position, pace in @paces {
+    if corrected[position] <= cutoff { kept.push(pace) } else { stragglers.push(pace) }
+  }
+
+  (Finishers { club: @club, paces: kept }, stragglers)
+}
+
+fn Finishers.heat(self, typical: fn([F64]) -> F64) -> Heat {
+  var by_boat = Map<Size, List<F64>>()
+  for pace in @paces { by_boat.get_or_insert(pace.boat, []).push(pace.log_time) }
+
+  Heat { club: @club, paces: by_boat.map((boat, times) => Pace { boat, log_time: typical(times) }) }
+}
+
+// The middle time, or the faster of the middle two, so that one straggler of two can't sway it.
+fn faster_middle(times: [F64]) -> F64 { times.sorted_by(time => time)[(times.size - 1) / 2] }
+
+fn number_at_gap(reference: Number, gap: F64?) -> Number? {
+  Number.of(try (F64(reference) * (try gap).exp()).round().to_int())
+}
