@@ -26,16 +26,31 @@ pub fn chains(links: [Link], boat_count: Size, reference: Size) -> List<Chain> {
   found
 }
 
-fn connected(links: [Link], boat_count: Size, reference: Size) -> List<Bool> {
+// Labels each boat with one boat of its island, which is all those that chains connect it to.
+fn islands(links: [Link], boat_count: Size) -> List<Size> {
   var groups = graph.UnionFind.new()
   for link in links { _ = groups.union(link.from, link.to) }
 
-  List.filled_by(boat_count, boat => groups.find(boat) == groups.find(reference))
+  List.filled_by(boat_count, boat => groups.find(boat))
+}
+
+fn connected(links: [Link], boat_count: Size, reference: Size) -> List<Bool> {
+  labels = islands(links, boat_count)
+  labels.map(label => label == labels[reference])
 }
 
 // Returns how much slower each boat is than the reference, as a logarithm, or none if no chain
-// connects them. Where chains disagree, this is the weighted least-squares fit to the links.
+// connects them.
 pub fn gaps_to_reference(links: [Link], boat_count: Size, reference: Size) -> List<F64?> {
+  (fitted, is_connected) =
+    (log_handicaps(links, boat_count), connected(links, boat_count, reference))
+  List.filled_by(boat_count, boat => {
+    if is_connected[boat] { some(fitted[boat] - fitted[reference]) } else { none }
+  })
+}
+
+// The weighted least-squares fit to the links. Only boats that a chain connects are on one scale.
+pub fn log_handicaps(links: [Link], boat_count: Size) -> List<F64> {
   // A boat's equation says that it's at the weighted mean of where its links put it.
   var matrix = List.filled(boat_count, List.filled(boat_count, 0.0))
   var totals = List.filled(boat_count, 0.0)
@@ -48,17 +63,15 @@ pub fn gaps_to_reference(links: [Link], boat_count: Size, reference: Size) -> Li
     }
   }
 
-  // Pinning these to 0 leaves exactly one solution.
-  is_connected = connected(links, boat_count, reference)
-  for boat in 0..boat_count {
-    if boat == reference or not is_connected[boat] {
+  // Pinning one boat of each island to 0 leaves exactly one solution.
+  for boat, label in islands(links, boat_count) {
+    if boat == label {
       matrix[boat] = List.filled_by(boat_count, other => if other == boat { 1.0 } else { 0.0 })
       totals[boat] = 0.0
     }
   }
 
-  gaps = solve(matrix, totals)
-  List.filled_by(boat_count, boat => if is_connected[boat] { some(gaps[boat]) } else { none })
+  solve(matrix, totals)
 }
 
 // Gaussian elimination. The matrix is diagonally dominant, so it needs no pivoting.

@@ -59,7 +59,7 @@ pub fn Survey.evidence(self, reference_code: Str) -> List<Evidence> {
   (boat_count, reference) = (@numbers.size, @position(reference_code))
   var found = List.filled(boat_count, Evidence { estimate: none }), heats = List<Heat>()
   var races_by_club = List.filled(boat_count, Map<Size, Size>())
-  rough = @rough_handicaps(reference)
+  rough = @rough_handicaps()
   for finishers in @races {
     (kept, stragglers) = finishers.split_off_stragglers(rough)
     for pace in stragglers { found[pace.boat].stragglers += 1 }
@@ -89,12 +89,9 @@ pub fn Survey.evidence(self, reference_code: Str) -> List<Evidence> {
 // Returns the logarithm of a handicap for each boat, to judge stragglers by. It comes from a first
 // fit to all the results. By the published numbers, a kind whose number is far too low would always
 // straggle, and so would never be put right.
-fn Survey.rough_handicaps(self, reference: Size) -> List<F64> {
+fn Survey.rough_handicaps(self) -> List<F64> {
   heats = @races.map(finishers => finishers.heat(times => faster_middle(times)))
-  gaps = fit.gaps_to_reference(links.between_boats(heats, @numbers.size), @numbers.size, reference)
-
-  // Boats with no chain only race one another, so their own numbers will do.
-  List.filled_by(gaps.size, boat => gaps[boat] else F64(@numbers[boat]).ln())
+  fit.log_handicaps(links.between_boats(heats, @numbers.size), @numbers.size)
 }
 
 fn Finishers.split_off_stragglers(self, log_handicaps: [F64]) -> (Finishers, List<Pace>) {

@@ -60,6 +60,12 @@ test "a kind whose number is far too low isn't taken for stragglers" {
   expect survey.evidence("laser")[1] is Evidence { stragglers: 0, estimate: some(1500), .. }
 }
 
+test "nor is one that has no chain to the reference" {
+  var survey = new_survey()
+  survey.add_season([("solo", 3000), ("topper", 4000)])
+  expect survey.evidence("laser")[2] is Evidence { races: 10, stragglers: 0, chain: :missing, .. }
+}
+
 test "a flood of races from one club doesn't outvote two others" {
   var survey = new_survey()
   survey.add_season([("laser", 3000), ("solo", 3300)])
