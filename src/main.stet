@@ -17,6 +17,7 @@ import ./boats
 import ./clubs
 import ./committee
 import ./races
+import ./drafts
 import ./state { database }
 
 fn add_routes(edit router: http.Router<Text>) {
@@ -25,6 +26,7 @@ fn add_routes(edit router: http.Router<Text>) {
   clubs.add_routes(edit router)
   committee.add_routes(edit router)
   races.add_routes(edit router)
+  drafts.add_routes(edit router)
   router.health("/healthz", () => true)
 }
 
@@ -37,12 +39,13 @@ pub fn main() {
   system.private_file_modes()  // so that this machine's other users can't read what it saves
   host = settings.host("HOST") else "127.0.0.1"
   port = settings.port("PORT") else 8080
+  limit = drafts.YearlyLimit { percent: settings.int("YEARLY_LIMIT_PERCENT", 1, 100) else 2 }
 
   http_config = http.Config { max_body: 65_536, staff_role: access.committee_role }
 
   // Check the settings first, since opening the data may upgrade it, and that can't be undone.
   http_config.validate(host)
-  with saved_state.Store = database.open() {
+  with saved_state.Store = database.open(), settings.Given = settings.give(limit) {
     members.add_admin_from_env("ADMIN_NAME", "ADMIN_PASSWORD", database, access.admin_role)
 
     // Up to four cores serve requests. They share what's provided above, and each has its own

@@ -53,3 +53,12 @@ pub fn send_race(client: TestClient, club: Str, start: Str, times: [(Str, Int)])
   body = json.object().put("name", "Race").put("started_at", start).put("results", results)
   client.post("/clubs/{club}/races", body.finish())
 }
+
+// Sends five such races from each club, which is just enough evidence.
+pub fn sail_season(people: People, year: Int, times: [(Str, Int)]) {
+  for date in 1..=5 {
+    start = "{year}-01-0{date}T00:00:00Z"
+    expect send_race(people.ann, "north", start, times).status() == 201
+    expect send_race(people.bo, "south", start, times).status() == 201
+  }
+}

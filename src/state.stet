@@ -4,6 +4,7 @@ import unicode
 import server/saved_state { Tx }
 import server/store
 import ./access
+import ./draft { Draft }
 import ./history { History }
 import ./race { Race, Score }
 import ./terms { Name, Number }
@@ -34,6 +35,7 @@ pub type State {
   pub secretaries: store.Table<(Text, Text), Appointment> = store.Table(),  // by member and club
   // By club and id.
   pub races: store.Table<(Text, Text), Race, store.InMemory, RaceIndexes> = store.Table(),
+  pub drafts: store.Table<Int, Draft> = store.Table(),  // by year
 }
 
 pub State is store.Tables
@@ -60,11 +62,12 @@ pub State is saved_state.Stored {
 
   fn rules(before: State, after: State, edit tx: Tx) {
     // A new table won't compile until it's listed here.
-    State { boats, clubs, secretaries, races } = after
+    State { boats, clubs, secretaries, races, drafts } = after
     is_committee = tx.role >= access.committee_role
 
     same_records = boats.all_changes(before.boats, (_, _, _) => false)
       and clubs.all_changes(before.clubs, (_, _, _) => false)
+      and drafts.all_changes(before.drafts, (_, _, _) => false)
     tx.guard_rule(
       "only the committee changes the federation's records",
       is_committee or same_records,

@@ -1,4 +1,5 @@
 // The values that the whole service speaks in, and their bounds.
+import time
 import unicode
 
 // A handicap. A finishing time is scaled by 1000 / number, so a slower boat has a higher one.
@@ -18,6 +19,11 @@ pub type LimitPercent = Int where 1 <= it <= 100
 pub type Year = Int where 1970 <= it <= 9_999
 
 pub type PageSize = Int where 1 <= it <= 100
+
+// Years are counted in UTC.
+pub fn start_of_year(year: time.Year) -> Moment {
+  time.Date { year, month: 1, day: 1 }.start_of_day()
+}
 
 fn is_code(text: Str) -> Bool {
   1 <= text.size <= 40 and text.bytes.all(byte => byte is 'a'..='z' | '0'..='9' | '-')

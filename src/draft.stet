@@ -1,0 +1,101 @@
+// A year's list before it's published, and how each number follows from its evidence.
+import json { Json }
+import ./survey { Evidence }
+import ./terms { Code, LimitPercent, Number }
+
+pub type Seasons = Int where 1 <= it <= 10
+pub type RaceCount = Int where it >= 1
+
+// What the committee asks of a draft.
+pub data Policy {
+  reference: Code,
+  seasons: Seasons = 3,  // How many calendar years before the list's own the evidence goes back.
+  min_races: RaceCount = 10,  // How many counted races a boat needs for its number to move.
+}
+
+pub Policy is Json
+
+// Why a boat has its drafted number. Only the last two move it.
+pub type Finding =
+  | reference
+  | too_little_evidence
+  | no_chain
+  | rests_on_one_club
+  | off_the_scale
+  | estimated
+  | limited
+
+pub Finding is Json
+
+pub data Entry {
+  boat: Text,
+  previous: Number,
+  drafted: Number,
+  finding: Finding,
+  evidence: Evidence,
+}
+
+pub data Draft {
+  revision: Int,  // Goes up with every change, so that the committee can say what it reviewed.
+  drafted_at: Moment,
+  policy: Policy,
+  limit_percent: LimitPercent,
+  entries: List<Entry>,
+}
+
+pub fn assess(
+  boat: Str,
+  previous: Number,
+  evidence: Evidence,
+  policy: Policy,
+  limit: LimitPercent,
+) -> Entry {
+  spec keeps_number = boat == policy.reference
+    or evidence.counted_races < policy.min_races
+    or evidence.chain is not :several_clubs
+    or evidence.estimate is none
+  claim result.boat == boat and result.previous == previous and result.evidence == evidence
+  claim if keeps_number { result.drafted == previous }
+  claim if not keeps_number and evidence.estimate is some(estimate) {
+    result.drafted == move_toward(previous, estimate, limit)
+  }
+
+  claim (result.drafted - previous).abs() * 100 <= previous * limit
+
+  var drafted = previous
+  finding: Finding = if reason_to_keep(boat, evidence, policy) is some(reason) {
+    reason
+  } else if evidence.estimate is some(estimate) {
+    drafted = move_toward(previous, estimate, limit)
+    if drafted == estimate { :estimated } else { :limited }
+  } else {
+    :off_the_scale
+  }
+
+  Entry { boat, previous, drafted, finding, evidence }
+}
+
+fn reason_to_keep(boat: Str, evidence: Evidence, policy: Policy) -> Finding? {
+  if boat == policy.reference { return :reference }
+  if evidence.counted_races < policy.min_races { return :too_little_evidence }
+  match evidence.chain {
+    :missing => :no_chain
+    :one_club => :rests_on_one_club
+    :several_clubs => none
+  }
+}
+
+// Returns the number nearest to the estimate that the limit allows.
+fn move_toward(previous: Number, estimate: Number, limit: LimitPercent) -> Number {
+  claim (result - previous).abs() * 100 <= previous * limit
+  claim result == estimate or ((result - previous).abs() + 1) * 100 > previous * limit
+
+  // A number never moves against the evidence, or past it.
+  claim min(previous, estimate) <= result <= max(previous, estimate)
+
+  step = previous * limit / 100
+  estimate.clamp(previous - step, previous + step)
+}
+
+// Makes this draft the next revision of `earlier`.
+pub fn Draft.follow(edit self, earlier: Draft) { @revision = earlier.revision + 1 }

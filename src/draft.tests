@@ -1,0 +1,21 @@
+const sound = Evidence { counted_races: 10, chain: :several_clubs, estimate: 1110 }
+
+fn outcome(boat: Str, evidence: Evidence) -> (Int, Finding) {
+  entry = assess(boat, 1100, evidence, Policy { reference: "laser" }, 2)
+  (entry.drafted, entry.finding)
+}
+
+test "a number follows its estimate as far as the limit" {
+  expect outcome("solo", sound) == (1110, :estimated)
+  expect outcome("solo", Evidence { ..sound, estimate: 1122 }) == (1122, :estimated)
+  expect outcome("solo", Evidence { ..sound, estimate: 1123 }) == (1122, :limited)
+  expect outcome("solo", Evidence { ..sound, estimate: 100 }) == (1078, :limited)
+}
+
+test "a boat that keeps its number is told why" {
+  expect outcome("laser", sound) == (1100, :reference)
+  expect outcome("solo", Evidence { ..sound, counted_races: 9 }) == (1100, :too_little_evidence)
+  expect outcome("solo", Evidence { ..sound, chain: :missing }) == (1100, :no_chain)
+  expect outcome("solo", Evidence { ..sound, chain: :one_club }) == (1100, :rests_on_one_club)
+  expect outcome("solo", Evidence { ..sound, estimate: none }) == (1100, :off_the_scale)
+}

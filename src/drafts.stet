@@ -1,0 +1,94 @@
+// The routes by which the committee makes a year's draft and reviews it.
+import error
+import json { Json }
+import settings
+import time
+import server/http { Request, Response, Staff }
+import server/verbs { Verbs }
+import ./draft { Draft, Entry, Finding, Policy }
+import ./state { State, database }
+import ./survey { Evidence, Survey }
+import ./terms { LimitPercent, Number, Year, start_of_year }
+
+// The operator's setting, which main provides.
+pub data YearlyLimit { percent: LimitPercent }
+
+pub fn add_routes(edit router: http.Router<Text>) {
+  // This reads several seasons of every club's results.
+  router.with(http.Options { time_limit: 5m, cpu: 60s, memory: 1 << 30 }, group => {
+    group.write("PUT /drafts/:year", make)
+  })
+
+  router.read("GET /drafts/:year", show)
+}
+
+pub data EntryView is Json {
+  boat: Text,
+  previous: Number,
+  drafted: Number,
+  finding: Finding,
+  evidence: Evidence,
+}
+
+pub fn entry_view(entry: Entry) -> EntryView {
+  Entry { boat, previous, drafted, finding, evidence } = entry
+  EntryView { boat, previous, drafted, finding, evidence }
+}
+
+data DraftView is Json {
+  year: Year,
+  revision: Int,
+  drafted_at: Moment,
+  policy: Policy,
+  limit_percent: Int,
+  entries: List<EntryView>,
+}
+
+fn view(year: Year, shown: Draft) -> DraftView {
+  Draft { revision, drafted_at, policy, limit_percent, entries } = shown
+  DraftView { year, revision, drafted_at, policy, limit_percent, entries: entries.map(entry_view) }
+}
+
+fn show(_: Staff<Text>, request: Request, year: Year) -> DraftView {
+  database.read(request, state => view(year, error.found(state.drafts.get(year))))
+}
+
+// The estimate is too slow to make inside a change, so a draft is of the results at one moment just
+// before it's saved.
+fn make(caller: Staff<Text>, request: Request, year: Year, policy: Policy) -> Response {
+  (now, limit) = (Clock.now(), settings.Given<YearlyLimit>.get().percent)
+  fresh = database.read(request, state => {
+    this_year = time.date(now).year
+    error.check(
+      this_year <= year <= this_year + 1,
+      "a draft is for this year or the next",
+      code: "bad_year",
+    )
+    error.check(
+      state.boats.has(policy.reference),
+      "the reference isn't registered",
+      code: "unknown_boat",
+    )
+    entries = assess_boats(state, year, policy, limit)
+    Draft { revision: 1, drafted_at: now, policy, limit_percent: limit, entries }
+  })
+
+  database.write(request, caller, (state, _) => {
+    var made = copy fresh
+    if state.drafts.get(year) is some(earlier) { made.follow(earlier) }
+    state.drafts.put(year, made)
+    http.json_of(200, view(year, made))
+  })
+}
+
+fn assess_boats(state: State, year: Year, policy: Policy, limit: LimitPercent) -> List<Entry> {
+  boats: List<(Text, Number)> =
+    state.boats.all().to_list().map(((code, boat)) => (code, boat.history.latest().number))
+  var results = Survey(boats)
+  for row in state.races.all_by(it => it.start).from(start_of_year(year - policy.seasons)) {
+    results.add(row.key().0, row.value())
+  }
+
+  evidence = results.evidence(policy.reference)
+  List.filled_by(boats.size, i => draft.assess(boats[i].0, boats[i].1, evidence[i], policy, limit))
+}
