@@ -1,7 +1,7 @@
 // A year's list before it's published, and how each number follows from its evidence.
 import json { Json }
 import ./survey { Evidence }
-import ./terms { Code, LimitPercent, Number }
+import ./terms { Code, LimitPercent, Number, Reason }
 
 pub type Seasons = Int where 1 <= it <= 10
 pub type RaceCount = Int where it >= 1
@@ -27,13 +27,21 @@ pub type Finding =
 
 pub Finding is Json
 
+// `by` is the id of the committee member who recorded it.
+pub data Override { number: Number, reason: Reason, by: Text, at: Moment }
+pub Override is Json
+
 pub data Entry {
   boat: Text,
   previous: Number,
   drafted: Number,
   finding: Finding,
   evidence: Evidence,
+  override: Override? = none,
 }
+
+// The number that goes on the list.
+pub fn Entry.number(self) -> Number { @override?.number else @drafted }
 
 pub data Draft {
   revision: Int,  // Goes up with every change, so that the committee can say what it reviewed.
@@ -97,5 +105,20 @@ fn move_toward(previous: Number, estimate: Number, limit: LimitPercent) -> Numbe
   estimate.clamp(previous - step, previous + step)
 }
 
-// Makes this draft the next revision of `earlier`.
-pub fn Draft.follow(edit self, earlier: Draft) { @revision = earlier.revision + 1 }
+pub fn Draft.entry(self, boat: Str) -> read Entry? {
+  @entries.first_where(entry => entry.boat == boat)
+}
+
+// Sets or clears a boat's override. Returns false if the draft doesn't have that boat.
+pub fn Draft.set_override(edit self, boat: Str, override: Override?) -> Bool {
+  position = @entries.find_where(entry => entry.boat == boat) else return false
+  @entries[position].override = override
+  @revision += 1
+  true
+}
+
+// Makes this draft the next revision of `earlier`, with the same overrides.
+pub fn Draft.follow(edit self, earlier: Draft) {
+  @revision = earlier.revision + 1
+  for edit entry in @entries { entry.override = earlier.entry(entry.boat)?.override }
+}

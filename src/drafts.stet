@@ -5,10 +5,10 @@ import settings
 import time
 import server/http { Request, Response, Staff }
 import server/verbs { Verbs }
-import ./draft { Draft, Entry, Finding, Policy }
+import ./draft { Draft, Entry, Finding, Override, Policy }
 import ./state { State, database }
 import ./survey { Evidence, Survey }
-import ./terms { LimitPercent, Number, Year, start_of_year }
+import ./terms { LimitPercent, Number, Reason, Year, start_of_year }
 
 // The operator's setting, which main provides.
 pub data YearlyLimit { percent: LimitPercent }
@@ -20,19 +20,23 @@ pub fn add_routes(edit router: http.Router<Text>) {
   })
 
   router.read("GET /drafts/:year", show)
+  router.write("PUT /drafts/:year/overrides/:boat", set_override)
+  router.write("DELETE /drafts/:year/overrides/:boat", clear_override)
 }
 
 pub data EntryView is Json {
   boat: Text,
+  number: Number,
   previous: Number,
   drafted: Number,
   finding: Finding,
   evidence: Evidence,
+  override: Override?,
 }
 
 pub fn entry_view(entry: Entry) -> EntryView {
-  Entry { boat, previous, drafted, finding, evidence } = entry
-  EntryView { boat, previous, drafted, finding, evidence }
+  Entry { boat, previous, drafted, finding, evidence, override } = entry
+  EntryView { boat, number: entry.number(), previous, drafted, finding, evidence, override }
 }
 
 data DraftView is Json {
@@ -91,4 +95,31 @@ fn assess_boats(state: State, year: Year, policy: Policy, limit: LimitPercent) -
 
   evidence = results.evidence(policy.reference)
   List.filled_by(boats.size, i => draft.assess(boats[i].0, boats[i].1, evidence[i], policy, limit))
+}
+
+data Ruling is Json { number: Number, reason: Reason }
+data Revised is Json { revision: Int }
+
+fn set_override(
+  caller: Staff<Text>,
+  request: Request,
+  year: Year,
+  boat: Str,
+  ruling: Ruling,
+) -> Response {
+  database.write(request, caller, (state, tx) => {
+    override = Override { number: ruling.number, reason: ruling.reason, by: tx.user_id, at: tx.now }
+    revise(edit state, year, boat, override)
+  })
+}
+
+fn clear_override(caller: Staff<Text>, request: Request, year: Year, boat: Str) -> Response {
+  database.write(request, caller, (state, _) => revise(edit state, year, boat, none))
+}
+
+fn revise(edit state: State, year: Year, boat: Str, override: Override?) -> Response {
+  var revised = error.found(state.drafts.get(year))
+  if not revised.set_override(boat, override) { fail error.not_found("the draft has no such boat") }
+  state.drafts.put(year, revised)
+  http.json_of(200, Revised { revision: revised.revision })
 }

@@ -50,3 +50,24 @@ test "a draft is the committee's, for a year that's near and a registered refere
     expect ann.get("/drafts/2027").status() == 403
   })
 }
+
+test "an override needs a reason, outlasts a new draft and can be cleared" {
+  with_server(() => {
+    scenes.People { root, ann, .. } = federation()
+    ruling = `{"number":1200,"reason":"Smaller sail"}`
+    _ = root.put("/drafts/2027", by_laser)
+    for unexplained in [`{"number":1200}`, `{"number":1200,"reason":" "}`] {
+      expect root.put("/drafts/2027/overrides/solo", unexplained).text_at("field") == "reason"
+    }
+
+    expect root.put("/drafts/2027/overrides/ark", ruling).status() == 404
+    expect ann.put("/drafts/2027/overrides/solo", ruling).status() == 403
+    expect root.put("/drafts/2027/overrides/solo", ruling).int_at("revision") == 2
+
+    again = root.put("/drafts/2027", by_laser)
+    expect again.int_at("entries.1.number") == 1200 and again.int_at("entries.1.drafted") == 1100
+    expect again.text_at("entries.1.override.reason") == "Smaller sail"
+    expect root.delete("/drafts/2027/overrides/solo").int_at("revision") == 4
+    expect root.get("/drafts/2027").int_at("entries.1.number") == 1100
+  })
+}
