@@ -18,6 +18,7 @@ import ./clubs
 import ./committee
 import ./races
 import ./drafts
+import ./previews
 import ./state { database }
 
 fn add_routes(edit router: http.Router<Text>) {
@@ -27,6 +28,7 @@ fn add_routes(edit router: http.Router<Text>) {
   committee.add_routes(edit router)
   races.add_routes(edit router)
   drafts.add_routes(edit router)
+  previews.add_routes(edit router)
   router.health("/healthz", () => true)
 }
 
