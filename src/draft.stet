@@ -1,7 +1,8 @@
 // A year's list before it's published, and how each number follows from its evidence.
 import json { Json }
+import ./history { Rating, Source }
 import ./survey { Evidence }
-import ./terms { Code, LimitPercent, Number, Reason }
+import ./terms { Code, LimitPercent, Number, Reason, Year }
 
 pub type Seasons = Int where 1 <= it <= 10
 pub type RaceCount = Int where it >= 1
@@ -42,6 +43,16 @@ pub data Entry {
 
 // The number that goes on the list.
 pub fn Entry.number(self) -> Number { @override?.number else @drafted }
+
+pub fn Entry.rating(self, year: Year, limit: LimitPercent, takes_effect: Moment) -> Rating {
+  source: Source = if @override is some(ruling) {
+    :overridden(year, ruling.reason)
+  } else {
+    :drafted(year, limit)
+  }
+
+  Rating { number: @number(), takes_effect, source }
+}
 
 pub data Draft {
   revision: Int,  // Goes up with every change, so that the committee can say what it reviewed.

@@ -78,6 +78,7 @@ fn make(caller: Staff<Text>, request: Request, year: Year, policy: Policy) -> Re
   })
 
   database.write(request, caller, (state, _) => {
+    state.check_unpublished(year)
     var made = copy fresh
     if state.drafts.get(year) is some(earlier) { made.follow(earlier) }
     state.drafts.put(year, made)

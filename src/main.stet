@@ -19,6 +19,8 @@ import ./committee
 import ./races
 import ./drafts
 import ./previews
+import ./lists
+import ./publishing
 import ./state { database }
 
 fn add_routes(edit router: http.Router<Text>) {
@@ -29,6 +31,8 @@ fn add_routes(edit router: http.Router<Text>) {
   races.add_routes(edit router)
   drafts.add_routes(edit router)
   previews.add_routes(edit router)
+  lists.add_routes(edit router)
+  publishing.add_routes(edit router)
   router.health("/healthz", () => true)
 }
 

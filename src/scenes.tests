@@ -62,3 +62,9 @@ pub fn sail_season(people: People, year: Int, times: [(Str, Int)]) {
     expect send_race(people.bo, "south", start, times).status() == 201
   }
 }
+
+// Drafts a year's list, and publishes it as it comes.
+pub fn publish_year(root: TestClient, year: Int) -> Reply {
+  revision = root.put("/drafts/{year}", `{"reference":"laser"}`).int_at("revision")
+  root.post("/drafts/{year}/publish", json.object().put("revision", revision).finish())
+}

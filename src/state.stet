@@ -1,4 +1,5 @@
 // The stored data, and the rules that every change to it has to pass.
+import error
 import time
 import unicode
 import server/saved_state { Tx }
@@ -14,6 +15,8 @@ pub data Boat { name: Name, history: History }
 
 pub data Club { name: Name }
 pub data Appointment { at: Moment }
+
+pub data PublishedList { draft: Draft, published_at: Moment, takes_effect: Moment }
 
 pub data RaceIndexes {
   start: store.Index<Moment>,
@@ -35,7 +38,8 @@ pub type State {
   pub secretaries: store.Table<(Text, Text), Appointment> = store.Table(),  // by member and club
   // By club and id.
   pub races: store.Table<(Text, Text), Race, store.InMemory, RaceIndexes> = store.Table(),
-  pub drafts: store.Table<Int, Draft> = store.Table(),  // by year
+  pub drafts: store.Table<Int, Draft> = store.Table(),         // by year
+  pub lists: store.Table<Int, PublishedList> = store.Table(),  // by year
 }
 
 pub State is store.Tables
@@ -52,6 +56,20 @@ pub fn State.score(self, sailed: Race) -> List<Score> {
   race.score(sailed.starters, numbers)
 }
 
+// The moment up to which numbers can no longer change. That's now, unless the clock has been set
+// back to before a recorded race.
+pub fn State.settled(self, now: Moment) -> Moment {
+  latest = @races.all_by(it => it.start).reversed().limit(1).values()
+  if latest.first() is some(sailed) { max(now, sailed.started_at) } else { now }
+}
+
+// Lists are published once each, and in order.
+pub fn State.check_unpublished(self, year: Int) {
+  if @lists.has(year) or @lists.all().after(year).count() > 0 {
+    fail error.conflict("that year's list, or a later one, is published", code: "already_published")
+  }
+}
+
 // Ends a removed member's appointments. The library calls it as that member.
 pub fn State.remove_member(edit self, edit tx: Tx, _member_id: Str) {
   _ = @secretaries.remove_range(:under(tx.user_id))
@@ -62,12 +80,13 @@ pub State is saved_state.Stored {
 
   fn rules(before: State, after: State, edit tx: Tx) {
     // A new table won't compile until it's listed here.
-    State { boats, clubs, secretaries, races, drafts } = after
+    State { boats, clubs, secretaries, races, drafts, lists } = after
     is_committee = tx.role >= access.committee_role
 
     same_records = boats.all_changes(before.boats, (_, _, _) => false)
       and clubs.all_changes(before.clubs, (_, _, _) => false)
       and drafts.all_changes(before.drafts, (_, _, _) => false)
+      and lists.all_changes(before.lists, (_, _, _) => false)
     tx.guard_rule(
       "only the committee changes the federation's records",
       is_committee or same_records,
@@ -84,5 +103,22 @@ pub State is saved_state.Stored {
     })
 
     tx.guard_rule("a secretary changes only their own club's results", is_committee or by_own_club)
+
+    // `history.the_past_stands` shows that this leaves every earlier race its numbers.
+    settled = before.settled(tx.now)
+    past_stands = boats.all_changes(before.boats, (_, was, now_is) => match (was, now_is) {
+      (some(earlier), some(later)) => later.history.only_adds_after(earlier.history, settled)
+      (none, some(added)) => added.history.ratings.size == 1
+      (_, none) => false
+    })
+
+    kept_past_stands = tx.keeps_rule("a boat's past numbers never change", past_stands)
+    proved require kept_past_stands
+
+    kept_2 = tx.keeps_rule(
+      "a published list is never rewritten",
+      lists.all_old_rows(before.lists, _ => false),
+    )
+    proved require kept_2
   }
 }

@@ -3,7 +3,10 @@
 
 // Returns the name of the rule that this edit breaks, if any. Only "chair" is on the committee.
 fn broken_rule(user_id: Str, make_edit: fn(edit State)) -> Text? {
-  before = sample_state()
+  broken_rule_from(sample_state(), user_id, make_edit)
+}
+
+fn broken_rule_from(before: State, user_id: Str, make_edit: fn(edit State)) -> Text? {
   role = if user_id == "chair" { access.committee_role } else { 0 }
   var after = copy before, tx = saved_state.fake_tx(user_id, now, role)
   make_edit(edit after)
@@ -51,4 +54,34 @@ test "a secretary changes only their own club's results" {
   expect broken_rule("ann", state => state.races.put(("north", "1"), sailed)) is none
   expect broken_rule("ann", state => state.races.put(("south", "1"), sailed))
     == "a secretary changes only their own club's results"
+}
+
+fn correct_solo(edit state: State, takes_effect: Moment) {
+  rating = history.Rating { number: 1200, takes_effect, source: :corrected("New rig") }
+  expect state.boats.update("solo", boat => { expect boat.history.add(rating) })
+}
+
+test "a boat's past numbers never change, even if the clock is set back" {
+  rule = "a boat's past numbers never change"
+  expect broken_rule("chair", state => correct_solo(edit state, now + 1ms)) is none
+  expect broken_rule("chair", state => correct_solo(edit state, now)) == rule
+  expect broken_rule("chair", state => state.boats.remove("solo")) == rule
+
+  var raced = sample_state()
+  raced.races.put(("north", "1"), race_at(now + 2h))
+  raced.races.put(("north", "2"), race_at(now - 2h))
+  expect broken_rule_from(raced, "chair", state => correct_solo(edit state, now + 2h)) == rule
+}
+
+test "a published list is never rewritten" {
+  policy = draft.Policy { reference: "solo" }
+  reviewed = Draft { revision: 1, drafted_at: now, policy, limit_percent: 2, entries: [] }
+  list = PublishedList { draft: reviewed, published_at: now, takes_effect: now }
+  expect broken_rule("ann", state => state.drafts.put(2027, reviewed)) == committee_only
+  expect broken_rule("ann", state => state.lists.put(2027, list)) == committee_only
+
+  var published = sample_state()
+  published.lists.put(2027, list)
+  expect broken_rule_from(published, "chair", state => state.lists.remove(2027))
+    == "a published list is never rewritten"
 }

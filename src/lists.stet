@@ -1,0 +1,95 @@
+// What's been published, for anyone to fetch.
+import error
+import json { Json }
+import server/http { Anyone, Request }
+import server/verbs { Verbs }
+import ./draft { Policy }
+import ./drafts { EntryView }
+import ./history { Rating }
+import ./state { State, database }
+import ./terms { Number, Year }
+
+pub fn add_routes(edit router: http.Router<Text>) {
+  router.read("GET /lists", index)
+  router.read("GET /lists/:year", show)
+  router.read("GET /handicaps", handicaps)
+}
+
+data Summary is Json { year: Int, published_at: Moment, takes_effect: Moment }
+data Lists is Json { lists: List<Summary> }
+
+fn index(_: Anyone, request: Request) -> Lists {
+  database.read(request, state => {
+    var lists = List<Summary>()
+    for row in state.lists.all() {
+      list = row.value()
+      lists.push(Summary {
+        year: row.key(),
+        published_at: list.published_at,
+        takes_effect: list.takes_effect,
+      })
+    }
+
+    Lists { lists }
+  })
+}
+
+pub data ListView is Json {
+  year: Year,
+  published_at: Moment,
+  takes_effect: Moment,
+  drafted_at: Moment,
+  policy: Policy,
+  limit_percent: Int,
+  entries: List<EntryView>,
+}
+
+pub fn view(state: State, year: Year) -> ListView {
+  list = error.found(state.lists.get(year))
+  ListView {
+    year,
+    published_at: list.published_at,
+    takes_effect: list.takes_effect,
+    drafted_at: list.draft.drafted_at,
+    policy: list.draft.policy,
+    limit_percent: list.draft.limit_percent,
+    entries: list.draft.entries.map(drafts.entry_view),
+  }
+}
+
+fn show(_: Anyone, request: Request, year: Year) -> ListView {
+  database.read(request, state => view(state, year))
+}
+
+data When is http.Query { at: Moment? }
+data Handicap is Json { boat: Text, number: Number, since: Moment, list: Year?, reason: Text? }
+data Handicaps is Json { at: Moment, handicaps: List<Handicap> }
+
+// The published numbers for a race that starts at a given moment.
+fn handicaps(_: Anyone, request: Request, when: When) -> Handicaps {
+  at = when.at else Clock.now()
+  database.read(request, state => Handicaps {
+    at,
+    handicaps: state.boats.all()
+      .to_list()
+      .filter_map(((code, boat)) => handicap(code, boat.history.at(at))),
+  })
+}
+
+// A provisional number is left out, so that registering a boat doesn't alter a past day's list.
+fn handicap(boat: Str, rating: Rating) -> Handicap? {
+  plain = Handicap {
+    boat,
+    number: rating.number,
+    since: rating.takes_effect,
+    list: none,
+    reason: none,
+  }
+
+  match rating.source {
+    :provisional => none
+    :drafted(year, _) => Handicap { ..plain, list: year }
+    :overridden(year, reason) => Handicap { ..plain, list: year, reason }
+    :corrected(reason) => Handicap { ..plain, reason }
+  }
+}

@@ -1,0 +1,85 @@
+// The only routes that give a boat a new number.
+import error
+import json { Json }
+import server/http { Created, Reply, Request, Response, Staff }
+import server/verbs { Verbs }
+import ./draft { Draft }
+import ./history { Rating }
+import ./lists
+import ./state { PublishedList, State, database }
+import ./terms { Year, start_of_year }
+
+pub fn add_routes(edit router: http.Router<Text>) {
+  router.write("POST /drafts/:year/publish", publish)
+}
+
+data Approval is Json { revision: Int, takes_effect: Moment? }
+
+fn publish(caller: Staff<Text>, request: Request, year: Year, approval: Approval) -> Response {
+  database.write(request, caller, (state, tx) => {
+    state.check_unpublished(year)
+    draft = error.found(state.drafts.get(year))
+    if draft.revision != approval.revision {
+      fail error.conflict("the draft has changed since that revision", code: "wrong_revision")
+    }
+
+    takes_effect = choose_start(state.settled(tx.now), approval.takes_effect, start_of_year(year))
+    error.check(
+      start_of_year(year) <= takes_effect < start_of_year(year + 1),
+      "a list has to take effect in its own year",
+      code: "bad_year",
+    )
+    check_follows_on(state, draft, takes_effect)
+
+    for entry in draft.entries {
+      rate(edit state, entry.boat, entry.rating(year, draft.limit_percent, takes_effect))
+    }
+
+    state.lists.insert(year, PublishedList { draft, published_at: tx.now, takes_effect })
+    state.drafts.remove(year)
+    Created(lists.view(state, year)).respond()
+  })
+}
+
+// Returns when new numbers take effect: as asked, or else at the usual time or as soon after as can
+// be.
+fn choose_start(settled: Moment, asked: Moment?, usual: Moment) -> Moment {
+  claim fails == (asked is some(moment) and moment <= settled)
+  claim if succeeds { settled < result and (asked is none or asked == result) }
+
+  start = asked else max(usual, settled + 1ms)
+  if start <= settled {
+    fail error.conflict("numbers can only take effect in the future", code: "backdated")
+  }
+
+  start
+}
+
+// Checks that the draft was measured against the very numbers that it would replace.
+fn check_follows_on(state: State, draft: Draft, takes_effect: Moment) {
+  stale = error.conflict(
+    "the boats or their numbers have changed, so draft it again",
+    code: "stale_draft",
+  )
+  if draft.entries.size != state.boats.size() { fail stale }
+  for entry in draft.entries {
+    last =
+      state.boats.read(entry.boat, boat => boat.history.latest()) else panic("no boat is removed")
+    if last.number != entry.previous { fail stale }
+    if takes_effect <= last.takes_effect {
+      fail error.conflict(
+        "a list has to take effect after all that's already published",
+        code: "too_early",
+      )
+    }
+  }
+}
+
+fn rate(edit state: State, code: Str, rating: Rating) {
+  var boat = error.found(state.boats.get(code))
+  if not boat.history.add(rating) {
+    panic("a number with no reason was checked against the last")
+  }
+
+  state.boats.put(code, boat)
+}
