@@ -6,7 +6,7 @@ import server/verbs { Verbs }
 import ./draft { Policy }
 import ./drafts { EntryView }
 import ./history { Rating }
-import ./state { State, database }
+import ./state { Correction, State, database }
 import ./terms { Number, Year }
 
 pub fn add_routes(edit router: http.Router<Text>) {
@@ -42,6 +42,7 @@ pub data ListView is Json {
   policy: Policy,
   limit_percent: Int,
   entries: List<EntryView>,
+  corrections: List<Correction>,
 }
 
 pub fn view(state: State, year: Year) -> ListView {
@@ -54,6 +55,7 @@ pub fn view(state: State, year: Year) -> ListView {
     policy: list.draft.policy,
     limit_percent: list.draft.limit_percent,
     entries: list.draft.entries.map(drafts.entry_view),
+    corrections: state.corrections.all().under(year).values(),
   }
 }
 

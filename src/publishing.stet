@@ -6,11 +6,14 @@ import server/verbs { Verbs }
 import ./draft { Draft }
 import ./history { Rating }
 import ./lists
-import ./state { PublishedList, State, database }
-import ./terms { Year, start_of_year }
+import ./state { Correction, PublishedList, State, database }
+import ./terms { Code, Number, Reason, Year, start_of_year }
+
+const max_corrections = 2_000  // to each list
 
 pub fn add_routes(edit router: http.Router<Text>) {
   router.write("POST /drafts/:year/publish", publish)
+  router.write("POST /corrections", correct)
 }
 
 data Approval is Json { revision: Int, takes_effect: Moment? }
@@ -39,6 +42,51 @@ fn publish(caller: Staff<Text>, request: Request, year: Year, approval: Approval
     state.drafts.remove(year)
     Created(lists.view(state, year)).respond()
   })
+}
+
+data Amendment is Json { boat: Code, number: Number, reason: Reason, takes_effect: Moment? }
+
+fn correct(caller: Staff<Text>, request: Request, sent: Amendment) -> Response {
+  database.write(request, caller, (state, tx) => {
+    Amendment { boat, number, reason, .. } = sent
+    error.check(state.boats.has(boat), "that boat isn't registered", code: "unknown_boat")
+    takes_effect = choose_start(state.settled(tx.now), sent.takes_effect, tx.now)
+    years = lists_from(state, takes_effect)
+    if years.is_empty() {
+      fail error.conflict("there's no list to correct", code: "no_list")
+    }
+
+    correction = Correction {
+      boat,
+      number,
+      reason,
+      takes_effect,
+      published_at: tx.now,
+      by: tx.user_id,
+    }
+
+    for year in years {
+      if state.corrections.count_under(year) >= max_corrections {
+        fail error.conflict("the list has too many corrections", code: "quota")
+      }
+
+      state.corrections.insert((year, tx.new_id()), correction)
+    }
+
+    rate(edit state, boat, Rating { number, takes_effect, source: :corrected(reason) })
+    Created(correction).respond()
+  })
+}
+
+// The years of the list that's in force at a moment, and of any published to follow it.
+fn lists_from(state: State, moment: Moment) -> List<Int> {
+  var years = List<Int>()
+  for row in state.lists.all().reversed() {
+    years.push(row.key())
+    if row.value().takes_effect <= moment { break }
+  }
+
+  years
 }
 
 // Returns when new numbers take effect: as asked, or else at the usual time or as soon after as can

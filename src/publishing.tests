@@ -1,6 +1,6 @@
 import tasks
-import server/scenarios { anonymous }
-import ./scenes { add_boat, federation, publish_year, sail_season, with_server }
+import server/scenarios { anonymous, wait }
+import ./scenes { add_boat, federation, publish_year, sail_season, send_race, with_server }
 
 with scenarios
 
@@ -83,5 +83,75 @@ test "an override that races with publishing is neither lost nor slipped in" {
     }))
 
     expect statuses == [201, 404] or statuses == [409, 200]
+  })
+}
+
+fn solo_at(moment: Str) -> Int {
+  anonymous().get("/handicaps?at={moment}").int_at("handicaps.1.number")
+}
+
+test "a correction leaves an earlier race alone, even one whose results come in later" {
+  with_server(() => {
+    scenes.People { root, ann, bo } = federation()
+    _ = publish_year(root, 2027)
+    wait(3h)
+    morning = "2027-03-01T11:00:00Z"
+    sent = send_race(ann, "north", morning, [("solo", 3450)])
+    used = anonymous().get("/handicaps?at={morning}").body
+
+    expect scenes.correct(root, "solo", 1200, "2027-03-01T11:30:00Z").text_at("error")
+      == "backdated"
+    expect scenes.correct(root, "solo", 1200).status() == 201
+    expect add_boat(root, "moth", 600).status() == 201
+    wait(3h)
+
+    expect anonymous().get("/handicaps?at={morning}").body == used
+    expect ann.get("/clubs/north/races/{sent.text_at("id")}").body == sent.body
+    for (start, number) in [(morning, 1100), ("2027-03-01T14:00:00Z", 1200)] {
+      expect send_race(bo, "south", start, [("solo", 3450)]).int_at("results.0.score.number")
+        == number
+    }
+
+    list = anonymous().get("/lists/2027")
+    expect list.int_at("entries.1.number") == 1100 and list.int_at("corrections.0.number") == 1200
+    expect anonymous().get("/handicaps").text_at("handicaps.1.reason") == "New rig"
+  })
+}
+
+test "a correction needs the committee, a list and a boat" {
+  with_server(() => {
+    scenes.People { root, ann, .. } = federation()
+    expect scenes.correct(ann, "solo", 1200).status() == 403
+    expect scenes.correct(root, "solo", 1200).text_at("error") == "no_list"
+    expect scenes.correct(root, "ark", 1200).text_at("error") == "unknown_boat"
+  })
+}
+
+test "next year's list never undoes a correction, whether it's a draft or published" {
+  with_server(() => {
+    root = federation().root
+    _ = publish_year(root, 2027)
+    _ = root.put("/drafts/2028", by_laser)
+    _ = scenes.correct(root, "solo", 1200)
+    expect root.post("/drafts/2028/publish", `{"revision":1}`).text_at("error") == "stale_draft"
+    expect publish_year(root, 2028).int_at("entries.1.previous") == 1200
+
+    _ = scenes.correct(root, "solo", 1250)
+    _ = scenes.correct(root, "solo", 1260, "2028-06-01T00:00:00Z")
+    expect solo_at("2028-01-01T00:00:00Z") == 1250 and solo_at("2028-06-01T00:00:00Z") == 1260
+    expect anonymous().get("/lists/2027").int_at("corrections.size") == 2
+    expect anonymous().get("/lists/2028").int_at("corrections.0.number") == 1250
+  })
+}
+
+test "a correction dated far ahead holds up the next list until it's replaced" {
+  with_server(() => {
+    root = federation().root
+    _ = publish_year(root, 2027)
+    _ = scenes.correct(root, "solo", 1200, "2072-06-01T00:00:00Z")
+    expect publish_year(root, 2028).text_at("error") == "too_early"
+    _ = scenes.correct(root, "solo", 1150, "2027-06-01T00:00:00Z")
+    expect publish_year(root, 2028).status() == 201
+    expect solo_at("2073-01-01T00:00:00Z") == 1150
   })
 }

@@ -68,3 +68,9 @@ pub fn publish_year(root: TestClient, year: Int) -> Reply {
   revision = root.put("/drafts/{year}", `{"reference":"laser"}`).int_at("revision")
   root.post("/drafts/{year}/publish", json.object().put("revision", revision).finish())
 }
+
+pub fn correct(client: TestClient, boat: Str, number: Int, takes_effect: Str? = none) -> Reply {
+  var body = json.object().put("boat", boat).put("number", number).put("reason", "New rig")
+  if takes_effect is some(moment) { body = body.put("takes_effect", moment) }
+  client.post("/corrections", body.finish())
+}

@@ -1,5 +1,6 @@
 // The stored data, and the rules that every change to it has to pass.
 import error
+import json { Json }
 import time
 import unicode
 import server/saved_state { Tx }
@@ -8,7 +9,7 @@ import ./access
 import ./draft { Draft }
 import ./history { History }
 import ./race { Race, Score }
-import ./terms { Name, Number }
+import ./terms { Name, Number, Reason }
 
 // A kind of boat.
 pub data Boat { name: Name, history: History }
@@ -17,6 +18,18 @@ pub data Club { name: Name }
 pub data Appointment { at: Moment }
 
 pub data PublishedList { draft: Draft, published_at: Moment, takes_effect: Moment }
+
+// `by` is the id of the committee member who made it.
+pub data Correction {
+  boat: Text,
+  number: Number,
+  reason: Reason,
+  takes_effect: Moment,
+  published_at: Moment,
+  by: Text,
+}
+
+pub Correction is Json
 
 pub data RaceIndexes {
   start: store.Index<Moment>,
@@ -40,6 +53,8 @@ pub type State {
   pub races: store.Table<(Text, Text), Race, store.InMemory, RaceIndexes> = store.Table(),
   pub drafts: store.Table<Int, Draft> = store.Table(),         // by year
   pub lists: store.Table<Int, PublishedList> = store.Table(),  // by year
+  // By the year of each list that it amends, and id.
+  pub corrections: store.Table<(Int, Text), Correction> = store.Table(),
 }
 
 pub State is store.Tables
@@ -80,13 +95,14 @@ pub State is saved_state.Stored {
 
   fn rules(before: State, after: State, edit tx: Tx) {
     // A new table won't compile until it's listed here.
-    State { boats, clubs, secretaries, races, drafts, lists } = after
+    State { boats, clubs, secretaries, races, drafts, lists, corrections } = after
     is_committee = tx.role >= access.committee_role
 
     same_records = boats.all_changes(before.boats, (_, _, _) => false)
       and clubs.all_changes(before.clubs, (_, _, _) => false)
       and drafts.all_changes(before.drafts, (_, _, _) => false)
       and lists.all_changes(before.lists, (_, _, _) => false)
+      and corrections.all_changes(before.corrections, (_, _, _) => false)
     tx.guard_rule(
       "only the committee changes the federation's records",
       is_committee or same_records,
@@ -115,10 +131,9 @@ pub State is saved_state.Stored {
     kept_past_stands = tx.keeps_rule("a boat's past numbers never change", past_stands)
     proved require kept_past_stands
 
-    kept_2 = tx.keeps_rule(
-      "a published list is never rewritten",
-      lists.all_old_rows(before.lists, _ => false),
-    )
-    proved require kept_2
+    only_grows = lists.all_old_rows(before.lists, _ => false)
+      and corrections.all_old_rows(before.corrections, _ => false)
+    kept_only_grows = tx.keeps_rule("a published list is never rewritten", only_grows)
+    proved require kept_only_grows
   }
 }
