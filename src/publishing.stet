@@ -92,7 +92,7 @@ fn lists_from(state: State, moment: Moment) -> List<Int> {
 // Returns when new numbers take effect: as asked, or else at the usual time or as soon after as can
 // be.
 fn choose_start(settled: Moment, asked: Moment?, usual: Moment) -> Moment {
-  claim fails == (asked is some(moment) and moment <= settled)
+  claim fails == ((asked else (settled + 1ms)) <= settled)
   claim if succeeds { settled < result and (asked is none or asked == result) }
 
   start = asked else max(usual, settled + 1ms)

@@ -74,6 +74,8 @@ pub fn State.score(self, sailed: Race) -> List<Score> {
 // The moment up to which numbers can no longer change. That's now, unless the clock has been set
 // back to before a recorded race.
 pub fn State.settled(self, now: Moment) -> Moment {
+  claim result >= now
+
   latest = @races.all_by(it => it.start).reversed().limit(1).values()
   if latest.first() is some(sailed) { max(now, sailed.started_at) } else { now }
 }
