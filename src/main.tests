@@ -1,6 +1,9 @@
 // Tests of the server as a whole. Each module's own scenes are beside it.
-import server/scenarios { day, wait }
-import ./scenes { sign_up, with_server }
+import tasks
+import server/access_test { Customer }
+import server/request_search
+import server/scenarios { Reply, TestClient, anonymous, day, wait }
+import ./scenes { federation, log_in, send_race, sign_up, with_server }
 
 with scenarios
 
@@ -10,5 +13,88 @@ test "an old session needs the password to delete the account" {
     wait(day)
     expect ann.delete("/me").status() == 403
     expect ann.call("DELETE", "/me", `{"password":"ann sails far"}`).status() == 204
+  })
+}
+
+fn publish_and_correct(root: TestClient) -> (Reply, Reply) {
+  published =
+    root.with_header("idempotency-key", "list").post("/drafts/2027/publish", `{"revision":1}`)
+  (published, scenes.correct(root.with_header("idempotency-key", "fix"), "solo", 1200))
+}
+
+// This runs many times, with a crash, a power loss or a disk fault at each write in turn.
+test "whatever fails, a list is published whole or not at all, and a retry does nothing twice" {
+  set_time_limit(120s)
+  with_server(() => {
+    root = federation().root
+    _ = root.put("/drafts/2027", `{"reference":"laser"}`)
+    (published, corrected) = simulate(() => publish_and_correct(root))
+
+    lists = anonymous().get("/lists").int_at("lists.size")
+    december = anonymous().get("/handicaps?at=2027-12-01T00:00:00Z")
+    expect december.int_at("handicaps.size") == 3 * lists
+    if published.end is :status(201) { expect lists == 1 }
+    if corrected.end is :status(201) { expect december.int_at("handicaps.1.number") == 1200 }
+
+    retried = publish_and_correct(root)
+    expect retried.0.status() == 201 and retried.1.status() == 201
+    expect anonymous().get("/lists/2027").int_at("corrections.size") == 1
+  })
+}
+
+// A server with one list published and the next in draft.
+fn with_lists(scene: fn()) {
+  with_server(() => {
+    root = log_in("root")
+    for boat in ["laser", "solo"] { _ = scenes.add_boat(root, boat, 1000) }
+
+    _ = scenes.publish_year(root, 2027)
+    _ = root.put("/drafts/2028", `{"reference":"laser"}`)
+    scene()
+  })
+}
+
+// A customer is a club.
+fn set_up_club(name: Str) -> Customer {
+  (root, club) = (log_in("root"), "{name}-club")
+  (secretary, spare) = (scenes.add_club(root, club, name), sign_up("{name}2"))
+  _ = root.put("/clubs/{club}/secretaries/{name}2", "")
+  times = [("laser", 3000), ("solo", 3450)]
+  id = send_race(secretary, club, "2026-06-01T11:00:00Z", times, "The {name} cup").text_at("id")
+  expect spare.get("/clubs/{club}/races/{id}").status() == 200
+  Customer {
+    people: [secretary],
+    staff: [root],
+    staff_only: [
+      "/committee/*", "/drafts/*", "/corrections", "POST /boats", "POST /clubs",
+      "/clubs/:club/secretaries/*",
+    ],
+    leavers: [(spare, root.new_request("DELETE", "/clubs/{club}/secretaries/{name}2", ""))],
+  }
+}
+
+test "each route keeps clubs apart, and the committee's work to the committee" {
+  set_time_limit(5m)
+
+  access_test.run(with_lists, set_up_club, [
+    // Anyone may see which clubs there are, and what's been published.
+    :shared_reply("GET /clubs"),
+    :shared("/lists/*"),
+    // A secretary who's put on the committee rightly keeps their access when they leave the club.
+    // committee.tests covers this route.
+    :untested("PUT /committee/:name"),
+  ])
+}
+
+// This sends thousands of generated requests, and fails if one breaks a rule, panics or gets a 500.
+test "no sequence of requests breaks a rule" (seed: request_search.Seed) {
+  set_time_limit(5m)
+  request_search.run(with_lists, seed, name => {
+    club = set_up_club(name)
+    root = club.staff[0]
+    _ = scenes.correct(root, "solo", 1200, "2027-06-01T00:00:00Z")
+    _ = root.put("/drafts/2028", `{"reference":"laser","min_races":1}`)
+    _ = root.put("/drafts/2028/overrides/solo", `{"number":1400,"reason":"Smaller sail"}`)
+    club
   })
 }

@@ -47,10 +47,16 @@ pub fn add_club(root: TestClient, club: Str, secretary: Str) -> TestClient {
 
 data Finish is json.Json { sail: Text, boat: Text, seconds: Int }
 
-pub fn send_race(client: TestClient, club: Str, start: Str, times: [(Str, Int)]) -> Reply {
+pub fn send_race(
+  client: TestClient,
+  club: Str,
+  start: Str,
+  times: [(Str, Int)],
+  name: Str = "Race",
+) -> Reply {
   results =
     List.filled_by(times.size, i => Finish { sail: "{i}", boat: times[i].0, seconds: times[i].1 })
-  body = json.object().put("name", "Race").put("started_at", start).put("results", results)
+  body = json.object().put("name", name).put("started_at", start).put("results", results)
   client.post("/clubs/{club}/races", body.finish())
 }
 
