@@ -16,14 +16,50 @@ pub fn chains(links: [Link], boat_count: Size, reference: Size) -> List<Chain> {
     if is_connected { Chain.several_clubs } else { Chain.missing }
   })
 
-  for club in Set.of(links.filter_map(link => link.only_club)) {
-    others = links.filter(link => link.only_club != club)
-    for boat, is_connected in connected(others, boat_count, reference) {
-      if not is_connected and found[boat] is :several_clubs { found[boat] = :one_club }
+  var joined = graph.UnionFind.new(), by_club = Map<Size, List<Pair>>()
+  for link in links {
+    if link.only_club is some(club) {
+      by_club.get_or_insert(club, []).push((link.from, link.to))
+    } else {
+      _ = joined.union(link.from, link.to)
     }
   }
 
+  leave_each_out(by_club.values(), joined, reference, edit found)
   found
+}
+
+type Pair = (Size, Size)
+
+// Marks the boats that lose their chain without one of these clubs' pairs. `joined` has every other
+// link. Halving the clubs lets them share the work, so that each pair is only joined log(n) times.
+fn leave_each_out(
+  clubs: [List<Pair>],
+  take joined: graph.UnionFind,
+  reference: Size,
+  edit found: List<Chain>,
+) {
+  if clubs.size <= 1 {
+    for boat, edit chain in found {
+      if chain is :several_clubs and joined.find(boat) != joined.find(reference) {
+        chain = :one_club
+      }
+    }
+
+    return
+  }
+
+  (first, second) = (clubs[..clubs.size / 2], clubs[clubs.size / 2..])
+  leave_each_out(first, with_pairs(copy joined, second), reference, edit found)
+  leave_each_out(second, with_pairs(joined, first), reference, edit found)
+}
+
+fn with_pairs(take joined: graph.UnionFind, clubs: [List<Pair>]) -> graph.UnionFind {
+  for pairs in clubs {
+    for (from, to) in pairs { _ = joined.union(from, to) }
+  }
+
+  joined
 }
 
 // Labels each boat with one boat of its island, which is all those that chains connect it to.
