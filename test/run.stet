@@ -3,14 +3,20 @@
 import exec
 import json { Json }
 import settings
+import time
 import unix
 import web
 
 data Login is Json { name: Text, password: Text }
 data Joined is Json { token: Text }
 data Boat is Json { code: Text, name: Text, starting_number: Int }
-data Boats is Json { boats: List<Boat> }
+data Club is Json { code: Text, name: Text }
+data Finish is Json { sail: Text, boat: Text, seconds: Int }
+data Race is Json { name: Text, started_at: Moment, results: List<Finish> }
+data Entry is Json { boat: Text, number: Int }
+data Published is Json { entries: List<Entry> }
 
+const boat_count = 2_000
 const admin = Login { name: "admin", password: "a long password" }
 
 // Starts the server, and waits until it says that it's ready.
@@ -31,18 +37,77 @@ fn start() -> exec.Child {
   server
 }
 
+// Every boat is registered at 1000, and sails to this.
+fn true_number(boat: Int) -> Int { 1000 + boat % 40 }
+
+// A race of up to 100 kinds, numbered from `first_kind`.
+fn race(name: Str, first_kind: Int, size: Size) -> Race {
+  results = List.filled_by(size, i => {
+    boat = first_kind + i % 100
+    Finish { sail: "{i}".pad_start(120, '0'), boat: "{boat}", seconds: 3 * true_number(boat) }
+  })
+
+  Race { name, started_at: Clock.now() - 1h, results }
+}
+
+// Registers all the boats that are allowed, and chains them together by the largest races.
+fn sail_season(api: web.Client) {
+  for boat in 0..boat_count {
+    _ = api.post("/boats", :json(json.encode(Boat {
+      code: "{boat}",
+      name: "Boat",
+      starting_number: 1000,
+    })))
+  }
+
+  for club in ["north", "south"] {
+    _ = api.post("/clubs", :json(json.encode(Club { code: club, name: club })))
+    for first_kind in 0..=boat_count - 100 by 50 {
+      for round in 0..5 {
+        _ = api.post(
+          "/clubs/{club}/races",
+          :json(json.encode(race("{first_kind} {round}", first_kind, 500))),
+        )
+      }
+    }
+  }
+}
+
+fn fill_race_quota(api: web.Client) {
+  for number in 1..=2_001 {
+    sent = Race { ..race("{number}", 0, 1), started_at: Moment.epoch() }
+    call = web.Request { method: "POST", body: :json(json.encode(sent)) }
+    expected: u16 = if number <= 2_000 { 201 } else { 409 }
+    if api.send("/clubs/north/races", call).status() != expected { panic("the quota is wrong") }
+  }
+}
+
 fn main() {
   url = settings.url("URL") else panic("URL isn't set")
   var api = web.Client { site: web.site(url) }, server = start()
   token = api.post_json<Joined>("/login", json.encode(admin)).token
   api.auth = web.bearer_from_secret(copy token, url)
-  boat = Boat { code: "solo", name: "Solo", starting_number: 1140 }
-  _ = api.post("/boats", :json(json.encode(boat)))
+  sail_season(api)
+  fill_race_quota(api)
 
-  // The boat is really on the disk.
+  year = time.date(Clock.now()).year + 1
+  _ = api.request("/drafts/{year}", web.Request {
+    method: "PUT",
+    body: :json(`{"reference":"0"}`),
+    timeout: 5m,
+  })
+
+  _ = api.post("/drafts/{year}/publish", :json(`{"revision":1}`))
+
+  // The list is really on the disk.
   _ = exec.stop(server, :kill, 0s)
   server = start()
-  if api.get_json<Boats>("/boats").boats != [boat] { panic("the boat is lost") }
+  entries = api.get_json<Published>("/lists/{year}").entries
+  if entries.size != boat_count { panic("boats are missing") }
+  for entry in entries {
+    boat = entry.boat.to_int() else panic("that boat wasn't registered")
+    if entry.number != min(true_number(boat), 1020) { panic("a number is wrong") }
+  }
 
   // On Windows, :term is a kill.
   stopped = exec.stop(server, :term, 10s)
