@@ -45,6 +45,13 @@ pub data Entry {
 pub fn Entry.number(self) -> Number { @override?.number else @drafted }
 
 pub fn Entry.rating(self, year: Year, limit: LimitPercent, takes_effect: Moment) -> Rating {
+  claim result.takes_effect == takes_effect
+  claim if @override is some(ruling) {
+    result.number == ruling.number and result.source == :overridden(year, ruling.reason)
+  } else {
+    result.number == @drafted and result.source == :drafted(year, limit)
+  }
+
   source: Source = if @override is some(ruling) {
     :overridden(year, ruling.reason)
   } else {

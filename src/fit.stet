@@ -39,6 +39,8 @@ fn leave_each_out(
   reference: Size,
   edit found: List<Chain>,
 ) {
+  claim terminates
+
   if clubs.size <= 1 {
     for boat, edit chain in found {
       if chain is :several_clubs and joined.find(boat) != joined.find(reference) {

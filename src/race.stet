@@ -31,6 +31,8 @@ pub Score is Json
 // Scores each starter by the number in the same position.
 pub fn score(starters: [Starter], numbers: [Number]) -> List<Score> {
   require numbers.size == starters.size
+  claim result.size == starters.size
+  claim every i in 0..result.size { result[i].number == numbers[i] }
 
   var most_laps: Laps = 1
   for starter in starters {

@@ -63,6 +63,12 @@ pub const database = saved_state.Database<State>.new()
 
 // Scores a race by the numbers that applied when it started.
 pub fn State.score(self, sailed: Race) -> List<Score> {
+  claim result.size == sailed.starters.size
+  claim every i in 0..result.size {
+    @boats.row(sailed.starters[i].boat) is some(boat)
+      and result[i].number == boat.history.at(sailed.started_at).number
+  }
+
   numbers: List<Number> = sailed.starters.map(starter => {
     @boats.read(starter.boat, boat => boat.history.at(sailed.started_at).number)
       else panic("a race's boats are registered, and no boat is removed")
