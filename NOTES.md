@@ -12,3 +12,18 @@
 4. No club can outvote the rest by sending in more races, and no straggler drags my boat's number along.
 5. What's published is the draft that the committee reviewed, and it's never rewritten.
 6. Only my club's secretaries and the committee can touch our results, and only the committee sets numbers.
+
+## Other rules
+- Years are calendar years in UTC. A draft is for this year or the next. Lists are published once each, in order, and a year may be skipped.
+- A list takes effect within its own year, by default on 1 January, or at once if that has passed. A correction takes effect at once by default. Neither can be backdated.
+- Of the numbers that have taken effect for a boat, the last to be published applies. So a correction replaces any number that's still to come for that boat, though both stay on the record.
+- A list can't take effect until every scheduled correction has. Its limit is measured from each boat's last published number, corrections included.
+- A list's entries stay as they were published, with its corrections beside them. `/handicaps` gives the two combined.
+- Until a boat has a published number, its races are scored by its starting number, and `/handicaps` leaves it out.
+- A draft is a snapshot: results sent or withdrawn later only count once it's made again, which keeps its overrides. It has to be made again before publishing if a boat was added or a number has changed.
+- A chain may pass through boats that have too little evidence themselves. Stragglers, boats that didn't finish and races of one kind make no chain.
+- A race is sent after it has started, in 1970 or later. A club can't have two with the same name and start. To mend one, withdraw it and send it again.
+- Times are whole seconds, scaled to the most laps that a finisher sailed. Boats that tie share the better place.
+- Boats and clubs can't be renamed or removed. A club's results stay when its secretary leaves.
+- Overrides and corrections are published with their author's id. Only the committee can see whose that is.
+- Quotas: 2,000 kinds, 2,000 clubs, 2,000 races for a club in a year, 500 boats of 100 kinds in a race, 1,000 laps, 366 days of elapsed time, and 2,000 corrections to a list.
