@@ -76,7 +76,7 @@ A draft from 100,000 ordinary races takes about a second. One from 10 million re
 ## What's proved
 - Whenever the number that applies to a boat changes, the new one is stored with a reason, or is within the limit that it was drafted under. The history refuses any other, and that's checked on every call.
 - Given a boat's evidence, the draft keeps its number in each "Kept" case above. Otherwise it moves it as near to the estimate as the limit allows. Gathering the evidence is only tested.
-- No route changes the number that applied to a boat at a past moment, and a race is scored by the numbers that applied at its start.
+- No route changes the number that applied to a boat at a moment that's past by the server's clock, and a race is scored by the numbers that applied at its start.
 - No route edits or removes a published list or correction.
 - The cap never leaves a club more than half of the votes, unless it has just one, and takes nothing from any club but the busiest. That's for one pair of kinds: a club that races more pairs has a say in more of them.
 - A corrected time is right to the nearest second.

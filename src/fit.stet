@@ -52,6 +52,8 @@ fn leave_each_out(
   }
 
   (first, second) = (clubs[..clubs.size / 2], clubs[clubs.size / 2..])
+
+  // allow(deep-input): each call halves the clubs
   leave_each_out(first, with_pairs(copy joined, second), reference, edit found)
   leave_each_out(second, with_pairs(joined, first), reference, edit found)
 }
