@@ -121,3 +121,161 @@ test "a noisy season with capsizes and a biased club gives the true numbers to w
       and (number - truth[boat].1).abs() * 1000 <= truth[boat].1 * 15
   }
 }
+
+// The rest draw fleets from many kinds, which go by their numbers. Kind 0 is the reference, and
+// kind 1, whose true number is 1100, is "my boat".
+const kind_count = 27
+type Kind = Int where 0 <= it < kind_count
+
+fn true_number(kind: Kind) -> Number { 1000 + 100 * kind }
+
+fn mixed_survey() -> Survey {
+  Survey(List.filled_by(kind_count, kind => ("{kind}", true_number(kind))))
+}
+
+// Adds a race in which each boat takes the given multiple of its true time.
+fn Survey.sail(edit self, club: Str, boats: [(Kind, F64)], times: Int = 1) {
+  starters = boats.map(((kind, slowness)) => {
+    seconds = (3.0 * F64(true_number(kind)) * slowness).round().to_int() else panic("it's finite")
+    Starter { sail: "1", boat: "{kind}", seconds }
+  })
+
+  for _ in 0..times {
+    @add(club, Race { name: "Race", started_at: Moment.epoch(), starters })
+  }
+}
+
+fn Survey.my_estimate(self) -> Int { @evidence("0")[1].estimate else panic("my boat has a chain") }
+
+fn on_form(kinds: [Kind]) -> List<(Kind, F64)> { kinds.map(kind => (kind, 1.0)) }
+
+type OtherKind = Int where 2 <= it < kind_count
+type Repeats = Int where 1 <= it <= 12
+type Percent = Int where 30 <= it <= 300
+
+// The same race, several times over, with every boat on form.
+data Series { others: List<OtherKind>, races: Repeats }
+
+fn Survey.sail_series(edit self, club: Str, series: Series, beside: [(Kind, F64)]) {
+  var boats = copy beside
+  for kind in series.others { boats.push((kind, 1.0)) }
+
+  @sail(club, boats, series.races)
+}
+
+test "whatever one club sends, it doesn't outvote two that agree" (
+  north: Series,
+  south: Series,
+  without_me: [Series; 3],
+  east: List<(List<(Kind, Percent)>, Repeats)>,
+  mine_at_east: Percent,
+) {
+  var survey = mixed_survey()
+  survey.sail_series("north", north, on_form([0, 1]))
+  survey.sail_series("south", south, on_form([0, 1]))
+  for i, club in ["north", "west", "lake"] { survey.sail_series(club, without_me[i], on_form([0])) }
+  for (boats, races) in east {
+    var fleet: List<(Kind, F64)> = boats.map(((kind, percent)) => (kind, F64(percent) / 100.0))
+    fleet.push((1, F64(mine_at_east) / 100.0))
+    survey.sail("east", fleet, races)
+  }
+
+  expect survey.my_estimate() == 1100
+}
+
+test "more kinds in its races give a club no more say against one other" (
+  north_races: Repeats,
+  east: Series,
+  are_raced_elsewhere: Bool,
+) {
+  var survey = mixed_survey()
+  survey.sail("north", on_form([0, 1]), north_races)
+  survey.sail_series("east", east, [(0, 1.0), (1, 1.08)])
+  if are_raced_elsewhere {
+    for club in ["west", "lake"] { survey.sail_series(club, east, on_form([0])) }
+  }
+
+  expect survey.my_estimate() == 1143  // Halfway, as when the two kinds race alone.
+}
+
+test "one straggler of any kind moves no estimate, and costs no other result" (
+  season: List<(Bool, Series)>,
+  open_race: List<OtherKind>,
+  straggler: Kind,
+  lateness: u8,
+) {
+  var survey = mixed_survey()
+  survey.sail("north", on_form([0, 1, straggler]))
+  for (is_north, series) in season {
+    survey.sail_series(if is_north { "north" } else { "south" }, series, on_form([1]))
+  }
+
+  before = survey.evidence("0")
+  late = (straggler, 1.11 + F64(lateness) / 100.0)
+  beside = on_form([0, 1]).filter(boat => boat.0 != straggler) + [late]
+  others = open_race.filter(kind => kind != straggler)
+  survey.sail_series(each("east", "south"), Series { others, races: 1 }, beside)
+  for kind, after in survey.evidence("0") {
+    expect after.stragglers == (if kind == straggler { 1 } else { 0 })
+    expect after.races >= before[kind].races
+    expect after.races == 0 or after.estimate == true_number(kind)
+  }
+}
+
+test "clubs that agree move my boat's estimate any distance" (
+  clubs: [Series; 3],
+  percent: Percent,
+) {
+  var survey = mixed_survey()
+  for club, series in clubs {
+    survey.sail_series("{club}", series, [(0, 1.0), (1, F64(percent) / 100.0)])
+  }
+
+  expect survey.my_estimate() == 11 * percent
+  expect survey.evidence("0").all(kind => kind.stragglers == 0)
+}
+
+// Ordinary scatter is 3%, and one boat in twenty capsizes.
+fn scattered(kinds: [Kind], edit rng: random.Rng) -> List<(Kind, F64)> {
+  kinds.map(
+    kind => (kind, if rng.chance(0.05) { 1.2 + rng.float() } else { 1.0 + 0.03 * rng.normal() })
+  )
+}
+
+fn first_kinds(count: Size) -> List<Kind> { List.filled_by(count, kind => kind) }
+
+test "one open race hardly moves a boat that has sixty races at three clubs" {
+  var survey = mixed_survey(), rng = random.new(each(0..20))
+  for race in 0..60 { survey.sail("{race % 3}", scattered([0, 1, 2], edit rng)) }
+
+  before = survey.my_estimate()
+  var open_race = scattered(first_kinds(kind_count), edit rng)
+  open_race[1] = (1, 1.08)
+  survey.sail("east", open_race)
+  expect (survey.my_estimate() - before).abs() <= 2
+}
+
+// The mean error of the estimates in 30 simulated seasons, in percent.
+fn mean_error(clubs: Int, races: Int, kinds: Size, fleet: Size) -> F64 {
+  var total = 0.0, rng = random.new(1)
+  for _ in 0..30 {
+    var survey = mixed_survey()
+    for race in 0..races {
+      survey.sail("{race % clubs}", scattered(rng.sample(first_kinds(kinds), fleet), edit rng))
+    }
+
+    for kind, evidence in survey.evidence("0")[..kinds] {
+      estimate = evidence.estimate else panic("every kind has a chain")
+      total += (F64(estimate) / F64(true_number(kind)) - 1.0).abs()
+    }
+  }
+
+  100.0 * total / F64(30 * (kinds - 1))
+}
+
+test "estimates are close to the truth in fleets of every size" {
+  expect mean_error(clubs: 5, races: 300, kinds: 10, fleet: 2) < 0.94
+  expect mean_error(clubs: 2, races: 80, kinds: 10, fleet: 4) < 0.82
+  expect mean_error(clubs: 6, races: 240, kinds: 20, fleet: 4) < 0.76
+  expect mean_error(clubs: 3, races: 60, kinds: 27, fleet: 20) < 0.68
+}
