@@ -1,5 +1,6 @@
 // Turns race results into evidence about each kind of boat.
 import json { Json }
+import ./ballot
 import ./fit { Chain }
 import ./links { Heat, Pace }
 import ./race { Race }
@@ -64,7 +65,7 @@ pub fn Survey.evidence(self, reference_code: Str) -> List<Evidence> {
     (kept, stragglers) = finishers.split_off_stragglers(rough)
     for pace in stragglers { found[pace.boat].stragglers += 1 }
 
-    heat = kept.heat(times => links.median(times))
+    heat = kept.heat(times => ballot.median(times))
     if heat.paces.size < 2 { continue }
     for pace in kept.paces { found[pace.boat].finishes += 1 }
     for pace in heat.paces { races_by_club[pace.boat].get_or_insert(heat.club, 0) += 1 }
@@ -77,7 +78,7 @@ pub fn Survey.evidence(self, reference_code: Str) -> List<Evidence> {
   for boat, edit evidence in found {
     sent = races_by_club[boat].values()
     evidence.races = sent.sum()
-    evidence.counted_races = links.counted_races(sent).sum()
+    evidence.counted_races = ballot.counted_races(sent).sum()
     evidence.clubs = sent.size
     evidence.chain = chains[boat]
     evidence.estimate = number_at_gap(@numbers[reference], gaps[boat])

@@ -1,0 +1,71 @@
+// How the clubs decide a gap, with each club's say capped. A gap is how much slower some boats were
+// than others, as a logarithm.
+import sorted
+
+// The gaps that each club saw, one for each of its races.
+pub type Ballot { by_club: Map<Size, List<F64>> = Map() }
+
+pub fn Ballot.new() -> Ballot { Ballot {} }
+
+pub fn Ballot.add(edit self, club: Size, gap: F64) { @by_club.get_or_insert(club, []).push(gap) }
+
+// One club's worth of votes is dropped from each end, so that no club can take the gap outside
+// what the others saw. Two clubs have no middle, and meet halfway.
+pub fn Ballot.gap(self) -> F64 {
+  votes = @votes()
+  if @by_club.size < 3 { return median(votes) }
+  dropped = @counts().max() else panic("there are three clubs")
+  steady_mean(votes.sorted_by(vote => vote)[dropped..votes.size - dropped])
+}
+
+fn Ballot.counts(self) -> List<Size> { counted_races(@by_club.map((_, gaps) => gaps.size)) }
+
+// Each club votes for its usual gap, once for each of its races that count.
+fn Ballot.votes(self) -> List<F64> {
+  usual = @by_club.map((_, gaps) => steady_mean(gaps))
+  var votes = List<F64>()
+  for club, count in @counts() { votes.grow_by(count, usual[club]) }
+
+  votes
+}
+
+// Given how many races each club sent in, returns how many of each count. The busiest club counts
+// for no more than the next busiest, and a club that's alone counts for one race.
+pub fn counted_races(sent: [Size]) -> List<Size> {
+  claim result.size == sent.size
+  claim every i in 0..sent.size { min(sent[i], 1) <= result[i] <= sent[i] }
+
+  // A club loses nothing unless it sent more than every other.
+  claim every i in 0..sent.size {
+    every j in 0..sent.size {
+      if i != j { result[i] >= min(sent[i], sent[j]) }
+    }
+  }
+
+  // No club outvotes the rest.
+  claim every i in 0..sent.size { result[i] <= 1 or 2 * result[i] <= result.sum() }
+
+  var counted = copy sent
+  busiest = sent.find_max_by(count => count) else return counted
+  counted[busiest] = 0
+  next_busiest = counted.max() else panic("there's at least one club")
+  counted[busiest] = min(sent[busiest], max(next_busiest, 1))
+  counted
+}
+
+pub fn median(values: [F64]) -> F64 {
+  (sorted.quantiles(values, [0.5]) else panic("a median needs some numbers"))[0]
+}
+
+// The mean, once any wild values are pulled in. Like a median, it's exact if most of the values
+// agree, but it varies less under ordinary scatter.
+pub fn steady_mean(values: [F64]) -> F64 {
+  (middle, reach) = ordinary_spread(values)
+  middle + values.sum(value => (value - middle).clamp(-reach, reach)) / F64(values.size)
+}
+
+// Returns the median, and how far from it a value can be without being wild.
+fn ordinary_spread(values: [F64]) -> (F64, F64) {
+  middle = median(values)
+  (middle, 4.0 * median(values.map(value => (value - middle).abs())))
+}
