@@ -69,3 +69,6 @@ fn ordinary_spread(values: [F64]) -> (F64, F64) {
   middle = median(values)
   (middle, 4.0 * median(values.map(value => (value - middle).abs())))
 }
+
+// The middle time, or the faster of the middle two, so that one straggler of two can't sway it.
+pub fn faster_middle(times: [F64]) -> F64 { times.sorted_by(time => time)[(times.size - 1) / 2] }

@@ -1,7 +1,8 @@
 // Places every boat against the reference, through the chains of links between them.
 import graph
 import json { Json }
-import ./links { Link }
+import ./ballot { Ballot }
+import ./links { Heat, Link, Pace, Support, appearances, tally }
 
 // How a boat's races connect it to the reference.
 pub type Chain =
@@ -66,72 +67,115 @@ fn with_pairs(take joined: graph.UnionFind, clubs: [List<Pair>]) -> graph.UnionF
   joined
 }
 
-// Labels each boat with one boat of its island, which is all those that chains connect it to.
-fn islands(links: [Link], boat_count: Size) -> List<Size> {
+fn connected(links: [Link], boat_count: Size, reference: Size) -> List<Bool> {
   var groups = graph.UnionFind.new()
   for link in links { _ = groups.union(link.from, link.to) }
 
-  List.filled_by(boat_count, boat => groups.find(boat))
+  List.filled_by(boat_count, boat => groups.find(boat) == groups.find(reference))
 }
 
-fn connected(links: [Link], boat_count: Size, reference: Size) -> List<Bool> {
-  labels = islands(links, boat_count)
-  labels.map(label => label == labels[reference])
+// A rough fit has stragglers in its heats. A fine one doesn't, so it can be more precise.
+pub type Pass = rough | fine
+
+// How many kinds on each side of a comparison are timed in one race. More add little but work.
+const timed_kinds = 10
+
+// Returns the logarithm of a handicap for each boat, starting from the `present` ones. Only boats
+// that a chain connects are on one scale.
+//
+// Boats are joined into ever larger groups, the best raced links first. However many kinds it has,
+// a race gives just one gap between two groups, and a club's races go to one ballot.
+pub fn log_handicaps(
+  pass: Pass,
+  take heats: List<Heat>,
+  links: [Link],
+  present: [F64],
+) -> List<F64> {
+  var fit = Fit(pass, heats, present), joiners = List<List<Size>>()
+  var groups = List.filled_by(present.size, boat => List<Size>.filled(1, boat))
+  var group_of: List<Size> = List.filled_by(present.size, boat => boat)
+  for link in links.sorted_by(one => one.support.rank()) {
+    var larger = group_of[link.from], smaller = group_of[link.to]
+    if larger == smaller { continue }
+    if groups[larger].size < groups[smaller].size { swap(edit larger, edit smaller) }
+    joiner = replace(edit groups[smaller], [])
+    fit.align(joiner, rival => group_of[rival] == larger)
+
+    if groups[larger].size == joiner.size { joiners.push(groups[larger]) }
+    for boat in joiner { group_of[boat] = larger }
+    groups[larger].extend(joiner)
+    joiners.push(joiner)
+  }
+
+  // An early joiner had few rivals, so each is placed again, against all the other boats.
+  for joiner in joiners {
+    var is_rival = List.filled(present.size, true)
+    for boat in joiner { is_rival[boat] = false }
+    fit.align(joiner, rival => is_rival[rival])
+  }
+
+  fit.handicaps
 }
 
-// Returns how much slower each boat is than the reference, as a logarithm, or none if no chain
-// connects them.
-pub fn gaps_to_reference(links: [Link], boat_count: Size, reference: Size) -> List<F64?> {
-  (fitted, is_connected) =
-    (log_handicaps(links, boat_count), connected(links, boat_count, reference))
-  List.filled_by(boat_count, boat => {
-    if is_connected[boat] { some(fitted[boat] - fitted[reference]) } else { none }
-  })
+type Fit {
+  pass: Pass,
+  heats: List<Heat>,  // Each has its best raced kinds first.
+  heats_of: List<List<Size>>,
+  supports: List<Support>,
+  handicaps: List<F64>,
 }
 
-// The weighted least-squares fit to the links. Only boats that a chain connects are on one scale.
-pub fn log_handicaps(links: [Link], boat_count: Size) -> List<F64> {
-  // A boat's equation says that it's at the weighted mean of where its links put it.
-  var matrix = List.filled(boat_count, List.filled(boat_count, 0.0))
-  var totals = List.filled(boat_count, 0.0)
-  for link in links {
-    weight = F64(link.weight)
-    for (boat, rival, gap) in [(link.to, link.from, link.gap), (link.from, link.to, -link.gap)] {
-      matrix[boat][boat] += weight
-      matrix[boat][rival] -= weight
-      totals[boat] += weight * gap
-    }
+fn Fit.new(pass: Pass, take heats: List<Heat>, present: [F64]) -> Fit {
+  heats_of = appearances(heats, present.size)
+  supports = heats_of.map(own => Support(tally(own.map(at => heats[at].club)).values()))
+  for edit heat in heats {
+    heat.paces.sort_by(pace => (supports[pace.boat].rank(), pace.boat))
   }
 
-  // Pinning one boat of each island to 0 leaves exactly one solution.
-  for boat, label in islands(links, boat_count) {
-    if boat == label {
-      matrix[boat] = List.filled_by(boat_count, other => if other == boat { 1.0 } else { 0.0 })
-      totals[boat] = 0.0
-    }
-  }
-
-  solve(matrix, totals)
+  Fit { pass, heats, heats_of, supports, handicaps: present }
 }
 
-// Gaussian elimination. The matrix is diagonally dominant, so it needs no pivoting.
-fn solve(take matrix: List<List<F64>>, take values: List<F64>) -> List<F64> {
-  size = values.size
-  for pivot in 0..size {
-    pivot_row = copy matrix[pivot]
-    for below in pivot + 1..size {
-      edit row = matrix[below]
-      factor = row[pivot] / pivot_row[pivot]
-      if factor == 0.0 { continue }
-      for column in pivot..size { row[column] -= factor * pivot_row[column] }
-      values[below] -= factor * values[pivot]
-    }
+// Moves a group's handicaps together, to where the clubs put it against its rivals.
+fn Fit.align(edit self, group: [Size], is_rival: fn(Size) -> Bool) {
+  gap = @compare(group, is_rival).gap()
+  for boat in group { @handicaps[boat] += gap }
+}
+
+// Finds how much slower a group was than its rivals on corrected time, in each race that had both.
+fn Fit.compare(self, group: [Size], is_rival: fn(Size) -> Bool) -> Ballot {
+  var is_member = List.filled(@handicaps.size, false), sailed = Set<Size>(), cast = Ballot()
+  for boat in group {
+    is_member[boat] = true
+    sailed.extend(@heats_of[boat])
   }
 
-  for pivot in reverse 0..size {
-    for column in pivot + 1..size { values[pivot] -= matrix[pivot][column] * values[column] }
-    values[pivot] /= matrix[pivot][pivot]
+  for position in sailed {
+    heat = @heats[position]
+    theirs = @corrected_time(heat, is_rival) else continue
+    ours = @corrected_time(heat, boat => is_member[boat]) else panic("the group sailed in it")
+    cast.add(heat.club, ours - theirs)
   }
 
-  values
+  cast
+}
+
+// One time for one side of a comparison, or none if that side wasn't in the race.
+fn Fit.corrected_time(self, heat: Heat, is_on_side: fn(Size) -> Bool) -> F64? {
+  var times = List<F64>(), most_clubs = 0
+  for pace in heat.paces {
+    if not is_on_side(pace.boat) { continue }
+
+    // One club can sway a kind that few clubs race, so that's a last resort for judging others by.
+    // A rough fit can't be so choosy, or a straggler might be all that's left.
+    clubs = @supports[pace.boat].clubs
+    if times.size == timed_kinds or (@pass is :fine and clubs < most_clubs) { break }
+    most_clubs = clubs
+    times.push(pace.log_time - @handicaps[pace.boat])
+  }
+
+  if times.size <= 1 { return times.first() }
+  match @pass {
+    :rough => ballot.faster_middle(times)
+    :fine => ballot.steady_mean(times)
+  }
 }

@@ -1,10 +1,7 @@
-fn link(from: Size, to: Size, gap: F64 = 0.0, only_club: Size? = none) -> Link {
-  Link { from, to, gap, weight: 1, only_club }
-}
+import ./links { between_boats }
 
-test "gaps add up along a chain, and an island has none" {
-  gaps = gaps_to_reference([link(0, 1, 0.5), link(1, 2, 0.25), link(3, 4, 1.0)], 5, 2)
-  expect gaps == [some(-0.75), some(-0.25), some(0.0), none, none]
+fn link(from: Size, to: Size, only_club: Size? = none) -> Link {
+  Link { from, to, support: Support([1]), only_club }
 }
 
 test "well-raced boats still rest on one club if only it ties them to the reference" {
@@ -15,18 +12,10 @@ test "well-raced boats still rest on one club if only it ties them to the refere
 }
 
 type Few = Int where 0 <= it < 6
-data Drawn { from: Few, to: Few, gap: i8, weight: u8, only_club: Few? }
+data Drawn { from: Few, to: Few, only_club: Few? }
 
 fn links_of(drawn: [Drawn]) -> List<Link> {
-  drawn.filter(one => one.from != one.to).map(one => {
-    Link {
-      from: one.from,
-      to: one.to,
-      gap: F64(one.gap),
-      weight: Int(one.weight) + 1,
-      only_club: one.only_club,
-    }
-  })
+  drawn.filter(one => one.from != one.to).map(one => link(one.from, one.to, one.only_club))
 }
 
 // The boats that boat 0 reaches without one club's links, found the slow way.
@@ -53,26 +42,38 @@ test "chains match a plain search" (drawn: List<Drawn>) {
   }
 }
 
-test "no nudge to a boat fits the links better" (drawn: List<Drawn>) {
-  all = links_of(drawn)
-  gaps = gaps_to_reference(all, 6, 0)
-  expect gaps[0] == 0.0
-  for boat, gap in gaps {
-    expect (gap is not none) == reached_without(all, -1).has(boat)
-    for step in [-0.01, 0.01] {
-      var nudged = copy gaps
-      nudged[boat] = gap.map(value => value + step)
-      expect misfit(all, gaps) <= misfit(all, nudged)
-    }
+// A race in which `to` was slower than `from` by `gap`.
+fn duel(club: Size, from: Size, to: Size, gap: F64) -> Heat {
+  Heat { club, paces: [Pace { boat: from, log_time: 8.0 }, Pace { boat: to, log_time: 8.0 + gap }] }
+}
+
+// How much slower each boat is than boat 0.
+fn fitted_gaps(pass: Pass, heats: [Heat]) -> List<F64> {
+  fitted = log_handicaps(pass, heats, between_boats(heats, 6), [0.0; 6])
+  fitted.map(handicap => handicap - fitted[0])
+}
+
+test "gaps that agree add up along any chains" (drawn: List<(Few, Few, Few)>, truth: [i8; 6]) {
+  heats = drawn
+    .filter(((_, from, to)) => from != to)
+    .map(((club, from, to)) => { duel(club, from, to, F64(truth[to]) - F64(truth[from])) })
+
+  gaps = fitted_gaps(each(Pass.all), heats)
+  for boat in reached_without(between_boats(heats, 6), -1) {
+    expect gaps[boat] == F64(truth[boat]) - F64(truth[0])
   }
 }
 
-fn misfit(all: [Link], gaps: [F64?]) -> F64 {
-  var total = 0.0
-  for one in all {
-    (some(from), some(to)) = (gaps[one.from], gaps[one.to]) else continue
-    total += F64(one.weight) * (to - from - one.gap).powi(2)
+test "two clubs outvote a third on the gap between two groups, whichever boats they raced" {
+  var heats = List<Heat>()
+  for club in 0..3 {
+    for boat in [0, 1, 3, 4] { heats.grow_by(9, duel(club, boat, boat + 1, 0.25)) }
   }
 
-  total
+  odd_club = each(0..3)
+  for club in 0..3 {
+    heats.push(duel(club, club, club + 3, if club == odd_club { 5.0 } else { 1.0 }))
+  }
+
+  expect fitted_gaps(each(Pass.all), heats) == [0.0, 0.25, 0.5, 1.0, 1.25, 1.5]
 }

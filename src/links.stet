@@ -1,4 +1,4 @@
-// How each pair of kinds compared when they raced together, with each club's say capped.
+// Which kinds have raced together, and how much.
 //
 // Boats and clubs are numbered here. Times are logarithms, so a ratio of times is a difference.
 import ./ballot
@@ -9,52 +9,70 @@ pub data Pace { boat: Size, log_time: F64 }
 // A race, reduced to one pace for each kind in it.
 pub data Heat { club: Size, paces: List<Pace> }
 
+// How well raced a kind or a pair of kinds is.
+pub data Support {
+  clubs: Size,  // Up to three, which is enough to outvote any one of them.
+  counted_races: Int,
+  races: Int,
+}
+
+// Takes how many races each club sent in.
+pub fn Support.new(sent: [Size]) -> Support {
+  Support {
+    clubs: min(sent.size, 3),
+    counted_races: ballot.counted_races(sent).sum(),
+    races: sent.sum(),
+  }
+}
+
+// A key that sorts the best raced first.
+pub fn Support.rank(self) -> (Int, Int, Int) { (-@clubs, -@counted_races, -@races) }
+
 pub data Link {
   from: Size,
   to: Size,
-  gap: F64,          // How much slower `to` is than `from`.
-  weight: Int,       // The number of races that count.
+  support: Support,
   only_club: Size?,  // Set if the two have met at just one club.
 }
 
-// One race's view of a pair.
-data Meeting { club: Size, gap: F64 }
+// Returns the positions of the heats that each boat was in.
+pub fn appearances(heats: [Heat], boat_count: Size) -> List<List<Size>> {
+  var found = List.filled(boat_count, List<Size>())
+  for position, heat in heats {
+    for pace in heat.paces { found[pace.boat].push(position) }
+  }
+
+  found
+}
 
 // Returns a link for each pair of kinds that have met.
 pub fn between_boats(heats: [Heat], boat_count: Size) -> List<Link> {
-  var appearances = List.filled(boat_count, List<(Size, F64)>())
-  for position, heat in heats {
-    for pace in heat.paces { appearances[pace.boat].push((position, pace.log_time)) }
-  }
-
   // A large race has thousands of pairs, so only one boat's meetings are held at a time.
   var links = List<Link>()
-  for from, own_heats in appearances {
-    var meetings = List.filled(boat_count, List<Meeting>())
-    for (position, own_time) in own_heats {
+  for from, own_heats in appearances(heats, boat_count) {
+    var meetings = List.filled(boat_count, List<Size>())
+    for position in own_heats {
       heat = heats[position]
       for rival in heat.paces {
-        if rival.boat > from {
-          meetings[rival.boat].push(Meeting { club: heat.club, gap: rival.log_time - own_time })
-        }
+        if rival.boat > from { meetings[rival.boat].push(heat.club) }
       }
     }
 
-    for to, met in meetings {
-      if not met.is_empty() { links.push(link(from, to, met)) }
+    for to, clubs in meetings {
+      if clubs.is_empty() { continue }
+      support = Support(tally(clubs).values())
+      only_club: Size? = if support.clubs == 1 { clubs[0] } else { none }
+      links.push(Link { from, to, support, only_club })
     }
   }
 
   links
 }
 
-fn link(from: Size, to: Size, meetings: [Meeting]) -> Link {
-  var cast = ballot.Ballot(), sent = Map<Size, Size>()
-  for meeting in meetings {
-    cast.add(meeting.club, meeting.gap)
-    sent.get_or_insert(meeting.club, 0) += 1
-  }
+// Given each race's club, returns how many races each club has.
+pub fn tally(clubs: [Size]) -> Map<Size, Size> {
+  var sent = Map<Size, Size>()
+  for club in clubs { sent.get_or_insert(club, 0) += 1 }
 
-  only_club: Size? = if sent.size == 1 { meetings[0].club } else { none }
-  Link { from, to, gap: cast.gap(), weight: ballot.counted_races(sent.values()).sum(), only_club }
+  sent
 }

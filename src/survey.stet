@@ -74,14 +74,16 @@ pub fn Survey.evidence(self, reference_code: Str) -> List<Evidence> {
 
   pairs = links.between_boats(heats, boat_count)
   chains = fit.chains(pairs, boat_count, reference)
-  gaps = fit.gaps_to_reference(pairs, boat_count, reference)
+  fitted = fit.log_handicaps(:fine, heats, pairs, @log_numbers())
   for boat, edit evidence in found {
     sent = races_by_club[boat].values()
     evidence.races = sent.sum()
     evidence.counted_races = ballot.counted_races(sent).sum()
     evidence.clubs = sent.size
     evidence.chain = chains[boat]
-    evidence.estimate = number_at_gap(@numbers[reference], gaps[boat])
+    if evidence.chain is not :missing {
+      evidence.estimate = number_at_gap(@numbers[reference], fitted[boat] - fitted[reference])
+    }
   }
 
   found
@@ -91,13 +93,16 @@ pub fn Survey.evidence(self, reference_code: Str) -> List<Evidence> {
 // fit to all the results. By the published numbers, a kind whose number is far too low would always
 // straggle, and so would never be put right.
 fn Survey.rough_handicaps(self) -> List<F64> {
-  heats = @races.map(finishers => finishers.heat(times => faster_middle(times)))
-  fit.log_handicaps(links.between_boats(heats, @numbers.size), @numbers.size)
+  heats = @races.map(finishers => finishers.heat(times => ballot.faster_middle(times)))
+  pairs = links.between_boats(heats, @numbers.size)
+  fit.log_handicaps(:rough, heats, pairs, @log_numbers())
 }
+
+fn Survey.log_numbers(self) -> List<F64> { @numbers.map(number => F64(number).ln()) }
 
 fn Finishers.split_off_stragglers(self, log_handicaps: [F64]) -> (Finishers, List<Pace>) {
   corrected = @paces.map(pace => pace.log_time - log_handicaps[pace.boat])
-  cutoff = faster_middle(corrected) + straggler_ratio.ln()
+  cutoff = ballot.faster_middle(corrected) + straggler_ratio.ln()
   var kept = List<Pace>(), stragglers = List<Pace>()
   for position, pace in @paces {
     if corrected[position] <= cutoff { kept.push(pace) } else { stragglers.push(pace) }
@@ -113,9 +118,6 @@ fn Finishers.heat(self, typical: fn([F64]) -> F64) -> Heat {
   Heat { club: @club, paces: by_boat.map((boat, times) => Pace { boat, log_time: typical(times) }) }
 }
 
-// The middle time, or the faster of the middle two, so that one straggler of two can't sway it.
-fn faster_middle(times: [F64]) -> F64 { times.sorted_by(time => time)[(times.size - 1) / 2] }
-
-fn number_at_gap(reference: Number, gap: F64?) -> Number? {
-  Number.of(try (F64(reference) * (try gap).exp()).round().to_int())
+fn number_at_gap(reference: Number, gap: F64) -> Number? {
+  Number.of(try (F64(reference) * gap.exp()).round().to_int())
 }
