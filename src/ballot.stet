@@ -1,6 +1,9 @@
 // How the clubs decide a gap, with each club's say capped. A gap is how much slower some boats were
 // than others, as a logarithm.
-import sorted
+import sorted/numbers
+
+// A straggler's corrected time is more than this many times that of the race's middle finisher.
+pub const straggler_ratio = 1.1
 
 // The gaps that each club saw, one for each of its races.
 pub type Ballot { by_club: Map<Size, List<F64>> = Map() }
@@ -16,6 +19,27 @@ pub fn Ballot.gap(self) -> F64 {
   if @by_club.size < 3 { return median(votes) }
   dropped = @counts().max() else panic("there are three clubs")
   steady_mean(votes.sorted_by(vote => vote)[dropped..votes.size - dropped])
+}
+
+// The gap to judge stragglers by, while they're still in the races. Three clubs outvote one. With
+// fewer, a club's lone straggler would take the gap halfway, and make the good races look wrong.
+pub fn Ballot.rough_gap(self) -> F64 {
+  if @by_club.size >= 3 { return @gap() }
+  var offered = List<F64>()
+  for _, gaps in @by_club {
+    (lower, upper) = middle_two(gaps)
+    offered.push(lower)
+    if gaps.size > 1 { offered.push(upper) }
+  }
+
+  // Two races can't say which had the straggler, and halfway between two distant gaps would make
+  // stragglers of both. Then the handicaps as they stand decide.
+  (low, high) = middle_two(offered)
+  if offered.size == 2 or high - low > 2.0 * straggler_ratio.ln() {
+    return if high.abs() < low.abs() { high } else { low }
+  }
+
+  (low + high) / 2.0
 }
 
 fn Ballot.counts(self) -> List<Size> { counted_races(@by_club.map((_, gaps) => gaps.size)) }
@@ -54,7 +78,8 @@ pub fn counted_races(sent: [Size]) -> List<Size> {
 }
 
 pub fn median(values: [F64]) -> F64 {
-  (sorted.quantiles(values, [0.5]) else panic("a median needs some numbers"))[0]
+  (low, high) = middle_two(values)
+  (low + high) / 2.0
 }
 
 // The mean, once any wild values are pulled in. Like a median, it's exact if most of the values
@@ -71,4 +96,11 @@ fn ordinary_spread(values: [F64]) -> (F64, F64) {
 }
 
 // The middle time, or the faster of the middle two, so that one straggler of two can't sway it.
-pub fn faster_middle(times: [F64]) -> F64 { times.sorted_by(time => time)[(times.size - 1) / 2] }
+pub fn faster_middle(times: [F64]) -> F64 { middle_two(times).0 }
+
+// Of an odd number of values, these are the same one.
+fn middle_two(values: [F64]) -> (F64, F64) {
+  var rising = copy values
+  numbers.sort_floats(edit rising)
+  (rising[(rising.size - 1) / 2], rising[rising.size / 2])
+}

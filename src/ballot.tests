@@ -39,3 +39,15 @@ test "clubs that agree and have most of the counted races decide the gap" (clubs
 
   if lead > 0 { expect ballot_of(races).gap() == 7.0 }
 }
+
+test "a straggler doesn't sway the rough gap between two clubs" {
+  straggler = each(-0.5, 0.125, 0.5)
+  expect ballot_of([[0.25, 0.25], [straggler]]).rough_gap() == 0.25
+  expect ballot_of([[0.25], [0.25, straggler]]).rough_gap() == 0.25
+  expect ballot_of([[0.0], [straggler]]).rough_gap() == 0.0
+}
+
+test "two clubs that keep disagreeing meet halfway, unless that would throw out both" {
+  expect ballot_of([List.filled(400, 0.5), [0.625, 0.625]]).rough_gap() == 0.5625
+  expect ballot_of([List.filled(400, 0.5), [0.25, 0.25]]).rough_gap() == 0.25
+}

@@ -137,7 +137,12 @@ fn Fit.new(pass: Pass, take heats: List<Heat>, present: [F64]) -> Fit {
 
 // Moves a group's handicaps together, to where the clubs put it against its rivals.
 fn Fit.align(edit self, group: [Size], is_rival: fn(Size) -> Bool) {
-  gap = @compare(group, is_rival).gap()
+  cast = @compare(group, is_rival)
+  gap = match @pass {
+    :rough => cast.rough_gap()
+    :fine => cast.gap()
+  }
+
   for boat in group { @handicaps[boat] += gap }
 }
 

@@ -6,9 +6,6 @@ import ./links { Heat, Pace }
 import ./race { Race }
 import ./terms { Number }
 
-// A straggler's corrected time is more than this many times that of the race's middle finisher.
-const straggler_ratio = 1.1
-
 pub data Evidence {
   races: Int = 0,          // Races in which it was compared with another kind.
   counted_races: Int = 0,  // The same, once the busiest club is capped.
@@ -102,7 +99,7 @@ fn Survey.log_numbers(self) -> List<F64> { @numbers.map(number => F64(number).ln
 
 fn Finishers.split_off_stragglers(self, log_handicaps: [F64]) -> (Finishers, List<Pace>) {
   corrected = @paces.map(pace => pace.log_time - log_handicaps[pace.boat])
-  cutoff = ballot.faster_middle(corrected) + straggler_ratio.ln()
+  cutoff = ballot.faster_middle(corrected) + ballot.straggler_ratio.ln()
   var kept = List<Pace>(), stragglers = List<Pace>()
   for position, pace in @paces {
     if corrected[position] <= cutoff { kept.push(pace) } else { stragglers.push(pace) }

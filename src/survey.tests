@@ -54,6 +54,18 @@ test "a straggler that's the only one of its kind is left out too" {
     is Evidence { clubs: 2, stragglers: 1, estimate: some(1100), .. }
 }
 
+test "a straggler doesn't cost the only other club its races" {
+  var survey = new_survey()
+  for _ in 0..each(1, 10) {
+    survey.add("north", race_of([("laser", 3000), ("solo", 3300)]))
+  }
+
+  survey.add("east", race_of([("laser", each(3330, 6000)), ("solo", 3300)]))
+  found = survey.evidence("laser")
+  expect found[0].stragglers == 1
+  expect found[1] is Evidence { clubs: 1, stragglers: 0, estimate: some(1100), .. }
+}
+
 test "a kind whose number is far too low isn't taken for stragglers" {
   var survey = new_survey()
   survey.add_season([("laser", 3000), ("solo", 4500)])
@@ -63,7 +75,8 @@ test "a kind whose number is far too low isn't taken for stragglers" {
 test "nor is one that has no chain to the reference" {
   var survey = new_survey()
   survey.add_season([("solo", 3000), ("topper", 4000)])
-  expect survey.evidence("laser")[2] is Evidence { races: 10, stragglers: 0, chain: :missing, .. }
+  expect survey.evidence("laser")[2]
+    is Evidence { races: 10, stragglers: 0, chain: :missing, estimate: none, .. }
 }
 
 test "a flood of races from one club doesn't outvote two others" {
