@@ -42,6 +42,24 @@ pub fn Ballot.rough_gap(self) -> F64 {
   (low + high) / 2.0
 }
 
+// The gap nearest to 0 that's between the lowest vote and the highest, and isn't wild.
+pub fn Ballot.smallest_gap(self) -> F64 {
+  votes = @votes().sorted_by(vote => vote)
+  (middle, reach) = ordinary_spread(votes)
+  0.0.clamp(max(votes[0], middle - reach), min(votes[votes.size - 1], middle + reach))
+}
+
+// Whether this has several clubs, and most of a boat's counted races, given all each club sent.
+pub fn Ballot.has_most_of(self, sent: Map<Size, Size>) -> Bool {
+  counted = counted_races(sent.values())
+  var here = 0
+  for i, club in sent.keys() {
+    if @by_club.get(club) is some(gaps) { here += min(gaps.size, counted[i]) }
+  }
+
+  @by_club.size > 1 and 2 * here > counted.sum()
+}
+
 fn Ballot.counts(self) -> List<Size> { counted_races(@by_club.map((_, gaps) => gaps.size)) }
 
 // Each club votes for its usual gap, once for each of its races that count.

@@ -90,6 +90,7 @@ pub fn log_handicaps(
   take heats: List<Heat>,
   links: [Link],
   present: [F64],
+  reference: Size,
 ) -> List<F64> {
   var fit = Fit(pass, heats, present), joiners = List<List<Size>>()
   var groups = List.filled_by(present.size, boat => List<Size>.filled(1, boat))
@@ -112,6 +113,10 @@ pub fn log_handicaps(
     var is_rival = List.filled(present.size, true)
     for boat in joiner { is_rival[boat] = false }
     fit.align(joiner, rival => is_rival[rival])
+  }
+
+  for boat in 0..present.size {
+    if boat != reference { fit.hold_to(reference, boat) }
   }
 
   fit.handicaps
@@ -144,6 +149,15 @@ fn Fit.align(edit self, group: [Size], is_rival: fn(Size) -> Bool) {
   }
 
   for boat in group { @handicaps[boat] += gap }
+}
+
+// A club can still reach a boat by swaying its rivals. So a boat that mostly races the reference
+// itself is held to what the clubs saw of those two, which no third kind can alter.
+fn Fit.hold_to(edit self, reference: Size, boat: Size) {
+  direct = @compare([boat], rival => rival == reference)
+  if direct.has_most_of(tally(@heats_of[boat].map(at => @heats[at].club))) {
+    @handicaps[boat] += direct.smallest_gap()
+  }
 }
 
 // Finds how much slower a group was than its rivals on corrected time, in each race that had both.

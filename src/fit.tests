@@ -49,7 +49,7 @@ fn duel(club: Size, from: Size, to: Size, gap: F64) -> Heat {
 
 // How much slower each boat is than boat 0.
 fn fitted_gaps(pass: Pass, heats: [Heat]) -> List<F64> {
-  fitted = log_handicaps(pass, heats, between_boats(heats, 6), [0.0; 6])
+  fitted = log_handicaps(pass, heats, between_boats(heats, 6), [0.0; 6], 0)
   fitted.map(handicap => handicap - fitted[0])
 }
 

@@ -57,7 +57,7 @@ pub fn Survey.evidence(self, reference_code: Str) -> List<Evidence> {
   (boat_count, reference) = (@numbers.size, @position(reference_code))
   var found = List.filled(boat_count, Evidence { estimate: none }), heats = List<Heat>()
   var races_by_club = List.filled(boat_count, Map<Size, Size>())
-  rough = @rough_handicaps()
+  rough = @rough_handicaps(reference)
   for finishers in @races {
     (kept, stragglers) = finishers.split_off_stragglers(rough)
     for pace in stragglers { found[pace.boat].stragglers += 1 }
@@ -71,7 +71,7 @@ pub fn Survey.evidence(self, reference_code: Str) -> List<Evidence> {
 
   pairs = links.between_boats(heats, boat_count)
   chains = fit.chains(pairs, boat_count, reference)
-  fitted = fit.log_handicaps(:fine, heats, pairs, @log_numbers())
+  fitted = fit.log_handicaps(:fine, heats, pairs, @log_numbers(), reference)
   for boat, edit evidence in found {
     sent = races_by_club[boat].values()
     evidence.races = sent.sum()
@@ -89,10 +89,10 @@ pub fn Survey.evidence(self, reference_code: Str) -> List<Evidence> {
 // Returns the logarithm of a handicap for each boat, to judge stragglers by. It comes from a first
 // fit to all the results. By the published numbers, a kind whose number is far too low would always
 // straggle, and so would never be put right.
-fn Survey.rough_handicaps(self) -> List<F64> {
+fn Survey.rough_handicaps(self, reference: Size) -> List<F64> {
   heats = @races.map(finishers => finishers.heat(times => ballot.faster_middle(times)))
   pairs = links.between_boats(heats, @numbers.size)
-  fit.log_handicaps(:rough, heats, pairs, @log_numbers())
+  fit.log_handicaps(:rough, heats, pairs, @log_numbers(), reference)
 }
 
 fn Survey.log_numbers(self) -> List<F64> { @numbers.map(number => F64(number).ln()) }

@@ -90,6 +90,26 @@ test "a flood of races from one club doesn't outvote two others" {
     is Evidence { races: 510, counted_races: 15, estimate: some(1100), .. }
 }
 
+test "one club doesn't reach a boat through the kinds that it shares with each other club" {
+  var survey = new_survey()
+  for _ in 0..5 {
+    survey.add("north", race_of([("laser", 3000), ("solo", 3300), ("topper", 3900)]))
+    survey.add("south", race_of([("laser", 3000), ("solo", 3300), ("moth", 1800)]))
+    survey.add("east", race_of([("solo", 3570), ("topper", 3900), ("moth", 1800)]))
+  }
+
+  expect survey.evidence("laser")[1].estimate == 1100
+}
+
+test "a few races with the reference don't overrule many with another kind" {
+  var survey = new_survey()
+  survey.add_season([("laser", 3000), ("topper", 3900)])
+  survey.add_season([("solo", 3300), ("topper", 3900)])
+  for club in ["east", "west"] { survey.add(club, race_of([("laser", 3000), ("solo", 3450)])) }
+
+  expect survey.evidence("laser")[1].estimate == 1100
+}
+
 test "times are compared by the lap, and a boat that didn't finish makes no chain" {
   var survey = new_survey(), sailed = race_of([("laser", 3000), ("solo", 2300), ("moth", 1)])
   sailed.starters[0].laps = 3
