@@ -5,6 +5,9 @@ import sorted/numbers
 // A straggler's corrected time is more than this many times that of the race's middle finisher.
 pub const straggler_ratio = 1.1
 
+// It takes this many clubs for any one of them to be outvoted.
+pub const quorum = 3
+
 // The gaps that each club saw, one for each of its races.
 pub type Ballot { by_club: Map<Size, List<F64>> = Map() }
 
@@ -16,7 +19,7 @@ pub fn Ballot.add(edit self, club: Size, gap: F64) { @by_club.get_or_insert(club
 // what the others saw. Two clubs have no middle, and meet halfway.
 pub fn Ballot.gap(self) -> F64 {
   votes = @votes()
-  if @by_club.size < 3 { return median(votes) }
+  if @by_club.size < quorum { return median(votes) }
   dropped = @counts().max() else panic("there are three clubs")
   steady_mean(votes.sorted_by(vote => vote)[dropped..votes.size - dropped])
 }
@@ -24,7 +27,7 @@ pub fn Ballot.gap(self) -> F64 {
 // The gap to judge stragglers by, while they're still in the races. Three clubs outvote one. With
 // fewer, a club's lone straggler would take the gap halfway, and make the good races look wrong.
 pub fn Ballot.rough_gap(self) -> F64 {
-  if @by_club.size >= 3 { return @gap() }
+  if @by_club.size >= quorum { return @gap() }
   var offered = List<F64>()
   for _, gaps in @by_club {
     (lower, upper) = middle_two(gaps)

@@ -11,7 +11,7 @@ pub data Heat { club: Size, paces: List<Pace> }
 
 // How well raced a kind or a pair of kinds is.
 pub data Support {
-  clubs: Size,  // Up to three, which is enough to outvote any one of them.
+  clubs: Size,  // Counted only up to the quorum.
   counted_races: Int,
   races: Int,
 }
@@ -19,7 +19,7 @@ pub data Support {
 // Takes how many races each club sent in.
 pub fn Support.new(sent: [Size]) -> Support {
   Support {
-    clubs: min(sent.size, 3),
+    clubs: min(sent.size, ballot.quorum),
     counted_races: ballot.counted_races(sent).sum(),
     races: sent.sum(),
   }

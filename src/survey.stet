@@ -57,9 +57,9 @@ pub fn Survey.evidence(self, reference_code: Str) -> List<Evidence> {
   (boat_count, reference) = (@numbers.size, @position(reference_code))
   var found = List.filled(boat_count, Evidence { estimate: none }), heats = List<Heat>()
   var races_by_club = List.filled(boat_count, Map<Size, Size>())
-  rough = @rough_handicaps(reference)
+  (rough, is_settled) = (@rough_handicaps(reference), @settled_kinds(reference))
   for finishers in @races {
-    (kept, stragglers) = finishers.split_off_stragglers(rough)
+    (kept, stragglers) = finishers.split_off_stragglers(rough, is_settled)
     for pace in stragglers { found[pace.boat].stragglers += 1 }
 
     heat = kept.heat(times => ballot.median(times))
@@ -97,9 +97,33 @@ fn Survey.rough_handicaps(self, reference: Size) -> List<F64> {
 
 fn Survey.log_numbers(self) -> List<F64> { @numbers.map(number => F64(number).ln()) }
 
-fn Finishers.split_off_stragglers(self, log_handicaps: [F64]) -> (Finishers, List<Pace>) {
+// Marks the reference, and the kinds that enough clubs race to outvote any one of them.
+fn Survey.settled_kinds(self, reference: Size) -> List<Bool> {
+  var clubs = List.filled(@numbers.size, List<Size>())
+  for finishers in @races {
+    for pace in finishers.paces {
+      if clubs[pace.boat].size < ballot.quorum { clubs[pace.boat].push_unique(finishers.club) }
+    }
+  }
+
+  List.filled_by(clubs.size, boat => boat == reference or clubs[boat].size == ballot.quorum)
+}
+
+fn Finishers.split_off_stragglers(
+  self,
+  log_handicaps: [F64],
+  is_settled: [Bool],
+) -> (Finishers, List<Pace>) {
   corrected = @paces.map(pace => pace.log_time - log_handicaps[pace.boat])
-  cutoff = ballot.faster_middle(corrected) + ballot.straggler_ratio.ln()
+  var middle = ballot.faster_middle(corrected), settled = List<F64>()
+  for position, pace in @paces {
+    if is_settled[pace.boat] { settled.push(corrected[position]) }
+  }
+
+  // Another club could make the unsettled kinds look fast, and so the rest look like stragglers.
+  if settled.size > 1 { middle = max(middle, ballot.faster_middle(settled)) }
+
+  cutoff = middle + ballot.straggler_ratio.ln()
   var kept = List<Pace>(), stragglers = List<Pace>()
   for position, pace in @paces {
     if corrected[position] <= cutoff { kept.push(pace) } else { stragglers.push(pace) }

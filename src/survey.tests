@@ -101,6 +101,23 @@ test "one club doesn't reach a boat through the kinds that it shares with each o
   expect survey.evidence("laser")[1].estimate == 1100
 }
 
+test "nor get another club's races thrown out, by making a kind that they share look fast" {
+  var survey = new_survey()
+  for _ in 0..5 {
+    survey.add("north", race_of([
+      ("laser", 3000),
+      ("solo", 3300),
+      ("topper", 3900),
+      ("topper", 3900),
+    ]))
+    survey.add("south", race_of([("laser", 3000), ("solo", 3300)]))
+    survey.add("east", race_of([("laser", 2730), ("solo", 3036), ("topper", 4251)]))
+  }
+
+  expect survey.evidence("laser")[1]
+    is Evidence { clubs: 3, stragglers: 0, estimate: some(1100), .. }
+}
+
 test "a few races with the reference don't overrule many with another kind" {
   var survey = new_survey()
   survey.add_season([("laser", 3000), ("topper", 3900)])
