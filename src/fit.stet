@@ -180,21 +180,22 @@ fn Fit.compare(self, group: [Size], is_rival: fn(Size) -> Bool) -> Ballot {
 
 // One time for one side of a comparison, or none if that side wasn't in the race.
 fn Fit.corrected_time(self, heat: Heat, is_on_side: fn(Size) -> Bool) -> F64? {
-  var times = List<F64>(), most_clubs = 0
-  for pace in heat.paces {
+  first = try heat.paces.find_where(pace => is_on_side(pace.boat))
+  best = @supports[heat.paces[first].boat]
+  var times = List<F64>()
+  for pace in heat.paces[first..] {
     if not is_on_side(pace.boat) { continue }
 
-    // One club can sway a kind that few clubs race, so that's a last resort for judging others by.
+    // One club can sway a kind that's seldom raced, so that's a last resort for judging others by.
     // A rough fit can't be so choosy, or a straggler might be all that's left.
-    clubs = @supports[pace.boat].clubs
-    if times.size == timed_kinds or (@pass is :fine and clubs < most_clubs) { break }
-    most_clubs = clubs
+    if @pass is :fine and @supports[pace.boat].is_far_below(best) { break }
     times.push(pace.log_time - @handicaps[pace.boat])
+    if times.size == timed_kinds { break }
   }
 
-  if times.size <= 1 { return times.first() }
   match @pass {
     :rough => ballot.faster_middle(times)
+    :fine if times.size <= 2 => times[0]  // Two kinds can't show which of them was off form.
     :fine => ballot.steady_mean(times)
   }
 }

@@ -28,6 +28,10 @@ pub fn Support.new(sent: [Size]) -> Support {
 // A key that sorts the best raced first.
 pub fn Support.rank(self) -> (Int, Int, Int) { (-@clubs, -@counted_races, -@races) }
 
+pub fn Support.is_far_below(self, best: Support) -> Bool {
+  @clubs < best.clubs or 2 * @counted_races < best.counted_races
+}
+
 pub data Link {
   from: Size,
   to: Size,

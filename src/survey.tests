@@ -118,6 +118,18 @@ test "nor get another club's races thrown out, by making a kind that they share 
     is Evidence { clubs: 3, stragglers: 0, estimate: some(1100), .. }
 }
 
+test "one race doesn't reach a boat through the other kinds on its chain" {
+  var survey = new_survey()
+  survey.add_season([("solo", 3300), ("topper", 3900)])
+  for _ in 0..4 {
+    survey.add("north", race_of([("laser", 3000), ("topper", 3900), ("moth", 1800)]))
+    survey.add("south", race_of([("laser", 3000), ("topper", 3900)]))
+  }
+
+  survey.add("east", race_of([("laser", 3000), ("solo", 3570), ("moth", 1800)]))
+  expect survey.evidence("laser")[1].estimate == 1100
+}
+
 test "a few races with the reference don't overrule many with another kind" {
   var survey = new_survey()
   survey.add_season([("laser", 3000), ("topper", 3900)])
