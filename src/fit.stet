@@ -2,7 +2,7 @@
 import graph
 import json { Json }
 import ./ballot { Ballot }
-import ./links { Heat, Link, Pace, Support, appearances, tally }
+import ./links { Heat, Link, Pace, Support, appearances, tally, visit_heats }
 
 // How a boat's races connect it to the reference.
 pub type Chain =
@@ -88,14 +88,15 @@ const timed_kinds = 10
 pub fn log_handicaps(
   pass: Pass,
   take heats: List<Heat>,
-  links: [Link],
+  take links: List<Link>,
   present: [F64],
   reference: Size,
 ) -> List<F64> {
   var fit = Fit(pass, heats, present), joiners = List<List<Size>>()
   var groups = List.filled_by(present.size, boat => List<Size>.filled(1, boat))
   var group_of: List<Size> = List.filled_by(present.size, boat => boat)
-  for link in links.sorted_by(one => one.support.rank()) {
+  links.sort_by(link => link.support.rank())
+  for link in links {
     var larger = group_of[link.from], smaller = group_of[link.to]
     if larger == smaller { continue }
     if groups[larger].size < groups[smaller].size { swap(edit larger, edit smaller) }
@@ -168,12 +169,11 @@ fn Fit.compare(self, group: [Size], is_rival: fn(Size) -> Bool) -> Ballot {
     sailed.extend(@heats_of[boat])
   }
 
-  for position in sailed {
-    heat = @heats[position]
-    theirs = @corrected_time(heat, is_rival) else continue
+  visit_heats(@heats, sailed.keys(), heat => {
+    theirs = @corrected_time(heat, is_rival) else return
     ours = @corrected_time(heat, boat => is_member[boat]) else panic("the group sailed in it")
     cast.add(heat.club, ours - theirs)
-  }
+  })
 
   cast
 }
@@ -183,6 +183,7 @@ fn Fit.corrected_time(self, heat: Heat, is_on_side: fn(Size) -> Bool) -> F64? {
   first = try heat.paces.find_where(pace => is_on_side(pace.boat))
   best = @supports[heat.paces[first].boat]
   var times = List<F64>()
+  times.reserve(timed_kinds)
   for pace in heat.paces[first..] {
     if not is_on_side(pace.boat) { continue }
 
