@@ -1,19 +1,22 @@
 # Notes
 
 ## Open questions
-- **How large is the yearly limit?** The spec doesn't say. It's 2% of a boat's number, rounded down. The operator can set another, and the committee can't, or it could widen the limit to avoid giving a reason.
-- **May the committee move a boat that has too little evidence?** Taken as yes. The service never moves one, but an override or a correction can, and its reason is published.
-- **What if a correction comes after next year's list is published, and before that list takes effect?** It amends both lists. Otherwise the number would jump back with no reason given.
+- **Should a kind that only two clubs race be used to measure others?** Taken as yes, since the rules for chains stay. So either club can sway a boat further down that chain, as README.md says under "Where one club can still sway an estimate".
 
 ## Rules that must always hold
 1. My boat's handicap is a whole number, and never moves beyond the yearly limit without a published reason.
 2. If my boat has too little evidence, or no chain of races to the reference boat, it keeps its number, unless the committee publishes a reason.
 3. Once my race has started, no correction or new list changes the numbers that it's scored by.
-4. No club can outvote the rest by sending in more races, and no straggler drags my boat's number along.
-5. What's published is the draft that the committee reviewed, and it's never rewritten.
-6. Only my club's secretaries and the committee can touch our results, and only the committee sets numbers.
+4. No club can outvote the rest by sending in more races. A club gets no more say in my boat's number because more kinds sail in its races, and can't outvote two other clubs that agree and have more counted races between them.
+5. One straggler neither drags my boat's number along nor gets other clubs' good results thrown out, however many kinds were in its race.
+6. When the clubs agree that my boat's number is wrong, even far wrong, it still moves.
+7. What's published is the draft that the committee reviewed, and it's never rewritten.
+8. Only my club's secretaries and the committee can touch our results, and only the committee sets numbers.
 
 ## Other rules
+- The yearly limit is 2% of a boat's number, rounded down. The operator can set another, and the committee can't.
+- The committee may move a boat that has too little evidence or no chain, by an override or a correction, whose reason is published.
+- A correction made while next year's list is waiting to take effect amends both lists.
 - Years are calendar years in UTC. A draft is for this year or the next. Lists are published once each, in order, and a year may be skipped.
 - A list takes effect within its own year, by default on 1 January, or at once if that has passed. A correction takes effect at once by default. Neither can be backdated.
 - Of the numbers that have taken effect for a boat, the last to be published applies. So a correction replaces any number that's still to come for that boat, though both stay on the record.

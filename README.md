@@ -57,9 +57,9 @@ Bodies are JSON, `?` marks what's optional, and times are RFC 3339. A refusal is
 
 ## How a draft is made
 1. **Races** count from the start of the calendar year `seasons` (3) before the list's, up to now. Times are compared by the lap.
-2. **Stragglers** are left out: boats more than 10% behind a race's middle finisher on corrected time. That's judged by a first fit to all the results, so a kind with a bad number isn't mistaken for stragglers. A kind's time is the median of the rest.
-3. **Each pair of kinds** gets a ratio. Each club votes for its median ratio once for each race, and the median vote wins. The busiest club gets no more votes than the next busiest, and a club that's alone gets one.
-4. **A least-squares fit** to those ratios, weighted by their votes, places each boat against the reference.
+2. **Stragglers** are left out: boats more than 10% behind a race's middle finisher on corrected time. That's judged by a rough fit to all the results, so a kind with a bad number isn't mistaken for stragglers.
+3. **A club's races are capped.** The busiest club counts for no more races than the next busiest, and a club that's alone counts for one.
+4. **A fit** to what's left gives each boat an estimate. A club has one vote for each of its counted races, however many kinds sailed in them. "The method in full" has the details.
 5. **The number** moves toward that estimate as far as the yearly limit allows. Each entry's `finding` says what happened:
 
 | Finding | Number | Why |
@@ -71,18 +71,47 @@ Bodies are JSON, `?` marks what's optional, and times are RFC 3339. A refusal is
 | `rests_on_one_club` | Kept | Taking away one club's results would break every chain |
 | `off_the_scale` | Kept | Its estimate is outside 100 to 9999 |
 
-A draft from 100,000 ordinary races takes about a second. One from 10 million results, at the limits of 2,000 kinds and 2,000 clubs, takes 30 s in a server of 1.6 GB.
+A draft from 100,000 races of twelve kinds takes about 2 s. One from 10 million results, drawn at random from the limits of 2,000 kinds and 2,000 clubs, takes 50 s in a server of 2.4 GB.
+
+### Where one club can still sway an estimate
+- **Only two clubs race a kind,** or tie it to the rest of its chain. They meet halfway. If they're more than about 20% apart, or more than 10% where one has a single race, one club's results may go as stragglers. The boat then rests on the other, and keeps its number.
+- **The other clubs disagree,** if only by ordinary scatter. A third club decides between two, even with one race.
+- **Through a boat's rivals.** A club that sways a kind in those ways also sways the boats that other clubs' races measure against it. That's most likely on a thinly raced chain. A boat that mostly races the reference itself is held to those races.
+- **Only one club races a kind.** The estimate is that club's alone, but the number is kept.
+
+### The method in full
+Work with the natural logarithms of lap times and of handicaps, so that a corrected time is a time minus a handicap. Leave out races of one kind. These terms are used below:
+- The **middle two** of an odd number of values are the same one. The **median** is halfway between them, and the **faster middle** is the lower.
+- The **steady mean** of some values is their mean, once each is pulled in to within their **reach** of the median. The reach is four times their median distance from the median.
+- Of two kinds, or two pairs of kinds, the **better raced** is raced at more clubs, counting up to three. Ties go to more counted races, then to more races, and then to the order of their codes.
+
+**The fit** starts from the present numbers. A kind's time in a race is the median of its boats' times.
+1. Put each kind in a group of its own. Go through the pairs of kinds that have met, the best raced first. If a pair's kinds are in different groups, add to the smaller group's handicaps its *gap* to the larger, and join the two. If they're of one size, the pair's later code is in the "smaller".
+2. Go through those joins again, in order. Add to each smaller group's handicaps its gap to all other kinds. Where the two were of one size, do that for the "larger" first.
+3. Hold each kind to its races with the reference, if two or more clubs sailed those and they're more than half of its counted races, taking no more from a club than count for the kind. Take the votes on its gap to the reference alone, and pull them in to within their reach. If they're all on one side of zero, add the nearest to its handicap.
+4. A boat's estimate is the reference's number × e^(its handicap − the reference's), to the nearest whole number.
+
+**The gap** from one side to another comes from every race that had both.
+1. In each race, take a side's best raced kind, and up to nine of the next best. Stop at one that has fewer clubs (counting up to three) or under half as many counted races as the first. The side's time is the steady mean of their corrected times, or the first's if there are only two. The race's gap is one side's time minus the other's.
+2. Each club votes for the steady mean of its races' gaps, once for each of those races that counts under the cap.
+3. With one or two clubs, the gap is the median vote. With more, drop as many of the highest votes as the busiest club has, and as many of the lowest, and take the steady mean of the rest.
+
+**The rough fit** comes first, and is the same but for two things.
+- A kind's time is the faster middle of its boats', and a side's is the faster middle of up to ten of its best raced kinds, with no other stop.
+- With one or two clubs, each offers the middle two of its races' gaps, or its only one. The gap is the median offer. But if there are just two offers, or the middle two are more than 2 × ln 1.1 apart, it's whichever of those is nearer to zero, or the lower in a tie.
+
+**A straggler** is more than ln 1.1 behind the faster middle of its race's corrected times, by the rough fit. If two or more of the race's boats are of the reference's kind or of kinds that three clubs race, and their faster middle is later, that's used instead.
 
 ## What's proved
 - Whenever the number that applies to a boat changes, the new one is stored with a reason, or is within the limit that it was drafted under. The history refuses any other, and that's checked on every call.
 - Given a boat's evidence, the draft keeps its number in each "Kept" case above. Otherwise it moves it as near to the estimate as the limit allows. Gathering the evidence is only tested.
 - No route changes the number that applied to a boat at a moment that's past by the server's clock, and a race is scored by the numbers that applied at its start.
 - No route edits or removes a published list or correction.
-- The cap never leaves a club more than half of the votes, unless it has just one, and takes nothing from any club but the busiest. That's for one pair of kinds: a club that races more pairs has a say in more of them.
+- The cap never leaves a club more than half of the votes, unless it has just one, and takes nothing from any club but the busiest. That's for one vote on a gap. What the votes do to an estimate is only tested.
 - A corrected time is right to the nearest second.
 
 These trust the server library's store.
 
 **Checked on every change:** only the committee alters boats, clubs, drafts and lists, and a secretary only alters their own club's results.
 
-**Only tested:** stragglers, counts, chains (against a plain search) and estimates (against simulated seasons); places and previews; who may read what; that only the reviewed revision is published; that replies show what's stored; and surviving crashes and disk faults.
+**Only tested:** stragglers, counts, chains (against a plain search) and estimates (against simulated seasons); that more kinds give a club no more say, that it can't outvote two clubs that agree on a boat against the reference, and that one straggler moves nothing (on generated fleets); places and previews; who may read what; that only the reviewed revision is published; that replies show what's stored; and surviving crashes and disk faults.
