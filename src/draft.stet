@@ -41,6 +41,28 @@ pub data Entry {
   override: Override? = none,
 }
 
+// Whether the finding is the real reason for the drafted number, as README.md's table words it.
+spec fn Entry.has_true_finding(self, policy: Policy, limit: LimitPercent) -> Bool {
+  Evidence { counted_races, chain, estimate, .. } = @evidence
+  may_move =
+    @boat != policy.reference and counted_races >= policy.min_races and chain is :several_clubs
+  moved = (@drafted - @previous).abs()
+  match @finding {
+    :reference => moved == 0 and @boat == policy.reference
+    :too_little_evidence => moved == 0 and counted_races < policy.min_races
+    :no_chain => moved == 0 and chain is :missing
+    :rests_on_one_club => moved == 0 and chain is :one_club
+    :off_the_scale => moved == 0 and may_move and estimate is none
+    :estimated => may_move and estimate == @drafted and moved * 100 <= @previous * limit
+
+    // It's on its way to the estimate, and one more would break the limit.
+    :limited => may_move
+      and estimate is some(goal)
+      and (@previous < @drafted < goal or goal < @drafted < @previous)
+      and moved * 100 <= @previous * limit < (moved + 1) * 100
+  }
+}
+
 // The number that goes on the list.
 pub fn Entry.number(self) -> Number { @override?.number else @drafted }
 
@@ -87,6 +109,7 @@ pub fn assess(
   }
 
   claim (result.drafted - previous).abs() * 100 <= previous * limit
+  claim result.has_true_finding(policy, limit) and result.override is none
 
   var drafted = previous
   finding: Finding = if reason_to_keep(boat, evidence, policy) is some(reason) {

@@ -19,3 +19,12 @@ test "a boat that keeps its number is told why" {
   expect outcome("solo", Evidence { ..sound, chain: :one_club }) == (1100, :rests_on_one_club)
   expect outcome("solo", Evidence { ..sound, estimate: none }) == (1100, :off_the_scale)
 }
+
+test "of several reasons to keep a number, the first in README.md's table is given" {
+  unraced = Evidence { estimate: none }
+  expect outcome("laser", unraced) == (1100, :reference)
+  expect outcome("solo", unraced) == (1100, :too_little_evidence)
+  expect outcome("solo", Evidence { ..unraced, counted_races: 10 }) == (1100, :no_chain)
+  expect outcome("solo", Evidence { ..sound, chain: :one_club, estimate: none })
+    == (1100, :rests_on_one_club)
+}
