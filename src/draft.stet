@@ -1,5 +1,6 @@
 // A year's list before it's published, and how each number follows from its evidence.
 import json { Json }
+import server/store
 import ./history { Rating, Source }
 import ./survey { Evidence }
 import ./terms { Code, LimitPercent, Number, Reason, Year }
@@ -83,15 +84,64 @@ pub fn Entry.rating(self, year: Year, limit: LimitPercent, takes_effect: Moment)
   Rating { number: @number(), takes_effect, source }
 }
 
-pub data Draft {
-  revision: Int,  // Goes up with every change, so that the committee can say what it reviewed.
-  drafted_at: Moment,
+// A published list holds its draft, so these claims cover lists too. Saved drafts are tested
+// against them as they're read, so one can only be tightened if every old list meets it.
+pub type Draft {
+  // Goes up with every change, so that the committee can say what it reviewed.
+  pub readonly revision: Int,
+  pub readonly drafted_at: Moment,
+  pub readonly policy: Policy,
+  pub readonly limit_percent: LimitPercent,
+  pub readonly entries: List<Entry>,
+}
+  claim every entry in @entries { entry.has_true_finding(@policy, @limit_percent) }
+  // allow(slow-guard): the register has at most 2,000 boats
+  claim every j in 0..@entries.size {
+    every i in 0..j { @entries[i].boat != @entries[j].boat }
+  }
+
+pub Draft is store.Row
+pub Draft is Equal
+
+// Takes each boat's code and present number, and its evidence in the same position.
+pub fn Draft.new(
+  boats: [(Text, Number)],
+  evidence: [Evidence],
   policy: Policy,
-  limit_percent: LimitPercent,
-  entries: List<Entry>,
+  limit: LimitPercent,
+  now: Moment,
+) -> Draft {
+  require evidence.size == boats.size
+  proved require every j in 0..boats.size {
+    every i in 0..j { boats[i].0 != boats[j].0 }
+  }
+
+  claim result.policy == policy and result.limit_percent == limit
+  claim result.entries.size == boats.size
+  claim every i, entry in result.entries {
+    entry.boat == boats[i].0
+      and entry.previous == boats[i].1
+      and entry.evidence == evidence[i]
+      and entry.override is none
+  }
+
+  entries =
+    List.filled_by(boats.size, i => assess(boats[i].0, boats[i].1, evidence[i], policy, limit))
+  Draft { revision: 1, drafted_at: now, policy, limit_percent: limit, entries }
 }
 
-pub fn assess(
+// In any draft or list, only the committee's reason takes a number past the limit, or moves a boat
+// that has too little evidence or no chain.
+pub proof fn no_unexplained_move(draft: Draft, entry: Entry) {
+  require draft.entries.has(entry), entry.override is none
+  claim (entry.number() - entry.previous).abs() * 100 <= entry.previous * draft.limit_percent
+  claim entry.number() == entry.previous
+    or (entry.evidence.counted_races >= draft.policy.min_races
+      and entry.evidence.chain is :several_clubs
+      and entry.boat != draft.policy.reference)
+}
+
+fn assess(
   boat: Str,
   previous: Number,
   evidence: Evidence,
@@ -152,6 +202,13 @@ pub fn Draft.entry(self, boat: Str) -> read Entry? {
 
 // Sets or clears a boat's override. Returns false if the draft doesn't have that boat.
 pub fn Draft.set_override(edit self, boat: Str, override: Override?) -> Bool {
+  claim result == (old @entries).any(entry => entry.boat == boat)
+  claim @revision == old @revision + if result { 1 } else { 0 }
+  claim @has_same_assessment(old self)
+  claim every i, entry in @entries {
+    entry.override == if entry.boat == boat { override } else { (old @entries)[i].override }
+  }
+
   position = @entries.find_where(entry => entry.boat == boat) else return false
   @entries[position].override = override
   @revision += 1
@@ -160,6 +217,21 @@ pub fn Draft.set_override(edit self, boat: Str, override: Override?) -> Bool {
 
 // Makes this draft the next revision of `earlier`, with the same overrides.
 pub fn Draft.follow(edit self, earlier: Draft) {
+  claim @revision == earlier.revision + 1
+  claim @has_same_assessment(old self)
+  claim every entry in @entries { entry.override == earlier.entry(entry.boat)?.override }
+
   @revision = earlier.revision + 1
   for edit entry in @entries { entry.override = earlier.entry(entry.boat)?.override }
+}
+
+// Whether the two differ in nothing but their revisions and overrides.
+spec fn Draft.has_same_assessment(self, other: Draft) -> Bool {
+  @drafted_at == other.drafted_at
+    and @policy == other.policy
+    and @limit_percent == other.limit_percent
+    and @entries.size == other.entries.size
+    and every i, entry in @entries {
+      entry == Entry { ..other.entries[i], override: entry.override }
+    }
 }

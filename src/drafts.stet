@@ -73,8 +73,7 @@ fn make(caller: Staff<Text>, request: Request, year: Year, policy: Policy) -> Re
       "the reference isn't registered",
       code: "unknown_boat",
     )
-    entries = assess_boats(state, year, policy, limit)
-    Draft { revision: 1, drafted_at: now, policy, limit_percent: limit, entries }
+    assess_boats(state, year, policy, limit, now)
   })
 
   database.write(request, caller, (state, _) => {
@@ -86,7 +85,13 @@ fn make(caller: Staff<Text>, request: Request, year: Year, policy: Policy) -> Re
   })
 }
 
-fn assess_boats(state: State, year: Year, policy: Policy, limit: LimitPercent) -> List<Entry> {
+fn assess_boats(
+  state: State,
+  year: Year,
+  policy: Policy,
+  limit: LimitPercent,
+  now: Moment,
+) -> Draft {
   boats: List<(Text, Number)> =
     state.boats.all().to_list().map(((code, boat)) => (code, boat.history.latest().number))
   var results = Survey(boats)
@@ -94,8 +99,7 @@ fn assess_boats(state: State, year: Year, policy: Policy, limit: LimitPercent) -
     results.add(row.key().0, row.value())
   }
 
-  evidence = results.evidence(policy.reference)
-  List.filled_by(boats.size, i => draft.assess(boats[i].0, boats[i].1, evidence[i], policy, limit))
+  Draft(boats, results.evidence(policy.reference), policy, limit, now)
 }
 
 data Ruling is Json { number: Number, reason: Reason }

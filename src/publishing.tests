@@ -30,6 +30,19 @@ test "anyone can fetch the list that was reviewed, with its evidence and reasons
   })
 }
 
+test "a boat with no chain keeps its number through a new draft, another's override and publishing" {
+  with_server(() => {
+    people = federation()
+    sail_season(people, 2026, [("solo", 3000), ("topper", 4000)])
+    _ = people.root.put("/drafts/2027", by_laser)
+    _ = people.root.put("/drafts/2027/overrides/topper", ruling)
+    expect publish_year(people.root, 2027).text_at("entries.1.finding") == "no_chain"
+
+    april = anonymous().get("/handicaps?at=2027-04-01T00:00:00Z")
+    expect april.int_at("handicaps.1.number") == 1100 and april.int_at("handicaps.2.number") == 1400
+  })
+}
+
 test "next year's list moves on from this year's, on New Year's Day" {
   with_server(() => {
     people = federation()

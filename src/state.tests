@@ -75,7 +75,7 @@ test "a boat's past numbers never change, even if the clock is set back" {
 
 test "a published list is never rewritten" {
   policy = draft.Policy { reference: "solo" }
-  reviewed = Draft { revision: 1, drafted_at: now, policy, limit_percent: 2, entries: [] }
+  reviewed = Draft([], [], policy, 2, now)
   list = PublishedList { draft: reviewed, published_at: now, takes_effect: now }
   expect broken_rule("ann", state => state.drafts.put(2027, reviewed)) == committee_only
   expect broken_rule("ann", state => state.lists.put(2027, list)) == committee_only
