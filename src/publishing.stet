@@ -19,29 +19,44 @@ pub fn add_routes(edit router: http.Router<Text>) {
 data Approval is Json { revision: Int, takes_effect: Moment? }
 
 fn publish(caller: Staff<Text>, request: Request, year: Year, approval: Approval) -> Response {
+  claim before publish_draft(_, list_year, approved, _) {
+    list_year == year and approved == approval
+  }
+
   database.write(request, caller, (state, tx) => {
-    state.check_unpublished(year)
-    draft = error.found(state.drafts.get(year))
-    if draft.revision != approval.revision {
-      fail error.conflict("the draft has changed since that revision", code: "wrong_revision")
-    }
-
-    takes_effect = choose_start(state.settled(tx.now), approval.takes_effect, start_of_year(year))
-    error.check(
-      start_of_year(year) <= takes_effect < start_of_year(year + 1),
-      "a list has to take effect in its own year",
-      code: "bad_year",
-    )
-    check_follows_on(state, draft, takes_effect)
-
-    for entry in draft.entries {
-      rate(edit state, entry.boat, entry.rating(year, draft.limit_percent, takes_effect))
-    }
-
-    state.lists.insert(year, PublishedList { draft, published_at: tx.now, takes_effect })
-    state.drafts.remove(year)
+    publish_draft(edit state, year, approval, tx.now)
     Created(lists.view(state, year)).respond()
   })
+}
+
+fn publish_draft(edit state: State, year: Year, approval: Approval, now: Moment) {
+  claim if succeeds {
+    state.lists.row(year) is some(list)
+      and (old state).drafts.row(year) == list.draft
+      and list.draft.revision == approval.revision
+      and (approval.takes_effect is none or approval.takes_effect == list.takes_effect)
+  }
+
+  state.check_unpublished(year)
+  draft = error.found(state.drafts.get(year))
+  if draft.revision != approval.revision {
+    fail error.conflict("the draft has changed since that revision", code: "wrong_revision")
+  }
+
+  takes_effect = choose_start(state.settled(now), approval.takes_effect, start_of_year(year))
+  error.check(
+    start_of_year(year) <= takes_effect < start_of_year(year + 1),
+    "a list has to take effect in its own year",
+    code: "bad_year",
+  )
+  check_follows_on(state, draft, takes_effect)
+
+  for entry in draft.entries {
+    rate(edit state, entry.boat, entry.rating(year, draft.limit_percent, takes_effect))
+  }
+
+  state.lists.insert(year, PublishedList { draft, published_at: now, takes_effect })
+  state.drafts.remove(year)
 }
 
 data Amendment is Json { boat: Code, number: Number, reason: Reason, takes_effect: Moment? }

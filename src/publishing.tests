@@ -83,6 +83,20 @@ test "a draft that lacks a boat, or that a later list has overtaken, isn't publi
   })
 }
 
+test "a draft that was made again after its review isn't published as the old revision" {
+  with_server(() => {
+    people = federation()
+    _ = people.root.put("/drafts/2027", by_laser)
+    sail_season(people, 2026, [("laser", 3000), ("solo", 3450)])
+    _ = people.root.put("/drafts/2027", by_laser)
+    for other in [`{"revision":1}`, `{"revision":3}`] {
+      expect people.root.post("/drafts/2027/publish", other).text_at("error") == "wrong_revision"
+    }
+
+    expect people.root.post("/drafts/2027/publish", `{"revision":2}`).status() == 201
+  })
+}
+
 test "an override that races with publishing is neither lost nor slipped in" {
   with_server(() => {
     root = federation().root

@@ -143,5 +143,21 @@ pub State is saved_state.Stored {
       and corrections.all_old_rows(before.corrections, _ => false)
     kept_only_grows = tx.keeps_rule("a published list is never rewritten", only_grows)
     proved require kept_only_grows
+
+    // A draft that came back after it was removed could reuse a revision.
+    revision_rises = drafts.all_changes(before.drafts, (year, was, now_is) => match (was, now_is) {
+      (some(earlier), some(later)) => later.revision > earlier.revision
+      (none, some(_)) => not lists.has(year)
+      (_, none) => lists.has(year)
+    })
+
+    kept_revision_rises = tx.keeps_rule("a revision only ever names one draft", revision_rises)
+    proved require kept_revision_rises
+
+    was_drafted =
+      lists.all_changes(before.lists, (year, _, list) => { list?.draft == before.drafts.get(year) })
+
+    kept_was_drafted = tx.keeps_rule("a list is its year's saved draft", was_drafted)
+    proved require kept_was_drafted
   }
 }

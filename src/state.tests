@@ -1,5 +1,7 @@
 // These tests break each rule in `State.rules` on purpose. The routes never do, so nothing else
 // would notice if a rule were weakened or removed.
+import ./draft { Override, Policy }
+import ./survey { Evidence }
 
 // Returns the name of the rule that this edit breaks, if any. Only "chair" is on the committee.
 fn broken_rule(user_id: Str, make_edit: fn(edit State)) -> Text? {
@@ -73,15 +75,64 @@ test "a boat's past numbers never change, even if the clock is set back" {
   expect broken_rule_from(raced, "chair", state => correct_solo(edit state, now + 2h)) == rule
 }
 
+// A draft that leaves the Solo at 1000.
+fn solo_draft() -> Draft {
+  Draft([("solo", 1000)], [Evidence { estimate: none }], Policy { reference: "solo" }, 2, now)
+}
+
+fn overridden(take revised: Draft, number: Number, reason: Reason = "New rig") -> Draft {
+  expect revised.set_override("solo", Override { number, reason, by: "chair", at: now })
+  revised
+}
+
+fn list_of(reviewed: Draft) -> PublishedList {
+  PublishedList { draft: reviewed, published_at: now, takes_effect: now + 1h }
+}
+
 test "a published list is never rewritten" {
-  policy = draft.Policy { reference: "solo" }
-  reviewed = Draft([], [], policy, 2, now)
-  list = PublishedList { draft: reviewed, published_at: now, takes_effect: now }
-  expect broken_rule("ann", state => state.drafts.put(2027, reviewed)) == committee_only
+  list = list_of(solo_draft())
+  expect broken_rule("ann", state => state.drafts.put(2027, list.draft)) == committee_only
   expect broken_rule("ann", state => state.lists.put(2027, list)) == committee_only
 
   var published = sample_state()
   published.lists.put(2027, list)
   expect broken_rule_from(published, "chair", state => state.lists.remove(2027))
     == "a published list is never rewritten"
+}
+
+fn with_draft(saved: Draft) -> State {
+  var state = sample_state()
+  state.drafts.put(2027, saved)
+  state
+}
+
+test "a draft can't change without a new revision, or go and come back" {
+  rule = "a revision only ever names one draft"
+  second = overridden(solo_draft(), 1200)
+  drafted = with_draft(second)
+  expect broken_rule_from(
+    drafted,
+    "chair",
+    state => state.drafts.put(2027, overridden(second, 1300)),
+  ) is none
+  for other in [solo_draft(), overridden(solo_draft(), 1300)] {
+    expect broken_rule_from(drafted, "chair", state => state.drafts.put(2027, other)) == rule
+  }
+
+  expect broken_rule_from(drafted, "chair", state => state.drafts.remove(2027)) == rule
+
+  var published = sample_state()
+  published.lists.put(2027, list_of(second))
+  expect broken_rule_from(published, "chair", state => state.drafts.put(2027, solo_draft())) == rule
+}
+
+test "a list can't differ from its year's saved draft" {
+  rule = "a list is its year's saved draft"
+  reviewed = overridden(solo_draft(), 1200)
+  (year, listed) = each((2027, overridden(solo_draft(), 1300)), (2028, reviewed))
+  expect broken_rule_from(
+    with_draft(reviewed),
+    "chair",
+    state => state.lists.put(year, list_of(listed)),
+  ) == rule
 }
