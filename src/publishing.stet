@@ -2,6 +2,7 @@
 import error
 import json { Json }
 import server/http { Created, Reply, Request, Response, Staff }
+import server/saved_state { Tx }
 import server/verbs { Verbs }
 import ./draft { Draft }
 import ./history { Rating }
@@ -51,10 +52,7 @@ fn publish_draft(edit state: State, year: Year, approval: Approval, now: Moment)
   )
   check_follows_on(state, draft, takes_effect)
 
-  for entry in draft.entries {
-    rate(edit state, entry.boat, entry.rating(year, draft.limit_percent, takes_effect))
-  }
-
+  rate_entries(edit state, draft, year, takes_effect)
   state.lists.insert(year, PublishedList { draft, published_at: now, takes_effect })
   state.drafts.remove(year)
 }
@@ -66,11 +64,6 @@ fn correct(caller: Staff<Text>, request: Request, sent: Amendment) -> Response {
     Amendment { boat, number, reason, .. } = sent
     error.check(state.boats.has(boat), "that boat isn't registered", code: "unknown_boat")
     takes_effect = choose_start(state.settled(tx.now), sent.takes_effect, tx.now)
-    years = lists_from(state, takes_effect)
-    if years.is_empty() {
-      fail error.conflict("there's no list to correct", code: "no_list")
-    }
-
     correction = Correction {
       boat,
       number,
@@ -80,21 +73,42 @@ fn correct(caller: Staff<Text>, request: Request, sent: Amendment) -> Response {
       by: tx.user_id,
     }
 
-    for year in years {
-      if state.corrections.count_under(year) >= max_corrections {
-        fail error.conflict("the list has too many corrections", code: "quota")
-      }
-
-      state.corrections.insert((year, tx.new_id()), correction)
-    }
-
+    file_correction(edit state, edit tx, correction)
     rate(edit state, boat, Rating { number, takes_effect, source: :corrected(reason) })
     Created(correction).respond()
   })
 }
 
+// Files a correction under each list that it amends.
+fn file_correction(edit state: State, edit tx: Tx, correction: Correction) {
+  claim if succeeds { is_filed(state, correction) }
+
+  years = lists_from(state, correction.takes_effect)
+  if years.is_empty() {
+    fail error.conflict("there's no list to correct", code: "no_list")
+  }
+
+  for done, year in years {
+    invariant done == 0 or is_filed(state, correction)
+
+    if state.corrections.count_under(year) >= max_corrections {
+      fail error.conflict("the list has too many corrections", code: "quota")
+    }
+
+    state.corrections.insert((year, tx.new_id()), correction)
+  }
+}
+
+spec fn is_filed(state: State, correction: Correction) -> Bool {
+  any key: (Int, Text) {
+    state.corrections.row(key) == correction and state.lists.row(key.0) is not none
+  }
+}
+
 // The years of the list that's in force at a moment, and of any published to follow it.
 fn lists_from(state: State, moment: Moment) -> List<Int> {
+  claim every year in result { state.lists.row(year) is not none }
+
   var years = List<Int>()
   for row in state.lists.all().reversed() {
     years.push(row.key())
@@ -138,7 +152,48 @@ fn check_follows_on(state: State, draft: Draft, takes_effect: Moment) {
   }
 }
 
+fn rate_entries(edit state: State, draft: Draft, year: Year, takes_effect: Moment) {
+  spec limit = draft.limit_percent
+  claim if succeeds {
+    every entry in draft.entries {
+      was_rated(old state, state, entry.boat, entry.rating(year, limit, takes_effect))
+    }
+  }
+
+  claim every code: Text {
+    state.boats.row(code) == (old state).boats.row(code)
+      or draft.entries.any(entry => entry.boat == code)
+  }
+
+  for done, entry in draft.entries {
+    invariant every i in 0..done {
+      was_rated(
+        old state,
+        state,
+        draft.entries[i].boat,
+        draft.entries[i].rating(year, limit, takes_effect),
+      )
+    }
+
+    invariant every code: Text {
+      state.boats.row(code) == (old state).boats.row(code)
+        or any i in 0..done { draft.entries[i].boat == code }
+    }
+
+    rate(edit state, entry.boat, entry.rating(year, draft.limit_percent, takes_effect))
+  }
+}
+
+// Whether a boat's history has gained this rating, and no other.
+spec fn was_rated(before: State, after: State, code: Str, rating: Rating) -> Bool {
+  before.boats.row(code) is some(earlier)
+    and after.boats.row(code) is some(later)
+    and later.history.ratings == earlier.history.ratings + [rating]
+}
+
 fn rate(edit state: State, code: Str, rating: Rating) {
+  claim if succeeds { was_rated(old state, state, code, rating) }
+
   var boat = error.found(state.boats.get(code))
   if not boat.history.add(rating) {
     panic("a number with no reason was checked against the last")

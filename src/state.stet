@@ -7,7 +7,7 @@ import server/saved_state { Tx }
 import server/store
 import ./access
 import ./draft { Draft }
-import ./history { History }
+import ./history { History, Rating }
 import ./race { Race, Score }
 import ./terms { Name, Number, Reason }
 
@@ -159,5 +159,51 @@ pub State is saved_state.Stored {
 
     kept_was_drafted = tx.keeps_rule("a list is its year's saved draft", was_drafted)
     proved require kept_was_drafted
+
+    is_published = boats.all_changes(before.boats, (code, was, now_is) => match (was, now_is) {
+      (some(earlier), some(later)) => {
+        ratings = later.history.ratings
+        every i in earlier.history.ratings.size..ratings.size {
+          after.has_published(code, ratings[i])
+        }
+      }
+      (none, some(added)) => added.history.latest().source is :provisional
+      (_, none) => true
+    })
+
+    kept_is_published = tx.keeps_rule("a boat's new number is published", is_published)
+    proved require kept_is_published
   }
+}
+
+// Whether clubs can fetch a list or a correction that shows this rating's number, start and reason.
+fn State.has_published(self, boat: Str, rating: Rating) -> Bool {
+  match rating.source {
+    :provisional => false
+    :drafted(year, _) | :overridden(year, _) =>
+      @lists.read(year, list => list.shows(boat, rating)) == true
+    :corrected(_) => @corrections.all()
+      .to_list()
+      .any((((year, _), correction)) => { correction.shows(boat, rating) and @lists.has(year) })
+  }
+}
+
+// This doesn't call `Entry.rating`, or a slip there would change the rule along with the code.
+fn PublishedList.shows(self, boat: Str, rating: Rating) -> Bool {
+  @takes_effect == rating.takes_effect and @draft.entries.any(entry => {
+    entry.boat == boat and match rating.source {
+      :drafted(_, limit) =>
+        entry.override is none and entry.drafted == rating.number and limit == @draft.limit_percent
+      :overridden(_, reason) => entry.override is some(ruling)
+        and ruling.number == rating.number
+        and ruling.reason == reason
+      :provisional | :corrected(_) => false
+    }
+  })
+}
+
+fn Correction.shows(self, boat: Str, rating: Rating) -> Bool {
+  @boat == boat
+    and rating
+      == Rating { number: @number, takes_effect: @takes_effect, source: :corrected(@reason) }
 }

@@ -22,6 +22,7 @@ const committee_only = "only the committee changes the federation's records"
 fn sample_state() -> State {
   var state = State {}
   state.boats.put("solo", new_boat())
+  state.lists.put(2026, list_of(solo_draft()))
   state.secretaries.put(("ann", "north"), Appointment { at: now })
   state
 }
@@ -58,9 +59,26 @@ test "a secretary changes only their own club's results" {
     == "a secretary changes only their own club's results"
 }
 
+fn rate(edit state: State, code: Str, rating: Rating) {
+  expect state.boats.update(code, boat => { expect boat.history.add(rating) })
+}
+
+const new_rig = Rating { number: 1200, takes_effect: now + 1h, source: :corrected("New rig") }
+
+fn solo_correction(takes_effect: Moment = now + 1h) -> Correction {
+  Correction {
+    boat: "solo",
+    number: 1200,
+    reason: "New rig",
+    takes_effect,
+    published_at: now,
+    by: "chair",
+  }
+}
+
 fn correct_solo(edit state: State, takes_effect: Moment) {
-  rating = history.Rating { number: 1200, takes_effect, source: :corrected("New rig") }
-  expect state.boats.update("solo", boat => { expect boat.history.add(rating) })
+  state.corrections.put((2026, "1"), solo_correction(takes_effect))
+  rate(edit state, "solo", Rating { ..new_rig, takes_effect })
 }
 
 test "a boat's past numbers never change, even if the clock is set back" {
@@ -135,4 +153,60 @@ test "a list can't differ from its year's saved draft" {
     "chair",
     state => state.lists.put(year, list_of(listed)),
   ) == rule
+}
+
+const unpublished = "a boat's new number is published"
+
+// The rule that's broken if a saved draft becomes a list, and one boat gets these ratings.
+fn broken_by_list(reviewed: Draft, boat: Str, ratings: [Rating]) -> Text? {
+  var drafted = with_draft(reviewed)
+  drafted.boats.put(boat, new_boat())
+  broken_rule_from(drafted, "chair", state => {
+    state.lists.put(2027, list_of(reviewed))
+    for rating in ratings { rate(edit state, boat, rating) }
+  })
+}
+
+const as_drafted = Rating { number: 1000, takes_effect: now + 1h, source: :drafted(2027, 2) }
+const as_overridden = Rating { ..new_rig, source: :overridden(2027, "New rig") }
+
+test "a number from a list has to be on it, with the same start and reason" {
+  (reviewed, rating) =
+    each((solo_draft(), as_drafted), (overridden(solo_draft(), 1200), as_overridden))
+  expect broken_by_list(reviewed, "solo", [rating]) is none
+  expect broken_by_list(reviewed, "moth", [rating]) == unpublished
+  expect broken_rule("chair", state => rate(edit state, "solo", rating)) == unpublished
+  for other in [
+    Rating { ..rating, number: 1001 },
+    Rating { ..rating, takes_effect: now + 2h },
+    Rating { ..rating, source: :overridden(2027, "A private reason") },
+    Rating { ..rating, source: :overridden(2026, "New rig") },
+    Rating { ..rating, source: :drafted(2027, 20) },
+  ] {
+    expect broken_by_list(reviewed, "solo", [other]) == unpublished
+  }
+}
+
+// The rule that's broken if the Solo's correction is filed, and one boat gets these ratings.
+fn broken_by_correction(year: Int, boat: Str, ratings: [Rating]) -> Text? {
+  var registered = sample_state()
+  registered.boats.put(boat, new_boat())
+  broken_rule_from(registered, "chair", state => {
+    state.corrections.put((year, "1"), solo_correction())
+    for rating in ratings { rate(edit state, boat, rating) }
+  })
+}
+
+test "a corrected number has to be filed under a list, with the same start and reason" {
+  expect broken_by_correction(2026, "solo", [new_rig]) is none
+  expect broken_by_correction(2027, "solo", [new_rig]) == unpublished
+  expect broken_by_correction(2026, "moth", [new_rig]) == unpublished
+  expect broken_rule("chair", state => rate(edit state, "solo", new_rig)) == unpublished
+  for other in [
+    Rating { ..new_rig, number: 1201 },
+    Rating { ..new_rig, takes_effect: now + 1m },
+    Rating { ..new_rig, source: :corrected("A private reason") },
+  ] {
+    expect broken_by_correction(2026, "solo", [other, new_rig]) == unpublished
+  }
 }
