@@ -82,6 +82,10 @@ fn correct(caller: Staff<Text>, request: Request, sent: Amendment) -> Response {
 // Files a correction under each list that it amends.
 fn file_correction(edit state: State, edit tx: Tx, correction: Correction) {
   claim if succeeds { is_filed(state, correction) }
+  claim every key: (Int, Text) {
+    state.corrections.row(key) == (old state).corrections.row(key)
+      or ((old state).corrections.row(key) is none and state.corrections.row(key) == correction)
+  }
 
   years = lists_from(state, correction.takes_effect)
   if years.is_empty() {
@@ -140,8 +144,7 @@ fn check_follows_on(state: State, draft: Draft, takes_effect: Moment) {
   )
   if draft.entries.size != state.boats.size() { fail stale }
   for entry in draft.entries {
-    last =
-      state.boats.read(entry.boat, boat => boat.history.latest()) else panic("no boat is removed")
+    last = state.latest_rating(entry.boat) else panic("no boat is removed")
     if last.number != entry.previous { fail stale }
     if takes_effect <= last.takes_effect {
       fail error.conflict(

@@ -77,6 +77,11 @@ pub fn State.score(self, sailed: Race) -> List<Score> {
   race.score(sailed.starters, numbers)
 }
 
+// The last rating to be published for a boat, or none if it isn't registered.
+pub fn State.latest_rating(self, code: Str) -> Rating? {
+  @boats.read(code, boat => boat.history.latest())
+}
+
 // The moment up to which numbers can no longer change. That's now, unless the clock has been set
 // back to before a recorded race.
 pub fn State.settled(self, now: Moment) -> Moment {
@@ -173,6 +178,20 @@ pub State is saved_state.Stored {
 
     kept_is_published = tx.keeps_rule("a boat's new number is published", is_published)
     proved require kept_is_published
+
+    lists_apply = lists.all_changes(before.lists, (_, _, row) => {
+      row is some(list) and list.moves_boats(before, after)
+    })
+
+    corrections_apply = corrections.all_changes(before.corrections, (_, _, row) => {
+      row is some(correction)
+        and after.latest_rating(correction.boat) is some(rating)
+        and correction.shows(correction.boat, rating)
+    })
+
+    kept_applies =
+      tx.keeps_rule("what's published is what boats get", lists_apply and corrections_apply)
+    proved require kept_applies
   }
 }
 
@@ -199,6 +218,19 @@ fn PublishedList.shows(self, boat: Str, rating: Rating) -> Bool {
         and ruling.reason == reason
       :provisional | :corrected(_) => false
     }
+  })
+}
+
+// Whether every boat goes from its entry's `previous` to its listed number as the list takes
+// effect.
+fn PublishedList.moves_boats(self, before: State, after: State) -> Bool {
+  @draft.entries.size == before.boats.size() and @draft.entries.all(entry => {
+    before.latest_rating(entry.boat) is some(last)
+      and after.latest_rating(entry.boat) is some(next)
+      and last.number == entry.previous
+      and last.takes_effect < @takes_effect
+      and next.number == entry.number()
+      and next.takes_effect == @takes_effect
   })
 }
 

@@ -93,9 +93,9 @@ test "a boat's past numbers never change, even if the clock is set back" {
   expect broken_rule_from(raced, "chair", state => correct_solo(edit state, now + 2h)) == rule
 }
 
-// A draft that leaves the Solo at 1000.
-fn solo_draft() -> Draft {
-  Draft([("solo", 1000)], [Evidence { estimate: none }], Policy { reference: "solo" }, 2, now)
+// A draft that leaves the Solo's number as it was.
+fn solo_draft(previous: Number = 1000) -> Draft {
+  Draft([("solo", previous)], [Evidence { estimate: none }], Policy { reference: "solo" }, 2, now)
 }
 
 fn overridden(take revised: Draft, number: Number, reason: Reason = "New rig") -> Draft {
@@ -209,4 +209,36 @@ test "a corrected number has to be filed under a list, with the same start and r
   ] {
     expect broken_by_correction(2026, "solo", [other, new_rig]) == unpublished
   }
+}
+
+const not_given = "what's published is what boats get"
+
+test "a list has every boat, starts from their last numbers and gives them its own" {
+  expect broken_by_list(solo_draft(), "solo", []) == not_given
+
+  stale = solo_draft(previous: 1010)
+  expect broken_by_list(stale, "solo", [Rating { ..as_drafted, number: 1010 }]) == not_given
+
+  var larger = with_draft(solo_draft())
+  larger.boats.put("moth", new_boat())
+  expect broken_rule_from(larger, "chair", state => {
+    state.lists.put(2027, list_of(solo_draft()))
+    rate(edit state, "solo", as_drafted)
+  }) == not_given
+}
+
+test "a correction that's filed has to reach its boat" {
+  expect broken_by_correction(2026, "solo", []) == not_given
+}
+
+test "a published correction is never edited or removed" {
+  rule = "a published list is never rewritten"
+  var corrected = sample_state()
+  correct_solo(edit corrected, now + 1h)
+  later = solo_correction(now + 2h)
+  expect broken_rule_from(corrected, "chair", state => state.corrections.put((2026, "1"), later))
+    == rule
+  expect broken_rule_from(corrected, "chair", state => state.corrections.remove((2026, "1")))
+    == rule
+  expect broken_rule("ann", state => state.corrections.put((2026, "1"), later)) == committee_only
 }
