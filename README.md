@@ -102,6 +102,8 @@ Work with the natural logarithms of lap times and of handicaps, so that a correc
 
 **A straggler** is more than ln 1.1 behind the faster middle of its race's corrected times, by the rough fit. If two or more of the race's boats are of the reference's kind or of kinds that three clubs race, and their faster middle is later, that's used instead.
 
+**The counts** in a boat's evidence are taken once the stragglers are out, along with any race that's then of one kind. `races`, `clubs` and `finishes` are what's left of its own, `counted_races` is its races under the cap, and `stragglers` is how many of its finishes were too slow.
+
 ## What's proved
 - Whenever the number that applies to a boat changes, the new one is stored with a reason, or is within the limit that it was drafted under. The history refuses any other, and that's checked on every call.
 - Given a boat's evidence, the draft keeps its number in each "Kept" case above. Otherwise it moves it as near to the estimate as the limit allows. Gathering the evidence is only tested.

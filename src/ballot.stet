@@ -38,8 +38,8 @@ pub fn Ballot.rough_gap(self) -> F64 {
   // Two races can't say which had the straggler, and halfway between two distant gaps would make
   // stragglers of both. Then the handicaps as they stand decide.
   (low, high) = middle_two(offered)
-  if offered.size == 2 or high - low > 2.0 * straggler_ratio.ln() {
-    return if high.abs() < low.abs() { high } else { low }
+  if offered.size == 2 or exceeds(high - low, 2.0 * straggler_ratio.ln()) {
+    return if exceeds(low.abs(), high.abs()) { high } else { low }
   }
 
   (low + high) / 2.0
@@ -97,6 +97,9 @@ pub fn counted_races(sent: [Size]) -> List<Size> {
   counted[busiest] = min(sent[busiest], max(next_busiest, 1))
   counted
 }
+
+// Compares two logarithms. Whole seconds can tie exactly, and rounding mustn't decide such a tie.
+pub fn exceeds(value: F64, limit: F64) -> Bool { value > limit + 1e-12 }
 
 pub fn median(values: [F64]) -> F64 {
   (low, high) = middle_two(values)

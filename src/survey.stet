@@ -126,7 +126,11 @@ fn Finishers.split_off_stragglers(
   cutoff = middle + ballot.straggler_ratio.ln()
   var kept = List<Pace>(), stragglers = List<Pace>()
   for position, pace in @paces {
-    if corrected[position] <= cutoff { kept.push(pace) } else { stragglers.push(pace) }
+    if ballot.exceeds(corrected[position], cutoff) {
+      stragglers.push(pace)
+    } else {
+      kept.push(pace)
+    }
   }
 
   (Finishers { club: @club, paces: kept }, stragglers)

@@ -46,6 +46,32 @@ test "a boat that's only a little slow isn't a straggler" {
     is Evidence { finishes: 20, stragglers: 0, estimate: some(1149), .. }
 }
 
+test "nor is one that's exactly 10% behind, however long the race" {
+  (tenth, extra) = (each(300..320), each(0, 1))
+  var survey = new_survey()
+  survey.add_season([("laser", 3000), ("solo", 10 * tenth), ("solo", 11 * tenth + extra)])
+  expect survey.evidence("laser")[1].stragglers == 10 * extra
+}
+
+test "of two races that are equally far from the present numbers, the lower gap is kept" {
+  var survey = Survey([("laser", 1000), ("solo", 1000)])
+  fifth = each(600..620)
+  survey.add("north", race_of([("laser", 5 * fifth), ("solo", 6 * fifth)]))
+  survey.add("south", race_of([("laser", 3600), ("solo", 3000)]))
+  expect survey.evidence("laser")[1].estimate == 833
+}
+
+test "two clubs that are exactly twice 10% apart still meet halfway" {
+  var survey = new_survey()
+  hundredth = each(25..45)
+  for _ in 0..2 {
+    survey.add("north", race_of([("laser", 3000), ("solo", 100 * hundredth)]))
+    survey.add("south", race_of([("laser", 3000), ("solo", 121 * hundredth)]))
+  }
+
+  expect survey.evidence("laser")[1].races == 4
+}
+
 test "a straggler that's the only one of its kind is left out too" {
   var survey = new_survey()
   survey.add_season([("laser", 3000), ("solo", 3300)])

@@ -1,0 +1,235 @@
+// "The method in full" in README.md, step by step and with no regard for speed. It shares no code
+// with the survey that it checks, and has to change whenever that section does.
+import ./fit { Chain }
+import ./survey { Evidence }
+import ./terms { Number }
+
+// Kinds are numbered in the order of their codes. A time is the logarithm of a lap's.
+pub data Finish { kind: Int, time: F64 }
+pub data Sailed { club: Int, finishes: List<Finish> }
+
+fn Sailed.kinds(self) -> List<Int> { Set.of(@finishes.map(finish => finish.kind)).keys() }
+fn Sailed.has(self, kind: Int) -> Bool { @finishes.any(finish => finish.kind == kind) }
+
+fn rising(values: [F64]) -> List<F64> { values.sorted_by(value => value) }
+fn faster_middle(values: [F64]) -> F64 { rising(values)[(values.size - 1) / 2] }
+fn slower_middle(values: [F64]) -> F64 { rising(values)[values.size / 2] }
+fn median(values: [F64]) -> F64 { (faster_middle(values) + slower_middle(values)) / 2.0 }
+
+fn pulled_in(values: [F64]) -> List<F64> {
+  middle = median(values)
+  reach = 4.0 * median(values.map(value => (value - middle).abs()))
+  values.map(value => value.clamp(middle - reach, middle + reach))
+}
+
+fn steady_mean(values: [F64]) -> F64 { pulled_in(values).sum() / F64(values.size) }
+
+fn clubs_of(races: [Sailed]) -> List<Int> { Set.of(races.map(race => race.club)).keys() }
+fn sent_by(races: [Sailed], club: Int) -> Int { races.count(race => race.club == club) }
+
+fn counted_for(races: [Sailed], club: Int) -> Int {
+  others = clubs_of(races).filter(other => other != club)
+  min(sent_by(races, club), others.map(other => sent_by(races, other)).max() else 1)
+}
+
+fn counted(races: [Sailed]) -> Int { clubs_of(races).sum(club => counted_for(races, club)) }
+
+fn with_all(races: [Sailed], kinds: [Int]) -> List<Sailed> {
+  races.filter(race => kinds.all(kind => race.has(kind)))
+}
+
+// The better raced kind, or pair of kinds, has the lower rank.
+fn rank(races: [Sailed], kinds: [Int]) -> Rank {
+  own = with_all(races, kinds)
+  (-min(clubs_of(own).size, 3), -counted(own), -own.size, copy kinds)
+}
+
+type Rank = (Int, Int, Int, List<Int>)
+
+data Fit { races: List<Sailed>, is_rough: Bool, ranks: List<Rank>, handicaps: List<F64> }
+
+fn fit(races: [Sailed], numbers: [Number], reference: Int, is_rough: Bool) -> List<F64> {
+  kinds: List<Int> = List.filled_by(numbers.size, kind => kind)
+  ranks = kinds.map(kind => rank(races, [kind]))
+  var fitted = Fit { races, is_rough, ranks, handicaps: numbers.map(number => F64(number).ln()) }
+  for group in fitted.join_groups(kinds) {
+    fitted.add_gap(group, kinds.filter(kind => not group.has(kind)))
+  }
+
+  for kind in kinds {
+    if kind != reference { fitted.hold(kind, reference) }
+  }
+
+  fitted.handicaps
+}
+
+// Step 1. Returns the groups that step 2 goes through.
+fn Fit.join_groups(edit self, kinds: [Int]) -> List<List<Int>> {
+  pairs = kinds
+    .flat_map(first => kinds.map(later => (first, later)))
+    .filter(((first, later)) => first < later and not with_all(@races, [first, later]).is_empty())
+    .sorted_by(((first, later)) => rank(@races, [first, later]))
+  var group_of = kinds.map(kind => List.filled(1, kind)), again = List<List<Int>>()
+  for (first, later) in pairs {
+    var larger = copy group_of[first], smaller = copy group_of[later]
+    if larger.has(later) { continue }
+    if smaller.size > larger.size { swap(edit larger, edit smaller) }
+    @add_gap(smaller, larger)
+    if larger.size == smaller.size { again.push(larger) }
+    again.push(smaller)
+    for kind in larger + smaller { group_of[kind] = larger + smaller }
+  }
+
+  again
+}
+
+// Step 3.
+fn Fit.hold(edit self, kind: Int, reference: Int) {
+  (own, direct) = (with_all(@races, [kind]), with_all(@races, [kind, reference]))
+  share = clubs_of(direct).sum(club => min(sent_by(direct, club), counted_for(own, club)))
+  if clubs_of(direct).size < 2 or 2 * share <= counted(own) { return }
+  votes = rising(pulled_in(@votes(direct, [kind], [reference])))
+  if votes.all(vote => vote > 0.0) { @handicaps[kind] += votes[0] }
+  if votes.all(vote => vote < 0.0) { @handicaps[kind] += votes[votes.size - 1] }
+}
+
+fn Fit.add_gap(edit self, side: [Int], other: [Int]) {
+  gap = @gap(side, other)
+  for kind in side { @handicaps[kind] += gap }
+}
+
+fn Fit.gap(self, side: [Int], other: [Int]) -> F64 {
+  met = @races.filter(
+    race => side.any(kind => race.has(kind)) and other.any(kind => race.has(kind))
+  )
+  (clubs, votes) = (clubs_of(met), rising(@votes(met, side, other)))
+  if clubs.size > 2 {
+    dropped = clubs.map(club => counted_for(met, club)).max() else panic("there are clubs")
+    return steady_mean(votes[dropped..votes.size - dropped])
+  }
+
+  if not @is_rough { return median(votes) }
+  var offers = List<F64>()
+  for club in clubs {
+    gaps = @gaps_at(met, club, side, other)
+    if gaps.size == 1 {
+      offers.extend(gaps)
+    } else {
+      offers.extend([faster_middle(gaps), slower_middle(gaps)])
+    }
+  }
+
+  (lower, higher) = (faster_middle(offers), slower_middle(offers))
+  if offers.size != 2 and not is_more(higher - lower, 2.0 * 1.1.ln()) { return median(offers) }
+  if is_more(lower.abs(), higher.abs()) { higher } else { lower }
+}
+
+// Two values that differ only by rounding are a tie.
+fn is_more(value: F64, other: F64) -> Bool { value - other > 1e-12 }
+
+fn Fit.votes(self, met: [Sailed], side: [Int], other: [Int]) -> List<F64> {
+  clubs_of(met).flat_map(club => {
+    List.filled(counted_for(met, club), steady_mean(@gaps_at(met, club, side, other)))
+  })
+}
+
+fn Fit.gaps_at(self, met: [Sailed], club: Int, side: [Int], other: [Int]) -> List<F64> {
+  met
+    .filter(race => race.club == club)
+    .map(race => @side_time(race, side) - @side_time(race, other))
+}
+
+fn Fit.side_time(self, race: Sailed, side: [Int]) -> F64 {
+  kinds = side.filter(kind => race.has(kind)).sorted_by(kind => @ranks[kind])
+  var times = List<F64>()
+  for kind in kinds.first_items(10) {
+    // A rank's counts are negated.
+    (own, first) = (@ranks[kind], @ranks[kinds[0]])
+    if not @is_rough and (-own.0 < -first.0 or 2 * -own.1 < -first.1) { break }
+    boats = race.finishes.filter(finish => finish.kind == kind).map(finish => finish.time)
+    times.push((if @is_rough { faster_middle(boats) } else { median(boats) }) - @handicaps[kind])
+  }
+
+  if @is_rough {
+    faster_middle(times)
+  } else if times.size == 2 {
+    times[0]
+  } else {
+    steady_mean(times)
+  }
+}
+
+fn without_stragglers(race: Sailed, rough: [F64], is_settled: [Bool]) -> Sailed {
+  var middle = faster_middle(race.finishes.map(finish => finish.time - rough[finish.kind]))
+  settled = race.finishes.filter(finish => is_settled[finish.kind])
+  if settled.size >= 2 {
+    middle = max(middle, faster_middle(settled.map(finish => finish.time - rough[finish.kind])))
+  }
+
+  finishes =
+    race.finishes.filter(finish => not is_more(finish.time - rough[finish.kind] - middle, 1.1.ln()))
+  Sailed { ..race, finishes }
+}
+
+fn is_chained(races: [Sailed], kind: Int, reference: Int) -> Bool {
+  var reached: List<Int> = [reference], done = 0
+  while done < reached.size {
+    for race in with_all(races, [reached[done]]) {
+      for finish in race.finishes { reached.push_unique(finish.kind) }
+    }
+
+    if reached.has(kind) { return true }
+    done += 1
+  }
+
+  false
+}
+
+fn chain(races: [Sailed], kind: Int, reference: Int) -> Chain {
+  if not is_chained(races, kind, reference) { return :missing }
+  for club in clubs_of(races) {
+    if not is_chained(races.filter(race => race.club != club), kind, reference) { return :one_club }
+  }
+
+  :several_clubs
+}
+
+fn finishes_of(races: [Sailed], kind: Int) -> Int {
+  races.sum(race => race.finishes.count(finish => finish.kind == kind))
+}
+
+// Expects `found` to be each kind's evidence from these races.
+pub fn check(found: [Evidence], sent: [Sailed], numbers: [Number], reference: Int) {
+  mixed = sent.filter(race => race.kinds().size > 1)
+  rough = fit(mixed, numbers, reference, is_rough: true)
+  is_settled = List.filled_by(numbers.size, kind => {
+    kind == reference or clubs_of(with_all(mixed, [kind])).size >= 3
+  })
+
+  kept = mixed.map(race => without_stragglers(race, rough, is_settled))
+  used = kept.filter(race => race.kinds().size > 1)
+  handicaps = fit(used, numbers, reference, is_rough: false)
+  expect found.size == numbers.size
+  for kind, evidence in found {
+    own = with_all(used, [kind])
+    expect evidence == Evidence {
+      races: own.size,
+      counted_races: counted(own),
+      clubs: clubs_of(own).size,
+      finishes: finishes_of(used, kind),
+      stragglers: finishes_of(mixed, kind) - finishes_of(kept, kind),
+      chain: chain(used, kind, reference),
+      estimate: evidence.estimate,
+    }
+
+    // Exactly halfway, two whole numbers are nearest.
+    exact = F64(numbers[reference]) * (handicaps[kind] - handicaps[reference]).exp()
+    expect if evidence.chain is :missing {
+      evidence.estimate is none
+    } else {
+      evidence.estimate == nearest(exact - 1e-8) or evidence.estimate == nearest(exact + 1e-8)
+    }
+  }
+}
+
+fn nearest(exact: F64) -> Number? { Number.of(try exact.round().to_int()) }
