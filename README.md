@@ -76,7 +76,7 @@ A draft from 100,000 races of twelve kinds takes about 2 s. One from 10 million 
 ### Where one club can still sway an estimate
 - **Only two clubs race a kind,** or tie it to the rest of its chain. They meet halfway. If they're more than about 20% apart, or more than 10% where one has a single race, one club's results may go as stragglers. The boat then rests on the other, and keeps its number.
 - **The other clubs disagree,** if only by ordinary scatter. A third club decides between two, even with one race.
-- **Through a boat's rivals.** A club that sways a kind in those ways also sways the boats that other clubs' races measure against it. That's most likely on a thinly raced chain. A boat that mostly races the reference itself is held to those races.
+- **Through a boat's rivals.** A club that sways a kind in those ways also sways the boats that other clubs' races measure against it. That's most likely on a thinly raced chain. A boat that mostly races the reference itself is held to those races, so a third club can take it past the other two's votes only as far as their own scatter allows, and never past all of their races.
 - **Only one club races a kind.** The estimate is that club's alone, but the number is kept.
 
 ### The method in full
@@ -89,7 +89,9 @@ Work with the natural logarithms of lap times and of handicaps, so that a correc
 1. Put each kind in a group of its own. Go through the pairs of kinds that have met, the best raced first. If a pair's kinds are in different groups, add to the smaller group's handicaps its *gap* to the larger, and join the two. If they're of one size, the pair's later code is in the "smaller".
 2. Go through those joins again, in order. Add to each smaller group's handicaps its gap to all other kinds. Where the two were of one size, do that for the "larger" first.
 3. Hold each kind to its races with the reference, if two or more clubs sailed those and they're more than half of its counted races, taking no more from a club than count for the kind. Take the votes on its gap to the reference alone, and pull them in to within their reach. If they're all on one side of zero, add the nearest to its handicap.
-4. A boat's estimate is the reference's number × e^(its handicap − the reference's), to the nearest whole number.
+
+   If three or more clubs sailed those races, take their votes again. A club's **range** is its vote, give or take the reach of its n races' gaps ÷ 2√n, but no further than those gaps go. If the second lowest start of a range is above zero, or the second highest end is below zero, add that to the handicap too.
+4. A boat's estimate is the reference's number × e^(its handicap − the reference's), to the nearest whole number. A half rounds up.
 
 **The gap** from one side to another comes from every race that had both.
 1. In each race, take a side's best raced kind, and up to nine of the next best. Stop at one that has fewer clubs (counting up to three) or under half as many counted races as the first. The side's time is the steady mean of their corrected times, or the first's if there are only two. The race's gap is one side's time minus the other's.

@@ -8,6 +8,10 @@ pub const straggler_ratio = 1.1
 // It takes this many clubs for any one of them to be outvoted.
 pub const quorum = 3
 
+// Logarithms this close are equal. Whole seconds can tie exactly, and rounding mustn't decide a
+// tie.
+pub const rounding_error = 1e-12
+
 // The gaps that each club saw, one for each of its races.
 pub type Ballot { by_club: Map<Size, List<F64>> = Map() }
 
@@ -49,7 +53,21 @@ pub fn Ballot.rough_gap(self) -> F64 {
 pub fn Ballot.smallest_gap(self) -> F64 {
   votes = @votes().sorted_by(vote => vote)
   (middle, reach) = ordinary_spread(votes)
-  0.0.clamp(max(votes[0], middle - reach), min(votes[votes.size - 1], middle + reach))
+  nearest = 0.0.clamp(max(votes[0], middle - reach), min(votes[votes.size - 1], middle + reach))
+  if @by_club.size < quorum { return nearest }
+
+  // The outermost vote is one club's, so the gap only goes as far as a second club bears out.
+  ranges = @by_club.map((_, gaps) => likely_range(gaps))
+  lows = ranges.map(range => range.0).sorted_by(low => low)
+  highs = ranges.map(range => range.1).sorted_by(high => high)
+  nearest.clamp(lows[1], highs[highs.size - 2])
+}
+
+// The gaps that one club's races bear out: its vote, give or take what chance could explain.
+fn likely_range(gaps: [F64]) -> (F64, F64) {
+  (vote, rising) = (steady_mean(gaps), gaps.sorted_by(gap => gap))
+  margin = ordinary_spread(gaps).1 / 2.0 / F64(gaps.size).sqrt()
+  (max(vote - margin, rising[0]), min(vote + margin, rising[gaps.size - 1]))
 }
 
 // Whether this has several clubs, and most of a boat's counted races, given all each club sent.
@@ -98,8 +116,7 @@ pub fn counted_races(sent: [Size]) -> List<Size> {
   counted
 }
 
-// Compares two logarithms. Whole seconds can tie exactly, and rounding mustn't decide such a tie.
-pub fn exceeds(value: F64, limit: F64) -> Bool { value > limit + 1e-12 }
+pub fn exceeds(value: F64, limit: F64) -> Bool { value > limit + rounding_error }
 
 pub fn median(values: [F64]) -> F64 {
   (low, high) = middle_two(values)

@@ -16,10 +16,14 @@ fn faster_middle(values: [F64]) -> F64 { rising(values)[(values.size - 1) / 2] }
 fn slower_middle(values: [F64]) -> F64 { rising(values)[values.size / 2] }
 fn median(values: [F64]) -> F64 { (faster_middle(values) + slower_middle(values)) / 2.0 }
 
-fn pulled_in(values: [F64]) -> List<F64> {
+fn reach(values: [F64]) -> F64 {
   middle = median(values)
-  reach = 4.0 * median(values.map(value => (value - middle).abs()))
-  values.map(value => value.clamp(middle - reach, middle + reach))
+  4.0 * median(values.map(value => (value - middle).abs()))
+}
+
+fn pulled_in(values: [F64]) -> List<F64> {
+  (middle, limit) = (median(values), reach(values))
+  values.map(value => value.clamp(middle - limit, middle + limit))
 }
 
 fn steady_mean(values: [F64]) -> F64 { pulled_in(values).sum() / F64(values.size) }
@@ -91,6 +95,19 @@ fn Fit.hold(edit self, kind: Int, reference: Int) {
   votes = rising(pulled_in(@votes(direct, [kind], [reference])))
   if votes.all(vote => vote > 0.0) { @handicaps[kind] += votes[0] }
   if votes.all(vote => vote < 0.0) { @handicaps[kind] += votes[votes.size - 1] }
+  if clubs_of(direct).size < 3 { return }
+
+  ranges = clubs_of(direct).map(club => range(@gaps_at(direct, club, [kind], [reference])))
+  low = rising(ranges.map(ends => ends[0]))[1]
+  high = rising(ranges.map(ends => ends[1])).reversed()[1]
+  if low > 0.0 { @handicaps[kind] += low }
+  if high < 0.0 { @handicaps[kind] += high }
+}
+
+fn range(gaps: [F64]) -> List<F64> {
+  margin = reach(gaps) / (2.0 * F64(gaps.size).sqrt())
+  (lowest, highest) = (rising(gaps)[0], rising(gaps)[gaps.size - 1])
+  [-margin, margin].map(step => (steady_mean(gaps) + step).clamp(lowest, highest))
 }
 
 fn Fit.add_gap(edit self, side: [Int], other: [Int]) {
@@ -212,6 +229,7 @@ pub fn check(found: [Evidence], sent: [Sailed], numbers: [Number], reference: In
   expect found.size == numbers.size
   for kind, evidence in found {
     own = with_all(used, [kind])
+    exact = F64(numbers[reference]) * (handicaps[kind] - handicaps[reference]).exp()
     expect evidence == Evidence {
       races: own.size,
       counted_races: counted(own),
@@ -219,17 +237,14 @@ pub fn check(found: [Evidence], sent: [Sailed], numbers: [Number], reference: In
       finishes: finishes_of(used, kind),
       stragglers: finishes_of(mixed, kind) - finishes_of(kept, kind),
       chain: chain(used, kind, reference),
-      estimate: evidence.estimate,
-    }
-
-    // Exactly halfway, two whole numbers are nearest.
-    exact = F64(numbers[reference]) * (handicaps[kind] - handicaps[reference]).exp()
-    expect if evidence.chain is :missing {
-      evidence.estimate is none
-    } else {
-      evidence.estimate == nearest(exact - 1e-8) or evidence.estimate == nearest(exact + 1e-8)
+      estimate: if is_chained(used, kind, reference) { nearest(exact) } else { none },
     }
   }
 }
 
-fn nearest(exact: F64) -> Number? { Number.of(try exact.round().to_int()) }
+fn nearest(exact: F64) -> Number? {
+  below = exact.floor()
+  Number.of(
+    try (if is_more((below + 0.5).ln(), exact.ln()) { below } else { below + 1.0 }).to_int()
+  )
+}

@@ -92,3 +92,59 @@ test "estimates and counts follow the method in README.md" (seed: u32) {
     season.check_method(season.evidence())
   }
 }
+
+// The rest are about the harm that the method is there to prevent, and don't depend on its steps.
+// Kind 0 is the reference and kind 1 is "my boat". A good result is within 2% of its true time.
+fn Season.good_race(self, edit rng: Rng, club: Int, kinds: [Int]) -> Sent {
+  Sent { club, results: kinds.map(kind => @result(kind, 0.98 + 0.04 * rng.float())) }
+}
+
+// Adds up to twelve good races of these kinds and some others.
+fn Season.sail_series(edit self, edit rng: Rng, club: Int, kinds: [Int]) {
+  fleet = kinds + @other_kinds(edit rng)
+  for _ in 0..=rng.below(12) { @races.push(@good_race(edit rng, club, fleet)) }
+}
+
+fn Season.other_kinds(self, edit rng: Rng) -> List<Int> {
+  List.filled_by(skewed(edit rng, 2 * @numbers.size), _ => 2 + rng.below(@numbers.size - 2))
+}
+
+// The number that my boat sailed to, in a race that lists the reference and then my boat.
+fn Season.sailed_to(self, sent: Sent) -> Int {
+  times = sent.results.filter_map(result => result.seconds)
+  (2 * @numbers[0] * times[1] + times[0]) / (2 * times[0])
+}
+
+// Clubs 0 and 1 race my boat against the reference, and club 2 sends whatever it likes.
+fn check_one_against_two(seed: Int, error: F64) {
+  var rng = random.new(seed)
+  kinds = 3 + skewed(edit rng, 24)
+  var season = Season(edit rng, kinds, error)
+  for club in [0, 1] { season.sail_series(edit rng, club, [0, 1]) }
+  seen = season.races.map(sent => season.sailed_to(sent)).sorted()
+  for club in [0, 3, 4] {
+    if rng.chance(0.5) { season.sail_series(edit rng, club, [0]) }
+  }
+
+  wildness = 0.5 * rng.float() * rng.float()
+  for _ in 0..=rng.below(4) {
+    var fleet = season.other_kinds(edit rng) + [1]
+    if rng.chance(0.5) { fleet.push(0) }
+    results = fleet.map(kind => season.result(kind, (wildness * rng.normal()).exp()))
+    season.races.grow_by(1 + rng.below(30), Sent { club: 2, results })
+  }
+
+  mine = season.evidence()[1]
+  expect mine.chain == :several_clubs
+  expect mine.estimate is some(number) and seen[0] <= number <= seen[seen.size - 1]
+}
+
+test "one club can't take my boat beyond all that two others saw of it" (seed: u32) {
+  for error in [0.0, 0.02, 0.3] { check_one_against_two(Int(seed), error) }
+}
+
+test "nor in the seasons where it once could, by over 2%" {
+  for (seed, error) in [(844, 0.0), (8102, 0.0), (21_451, 0.02), (28_747, 0.02), (34_953, 0.3)] {
+    check_one_against_two(seed, error)
+  }
+}

@@ -143,6 +143,7 @@ fn Finishers.heat(self, typical: fn([F64]) -> F64) -> Heat {
   Heat { club: @club, paces: by_boat.map((boat, times) => Pace { boat, log_time: typical(times) }) }
 }
 
+// A half rounds up.
 fn number_at_gap(reference: Number, gap: F64) -> Number? {
-  Number.of(try (F64(reference) * gap.exp()).round().to_int())
+  Number.of(try (F64(reference) * (gap + ballot.rounding_error).exp()).round().to_int())
 }

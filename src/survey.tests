@@ -127,6 +127,19 @@ test "one club doesn't reach a boat through the kinds that it shares with each o
   expect survey.evidence("laser")[1].estimate == 1100
 }
 
+test "nor take it past both of them, just because they differ a little" {
+  var survey = new_survey()
+  for _ in 0..5 {
+    survey.add("north", race_of([("laser", 3000), ("solo", 3300), ("moth", 1800)]))
+    survey.add("south", race_of([("laser", 3000), ("solo", 3285), ("moth", 1800)]))
+    survey.add("west", race_of([("laser", 3000), ("topper", 3900)]))
+    survey.add("east", race_of([("laser", 3000), ("solo", 3570), ("moth", 1800)]))
+    survey.add("east", race_of([("solo", 3570), ("topper", 3900), ("moth", 1800)]))
+  }
+
+  expect survey.evidence("laser")[1].estimate == 1100
+}
+
 test "nor get another club's races thrown out, by making a kind that they share look fast" {
   var survey = new_survey()
   for _ in 0..5 {
@@ -175,6 +188,13 @@ test "times are compared by the lap, and a boat that didn't finish makes no chai
   found = survey.evidence("laser")
   expect found[1] is Evidence { chain: :one_club, estimate: some(1150), .. }
   expect found[3] == Evidence { estimate: none }
+}
+
+test "an estimate that's exactly halfway rounds up" {
+  var survey = new_survey()
+  below = each(1100..1120)
+  survey.add_season([("laser", 2000), ("solo", 2 * below + 1)])
+  expect survey.evidence("laser")[1].estimate == below + 1
 }
 
 test "absurd times give no estimate" {
