@@ -2,6 +2,7 @@
 
 ## Open questions
 - **Should a kind that only two clubs race be used to measure others?** Taken as yes, since the rules for chains stay. So either club can sway a boat further down that chain, as README.md says under "Where one club can still sway an estimate".
+- **Should just two races be enough to link two kinds?** Taken as yes, for the same reason. But if one of the two had a straggler, nothing can tell which, so the present numbers decide. Where those are far wrong too, rule 5 can fail.
 
 ## Rules that must always hold
 1. My boat's handicap is a whole number, and never moves beyond the yearly limit without a published reason.

@@ -99,10 +99,10 @@ fn Season.good_race(self, edit rng: Rng, club: Int, kinds: [Int]) -> Sent {
   Sent { club, results: kinds.map(kind => @result(kind, 0.98 + 0.04 * rng.float())) }
 }
 
-// Adds up to twelve good races of these kinds and some others.
-fn Season.sail_series(edit self, edit rng: Rng, club: Int, kinds: [Int]) {
+// Adds `least` good races of these kinds and some others, and up to eleven more.
+fn Season.sail_series(edit self, edit rng: Rng, club: Int, kinds: [Int], least: Int = 1) {
   fleet = kinds + @other_kinds(edit rng)
-  for _ in 0..=rng.below(12) { @races.push(@good_race(edit rng, club, fleet)) }
+  for _ in 0..least + rng.below(12) { @races.push(@good_race(edit rng, club, fleet)) }
 }
 
 fn Season.other_kinds(self, edit rng: Rng) -> List<Int> {
@@ -147,4 +147,54 @@ test "nor in the seasons where it once could, by over 2%" {
   for (seed, error) in [(844, 0.0), (8102, 0.0), (21_451, 0.02), (28_747, 0.02), (34_953, 0.3)] {
     check_one_against_two(seed, error)
   }
+}
+
+// Each of `clubs` has raced the straggler's kind against the reference, in `least` races or more.
+fn check_one_straggler(seed: Int, clubs: Int, least: Int, error: F64) {
+  var rng = random.new(seed)
+  kinds = 3 + skewed(edit rng, 24)
+  var season = Season(edit rng, kinds, error)
+  late = skewed(edit rng, kinds)
+  for club in 0..clubs { season.sail_series(edit rng, club, [0, 1, late], least) }
+  for _ in 0..rng.below(4) { season.sail_series(edit rng, rng.below(2), [1], least) }
+
+  var open_race = season.good_race(edit rng, rng.below(4), [0, 1] + season.other_kinds(edit rng))
+  if rng.chance(0.5) { open_race.results.retain(result => result.kind != late) }
+  var expected = Season { ..season, races: season.races + [open_race] }.evidence()
+  expect expected.all(kind => kind.stragglers == 0)
+  expected[late].stragglers = 1
+
+  open_race.results.push(season.result(late, 1.2 + 2.0 * rng.float() * rng.float()))
+  season.races.push(open_race)
+  expect season.evidence() == expected
+}
+
+test "one straggler leaves every estimate and count as if it had stayed ashore" (seed: u32) {
+  check_one_straggler(Int(seed), clubs: 2 + Int(seed) % 2, least: 1, error: 0.3)
+  check_one_straggler(Int(seed), clubs: 1, least: 2, error: 0.3)
+
+  // With only one good race, the present numbers have to be about right, as the next test shows.
+  check_one_straggler(Int(seed), clubs: 1, least: 1, error: 0.02)
+}
+
+test "of two lone races, either could have had the straggler, so the present numbers decide" {
+  mine = each(1000, 1300)
+  races = [(0, 3000), (1, 3900)].map(((club, seconds)) => Sent {
+    club,
+    results: [Result { kind: 0, seconds: 3000 }, Result { kind: 1, seconds }],
+  })
+
+  found = Season { numbers: [1000, mine], truth: [], reference: 0, races }.evidence()
+  expect found[1].estimate == mine and found[1].chain == :one_club
+}
+
+test "clubs that agree move my boat however wrong its number is" (seed: u32) {
+  var rng = random.new(seed)
+  var season = Season(edit rng, 12, error: 0.5)
+  for club in 0..2 + rng.below(3) { season.sail_series(edit rng, club, [0, 1]) }
+  seen = season.races.map(sent => season.sailed_to(sent)).sorted()
+
+  mine = season.evidence()[1]
+  expect mine.chain == :several_clubs and mine.races == seen.size
+  expect mine.estimate is some(number) and seen[0] <= number <= seen[seen.size - 1]
 }
