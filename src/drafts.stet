@@ -34,7 +34,15 @@ pub data EntryView is Json {
   override: Override?,
 }
 
+pub spec fn EntryView.shows(self, entry: Entry) -> Bool {
+  EntryView { boat, number, previous, drafted, finding, evidence, override } = self
+  entry == Entry { boat, previous, drafted, finding, evidence, override }
+    and number == if override is some(ruling) { ruling.number } else { drafted }
+}
+
 pub fn entry_view(entry: Entry) -> EntryView {
+  claim result.shows(entry)
+
   Entry { boat, previous, drafted, finding, evidence, override } = entry
   EntryView { boat, number: entry.number(), previous, drafted, finding, evidence, override }
 }

@@ -46,6 +46,21 @@ pub data ListView is Json {
 }
 
 pub fn view(state: State, year: Year) -> ListView {
+  claim succeeds == (state.lists.row(year) is not none)
+  claim if succeeds and state.lists.row(year) is some(saved) {
+    result.takes_effect == saved.takes_effect
+      and result.policy == saved.draft.policy
+      and result.limit_percent == saved.draft.limit_percent
+      and result.entries.size == saved.draft.entries.size
+      and every i, entry in saved.draft.entries { result.entries[i].shows(entry) }
+  }
+
+  claim every id: Text {
+    if succeeds and state.corrections.row((year, id)) is some(correction) {
+      result.corrections.has(correction)
+    }
+  }
+
   list = error.found(state.lists.get(year))
   ListView {
     year,

@@ -1,5 +1,5 @@
 import tasks
-import server/scenarios { anonymous, wait }
+import server/scenarios { TestClient, anonymous, wait }
 import ./scenes { add_boat, federation, publish_year, sail_season, send_race, with_server }
 
 with scenarios
@@ -180,5 +180,124 @@ test "a correction dated far ahead holds up the next list until it's replaced" {
     _ = scenes.correct(root, "solo", 1150, "2027-06-01T00:00:00Z")
     expect publish_year(root, 2028).status() == 201
     expect solo_at("2073-01-01T00:00:00Z") == 1150
+  })
+}
+
+type Which = Int where 0 <= it <= 1
+type Months = Int where 0 <= it <= 14
+
+// A year is this one or the next, and a start is some months from now, or else the usual one.
+type Step =
+  | redraft(year: Which)
+  | override(year: Which, boat: Which, number: Number?)
+  | publish(year: Which, is_redrafted: Bool, start: Months?)
+  | correct(boat: Which, number: Number, start: Months?)
+  | restart
+
+type Steps = List<Step> where it.size <= 10
+
+const month = 30 * 24h
+const movers = ["solo", "topper"]
+
+data Ruling is Json { number: Number, reason: Text }
+
+// A step may be refused.
+fn take_step(root: TestClient, step: Step, reason: Reason) {
+  reply = match step {
+    :redraft(year) => root.put("/drafts/{2027 + year}", by_laser)
+    :override(year, boat, none) => root.delete("/drafts/{2027 + year}/overrides/{movers[boat]}")
+    :override(year, boat, some(number)) => {
+      root.put("/drafts/{2027 + year}/overrides/{movers[boat]}", json.encode(Ruling {
+        number,
+        reason,
+      }))
+    }
+    :publish(year, is_redrafted, months) => {
+      path = "/drafts/{2027 + year}"
+      reviewed = if is_redrafted { root.put(path, by_laser) } else { root.get(path) }
+      if reviewed.status() is 404 | 409 { return }
+      approval = Approval { revision: reviewed.int_at("revision"), takes_effect: ahead(months) }
+      list = root.post("{path}/publish", json.encode(approval))
+      if list.status() == 201 {
+        expect list.json_at("entries") == reviewed.json_at("entries")
+      }
+
+      list
+    }
+    :correct(boat, number, months) => {
+      sent = Amendment { boat: movers[boat], number, reason, takes_effect: ahead(months) }
+      root.post("/corrections", json.encode(sent))
+    }
+    :restart => {
+      scenarios.kill()
+      return scenarios.start([])
+    }
+  }
+
+  expect reply.status() < 500
+}
+
+fn ahead(months: Months?) -> Moment? { months.map(count => Clock.now() + month * count + 1h) }
+
+data Shown is Json { boat: Text, number: Int, since: Moment, reason: Text? }
+
+fn shown_at(moment: Moment) -> List<Shown> {
+  json.decode<List<Shown>>(anonymous().get("/handicaps?at={moment}").json_at("handicaps"))
+}
+
+// Every number that a club can find in the lists, in the order that they were published.
+fn public_record() -> List<Shown> {
+  var record = List<(Moment, Shown)>()
+  for year in [2027, 2028] {
+    reply = anonymous().get("/lists/{year}")
+    if reply.status() == 404 { continue }
+    list = json.decode<lists.ListView>(reply.body)
+    for entry in list.entries {
+      reason: Text? = entry.override?.reason
+      shown = Shown { boat: entry.boat, number: entry.number, since: list.takes_effect, reason }
+      record.push((list.published_at, shown))
+    }
+
+    for correction in list.corrections {
+      Correction { boat, number, reason, takes_effect, published_at, .. } = correction
+      record.push((published_at, Shown { boat, number, since: takes_effect, reason }))
+    }
+  }
+
+  record.sorted_by(item => item.0).map(item => item.1)
+}
+
+test "whatever the committee does, the lists explain every number that clubs are given" (
+  steps: Steps,
+) {
+  set_time_limit(120s)
+  with_server(() => {
+    people = federation()
+    sail_season(people, 2026, [("laser", 3000), ("solo", 3450)])
+    for year in [2027, 2028] { _ = people.root.put("/drafts/{year}", by_laser) }
+    for i, step in steps {
+      race_start = Clock.now()
+      used = shown_at(race_start)
+      take_step(people.root, step, "Reason {i}")
+      expect shown_at(race_start) == used
+      wait(1s)
+    }
+
+    record = public_record()
+    var numbers: Map<Text, Int> = Map.of_pairs([("laser", 1000), ("solo", 1100), ("topper", 1300)])
+    for moment in record.flat_map(shown => [shown.since - 1ms, shown.since]).sorted() {
+      given = shown_at(moment)
+      expect given == numbers.keys().filter_map(boat => {
+        record.last_where(shown => shown.boat == boat and shown.since <= moment)
+      })
+
+      // Only the Solo has the evidence to move.
+      for shown in given {
+        last = numbers[shown.boat]
+        limit = if shown.boat == "solo" { last * 2 / 100 } else { 0 }
+        expect shown.reason is not none or (shown.number - last).abs() <= limit
+        numbers[shown.boat] = shown.number
+      }
+    }
   })
 }
