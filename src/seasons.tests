@@ -1,7 +1,10 @@
 // Tests of the survey on generated seasons, whose good results have ordinary scatter.
+import json
 import random { Rng }
+import server/scenarios { TestClient }
 import ./method { Finish, Sailed }
 import ./race { Laps, Race, Seconds, Starter }
+import ./scenes { add_boat, log_in, with_server }
 import ./survey { Evidence, Survey }
 import ./terms { Number }
 
@@ -91,6 +94,39 @@ test "estimates and counts follow the method in README.md" (seed: u32) {
     season = untidy_season(4 * Int(seed) + round)
     season.check_method(season.evidence())
   }
+}
+
+fn Sent.post(self, root: TestClient, name: Str, start: Str) -> Text {
+  body = json.object().put("name", name).put("started_at", start).put("results", @starters())
+  path = "/clubs/{@club}/races"
+  "{path}/{root.post(path, body.finish()).text_at("id")}"
+}
+
+test "so does the server's draft, from just the races that count" with scenarios {
+  set_time_limit(120s)
+  season = untidy_season(each(0..6))
+  with_server(() => {
+    root = log_in("root")
+    for kind, number in reverse season.numbers {
+      expect add_boat(root, code(kind), number).status() == 201
+    }
+
+    for club in 0..6 {
+      body = json.object().put("code", "{club}").put("name", "A club")
+      expect root.post("/clubs", body.finish()).status() == 201
+    }
+
+    for i, sent in season.races {
+      _ = sent.post(root, "{i}", ["2027-03-01T09:00:00Z", "2024-01-01T00:00:00Z"][i % 2])
+      _ = sent.post(root, "{i}", "2023-12-31T23:59:59Z")
+      expect root.delete(sent.post(root, "{i}", "2026-06-01T11:00:00Z")).status() == 204
+    }
+
+    made = root.put("/drafts/2027", json.object().put("reference", code(season.reference)).finish())
+    season.check_method(List.filled_by(season.numbers.size, kind => {
+      json.decode<Evidence>(made.json_at("entries.{kind}.evidence"))
+    }))
+  })
 }
 
 // The rest are about the harm that the method is there to prevent, and don't depend on its steps.
