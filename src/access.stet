@@ -17,6 +17,9 @@ pub fn check_admin(caller: Staff<Text>) {
 
 // A club's results are for its secretaries and the committee, who may all read and change them.
 pub fn check_club(state: State, member: Str, role: Int, club: Str) {
+  spec is_allowed = role >= committee_role or state.secretaries.row((member, club)) is not none
+  claim succeeds == (state.clubs.row(club) is not none and is_allowed)
+
   if not state.clubs.has(club) { fail error.not_found() }
   if role < committee_role and not state.secretaries.has((member, club)) {
     fail error.forbidden("you aren't a secretary of that club")

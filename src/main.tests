@@ -3,6 +3,7 @@ import tasks
 import server/access_test { Customer }
 import server/request_search
 import server/scenarios { Reply, TestClient, anonymous, day, wait }
+import server/two_worlds
 import ./scenes { federation, log_in, send_race, sign_up, with_server }
 
 with scenarios
@@ -84,6 +85,34 @@ test "each route keeps clubs apart, and the committee's work to the committee" {
     // committee.tests covers this route.
     :untested("PUT /committee/:name"),
   ])
+}
+
+test "nobody outside a club and the committee can tell that it sent a race" {
+  set_time_limit(5m)
+  two_worlds.run(with_lists, worlds => {
+    root = log_in("root")
+    (ann, bo) = (scenes.add_club(root, "north", "ann"), scenes.add_club(root, "south", "bo"))
+    (start, times) = ("2026-06-01T11:00:00Z", [("laser", 3000), ("solo", 3450)])
+    _ = worlds.secretly(owner: ann, outsiders: [bo, anonymous()], () => {
+      send_race(ann, "north", start, times)
+    })
+
+    for club in ["north", "south"] { _ = send_race(bo, club, start, times) }
+  })
+}
+
+test "nobody outside the committee can tell what's in a draft" {
+  set_time_limit(5m)
+  two_worlds.run(with_lists, worlds => {
+    root = log_in("root")
+    ann = scenes.add_club(root, "north", "ann")
+    _ = worlds.secretly(owner: root, outsiders: [ann, anonymous()], () => {
+      root.put("/drafts/2028/overrides/solo", `{"number":1400,"reason":"Smaller sail"}`)
+    })
+
+    _ = send_race(ann, "north", "2026-06-01T11:00:00Z", [("solo", 3450)])
+    worlds.also_get(["/lists/2028", "/handicaps?at=2028-06-01T00:00:00Z"])
+  })
 }
 
 // This sends thousands of generated requests, and fails if one breaks a rule, panics or gets a 500.

@@ -85,10 +85,38 @@ fn list(caller: SignedIn<Text>, request: Request, club: Str, wanted: Wanted) -> 
 }
 
 fn show(caller: SignedIn<Text>, request: Request, club: Str, id: Str) -> RaceView {
-  database.read(request, state => {
-    access.check_club(state, caller.id, caller.role, club)
-    view(state, id, error.found(state.races.get((club, id))))
+  database.read(request, state => view_for(state, caller.id, caller.role, club, id))
+}
+
+fn view_for(state: State, member: Str, role: Int, club: Str, id: Str) -> RaceView {
+  access.check_club(state, member, role, club)
+  view(state, id, error.found(state.races.get((club, id))))
+}
+
+type Outcome = shown(RaceView) | refused(error.Error)
+
+fn outcome(state: State, member: Str, asked: (Text, Text)) -> Outcome {
+  :shown(view_for(state, member, access.public_role, asked.0, asked.1) catch e {
+    return :refused(e)
   })
+}
+
+// Nothing calls this. It proves that whichever race a member asks for, the reply or the refusal
+// doesn't depend on the races of a club that isn't theirs.
+pub fn other_clubs_races_are_hidden(
+  edit state: State,
+  member: Str,
+  asked: (Text, Text),
+  hidden: (Text, Text),
+  sailed: Race?,
+) -> ProofOnly<Bool> fails nothing {
+  claim result
+
+  if state.secretaries.has((member, hidden.0)) { return proof_only(true) }
+  before = outcome(state, member, asked)
+  if sailed is some(other) { state.races.put(hidden, other) } else { state.races.remove(hidden) }
+  after = outcome(state, member, asked)
+  proof_only(identical(before, after))
 }
 
 fn withdraw(caller: SignedIn<Text>, request: Request, club: Str, id: Str) -> Response {

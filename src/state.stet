@@ -131,7 +131,11 @@ pub State is saved_state.Stored {
       before.secretaries.has((tx.user_id, club))
     })
 
-    tx.guard_rule("a secretary changes only their own club's results", is_committee or by_own_club)
+    kept_by_own_club = tx.keeps_rule(
+      "a secretary changes only their own club's results",
+      is_committee or by_own_club,
+    )
+    proved require kept_by_own_club
 
     // `history.the_past_stands` shows that this leaves every earlier race its numbers.
     settled = before.settled(tx.now)
