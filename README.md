@@ -60,7 +60,7 @@ Bodies are JSON, `?` marks what's optional, and times are RFC 3339. A refusal is
 2. **Stragglers** are left out: boats more than 10% behind a race's middle finisher on corrected time. That's judged by a rough fit to all the results, so a kind with a bad number isn't mistaken for stragglers.
 3. **A club's races are capped.** The busiest club counts for no more races than the next busiest, and a club that's alone counts for one.
 4. **A fit** to what's left gives each boat an estimate. A club has one vote for each of its counted races, however many kinds sailed in them. "The method in full" has the details.
-5. **The number** moves toward that estimate as far as the yearly limit allows. Each entry's `finding` says what happened:
+5. **The number** moves toward that estimate as far as the yearly limit allows. That's an entry's `drafted`, and its `finding` says what happened. Of several reasons to keep a number, the first below is given. Its `number` is the same, unless it has an `override`.
 
 | Finding | Number | Why |
 |-|-|-|
@@ -108,15 +108,35 @@ Work with the natural logarithms of lap times and of handicaps, so that a correc
 **The counts** in a boat's evidence are taken once the stragglers are out, along with any race that's then of one kind. `races`, `clubs` and `finishes` are what's left of its own, `counted_races` is its races under the cap, and `stragglers` is how many of its finishes were too slow.
 
 ## What's proved
-- Whenever the number that applies to a boat changes, the new one is stored with a reason, or is within the limit that it was drafted under. The history refuses any other, and that's checked on every call.
-- Given a boat's evidence, the draft keeps its number in each "Kept" case above. Otherwise it moves it as near to the estimate as the limit allows. Gathering the evidence is only tested.
-- No route changes the number that applied to a boat at a moment that's past by the server's clock, and a race is scored by the numbers that applied at its start.
-- No route edits or removes a published list or correction.
+Of every draft and every published list:
+- Each entry's finding is true of its evidence and its drafted number, as the table above words it. The drafted number is as near to the estimate as the limit allows, or is kept in each "Kept" case.
+- So without an override, no number passes the draft's limit, and a boat with too little evidence or no chain keeps its number. Gathering the evidence is only tested, as is taking the limit from the operator's setting.
+- Setting an override changes no other entry, and carrying overrides into a new revision changes no finding or drafted number.
+
+Of every route, and also checked at every change:
+- Each new number that a boat gets is in a published list, or a correction to one, with the same number and start, and the same reason if it has one.
+- A new list has an entry for each boat. It starts from that boat's last number, and gives the boat the listed one. A new correction reaches its boat too.
+- Every change to a draft raises its revision, and no revision is used twice in a year. A list is that year's saved draft, unchanged.
+- A published list or correction is never edited or removed.
+- The number that applied to a boat at a moment that's past, by the server's clock, never changes.
+- Only a club's secretaries and the committee change its results.
+
+And:
+- Publishing only succeeds for the revision that the request names.
+- Whenever the number that applies to a boat changes, the new one has a reason, or is within the limit that it was drafted under. The history refuses any other, and that's checked on every call.
+- What `GET /lists/:year` builds has the saved list's start, entries and reasons, and each of its corrections.
+- A race is scored by the numbers that applied at its start, and a corrected time is right to the nearest second.
+- When someone who isn't on the committee fetches one race, the reply or refusal doesn't depend on the races of clubs that aren't theirs. That trusts the route to pass the real caller, and says nothing of timing.
 - The cap never leaves a club more than half of the votes, unless it has just one, and takes nothing from any club but the busiest. That's for one vote on a gap. What the votes do to an estimate is only tested.
-- A corrected time is right to the nearest second.
 
-These trust the server library's store.
+These trust the server library's store and sign-in. The rules about routes don't look back at what earlier releases saved.
 
-**Checked on every change:** only the committee alters boats, clubs, drafts and lists, and a secretary only alters their own club's results.
+**Only checked, at every change:** only the committee alters boats, clubs, drafts, lists and corrections, or chooses secretaries.
 
-**Only tested:** stragglers, counts, chains (against a plain search) and estimates (against simulated seasons); that more kinds give a club no more say, that it can't outvote two clubs that agree on a boat against the reference, and that one straggler moves nothing (on generated fleets); places and previews; who may read what; that only the reviewed revision is published; that replies show what's stored; and surviving crashes and disk faults.
+**Only tested:**
+- That estimates, counts, stragglers and chains follow "The method in full". src/method.tests is a plain version of it, which is compared on generated seasons with scatter.
+- On generated fleets, with and without scatter: that one club can't outvote two that agree on a boat against the reference, that one straggler moves nothing, and that a far wrong number still moves. Without scatter: that more kinds give a club no more say against one other. The exceptions are under "Where one club can still sway an estimate".
+- That estimates are close to the truth in simulated seasons.
+- That valid requests are accepted, that replies reach the caller as they were built, and that `/handicaps` agrees with the lists after generated runs of the committee's work.
+- Who may read what, and that no other route gives away a club's races or a draft.
+- Places and previews, and surviving crashes and disk faults.
