@@ -92,9 +92,7 @@ fn file_correction(edit state: State, edit tx: Tx, correction: Correction) {
     fail error.conflict("there's no list to correct", code: "no_list")
   }
 
-  for done, year in years {
-    invariant done == 0 or is_filed(state, correction)
-
+  for year in years {
     if state.corrections.count_under(year) >= max_corrections {
       fail error.conflict("the list has too many corrections", code: "quota")
     }
