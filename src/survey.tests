@@ -157,6 +157,23 @@ test "nor get another club's races thrown out, by making a kind that they share 
     is Evidence { clubs: 3, stragglers: 0, estimate: some(1100), .. }
 }
 
+test "nor do that to a boat that it never races" {
+  var survey = new_survey()
+  for _ in 0..5 {
+    survey.add("north", race_of([
+      ("laser", 3000),
+      ("solo", 3450),
+      ("topper", 3900),
+      ("topper", 3900),
+    ]))
+    survey.add("south", race_of([("laser", 3000), ("solo", 3450)]))
+    survey.add("east", race_of([("laser", 3000), ("topper", 4600), ("moth", 1800)]))
+  }
+
+  expect survey.evidence("laser")[1]
+    is Evidence { counted_races: 10, chain: :several_clubs, estimate: some(1150), .. }
+}
+
 test "one race doesn't reach a boat through the other kinds on its chain" {
   var survey = new_survey()
   survey.add_season([("solo", 3300), ("topper", 3900)])
