@@ -185,6 +185,28 @@ test "nor in the seasons where it once could, by over 2%" {
   }
 }
 
+// With few kinds, club 2 often shares one with just one of the others, and so can sway it.
+test "nor cost my boat any of their races, whether or not it races my boat itself" (seed: u32) {
+  var rng = random.new(seed)
+  for round in 0..60 {
+    kinds = 4 + rng.below(4)
+    var season = Season(edit rng, kinds, error: [0.0, 0.02, 0.3][round % 3])
+    for club in [0, 1] { season.sail_series(edit rng, club, [0, 1]) }
+    seen = season.races.map(sent => season.sailed_to(sent)).sorted()
+
+    for _ in 0..=rng.below(2) {
+      var fleet = season.other_kinds(edit rng) + [0]
+      if rng.chance(0.2) { fleet.push(1) }
+      results = fleet.map(kind => season.result(kind, (0.15 * rng.normal()).exp()))
+      season.races.grow_by(1 + rng.below(12), Sent { club: 2, results })
+    }
+
+    mine = season.evidence()[1]
+    expect mine.chain == :several_clubs and mine.races >= seen.size
+    expect mine.estimate is some(number) and seen[0] <= number <= seen[seen.size - 1]
+  }
+}
+
 // Each of `clubs` has raced the straggler's kind against the reference, in `least` races or more.
 fn check_one_straggler(seed: Int, clubs: Int, least: Int, error: F64) {
   var rng = random.new(seed)
