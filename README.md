@@ -103,7 +103,7 @@ Work with the natural logarithms of lap times and of handicaps, so that a correc
 - A kind's time is the faster middle of its boats', and a side's is the faster middle of up to ten of its best raced kinds, with no other stop.
 - With one or two clubs, each offers the middle two of its races' gaps, or its only one. The gap is the median offer. But if there are just two offers, or the middle two are more than 2 × ln 1.1 apart, it's whichever of those is nearer to zero, or the lower in a tie.
 
-**A straggler** is more than ln 1.1 behind the faster middle of its race's corrected times, by the rough fit. If two or more of the race's boats are of the reference's kind or of kinds that three clubs race, and their faster middle is later, that's used instead.
+**A straggler** is more than ln 1.1 behind the faster middle of its race's corrected times, by the rough fit. If two or more of the race's boats are of **settled** kinds, and their faster middle is later, that's used instead. The reference is settled, as is a kind that three clubs race. So is one that two clubs have raced against the reference, if after the rough fit both their votes on its gap to the reference alone are within ½ × ln 1.1 of zero.
 
 **The counts** in a boat's evidence are taken once the stragglers are out, along with any race that's then of one kind. `races`, `clubs` and `finishes` are what's left of its own, `counted_races` is its races under the cap, and `stragglers` is how many of its finishes were too slow.
 
@@ -135,7 +135,7 @@ These trust the server library's store and sign-in. The rules about routes don't
 
 **Only tested:**
 - That estimates, counts, stragglers and chains follow "The method in full". src/method.tests is a plain version of it, which is compared on generated seasons with scatter.
-- On generated fleets, with and without scatter: that one club can't outvote two that agree on a boat against the reference, that one straggler moves nothing, and that a far wrong number still moves. Without scatter: that more kinds give a club no more say against one other. The exceptions are under "Where one club can still sway an estimate".
+- On generated fleets, with and without scatter: that one club can't outvote two that agree on a boat against the reference, or cost it any of their races, that one straggler moves nothing, and that a far wrong number still moves. Without scatter: that more kinds give a club no more say against one other. The exceptions are under "Where one club can still sway an estimate".
 - That estimates are close to the truth in simulated seasons.
 - That valid requests are accepted, that replies reach the caller as they were built, and that `/handicaps` agrees with the lists after generated runs of the committee's work.
 - Who may read what, and that no other route gives away a club's races or a draft.

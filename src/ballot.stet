@@ -81,6 +81,13 @@ pub fn Ballot.has_most_of(self, sent: Map<Size, Size>) -> Bool {
   @by_club.size > 1 and 2 * here > counted.sum()
 }
 
+// Whether this has several clubs, and each finds a gap too small to make stragglers of good
+// results.
+pub fn Ballot.agrees_on_no_gap(self) -> Bool {
+  margin = straggler_ratio.ln() / 2.0
+  @by_club.size > 1 and @by_club.all((_, gaps) => not exceeds(steady_mean(gaps).abs(), margin))
+}
+
 fn Ballot.counts(self) -> List<Size> { counted_races(@by_club.map((_, gaps) => gaps.size)) }
 
 // Each club votes for its usual gap, once for each of its races that count.

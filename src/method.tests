@@ -52,7 +52,7 @@ type Rank = (Int, Int, Int, List<Int>)
 
 data Fit { races: List<Sailed>, is_rough: Bool, ranks: List<Rank>, handicaps: List<F64> }
 
-fn fit(races: [Sailed], numbers: [Number], reference: Int, is_rough: Bool) -> List<F64> {
+fn fit(races: [Sailed], numbers: [Number], reference: Int, is_rough: Bool) -> Fit {
   kinds: List<Int> = List.filled_by(numbers.size, kind => kind)
   ranks = kinds.map(kind => rank(races, [kind]))
   var fitted = Fit { races, is_rough, ranks, handicaps: numbers.map(number => F64(number).ln()) }
@@ -64,7 +64,7 @@ fn fit(races: [Sailed], numbers: [Number], reference: Int, is_rough: Bool) -> Li
     if kind != reference { fitted.hold(kind, reference) }
   }
 
-  fitted.handicaps
+  fitted
 }
 
 // Step 1. Returns the groups that step 2 goes through.
@@ -176,6 +176,13 @@ fn Fit.side_time(self, race: Sailed, side: [Int]) -> F64 {
   }
 }
 
+fn Fit.is_settled(self, kind: Int, reference: Int) -> Bool {
+  if kind == reference or clubs_of(with_all(@races, [kind])).size >= 3 { return true }
+  direct = with_all(@races, [kind, reference])
+  clubs_of(direct).size == 2
+    and @votes(direct, [kind], [reference]).all(vote => not is_more(vote.abs(), 1.1.ln() / 2.0))
+}
+
 fn without_stragglers(race: Sailed, rough: [F64], is_settled: [Bool]) -> Sailed {
   var middle = faster_middle(race.finishes.map(finish => finish.time - rough[finish.kind]))
   settled = race.finishes.filter(finish => is_settled[finish.kind])
@@ -219,13 +226,10 @@ fn finishes_of(races: [Sailed], kind: Int) -> Int {
 pub fn check(found: [Evidence], sent: [Sailed], numbers: [Number], reference: Int) {
   mixed = sent.filter(race => race.kinds().size > 1)
   rough = fit(mixed, numbers, reference, is_rough: true)
-  is_settled = List.filled_by(numbers.size, kind => {
-    kind == reference or clubs_of(with_all(mixed, [kind])).size >= 3
-  })
-
-  kept = mixed.map(race => without_stragglers(race, rough, is_settled))
+  is_settled = List.filled_by(numbers.size, kind => rough.is_settled(kind, reference))
+  kept = mixed.map(race => without_stragglers(race, rough.handicaps, is_settled))
   used = kept.filter(race => race.kinds().size > 1)
-  handicaps = fit(used, numbers, reference, is_rough: false)
+  handicaps = fit(used, numbers, reference, is_rough: false).handicaps
   expect found.size == numbers.size
   for kind, evidence in found {
     own = with_all(used, [kind])

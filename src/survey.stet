@@ -1,6 +1,6 @@
 // Turns race results into evidence about each kind of boat.
 import json { Json }
-import ./ballot
+import ./ballot { Ballot }
 import ./fit { Chain }
 import ./links { Heat, Pace }
 import ./race { Race }
@@ -57,7 +57,8 @@ pub fn Survey.evidence(self, reference_code: Str) -> List<Evidence> {
   (boat_count, reference) = (@numbers.size, @position(reference_code))
   var found = List.filled(boat_count, Evidence { estimate: none }), heats = List<Heat>()
   var races_by_club = List.filled(boat_count, Map<Size, Size>())
-  (rough, is_settled) = (@rough_handicaps(reference), @settled_kinds(reference))
+  rough = @rough_handicaps(reference)
+  is_settled = @settled_kinds(reference, rough)
   for finishers in @races {
     (kept, stragglers) = finishers.split_off_stragglers(rough, is_settled)
     for pace in stragglers { found[pace.boat].stragglers += 1 }
@@ -90,15 +91,16 @@ pub fn Survey.evidence(self, reference_code: Str) -> List<Evidence> {
 // fit to all the results. By the published numbers, a kind whose number is far too low would always
 // straggle, and so would never be put right.
 fn Survey.rough_handicaps(self, reference: Size) -> List<F64> {
-  heats = @races.map(finishers => finishers.heat(times => ballot.faster_middle(times)))
+  heats = @races.map(finishers => finishers.rough_heat())
   pairs = links.between_boats(heats, @numbers.size)
   fit.log_handicaps(:rough, heats, pairs, @log_numbers(), reference)
 }
 
 fn Survey.log_numbers(self) -> List<F64> { @numbers.map(number => F64(number).ln()) }
 
-// Marks the reference, and the kinds that enough clubs race to outvote any one of them.
-fn Survey.settled_kinds(self, reference: Size) -> List<Bool> {
+// Marks the kinds whose rough handicaps one club can't have swayed much: the reference, those that
+// enough clubs race to outvote any one, and those that two clubs agree on against the reference.
+fn Survey.settled_kinds(self, reference: Size, rough: [F64]) -> List<Bool> {
   var clubs = List.filled(@numbers.size, List<Size>())
   for finishers in @races {
     for pace in finishers.paces {
@@ -106,7 +108,25 @@ fn Survey.settled_kinds(self, reference: Size) -> List<Bool> {
     }
   }
 
-  List.filled_by(clubs.size, boat => boat == reference or clubs[boat].size == ballot.quorum)
+  direct = @gaps_to(reference, rough)
+  List.filled_by(clubs.size, boat => {
+    boat == reference or clubs[boat].size == ballot.quorum or direct[boat].agrees_on_no_gap()
+  })
+}
+
+// Finds how much slower each kind was than the reference on corrected time, in each race with both.
+fn Survey.gaps_to(self, reference: Size, rough: [F64]) -> List<Ballot> {
+  var found = List.filled(@numbers.size, Ballot())
+  for finishers in @races {
+    heat = finishers.rough_heat()
+    theirs = heat.paces.first_where(pace => pace.boat == reference) else continue
+    for ours in heat.paces {
+      gap = (ours.log_time - rough[ours.boat]) - (theirs.log_time - rough[reference])
+      found[ours.boat].add(heat.club, gap)
+    }
+  }
+
+  found
 }
 
 fn Finishers.split_off_stragglers(
@@ -135,6 +155,8 @@ fn Finishers.split_off_stragglers(
 
   (Finishers { club: @club, paces: kept }, stragglers)
 }
+
+fn Finishers.rough_heat(self) -> Heat { @heat(times => ballot.faster_middle(times)) }
 
 fn Finishers.heat(self, typical: fn([F64]) -> F64) -> Heat {
   var by_boat = Map<Size, List<F64>>()
