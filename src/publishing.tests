@@ -145,6 +145,22 @@ test "a correction leaves an earlier race alone, even one whose results come in 
   })
 }
 
+test "nor does it change the numbers that a club fetched while it was being saved" {
+  with_server(() => {
+    root = federation().root
+    _ = publish_year(root, 2027)
+    scenarios.set_disk_fault(:slow(2s))
+    replies = tasks.map_index(2, i => {
+      if i == 0 { return scenes.correct(root, "solo", 1200) }
+      wait(1s)
+      anonymous().get("/handicaps")
+    })
+
+    expect replies[0].status() == 201
+    expect anonymous().get("/handicaps?at={replies[1].text_at("at")}").body == replies[1].body
+  })
+}
+
 test "a correction needs the committee, a list and a boat" {
   with_server(() => {
     scenes.People { root, ann, .. } = federation()
