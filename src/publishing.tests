@@ -161,6 +161,30 @@ test "nor does it change the numbers that a club fetched while it was being save
   })
 }
 
+test "numbers that a club was given stand, whatever was being saved and however slowly" {
+  (is_correction, save_time) = (each(false, true), each(5ms, 2s, 45s, 100s))
+  with_server(() => {
+    (root, club) = (federation().root.with_timeout(10m), anonymous().with_timeout(10m))
+    _ = root.put("/drafts/2027", by_laser)
+    if is_correction { _ = publish_year(root, 2027) }
+    wait(5m)
+    scenarios.set_disk_fault(:slow(save_time))
+    replies = tasks.map_index(10, i => {
+      wait(save_time * i / 8)
+      if i > 0 { return club.get("/handicaps") }
+      if is_correction { return scenes.correct(root, "solo", 1200) }
+      root.post("/drafts/2027/publish", `{"revision":1}`)
+    })
+
+    expect replies[0].status() == 201
+    for given in replies[1..] {
+      // A request may only take 30 s.
+      if save_time > 30s and given.status() == 504 { continue }
+      expect club.get("/handicaps?at={given.text_at("at")}").body == given.body
+    }
+  })
+}
+
 test "a correction needs the committee, a list and a boat" {
   with_server(() => {
     scenes.People { root, ann, .. } = federation()
