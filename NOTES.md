@@ -22,7 +22,7 @@
 - A list takes effect within its own year, by default on 1 January, or at once if that has passed. A correction takes effect at once by default. Neither can be backdated.
 - Of the numbers that have taken effect for a boat, the last to be published applies. So a correction replaces any number that's still to come for that boat, though both stay on the record.
 - A list can't take effect until every scheduled correction has. Its limit is measured from each boat's last published number, corrections included.
-- A list's entries stay as they were published, with its corrections beside them. `/handicaps` gives the two combined.
+- A list's entries stay as they were published, with its corrections beside them. `/handicaps` gives the two combined, and waits for any that are being saved.
 - Until a boat has a published number, its races are scored by its starting number, and `/handicaps` leaves it out.
 - A draft is a snapshot: results sent or withdrawn later only count once it's made again, which keeps its overrides. It has to be made again before publishing if a boat was added or a number has changed.
 - A chain may pass through boats that have too little evidence themselves. Stragglers, boats that didn't finish and races of one kind make no chain.

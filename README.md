@@ -138,5 +138,6 @@ These trust the server library's store and sign-in. The rules about routes don't
 - On generated fleets, with and without scatter: that one club can't outvote two that agree on a boat against the reference, or cost it any of their races, that one straggler moves nothing, and that a far wrong number still moves. Without scatter: that more kinds give a club no more say against one other. The exceptions are under "Where one club can still sway an estimate".
 - That estimates are close to the truth in simulated seasons.
 - That valid requests are accepted, that replies reach the caller as they were built, and that `/handicaps` agrees with the lists after generated runs of the committee's work.
+- That numbers fetched while a list or a correction is being saved still stand afterward.
 - Who may read what, and that no other route gives away a club's races or a draft.
 - Places and previews, and surviving crashes and disk faults.

@@ -6,6 +6,7 @@ import server/verbs { Verbs }
 import ./draft { Policy }
 import ./drafts { EntryView }
 import ./history { Rating }
+import ./renumbering
 import ./state { Correction, State, database }
 import ./terms { Number, Year }
 
@@ -85,6 +86,7 @@ data Handicaps is Json { at: Moment, handicaps: List<Handicap> }
 // The published numbers for a race that starts at a given moment.
 fn handicaps(_: Anyone, request: Request, when: When) -> Handicaps {
   at = when.at else Clock.now()
+  renumbering.wait_for_save()
   database.read(request, state => Handicaps {
     at,
     handicaps: state.boats.all()

@@ -4,6 +4,7 @@
 // NOTES.md lists what must never happen. `State.rules` holds every change to those rules.
 
 import cores
+import semaphore
 import settings
 import system
 import server/auth
@@ -21,6 +22,7 @@ import ./drafts
 import ./previews
 import ./lists
 import ./publishing
+import ./renumbering { Renumbering }
 import ./state { database }
 
 fn add_routes(edit router: http.Router<Text>) {
@@ -51,7 +53,9 @@ pub fn main() {
 
   // Check the settings first, since opening the data may upgrade it, and that can't be undone.
   http_config.validate(host)
-  with saved_state.Store = database.open(), settings.Given = settings.give(limit) {
+  with saved_state.Store = database.open(),
+      settings.Given = settings.give(limit),
+      Renumbering = semaphore.Semaphore.new(1) {
     members.add_admin_from_env("ADMIN_NAME", "ADMIN_PASSWORD", database, access.admin_role)
 
     // Up to four cores serve requests. They share what's provided above, and each has its own

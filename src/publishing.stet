@@ -7,6 +7,7 @@ import server/verbs { Verbs }
 import ./draft { Draft }
 import ./history { Rating }
 import ./lists
+import ./renumbering
 import ./state { Correction, PublishedList, State, database }
 import ./terms { Code, Number, Reason, Year, start_of_year }
 
@@ -24,10 +25,10 @@ fn publish(caller: Staff<Text>, request: Request, year: Year, approval: Approval
     list_year == year and approved == approval
   }
 
-  database.write(request, caller, (state, tx) => {
+  renumbering.in_turn(() => database.write(request, caller, (state, tx) => {
     publish_draft(edit state, year, approval, tx.now)
     Created(lists.view(state, year)).respond()
-  })
+  }))
 }
 
 fn publish_draft(edit state: State, year: Year, approval: Approval, now: Moment) {
@@ -60,7 +61,7 @@ fn publish_draft(edit state: State, year: Year, approval: Approval, now: Moment)
 data Amendment is Json { boat: Code, number: Number, reason: Reason, takes_effect: Moment? }
 
 fn correct(caller: Staff<Text>, request: Request, sent: Amendment) -> Response {
-  database.write(request, caller, (state, tx) => {
+  renumbering.in_turn(() => database.write(request, caller, (state, tx) => {
     Amendment { boat, number, reason, .. } = sent
     error.check(state.boats.has(boat), "that boat isn't registered", code: "unknown_boat")
     takes_effect = choose_start(state.settled(tx.now), sent.takes_effect, tx.now)
@@ -76,7 +77,7 @@ fn correct(caller: Staff<Text>, request: Request, sent: Amendment) -> Response {
     file_correction(edit state, edit tx, correction)
     rate(edit state, boat, Rating { number, takes_effect, source: :corrected(reason) })
     Created(correction).respond()
-  })
+  }))
 }
 
 // Files a correction under each list that it amends.

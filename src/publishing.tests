@@ -171,6 +171,7 @@ test "numbers that a club was given stand, whatever was being saved and however 
     scenarios.set_disk_fault(:slow(save_time))
     replies = tasks.map_index(10, i => {
       wait(save_time * i / 8)
+      if i == 9 { scenarios.set_disk_fault(:ok) }
       if i > 0 { return club.get("/handicaps") }
       if is_correction { return scenes.correct(root, "solo", 1200) }
       root.post("/drafts/2027/publish", `{"revision":1}`)
