@@ -1,3 +1,4 @@
+import tasks
 import server/scenarios { TestClient, kill, start }
 import ./scenes { add_boat, add_club, federation, sail_season, send_race, with_server }
 
@@ -70,6 +71,23 @@ test "an override needs a reason, outlasts a new draft and can be cleared" {
     expect root.delete("/drafts/2027/overrides/solo").int_at("revision") == 4
     expect root.get("/drafts/2027").int_at("entries.1.number") == 1100
   })
+}
+
+test "a slow draft doesn't replace a newer one" {
+  with_server(() => {
+    root = federation().root
+    replies = simulate(only: [], () => tasks.map_index(3, _ => root.put("/drafts/2027", by_laser)))
+    saved = json.decode<DraftView>(root.get("/drafts/2027").body)
+    expect drafts_in(replies).all(made => made.drafted_at <= saved.drafted_at)
+  })
+}
+
+// The drafts that were saved, in order. Any other has to be told that it was overtaken.
+fn drafts_in(replies: [scenarios.Reply]) -> List<DraftView> {
+  replies
+    .filter(reply => reply.status() == 200 or reply.text_at("error") != "overtaken")
+    .map(reply => json.decode<DraftView>(reply.body))
+    .sorted_by(made => made.revision)
 }
 
 // North and south each race a Laser and a Solo five times. East, west and lake have yet to race, as
