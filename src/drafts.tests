@@ -82,6 +82,31 @@ test "a slow draft doesn't replace a newer one" {
   })
 }
 
+test "however drafts, results and an override overlap, no revision loses what an earlier one had" {
+  has_draft = each(false, true)
+  with_server(() => {
+    scenes.People { root, ann, .. } = federation()
+    if has_draft { _ = root.put("/drafts/2027", by_laser) }
+    replies = simulate(only: [], () => tasks.map_index(5, i => match i {
+      0 => root.put("/drafts/2027/overrides/solo", `{"number":1200,"reason":"Smaller sail"}`)
+      1 => send_race(ann, "north", "2026-06-01T11:00:00Z", [("laser", 3000), ("solo", 3450)])
+      else => root.put("/drafts/2027", by_laser)
+    }))
+
+    made = drafts_in(replies[2..])
+    expect not made.is_empty()
+    expect made.map(one => one.drafted_at).is_sorted()
+    expect made.map(one => one.entries[1].evidence.races).is_sorted()
+    if has_draft {
+      expect root.get("/drafts/2027").int_at("entries.1.number") == 1200
+    }
+
+    // One that overlaps no other is saved, even if the clock has been set back.
+    scenarios.move_clock(-1h)
+    expect root.put("/drafts/2027", by_laser).int_at("entries.1.evidence.races") == 1
+  })
+}
+
 // The drafts that were saved, in order. Any other has to be told that it was overtaken.
 fn drafts_in(replies: [scenarios.Reply]) -> List<DraftView> {
   replies
