@@ -66,10 +66,10 @@ fn show(_: Staff<Text>, request: Request, year: Year) -> DraftView {
 }
 
 // The estimate is too slow to make inside a change, so a draft is of the results at one moment just
-// before it's saved.
+// before it's saved. One that was saved meanwhile may have newer results, so it isn't replaced.
 fn make(caller: Staff<Text>, request: Request, year: Year, policy: Policy) -> Response {
   (now, limit) = (Clock.now(), settings.Given<YearlyLimit>.get().percent)
-  fresh = database.read(request, state => {
+  (fresh, replaces) = database.read(request, state => {
     this_year = time.date(now).year
     error.check(
       this_year <= year <= this_year + 1,
@@ -81,13 +81,21 @@ fn make(caller: Staff<Text>, request: Request, year: Year, policy: Policy) -> Re
       "the reference isn't registered",
       code: "unknown_boat",
     )
-    assess_boats(state, year, policy, limit, now)
+    (assess_boats(state, year, policy, limit, now), state.drafts.get(year)?.drafted_at)
   })
 
   database.write(request, caller, (state, _) => {
     state.check_unpublished(year)
+    saved = state.drafts.get(year)
+    if saved?.drafted_at != replaces {
+      fail error.conflict(
+        "another draft was saved while this one was being made",
+        code: "overtaken",
+      )
+    }
+
     var made = copy fresh
-    if state.drafts.get(year) is some(earlier) { made.follow(earlier) }
+    if saved is some(earlier) { made.follow(earlier) }
     state.drafts.put(year, made)
     http.json_of(200, view(year, made))
   })
