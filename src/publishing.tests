@@ -83,6 +83,21 @@ test "a draft that lacks a boat, or that a later list has overtaken, isn't publi
   })
 }
 
+test "a draft that passes a limit that's since been lowered has to be made again" {
+  with_server(() => {
+    people = federation()
+    sail_season(people, 2026, [("laser", 3000), ("solo", 4500)])
+    scenarios.kill()
+    scenarios.start(["YEARLY_LIMIT_PERCENT=20"])
+    expect people.root.put("/drafts/2027", by_laser).int_at("entries.1.number") == 1320
+
+    scenarios.kill()
+    scenarios.start(["YEARLY_LIMIT_PERCENT=2"])
+    expect people.root.post("/drafts/2027/publish", `{"revision":1}`).status() == 409
+    expect publish_year(people.root, 2027).int_at("entries.1.number") == 1122
+  })
+}
+
 test "a draft that was made again after its review isn't published as the old revision" {
   with_server(() => {
     people = federation()
