@@ -1,15 +1,17 @@
 // The only routes that give a boat a new number.
 import error
 import json { Json }
+import settings
 import server/http { Created, Reply, Request, Response, Staff }
 import server/saved_state { Tx }
 import server/verbs { Verbs }
 import ./draft { Draft }
+import ./drafts { YearlyLimit }
 import ./history { Rating }
 import ./lists
 import ./renumbering
 import ./state { Correction, PublishedList, State, database }
-import ./terms { Code, Number, Reason, Year, start_of_year }
+import ./terms { Code, LimitPercent, Number, Reason, Year, start_of_year }
 
 const max_corrections = 2_000  // to each list
 
@@ -21,22 +23,37 @@ pub fn add_routes(edit router: http.Router<Text>) {
 data Approval is Json { revision: Int, takes_effect: Moment? }
 
 fn publish(caller: Staff<Text>, request: Request, year: Year, approval: Approval) -> Response {
-  claim before publish_draft(_, list_year, approved, _) {
+  claim before publish_draft(_, list_year, approved, _, _) {
     list_year == year and approved == approval
   }
 
+  limit = settings.Given<YearlyLimit>.get().percent
   renumbering.in_turn(() => database.write(request, caller, (state, tx) => {
-    publish_draft(edit state, year, approval, tx.now)
+    publish_draft(edit state, year, approval, limit, tx.now)
     Created(lists.view(state, year)).respond()
   }))
 }
 
-fn publish_draft(edit state: State, year: Year, approval: Approval, now: Moment) {
+fn publish_draft(
+  edit state: State,
+  year: Year,
+  approval: Approval,
+  limit: LimitPercent,
+  now: Moment,
+) {
   claim if succeeds {
     state.lists.row(year) is some(list)
       and (old state).drafts.row(year) == list.draft
       and list.draft.revision == approval.revision
       and (approval.takes_effect is none or approval.takes_effect == list.takes_effect)
+  }
+
+  // Whatever limit it was drafted under, only a reason takes a number past the present one.
+  claim if succeeds and state.lists.row(year) is some(list) {
+    every entry in list.draft.entries {
+      entry.override is not none
+        or (entry.number() - entry.previous).abs() * 100 <= entry.previous * limit
+    }
   }
 
   state.check_unpublished(year)
