@@ -24,7 +24,7 @@
 - A list can't take effect until every scheduled correction has. Its limit is measured from each boat's last published number, corrections included.
 - A list's entries stay as they were published, with its corrections beside them. `/handicaps` gives the two combined, and waits for any that are being saved.
 - Until a boat has a published number, its races are scored by its starting number, and `/handicaps` leaves it out.
-- A draft is a snapshot: results sent or withdrawn later only count once it's made again, which keeps its overrides. It has to be made again before publishing if a boat was added or a number has changed.
+- A draft is a snapshot: results sent or withdrawn later only count once it's made again, which keeps its overrides. It has to be made again before publishing if a boat was added, a number has changed or the limit was lowered.
 - Of two drafts that are being made for one year at once, the second to finish is refused as `overtaken`, and can be asked for again.
 - A chain may pass through boats that have too little evidence themselves. Stragglers, boats that didn't finish and races of one kind make no chain.
 - A race is sent after it has started, in 1970 or later. A club can't have two with the same name and start. To mend one, withdraw it and send it again.

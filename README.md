@@ -9,7 +9,7 @@ A handicap is a whole number from 100 to 9999. A boat's corrected time is its el
     stet build
     ADMIN_NAME=admin ADMIN_PASSWORD='a long password' tmp/main
 
-It listens on `HOST` and `PORT` (127.0.0.1:8080), and keeps its data in the folder `DATA` (data). `YEARLY_LIMIT_PERCENT` (2) is the limit for new drafts.
+It listens on `HOST` and `PORT` (127.0.0.1:8080), and keeps its data in the folder `DATA` (data). `YEARLY_LIMIT_PERCENT` (2) is the limit for new drafts and lists.
 
 This takes two clubs' results through to a published list. Solos sailed to 1150, so the limit takes them from 1100 to 1122.
 
@@ -122,7 +122,7 @@ Of every route, and also checked at every change:
 - Only a club's secretaries and the committee change its results.
 
 And:
-- Publishing only succeeds for the revision that the request names.
+- Publishing only succeeds for the revision that the request names, and only if each number without an override is within the present limit.
 - Whenever the number that applies to a boat changes, the new one has a reason, or is within the limit that it was drafted under. The history refuses any other, and that's checked on every call.
 - What `GET /lists/:year` builds has the saved list's start, entries and reasons, and each of its corrections.
 - A race is scored by the numbers that applied at its start, and a corrected time is right to the nearest second.
