@@ -83,22 +83,26 @@ data Amendment is Json { boat: Code, number: Number, reason: Reason, takes_effec
 
 fn correct(caller: Staff<Text>, request: Request, sent: Amendment) -> Response {
   renumbering.in_turn(() => database.write(request, caller, (state, tx) => {
-    Amendment { boat, number, reason, .. } = sent
-    error.check(state.boats.has(boat), "that boat isn't registered", code: "unknown_boat")
-    takes_effect = choose_start(state.settled(tx.now), sent.takes_effect, tx.now)
-    correction = Correction {
-      boat,
-      number,
-      reason,
-      takes_effect,
-      published_at: tx.now,
-      by: tx.user_id,
-    }
-
-    file_correction(edit state, edit tx, correction)
-    rate(edit state, boat, Rating { number, takes_effect, source: :corrected(reason) })
-    Created(correction).respond()
+    Created(make_correction(edit state, edit tx, sent)).respond()
   }))
+}
+
+fn make_correction(edit state: State, edit tx: Tx, sent: Amendment) -> Correction {
+  Amendment { boat, number, reason, .. } = sent
+  error.check(state.boats.has(boat), "that boat isn't registered", code: "unknown_boat")
+  takes_effect = choose_start(state.settled(tx.now), sent.takes_effect, tx.now)
+  correction = Correction {
+    boat,
+    number,
+    reason,
+    takes_effect,
+    published_at: tx.now,
+    by: tx.user_id,
+  }
+
+  file_correction(edit state, edit tx, correction)
+  rate(edit state, boat, Rating { number, takes_effect, source: :corrected(reason) })
+  correction
 }
 
 // Files a correction under each list that it amends.
