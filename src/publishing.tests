@@ -1,6 +1,11 @@
 import tasks
+import server/saved_state
 import server/scenarios { TestClient, anonymous, wait }
+import ./draft { Policy }
+import ./history { History }
 import ./scenes { add_boat, federation, publish_year, sail_season, send_race, with_server }
+import ./state { Boat }
+import ./survey { Evidence }
 
 with scenarios
 
@@ -237,6 +242,46 @@ test "a correction dated far ahead holds up the next list until it's replaced" {
     expect publish_year(root, 2028).status() == 201
     expect solo_at("2073-01-01T00:00:00Z") == 1150
   })
+}
+
+fn publish_solo(edit state: State, year: Year, now: Moment) {
+  last = state.latest_rating("solo") else panic("it's registered")
+  policy = Policy { reference: "solo" }
+  state.drafts.put(
+    year,
+    Draft([("solo", last.number)], [Evidence { estimate: none }], policy, 2, now),
+  )
+  publish_draft(edit state, year, Approval { revision: 1, takes_effect: none }, 2, now)
+}
+
+fn correct_solo(edit state: State, now: Moment, takes_effect: Moment?) -> Correction {
+  var tx = saved_state.fake_tx("chair", now)
+  make_correction(edit state, edit tx, Amendment {
+    boat: "solo",
+    number: 1200,
+    reason: "New rig",
+    takes_effect,
+  })
+}
+
+const new_year = start_of_year(2027)
+
+// The list for 2027 is published, and has room for this many more corrections.
+fn nearly_full(room: Int) -> State {
+  var state = State {}
+  state.boats.put("solo", Boat { name: "Solo", history: History(1100) })
+  publish_solo(edit state, 2027, new_year)
+  first = correct_solo(edit state, new_year, none)
+  for id in 1..max_corrections - room { state.corrections.put((2027, "{id}"), first) }
+
+  state
+}
+
+test "it can be replaced even if it was the last that the list had room for" {
+  var state = nearly_full(room: 1)
+  _ = correct_solo(edit state, new_year + 1h, start_of_year(2072))
+  expect correct_solo(edit state, new_year + 2h, none) succeeds
+  expect publish_solo(edit state, 2028, new_year + 3h) succeeds
 }
 
 type Which = Int where 0 <= it <= 1
