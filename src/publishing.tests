@@ -284,6 +284,30 @@ test "it can be replaced even if it was the last that the list had room for" {
   expect publish_solo(edit state, 2028, new_year + 3h) succeeds
 }
 
+type Room = Int where 0 <= it <= 3
+
+// Each start is some months from now, or else at once.
+test "whatever corrections were sent, the quota holds and the next list can be published" (
+  room: Room,
+  starts: [u8?; 5],
+) {
+  var state = nearly_full(room), now = new_year
+  for i, months in starts {
+    now += 1h
+    _ = correct_solo(edit state, now, months.map(count => now + month * count + 24h)) catch e {
+      expect i >= room and e.code == "quota"
+    }
+  }
+
+  now += 1h
+  if state.latest_rating("solo") is some(last) and last.takes_effect > now {
+    expect correct_solo(edit state, now, none) succeeds
+  }
+
+  expect state.corrections.size() <= max_corrections + 1
+  expect publish_solo(edit state, 2028, now) succeeds
+}
+
 type Which = Int where 0 <= it <= 1
 type Months = Int where 0 <= it <= 14
 
