@@ -31,4 +31,4 @@
 - Times are whole seconds, scaled to the most laps that a finisher sailed. Boats that tie share the better place.
 - Boats and clubs can't be renamed or removed. A club's results stay when its secretary leaves.
 - Overrides and corrections are published with their author's id. Only the committee can see whose that is.
-- Quotas: 2,000 kinds, 2,000 clubs, 2,000 races for a club in a year, 500 boats of 100 kinds in a race, 1,000 laps, 366 days of elapsed time, and 2,000 corrections to a list.
+- Quotas: 2,000 kinds, 2,000 clubs, 2,000 races for a club in a year, 500 boats of 100 kinds in a race, 1,000 laps, 366 days of elapsed time, and 2,000 corrections to a list. A full list still takes a correction that replaces a scheduled one at once.

@@ -119,12 +119,22 @@ fn file_correction(edit state: State, edit tx: Tx, correction: Correction) {
   }
 
   for year in years {
-    if state.corrections.count_under(year) >= max_corrections {
+    if state.corrections.count_under(year) >= max_corrections
+        and not calls_off_another(state, correction) {
       fail error.conflict("the list has too many corrections", code: "quota")
     }
 
     state.corrections.insert((year, tx.new_id()), correction)
   }
+}
+
+// Whether a correction replaces at once one that's still to come. That one would hold up the next
+// list, so even a full list has room for this, which can only happen once for each boat.
+fn calls_off_another(state: State, correction: Correction) -> Bool {
+  correction.takes_effect == state.settled(correction.published_at) + 1ms
+    and state.latest_rating(correction.boat) is some(last)
+    and last.source is :corrected(_)
+    and correction.takes_effect < last.takes_effect
 }
 
 spec fn is_filed(state: State, correction: Correction) -> Bool {
