@@ -215,6 +215,14 @@ test "a correction needs the committee, a list and a boat" {
   })
 }
 
+test "a correction can't start at a time that clubs couldn't read" {
+  with_server(() => {
+    root = federation().root
+    _ = publish_year(root, 2027)
+    expect scenes.correct(root, "solo", 1200, "9999-12-31T23:59:59-05:00").status() == 400
+  })
+}
+
 test "next year's list never undoes a correction, whether it's a draft or published" {
   with_server(() => {
     root = federation().root
