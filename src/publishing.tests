@@ -1,4 +1,5 @@
 import tasks
+import time
 import server/saved_state
 import server/scenarios { TestClient, anonymous, wait }
 import ./draft { Policy }
@@ -220,6 +221,26 @@ test "a correction can't start at a time that clubs couldn't read" {
     root = federation().root
     _ = publish_year(root, 2027)
     expect scenes.correct(root, "solo", 1200, "9999-12-31T23:59:59-05:00").status() == 400
+  })
+}
+
+test "every time that clubs are shown is RFC 3339, at either end of the calendar and in any zone" {
+  local = each("0000-01-01T00:00:00", "9999-12-31T23:59:59.999999", "9999-12-31T23:59:60")
+  zone = each("Z", "+23:59", "-00:01")
+  with_server(() => {
+    (root, sent) = (federation().root, "{local}{zone}")
+    _ = publish_year(root, 2027)
+    if scenes.correct(root, "solo", 1200, sent).status() == 201 {
+      expect time.parse(anonymous().get("/lists/2027").text_at("corrections.0.takes_effect"))
+        is not none
+    }
+
+    given = anonymous().get("/handicaps?at={sent.percent_encode()}")
+    if given.status() == 200 {
+      expect time.parse(given.text_at("at")) is not none
+    } else {
+      expect given.text_at("field") == "at" and (zone != "Z" or local.ends_with(":60"))
+    }
   })
 }
 
