@@ -8,7 +8,7 @@ import ./drafts { EntryView }
 import ./history { Rating }
 import ./renumbering
 import ./state { Correction, State, database }
-import ./terms { Number, Year }
+import ./terms { DateTime, Number, Year }
 
 pub fn add_routes(edit router: http.Router<Text>) {
   router.read("GET /lists", index)
@@ -79,13 +79,13 @@ fn show(_: Anyone, request: Request, year: Year) -> ListView {
   database.read(request, state => view(state, year))
 }
 
-data When is http.Query { at: Moment? }
+data When is http.Query { at: DateTime? }
 data Handicap is Json { boat: Text, number: Number, since: Moment, list: Year?, reason: Text? }
 data Handicaps is Json { at: Moment, handicaps: List<Handicap> }
 
 // The published numbers for a race that starts at a given moment.
 fn handicaps(_: Anyone, request: Request, when: When) -> Handicaps {
-  at = when.at else Clock.now()
+  at: Moment = when.at else Clock.now()
   renumbering.wait_for_save()
   database.read(request, state => Handicaps {
     at,

@@ -18,6 +18,9 @@ pub type LimitPercent = Int where 1 <= it <= 100
 
 pub type Year = Int where 1970 <= it <= 9_999
 
+// A moment that RFC 3339 can show in UTC. One that's sent in another zone can be just outside that.
+pub type DateTime = Moment where time.parse(time.format(it)) == it, "must be in the years 0 to 9999"
+
 pub type PageSize = Int where 1 <= it <= 100
 
 // Years are counted in UTC.
