@@ -36,6 +36,14 @@ test "a fleet has bounds, and no boat twice" {
   expect not is_fleet([]) and not is_fleet([sailed(1), sailed(2)])
 }
 
+test "nor one whose sail is typed in two ways" {
+  again = each("gbr 512", "GBR 512 ")
+  expect not is_fleet([
+    Starter { ..sailed(1), sail: "GBR 512" },
+    Starter { ..sailed(1), sail: again },
+  ])
+}
+
 fn fleet_of(size: Size, kinds: Int) -> List<Starter> {
   List.filled_by(size, i => Starter { sail: "{i}", boat: "{i % kinds}", seconds: 1 })
 }
