@@ -27,7 +27,7 @@
 - A draft is a snapshot: results sent or withdrawn later only count once it's made again, which keeps its overrides. It has to be made again before publishing if a boat was added, a number has changed or the limit was lowered.
 - Of two drafts that are being made for one year at once, the second to finish is refused as `overtaken`, and can be asked for again.
 - A chain may pass through boats that have too little evidence themselves. Stragglers, boats that didn't finish and races of one kind make no chain.
-- A race is sent after it has started, in 1970 or later. A club can't have two with the same name and start. To mend one, withdraw it and send it again.
+- A race is sent after it has started, in 1970 or later. A club can't have two with the same name and start, or one sail twice in a kind, whatever their case or the spaces around them. To mend a race, withdraw it and send it again.
 - Times are whole seconds, scaled to the most laps that a finisher sailed. Boats that tie share the better place.
 - Boats and clubs can't be renamed or removed. A club's results stay when its secretary leaves.
 - Overrides and corrections are published with their author's id. Only the committee can see whose that is.

@@ -1,5 +1,6 @@
 // A race's results, and how they're scored.
 import json { Json }
+import unicode
 import ./terms { Code, Name, Number }
 
 const max_starters = 500
@@ -19,7 +20,8 @@ pub type Fleet = List<Starter>
 fn is_fleet(starters: [Starter]) -> Bool {
   1 <= starters.size <= max_starters
     and Set.of(starters.map(starter => starter.boat)).size <= max_kinds
-    and Set.of(starters.map(starter => (starter.boat, starter.sail))).size == starters.size
+    and Set.of(starters.map(starter => (starter.boat, unicode.name_key(starter.sail)))).size
+      == starters.size
 }
 
 pub data Race { name: Name, started_at: Moment, starters: List<Starter> }
