@@ -1,3 +1,4 @@
+import json
 import server/scenarios { anonymous }
 import ./scenes { log_in, sign_up, with_server }
 
@@ -19,4 +20,21 @@ test "the committee adds a club once, and appoints and dismisses its secretaries
     expect root.delete("/clubs/north/secretaries/ann").status() == 204
     expect root.get("/clubs/north/secretaries").json_at("secretaries") == "[]"
   })
+}
+
+test "someone who joins by an email address isn't left with an account that can't be appointed" {
+  with_server(() => check_can_be_appointed("ann@example.com"))
+}
+
+// Expects the name to be refused as it joins, or else to work for both posts.
+fn check_can_be_appointed(name: Str) {
+  root = log_in("root")
+  _ = root.post("/clubs", `{"code":"north","name":"North SC"}`)
+  login = json.object().put("name", name).put("password", "a long way to windward")
+  if anonymous().post("/join", login.finish()).status() is 400 | 409 { return }
+  for post in ["/clubs/north/secretaries", "/committee"] {
+    path = "{post}/{name.percent_encode()}"
+    expect root.put(path, "").status() == 204
+    expect root.delete(path).status() == 204
+  }
 }
