@@ -26,6 +26,15 @@ test "someone who joins by an email address isn't left with an account that can'
   with_server(() => check_can_be_appointed("ann@example.com"))
 }
 
+test "nor is anyone else, whatever their name" (name: Text) {
+  with_server(() => check_can_be_appointed(name))
+}
+
+test "or whatever punctuation it has" {
+  mark = each("!\"#$%&'()*+,-./:;<=>?@[\\]^_`\{|}~ ".char_list())
+  with_server(() => check_can_be_appointed("ann{mark}lee"))
+}
+
 // Expects the name to be refused as it joins, or else to work for both posts.
 fn check_can_be_appointed(name: Str) {
   root = log_in("root")
