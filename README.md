@@ -39,7 +39,7 @@ Bodies are JSON, `?` marks what's optional, and times are RFC 3339. A refusal is
 | Anyone | `GET /handicaps?at=` | The published numbers for a race that starts then, or now |
 | | `GET /lists`, `GET /lists/:year` | Published lists, with their evidence, overrides and corrections |
 | | `GET /boats`, `GET /clubs` | The registers |
-| | `POST /join`, `POST /login` | `{name, password}` gets a bearer token. A new account has no rights |
+| | `POST /join`, `POST /login` | `{name, password}` gets a bearer token. A new account has no rights, and its name can't have an @ |
 | Signed in | `POST /logout`, `DELETE /me` | Ends the session, or the account |
 | A club's secretaries, and the committee | `POST /clubs/:club/races` | `{name, started_at, results: [{sail, boat, seconds?, laps?}]}`. Leave out `seconds` for a boat that didn't finish |
 | | `GET /clubs/:club/races?from=&limit=` | A page of races. Pass its `next` as `from` |

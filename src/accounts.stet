@@ -1,4 +1,5 @@
 // Signing up, logging in and leaving.
+import error
 import server/account
 import server/http { Anyone, NoLimit, Request, Response, SignedIn }
 import server/members
@@ -20,6 +21,11 @@ pub fn add_routes(edit router: http.Router<Text>) {
 
 // server/members limits these two itself.
 fn join(_: Anyone<NoLimit>, request: Request) -> Response {
+  // Nobody can be appointed by an address until it's confirmed, and this service sends no mail.
+  if account.text_in(request, "name").has('@') {
+    fail error.bad_request("choose a name without an @, and not an email address", code: "bad_name")
+  }
+
   members.sign_up_by_name(request, database)
 }
 

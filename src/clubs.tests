@@ -40,7 +40,12 @@ fn check_can_be_appointed(name: Str) {
   root = log_in("root")
   _ = root.post("/clubs", `{"code":"north","name":"North SC"}`)
   login = json.object().put("name", name).put("password", "a long way to windward")
-  if anonymous().post("/join", login.finish()).status() is 400 | 409 { return }
+  joined = anonymous().post("/join", login.finish())
+  if joined.status() is 400 | 409 {
+    expect joined.contains("name")
+    return
+  }
+
   for post in ["/clubs/north/secretaries", "/committee"] {
     path = "{post}/{name.percent_encode()}"
     expect root.put(path, "").status() == 204
