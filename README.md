@@ -125,7 +125,7 @@ And:
 - Publishing only succeeds for the revision that the request names, and only if each number without an override is within the present limit.
 - Whenever the number that applies to a boat changes, the new one has a reason, or is within the limit that it was drafted under. The history refuses any other, and that's checked on every call.
 - What `GET /lists/:year` builds has the saved list's start, entries and reasons, and each of its corrections.
-- A race is scored by the numbers that applied at its start, and a corrected time is right to the nearest second.
+- A race is scored by the numbers that applied at its start, and each finisher's corrected time is right to the nearest second, for that number and the most laps that a finisher sailed.
 - When someone who isn't on the committee fetches one race, the reply or refusal doesn't depend on the races of clubs that aren't theirs. That trusts the route to pass the real caller, and says nothing of timing.
 - The cap never leaves a club more than half of the votes, unless it has just one, and takes nothing from any club but the busiest. That's for one vote on a gap. What the votes do to an estimate is only tested.
 

@@ -35,9 +35,15 @@ pub fn score(starters: [Starter], numbers: [Number]) -> List<Score> {
   require numbers.size == starters.size
   claim result.size == starters.size
   claim every i in 0..result.size { result[i].number == numbers[i] }
+  claim has_right_times(starters, result)
 
   var most_laps: Laps = 1
-  for starter in starters {
+  for done, starter in starters {
+    invariant every i in 0..done { starters[i].seconds is none or starters[i].laps <= most_laps }
+    invariant most_laps == 1 or any i in 0..done {
+      starters[i].seconds is not none and starters[i].laps == most_laps
+    }
+
     if starter.seconds is not none { most_laps = max(most_laps, starter.laps) }
   }
 
@@ -53,6 +59,30 @@ pub fn score(starters: [Starter], numbers: [Number]) -> List<Score> {
     corrected_seconds: times[i],
     place: times[i].map(time => place(finishes, time)),
   })
+}
+
+// Whether each finisher's corrected time is its own, for the most laps that any finisher sailed and
+// by the number beside it, to the nearest second.
+pub spec fn has_right_times(starters: [Starter], scores: [Score]) -> Bool {
+  scores.size == starters.size and every i, starter in starters {
+    match (starter.seconds, scores[i].corrected_seconds) {
+      (some(seconds), some(corrected)) => every leader in starters {
+        divisor = starter.laps * scores[i].number
+        if sailed_furthest(leader, starters) {
+          (2 * corrected - 1) * divisor
+            <= 2 * seconds * leader.laps * 1000
+            < (2 * corrected + 1) * divisor
+        }
+      }
+      (none, none) => true
+      else => false
+    }
+  }
+}
+
+spec fn sailed_furthest(leader: Starter, starters: [Starter]) -> Bool {
+  leader.seconds is not none
+    and every other in starters { other.seconds is none or other.laps <= leader.laps }
 }
 
 // The time for `most_laps`, scaled by 1000 / number, to the nearest second. A half rounds up.

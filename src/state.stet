@@ -64,6 +64,7 @@ pub const database = saved_state.Database<State>.new()
 // Scores a race by the numbers that applied when it started.
 pub fn State.score(self, sailed: Race) -> List<Score> {
   claim result.size == sailed.starters.size
+  claim race.has_right_times(sailed.starters, result)
   claim every i in 0..result.size {
     @boats.row(sailed.starters[i].boat) is some(boat)
       and result[i].number == boat.history.at(sailed.started_at).number
