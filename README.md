@@ -123,6 +123,7 @@ Of every route, and also checked at every change:
 
 And:
 - Publishing only succeeds for the revision that the request names, and only if each number without an override is within the present limit.
+- A correction has the boat, number and reason that it was made from, and the start if one was asked for. It's filed under the list that's in force then, and under each later one that's already published.
 - Whenever the number that applies to a boat changes, the new one has a reason, or is within the limit that it was drafted under. The history refuses any other, and that's checked on every call.
 - What `GET /lists/:year` builds has the saved list's start, entries and reasons, and each of its corrections.
 - A race is scored by the numbers that applied at its start, and each finisher's corrected time is right to the nearest second, for that number and the most laps that a finisher sailed.

@@ -88,6 +88,15 @@ fn correct(caller: Staff<Text>, request: Request, sent: Amendment) -> Response {
 }
 
 fn make_correction(edit state: State, edit tx: Tx, sent: Amendment) -> Correction {
+  claim if succeeds {
+    result.boat == sent.boat
+      and result.number == sent.number
+      and result.reason == sent.reason
+      and (sent.takes_effect is none or sent.takes_effect == result.takes_effect)
+  }
+
+  claim if succeeds { is_on_each_list(state, result) }
+
   Amendment { boat, number, reason, .. } = sent
   error.check(state.boats.has(boat), "that boat isn't registered", code: "unknown_boat")
   takes_effect = choose_start(state.settled(tx.now), sent.takes_effect, tx.now)
@@ -107,7 +116,10 @@ fn make_correction(edit state: State, edit tx: Tx, sent: Amendment) -> Correctio
 
 // Files a correction under each list that it amends.
 fn file_correction(edit state: State, edit tx: Tx, correction: Correction) {
-  claim if succeeds { is_filed(state, correction) }
+  claim if succeeds {
+    is_filed(state, correction) and is_on_each_list(state, correction)
+  }
+
   claim every key: (Int, Text) {
     state.corrections.row(key) == (old state).corrections.row(key)
       or ((old state).corrections.row(key) is none and state.corrections.row(key) == correction)
@@ -118,7 +130,11 @@ fn file_correction(edit state: State, edit tx: Tx, correction: Correction) {
     fail error.conflict("there's no list to correct", code: "no_list")
   }
 
-  for year in years {
+  for done, year in years {
+    invariant every i in 0..done {
+      any id: Text { state.corrections.row((years[i], id)) == correction }
+    }
+
     if state.corrections.count_under(year) >= max_corrections
         and not calls_off_another(state, correction) {
       fail error.conflict("the list has too many corrections", code: "quota")
@@ -143,9 +159,28 @@ spec fn is_filed(state: State, correction: Correction) -> Bool {
   }
 }
 
+// Whether a club finds the correction on every list that it could use once that has taken effect.
+spec fn is_on_each_list(state: State, correction: Correction) -> Bool {
+  every year: Int {
+    if lasts_past(state, year, correction.takes_effect) {
+      any id: Text { state.corrections.row((year, id)) == correction }
+    }
+  }
+}
+
+// Whether a year has a list, and no later one has replaced it by that moment.
+spec fn lasts_past(state: State, year: Int, moment: Moment) -> Bool {
+  state.lists.row(year) is not none and every later: Int {
+    if later > year and state.lists.row(later) is some(list) { moment < list.takes_effect }
+  }
+}
+
 // The years of the list that's in force at a moment, and of any published to follow it.
 fn lists_from(state: State, moment: Moment) -> List<Int> {
   claim every year in result { state.lists.row(year) is not none }
+  claim every year: Int {
+    if lasts_past(state, year, moment) { result.has(year) }
+  }
 
   var years = List<Int>()
   for row in state.lists.all().reversed() {
