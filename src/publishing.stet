@@ -266,7 +266,7 @@ spec fn was_rated(before: State, after: State, code: Str, rating: Rating) -> Boo
 fn rate(edit state: State, code: Str, rating: Rating) {
   claim if succeeds { was_rated(old state, state, code, rating) }
 
-  var boat = error.found(state.boats.get(code))
+  var boat = state.boats.get(code) else panic("only a registered boat is rated")
   if not boat.history.add(rating) {
     panic("a number with no reason was checked against the last")
   }
