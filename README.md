@@ -120,6 +120,7 @@ Of every route, and also checked at every change:
 - A published list or correction is never edited or removed.
 - The number that applied to a boat at a moment that's past, by the server's clock, never changes.
 - Only a club's secretaries and the committee change its results.
+- Only the committee alters boats, clubs, drafts, lists and corrections, or chooses secretaries. Who may join the committee is only tested.
 
 And:
 - Publishing only succeeds for the revision that the request names, and only if each number without an override is within the present limit.
@@ -131,8 +132,6 @@ And:
 - The cap never leaves a club more than half of the votes, unless it has just one, and takes nothing from any club but the busiest. That's for one vote on a gap. What the votes do to an estimate is only tested.
 
 These trust the server library's store and sign-in. The rules about routes don't look back at what earlier releases saved.
-
-**Only checked, at every change:** only the committee alters boats, clubs, drafts, lists and corrections, or chooses secretaries.
 
 **Only tested:**
 - That estimates, counts, stragglers and chains follow "The method in full". src/method.tests is a plain version of it, which is compared on generated seasons with scatter.

@@ -117,16 +117,19 @@ pub State is saved_state.Stored {
       and drafts.all_changes(before.drafts, (_, _, _) => false)
       and lists.all_changes(before.lists, (_, _, _) => false)
       and corrections.all_changes(before.corrections, (_, _, _) => false)
-    tx.guard_rule(
+    kept_same_records = tx.keeps_rule(
       "only the committee changes the federation's records",
       is_committee or same_records,
     )
+    proved require kept_same_records
 
     only_leaves = secretaries.all_changes(before.secretaries, ((member, _), _, new) => {
       new is none and member == tx.user_id
     })
 
-    tx.guard_rule("only the committee chooses secretaries", is_committee or only_leaves)
+    kept_only_leaves =
+      tx.keeps_rule("only the committee chooses secretaries", is_committee or only_leaves)
+    proved require kept_only_leaves
 
     by_own_club = races.all_changes(before.races, ((club, _), _, _) => {
       before.secretaries.has((tx.user_id, club))
