@@ -76,8 +76,8 @@ A draft from 100,000 races of twelve kinds takes about 2 s. One from 10 million 
 ### Where one club can still sway an estimate
 - **Only two clubs race a kind,** or tie it to the rest of its chain. They meet halfway. If they're more than about 20% apart, or more than 10% where one has a single race, one club's results may go as stragglers. The boat then rests on the other, and keeps its number.
 - **The other clubs disagree,** if only by ordinary scatter. A third club decides between two, even with one race.
-- **Through a boat's rivals.** A club that sways a kind in those ways also sways the boats that other clubs' races measure against it. That's most likely on a thinly raced chain. A boat that mostly races the reference itself is held to those races, so a third club can take it past the other two's votes only as far as their own scatter allows, and never past all of their races.
-- **Two kinds have met in just two races,** and one had a straggler. The times can't say which, so the present numbers decide. If those are far wrong, the straggler may be kept, and a good result left out.
+- **Through a boat's rivals.** A club that sways a kind in those ways also sways the boats that other clubs' races measure against it, or can freeze them by getting those races thrown out. That can happen even if two other clubs agree on every link of the chain. A boat that mostly races the reference itself is held to those races, so a third club can take it past the other two's votes only as far as their own scatter allows, and never past all of their races.
+- **Two kinds have met in just two races,** and one had a straggler. The times can't say which, so the present numbers decide. If those are far wrong, the straggler may be kept, and a good result left out. Where single races form a loop of three or more kinds, that can happen even if the numbers are right.
 - **Only one club races a kind.** The estimate is that club's alone, but the number is kept.
 
 ### The method in full
