@@ -1,4 +1,5 @@
 import json
+import unicode
 import server/scenarios { anonymous }
 import ./scenes { log_in, sign_up, with_server }
 
@@ -41,7 +42,12 @@ fn check_can_be_appointed(name: Str) {
   _ = root.post("/clubs", `{"code":"north","name":"North SC"}`)
   login = json.object().put("name", name).put("password", "a long way to windward")
   joined = anonymous().post("/join", login.finish())
-  if joined.status() is 400 | 409 {
+  if joined.status() == 409 {
+    expect unicode.name_key(name) == "root"  // The admin has that name.
+    return
+  }
+
+  if joined.status() == 400 {
     expect joined.contains("name")
     return
   }
