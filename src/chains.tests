@@ -1,0 +1,74 @@
+// Scenes in which the Solo only reaches the reference through other kinds.
+import json
+import server/scenarios { TestClient }
+import ./drafts { EntryView }
+import ./scenes { add_boat, log_in, send_race, with_server }
+import ./survey { Evidence }
+
+with scenarios
+
+// The Solo starts at 1100, and every other kind at 1000. Returns the admin.
+fn chain_federation() -> TestClient {
+  root = log_in("root")
+  for code in ["laser", "topper", "solo", "k1", "k2", "k3", "k4", "k5"] {
+    expect add_boat(root, code, if code == "solo" { 1100 } else { 1000 }).status() == 201
+  }
+
+  for club in ["north", "south", "east", "west"] {
+    body = json.object().put("code", club).put("name", "A club")
+    expect root.post("/clubs", body.finish()).status() == 201
+  }
+
+  root
+}
+
+fn sail(root: TestClient, club: Str, races: Int, times: [(Str, Int)]) {
+  sent = root.get("/clubs/{club}/races").int_at("races.size")
+  for race in sent..sent + races {
+    expect send_race(root, club, "2026-06-01T11:00:00Z", times, "{race}").status() == 201
+  }
+}
+
+fn drafted(root: TestClient, boat: Str, policy: Str = `{"reference":"laser"}`) -> EntryView {
+  entries = json.decode<List<EntryView>>(root.put("/drafts/2027", policy).json_at("entries"))
+  entries.first_where(entry => entry.boat == boat) else panic("the draft has every boat")
+}
+
+test "a club that races neither Toppers nor Solos doesn't move them" {
+  (seconds, estimate, number) = each((3300, 1100, 1100), (4500, 1500, 1122))
+  with_server(() => {
+    root = chain_federation()
+    for club in ["north", "south"] { sail(root, club, 5, [("laser", 3000), ("topper", 3000)]) }
+    sail(root, "north", 5, [("topper", 3000), ("solo", seconds), ("k1", 3000)])
+    sail(root, "south", 5, [("topper", 3000), ("solo", seconds)])
+    sail(root, "east", 5, [("laser", 3000), ("k1", 3240)])
+
+    (topper, solo) = (drafted(root, "topper"), drafted(root, "solo"))
+    expect topper.evidence.estimate == 1000
+    expect topper.number == 1000 and topper.finding == :estimated
+    expect solo.evidence.estimate == estimate and solo.evidence.stragglers == 0
+    expect solo.number == number
+    expect solo.finding == if number == estimate { :estimated } else { :limited }
+  })
+}
+
+test "nor does it get their good results thrown out" {
+  with_server(() => {
+    root = chain_federation()
+    for club in ["north", "south"] { sail(root, club, 5, [("laser", 3000), ("topper", 3000)]) }
+    sail(root, "north", 5, [("topper", 3000), ("solo", 3300), ("k3", 3000)])
+    sail(root, "south", 5, [
+      ("topper", 3000),
+      ("solo", 3300),
+      ("k2", 3000),
+      ("k4", 3000),
+      ("k5", 3000),
+    ])
+    sail(root, "east", 5, [("k1", 4500), ("k3", 3000), ("k4", 3600)])
+
+    (topper, solo) = (drafted(root, "topper"), drafted(root, "solo"))
+    expect topper.evidence is Evidence { races: 20, stragglers: 0, estimate: some(1000), .. }
+    expect solo.evidence is Evidence { races: 10, stragglers: 0, estimate: some(1100), .. }
+    expect solo.finding == :estimated
+  })
+}
