@@ -256,3 +256,85 @@ test "clubs that agree move my boat however wrong its number is" (seed: u32) {
   expect mine.chain == :several_clubs and mine.races == seen.size
   expect mine.estimate is some(number) and seen[0] <= number <= seen[seen.size - 1]
 }
+
+// A chain of two to seven links, each of which has a series of good races at two of clubs 0 to 3.
+data Chained {
+  season: Season,
+  chain: List<Int>,  // From the reference to my boat.
+}
+
+// A good result is within `scatter` of its true time, and a series has `least` races or more.
+fn Chained.new(edit rng: Rng, scatter: F64, least: Int) -> Chained {
+  links = 2 + skewed(edit rng, 6)
+  kinds = links + 2 + rng.below(6)
+  var season = Season(edit rng, kinds, error: [0.0, 0.02, 0.3][rng.below(3)])
+  season.truth = season.truth.map(number => number.round())  // So true times are whole seconds.
+  order: List<Int> = [0] + rng.sample(List.filled_by(kinds - 1, kind => kind + 1), kinds - 1)
+  clubs = List.filled_by(2 + skewed(edit rng, 3), club => club)
+  for link in 0..links {
+    for club in rng.sample(clubs, 2) {
+      var fleet = copy order[link..link + 2]
+      for _ in 0..rng.below(5) { fleet.push(order[links + 1 + rng.below(kinds - links - 1)]) }
+      for _ in 0..least + rng.below(6) {
+        results = fleet.map(kind => season.result(kind, 1.0 + scatter * (2.0 * rng.float() - 1.0)))
+        season.races.push(Sent { club, results })
+      }
+    }
+  }
+
+  Chained { season, chain: order[..=links] }
+}
+
+// Club 4 sends whatever times it likes for these kinds.
+fn Season.meddle(edit self, edit rng: Rng, kinds: [Int]) {
+  wildness = 0.4 * rng.float()
+  for _ in 0..=rng.below(6) {
+    fleet = List.filled_by(2 + rng.below(5), _ => kinds[rng.below(kinds.size)])
+    results = fleet.map(kind => @result(kind, (wildness * rng.normal()).exp()))
+    @races.grow_by(1 + rng.below(15), Sent { club: 4, results })
+  }
+}
+
+fn Season.true_estimate(self, kind: Int) -> F64 { F64(@numbers[0]) * @truth[kind] / @truth[0] }
+
+// Scatter can put each link out by that of both its kinds, and nothing else may.
+fn check_chain(edit rng: Rng, scatter: F64, least: Int) {
+  Chained { season: honest, chain } = Chained(edit rng, scatter, least)
+  var season = copy honest
+  season.meddle(edit rng, List.filled_by(season.numbers.size, kind => kind))
+  found = season.evidence()
+  for links, kind in chain {
+    truth = season.true_estimate(kind)
+    allowed = truth * 2.0 * scatter * F64(links) + 0.500_001
+    expect found[kind].chain == :several_clubs
+    expect found[kind].estimate is some(number) and (F64(number) - truth).abs() <= allowed
+  }
+}
+
+test "one club can't move a boat when two others agree on each link of its chain" (seed: u32) {
+  var rng = random.new(seed)
+  for _ in 0..10 { check_chain(edit rng, scatter: 0.0, least: 1) }
+}
+
+// The seeds are fixed, since enough bad luck could break this bound.
+test "with scatter, it sways the boat no further than that scatter could" {
+  var rng = random.new(each(0..4))
+  scatter = each(0.002, 0.01, 0.02)
+  for _ in 0..100 { check_chain(edit rng, scatter, least: 4) }
+}
+
+// Club 4 races nothing on the chain but the reference, so its own races can't hide a loss.
+test "nor can it get their results along that chain thrown out" (seed: u32) {
+  var rng = random.new(seed)
+  for round in 0..40 {
+    Chained { season: honest, chain } = Chained(edit rng, [0.0, 0.01][round % 2], least: 1)
+    var season = copy honest
+    kinds: List<Int> = List.filled_by(season.numbers.size, kind => kind)
+    season.meddle(edit rng, kinds.filter(kind => not chain[1..].has(kind)))
+    found = season.evidence()
+    for kind in chain[1..] {
+      sailed = honest.races.count(sent => sent.results.any(result => result.kind == kind))
+      expect found[kind].stragglers == 0 and found[kind].races == sailed
+    }
+  }
+}
