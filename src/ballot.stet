@@ -65,6 +65,7 @@ pub fn Ballot.smallest_gap(self) -> F64 {
 
 // The gaps that one club's races bear out: its vote, give or take what chance could explain.
 fn likely_range(gaps: [F64]) -> (F64, F64) {
+  if gaps.size == 1 { return (gaps[0], gaps[0]) }
   (vote, rising) = (steady_mean(gaps), gaps.sorted_by(gap => gap))
   margin = ordinary_spread(gaps).1 / 2.0 / F64(gaps.size).sqrt()
   (max(vote - margin, rising[0]), min(vote + margin, rising[gaps.size - 1]))
@@ -92,9 +93,14 @@ fn Ballot.counts(self) -> List<Size> { counted_races(@by_club.map((_, gaps) => g
 
 // Each club votes for its usual gap, once for each of its races that count.
 fn Ballot.votes(self) -> List<F64> {
-  usual = @by_club.map((_, gaps) => steady_mean(gaps))
+  votes_for(@by_club.map((_, gaps) => steady_mean(gaps)), @by_club.map((_, gaps) => gaps.size))
+}
+
+// Repeats each club's value for each of its races that count, given how many it sent in.
+pub fn votes_for(values: [F64], sent: [Size]) -> List<F64> {
   var votes = List<F64>()
-  for club, count in @counts() { votes.grow_by(count, usual[club]) }
+  votes.reserve(sent.sum())
+  for club, count in counted_races(sent) { votes.grow_by(count, values[club]) }
 
   votes
 }
@@ -133,6 +139,7 @@ pub fn median(values: [F64]) -> F64 {
 // The mean, once any wild values are pulled in. Like a median, it's exact if most of the values
 // agree, but it varies less under ordinary scatter.
 pub fn steady_mean(values: [F64]) -> F64 {
+  if values.size == 1 { return values[0] }
   (middle, reach) = ordinary_spread(values)
   middle + values.sum(value => (value - middle).clamp(-reach, reach)) / F64(values.size)
 }
@@ -148,6 +155,7 @@ pub fn faster_middle(times: [F64]) -> F64 { middle_two(times).0 }
 
 // Of an odd number of values, these are the same one.
 fn middle_two(values: [F64]) -> (F64, F64) {
+  if values.size == 1 { return (values[0], values[0]) }
   var rising = copy values
   numbers.sort_floats(edit rising)
   (rising[(rising.size - 1) / 2], rising[rising.size / 2])

@@ -61,25 +61,62 @@ pub fn visit_heats(heats: [Heat], positions: [Size], visit: fn(Heat)) {
   }
 }
 
-// Returns a link for each pair of kinds that have met.
-pub fn between_boats(heats: [Heat], boat_count: Size) -> List<Link> {
+// The races that two kinds were both in.
+pub type Meetings {
+  pub readonly sent: List<Size> = [],  // How many each club has.
+  gaps: List<F64> = [],                // One for each race, club by club.
+  last_club: Size? = none,
+}
+
+// A club's races have to be added one after another.
+fn Meetings.add(edit self, club: Size, gap: F64) {
+  if @last_club == club { @sent[@sent.size - 1] += 1 } else { @sent.push(1) }
+  @gaps.push(gap)
+  @last_club = club
+}
+
+// Calls `f` with each club's gaps.
+pub fn Meetings.map_clubs<T: Plain>(self, f: fn([F64]) -> T) -> List<T> {
+  var end = 0
+  @sent.map(count => {
+    end += count
+    f(@gaps[end - count..end])
+  })
+}
+
+// Visits each pair of kinds that have met, the earlier first. A gap is how much slower the later
+// was.
+pub fn visit_pairs(heats: [Heat], boat_count: Size, visit: fn(Size, Size, Meetings)) {
   // A large race has thousands of pairs, so only one boat's meetings are held at a time.
-  var links = List<Link>()
-  for from, own_heats in appearances(heats, boat_count) {
-    var meetings = List.filled(boat_count, List<Size>())
+  var meetings = List.filled(boat_count, Meetings {}), heats_of = appearances(heats, boat_count)
+  for from, edit own_heats in heats_of {
+    own_heats.sort_by_int(position => heats[position].club)
     visit_heats(heats, own_heats, heat => {
+      own = heat.paces.first_where(pace => pace.boat == from) else panic("it was in this heat")
       for rival in heat.paces {
-        if rival.boat > from { meetings[rival.boat].push(heat.club) }
+        if rival.boat > from {
+          meetings[rival.boat].add(heat.club, rival.log_time - own.log_time)
+        }
       }
     })
 
-    for to, clubs in meetings {
-      if clubs.is_empty() { continue }
-      support = Support(tally(clubs).values())
-      only_club: Size? = if support.clubs == 1 { clubs[0] } else { none }
-      links.push(Link { from, to, support, only_club })
+    for to, edit met in meetings {
+      if met.sent.is_empty() { continue }
+      visit(from, to, met)
+      met.sent.clear()
+      met.gaps.clear()
+      met.last_club = none
     }
   }
+}
+
+// Returns a link for each pair of kinds that have met.
+pub fn between_boats(heats: [Heat], boat_count: Size) -> List<Link> {
+  var links = List<Link>()
+  visit_pairs(heats, boat_count, (from, to, met) => {
+    only_club = if met.sent.size == 1 { met.last_club } else { none }
+    links.push(Link { from, to, support: Support(met.sent), only_club })
+  })
 
   links
 }
