@@ -57,7 +57,7 @@ Bodies are JSON, `?` marks what's optional, and times are RFC 3339. A refusal is
 
 ## How a draft is made
 1. **Races** count from the start of the calendar year `seasons` (3) before the list's, up to now. Times are compared by the lap.
-2. **Stragglers** are left out: boats more than 10% behind a race's middle finisher on corrected time. That's judged by a rough fit to all the results, so a kind with a bad number isn't mistaken for stragglers.
+2. **Stragglers** are left out: boats more than 10% behind a race's middle finisher on corrected time. That's judged by a rough fit to all the results, so a kind with a bad number isn't mistaken for stragglers. A boat is still kept if it was on pace with the kinds that two or more clubs have measured it against.
 3. **A club's races are capped.** The busiest club counts for no more races than the next busiest, and a club that's alone counts for one.
 4. **A fit** to what's left gives each boat an estimate. A club has one vote for each of its counted races, however many kinds sailed in them. "The method in full" has the details.
 5. **The number** moves toward that estimate as far as the yearly limit allows. That's an entry's `drafted`, and its `finding` says what happened. Of several reasons to keep a number, the first below is given. Its `number` is the same, unless it has an `override`.
@@ -84,6 +84,7 @@ A draft from 100,000 races of twelve kinds takes about 2 s. One from 10 million 
 Work with the natural logarithms of lap times and of handicaps, so that a corrected time is a time minus a handicap. Leave out races of one kind. These terms are used below:
 - The **middle two** of an odd number of values are the same one. The **median** is halfway between them, and the **faster middle** is the lower.
 - The **steady mean** of some values is their mean, once each is pulled in to within their **reach** of the median. The reach is four times their median distance from the median.
+- One kind's **lag** behind another, in a race that had both, is its time minus the other's, with no handicaps.
 - Of two kinds, or two pairs of kinds, the **better raced** is raced at more clubs, counting up to three. Ties go to more counted races, then to more races, and then to the order of their codes.
 
 **The fit** starts from the present numbers. A kind's time in a race is the median of its boats' times.
@@ -103,7 +104,12 @@ Work with the natural logarithms of lap times and of handicaps, so that a correc
 - A kind's time is the faster middle of its boats', and a side's is the faster middle of up to ten of its best raced kinds, with no other stop.
 - With one or two clubs, each offers the middle two of its races' gaps, or its only one. The gap is the median offer. But if there are just two offers, or the middle two are more than 2 × ln 1.1 apart, it's whichever of those is nearer to zero, or the lower in a tie.
 
-**A straggler** is more than ln 1.1 behind the faster middle of its race's corrected times, by the rough fit. If two or more of the race's boats are of **settled** kinds, and their faster middle is later, that's used instead. The reference is settled, as is a kind that three clubs race. So is one that two clubs have raced against the reference, if after the rough fit both their votes on its gap to the reference alone are within ½ × ln 1.1 of zero.
+**A straggler** is more than ln 1.1 behind the faster middle of its race's corrected times, by the rough fit, and isn't cleared by its witnesses. If two or more of the race's boats are of **settled** kinds, and their faster middle is later, that's used instead. The reference is settled, as is a kind that three clubs race. So is one that two clubs have raced against the reference, if after the rough fit both their votes on its gap to the reference alone are within ½ × ln 1.1 of zero.
+
+**A boat's witnesses** come from its kind's lags behind each other kind that it has met at two or more clubs. A kind's time is as in the rough fit.
+1. Take the middle two of each club's lags, as two values even if they're the same one, and find the median of them all. Each club votes for the point between its own two that's nearest to that, once for each of those races that counts under the cap.
+2. If the middle two votes are at most ln 1.1 apart, the other kind is a witness, and the higher of them is the **allowance**.
+3. If the boat's race has any boats of witness kinds, add the allowance to the time of each. Put the times of all the boats of its own kind with those. The boat is cleared if it's at most ln 1.1 behind their faster middle.
 
 **The counts** in a boat's evidence are taken once the stragglers are out, along with any race that's then of one kind. `races`, `clubs` and `finishes` are what's left of its own, `counted_races` is its races under the cap, and `stragglers` is how many of its finishes were too slow.
 

@@ -154,7 +154,7 @@ fn ordinary_spread(values: [F64]) -> (F64, F64) {
 pub fn faster_middle(times: [F64]) -> F64 { middle_two(times).0 }
 
 // Of an odd number of values, these are the same one.
-fn middle_two(values: [F64]) -> (F64, F64) {
+pub fn middle_two(values: [F64]) -> (F64, F64) {
   if values.size == 1 { return (values[0], values[0]) }
   var rising = copy values
   numbers.sort_floats(edit rising)

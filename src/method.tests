@@ -183,15 +183,55 @@ fn Fit.is_settled(self, kind: Int, reference: Int) -> Bool {
     and @votes(direct, [kind], [reference]).all(vote => not is_more(vote.abs(), 1.1.ln() / 2.0))
 }
 
-fn without_stragglers(race: Sailed, rough: [F64], is_settled: [Bool]) -> Sailed {
+fn Sailed.times_of(self, kind: Int) -> List<F64> {
+  @finishes.filter(finish => finish.kind == kind).map(finish => finish.time)
+}
+
+// Returns a kind's allowance against a rival, if the rival is a witness for it.
+fn allowance(races: [Sailed], kind: Int, rival: Int) -> F64? {
+  met = with_all(races, [kind, rival])
+  clubs = clubs_of(met)
+  if kind == rival or clubs.size < 2 { return none }
+  offers: List<List<F64>> = clubs.map(club => {
+    lags = met
+      .filter(race => race.club == club)
+      .map(race => faster_middle(race.times_of(kind)) - faster_middle(race.times_of(rival)))
+    [faster_middle(lags), slower_middle(lags)]
+  })
+
+  usual = median(offers.flat_map(offer => offer))
+  var votes = List<F64>()
+  for i, club in clubs {
+    votes.grow_by(counted_for(met, club), usual.clamp(offers[i][0], offers[i][1]))
+  }
+
+  if is_more(slower_middle(votes) - faster_middle(votes), 1.1.ln()) { return none }
+  slower_middle(votes)
+}
+
+fn is_cleared(suspect: Finish, race: Sailed, races: [Sailed]) -> Bool {
+  var times = List<F64>()
+  for rival in race.kinds() {
+    allowed = allowance(races, suspect.kind, rival) else continue
+    times.extend(race.times_of(rival).map(time => time + allowed))
+  }
+
+  not times.is_empty()
+    and not is_more(suspect.time - faster_middle(times + race.times_of(suspect.kind)), 1.1.ln())
+}
+
+fn without_stragglers(race: Sailed, races: [Sailed], rough: [F64], is_settled: [Bool]) -> Sailed {
   var middle = faster_middle(race.finishes.map(finish => finish.time - rough[finish.kind]))
   settled = race.finishes.filter(finish => is_settled[finish.kind])
   if settled.size >= 2 {
     middle = max(middle, faster_middle(settled.map(finish => finish.time - rough[finish.kind])))
   }
 
-  finishes =
-    race.finishes.filter(finish => not is_more(finish.time - rough[finish.kind] - middle, 1.1.ln()))
+  finishes = race.finishes.filter(finish => {
+    not is_more(finish.time - rough[finish.kind] - middle, 1.1.ln())
+      or is_cleared(finish, race, races)
+  })
+
   Sailed { ..race, finishes }
 }
 
@@ -227,7 +267,7 @@ pub fn check(found: [Evidence], sent: [Sailed], numbers: [Number], reference: In
   mixed = sent.filter(race => race.kinds().size > 1)
   rough = fit(mixed, numbers, reference, is_rough: true)
   is_settled = List.filled_by(numbers.size, kind => rough.is_settled(kind, reference))
-  kept = mixed.map(race => without_stragglers(race, rough.handicaps, is_settled))
+  kept = mixed.map(race => without_stragglers(race, mixed, rough.handicaps, is_settled))
   used = kept.filter(race => race.kinds().size > 1)
   handicaps = fit(used, numbers, reference, is_rough: false).handicaps
   expect found.size == numbers.size

@@ -5,6 +5,7 @@ import ./fit { Chain }
 import ./links { Heat, Pace }
 import ./race { Race }
 import ./terms { Number }
+import ./witnesses { Witnesses }
 
 pub data Evidence {
   races: Int = 0,          // Races in which it was compared with another kind.
@@ -59,8 +60,9 @@ pub fn Survey.evidence(self, reference_code: Str) -> List<Evidence> {
   var races_by_club = List.filled(boat_count, Map<Size, Size>())
   rough = @rough_handicaps(reference)
   is_settled = @settled_kinds(reference, rough)
+  witnesses = Witnesses(@rough_heats(), boat_count)
   for finishers in @races {
-    (kept, stragglers) = finishers.split_off_stragglers(rough, is_settled)
+    (kept, stragglers) = finishers.split_off_stragglers(rough, is_settled, witnesses)
     for pace in stragglers { found[pace.boat].stragglers += 1 }
 
     heat = kept.heat(times => ballot.median(times))
@@ -91,10 +93,12 @@ pub fn Survey.evidence(self, reference_code: Str) -> List<Evidence> {
 // fit to all the results. By the published numbers, a kind whose number is far too low would always
 // straggle, and so would never be put right.
 fn Survey.rough_handicaps(self, reference: Size) -> List<F64> {
-  heats = @races.map(finishers => finishers.rough_heat())
+  heats = @rough_heats()
   pairs = links.between_boats(heats, @numbers.size)
   fit.log_handicaps(:rough, heats, pairs, @log_numbers(), reference)
 }
+
+fn Survey.rough_heats(self) -> List<Heat> { @races.map(finishers => finishers.rough_heat()) }
 
 fn Survey.log_numbers(self) -> List<F64> { @numbers.map(number => F64(number).ln()) }
 
@@ -133,6 +137,7 @@ fn Finishers.split_off_stragglers(
   self,
   log_handicaps: [F64],
   is_settled: [Bool],
+  witnesses: Witnesses,
 ) -> (Finishers, List<Pace>) {
   corrected = @paces.map(pace => pace.log_time - log_handicaps[pace.boat])
   var middle = ballot.faster_middle(corrected), settled = List<F64>()
@@ -146,7 +151,7 @@ fn Finishers.split_off_stragglers(
   cutoff = middle + ballot.straggler_ratio.ln()
   var kept = List<Pace>(), stragglers = List<Pace>()
   for position, pace in @paces {
-    if ballot.exceeds(corrected[position], cutoff) {
+    if ballot.exceeds(corrected[position], cutoff) and not witnesses.clear(pace, @paces) {
       stragglers.push(pace)
     } else {
       kept.push(pace)
