@@ -59,7 +59,7 @@ Bodies are JSON, `?` marks what's optional, and times are RFC 3339. A refusal is
 1. **Races** count from the start of the calendar year `seasons` (3) before the list's, up to now. Times are compared by the lap.
 2. **Stragglers** are left out: boats more than 10% behind a race's middle finisher on corrected time. That's judged by a rough fit to all the results, so a kind with a bad number isn't mistaken for stragglers. A boat is still kept if it was on pace with the kinds that two or more clubs have measured it against.
 3. **A club's races are capped.** The busiest club counts for no more races than the next busiest, and a club that's alone counts for one.
-4. **A fit** to what's left gives each boat an estimate. A club has one vote for each of its counted races, however many kinds sailed in them. "The method in full" has the details.
+4. **A fit** to what's left gives each boat an estimate. A club has one vote for each of its counted races, however many kinds sailed in them, and a boat is held to what the clubs agree on along its chain. "The method in full" has the details.
 5. **The number** moves toward that estimate as far as the yearly limit allows. That's an entry's `drafted`, and its `finding` says what happened. Of several reasons to keep a number, the first below is given. Its `number` is the same, unless it has an `override`.
 
 | Finding | Number | Why |
@@ -84,15 +84,21 @@ A draft from 100,000 races of twelve kinds takes about 2 s. One from 10 million 
 Work with the natural logarithms of lap times and of handicaps, so that a corrected time is a time minus a handicap. Leave out races of one kind. These terms are used below:
 - The **middle two** of an odd number of values are the same one. The **median** is halfway between them, and the **faster middle** is the lower.
 - The **steady mean** of some values is their mean, once each is pulled in to within their **reach** of the median. The reach is four times their median distance from the median.
+- The **range** of n values is their steady mean, give or take their reach ÷ 2√n, but no further than the values go.
 - One kind's **lag** behind another, in a race that had both, is its time minus the other's, with no handicaps.
 - Of two kinds, or two pairs of kinds, the **better raced** is raced at more clubs, counting up to three. Ties go to more counted races, then to more races, and then to the order of their codes.
 
 **The fit** starts from the present numbers. A kind's time in a race is the median of its boats' times.
 1. Put each kind in a group of its own. Go through the pairs of kinds that have met, the best raced first. If a pair's kinds are in different groups, add to the smaller group's handicaps its *gap* to the larger, and join the two. If they're of one size, the pair's later code is in the "smaller".
 2. Go through those joins again, in order. Add to each smaller group's handicaps its gap to all other kinds. Where the two were of one size, do that for the "larger" first.
-3. Hold each kind to its races with the reference, if two or more clubs sailed those and they're more than half of its counted races, taking no more from a club than count for the kind. Take the votes on its gap to the reference alone, and pull them in to within their reach. If they're all on one side of zero, add the nearest to its handicap.
+3. Hold each kind to its chains of *tethers* from the reference, if it has any.
+   - Its **tightest chain** has the least total slack. Working outward from the reference, take the last tether of each kind's. Add its lag to the handicap of the kind that it comes from, and pull this kind's in to within its slack of that.
+   - Then take its **best raced chain**, which has only firm tethers, and the least total of 1 ÷ backing². Add all its lags to the reference's handicap, and pull the kind's in to within their total slack of that.
 
-   If three or more clubs sailed those races, take their votes again. A club's **range** is its vote, give or take the reach of its n races' gaps ÷ 2√n, but no further than those gaps go. If the second lowest start of a range is above zero, or the second highest end is below zero, add that to the handicap too.
+   To choose a chain, round each tether's part of the total to the nearest millionth, but not to zero. In a tie, it's the one whose last tether comes from the earliest code, after that kind's own chain.
+4. Hold each kind to its races with the reference, if two or more clubs sailed those and they're more than half of its counted races, taking no more from a club than count for the kind. Take the votes on its gap to the reference alone, and pull them in to within their reach. If they're all on one side of zero, add the nearest to its handicap.
+
+   If three or more clubs sailed those races, take their votes again. Each club has the range of its races' gaps. If the second lowest start of a range is above zero, or the second highest end is below zero, add that to the handicap too.
 4. A boat's estimate is the reference's number × e^(its handicap − the reference's), to the nearest whole number. A half rounds up.
 
 **The gap** from one side to another comes from every race that had both.
@@ -100,7 +106,15 @@ Work with the natural logarithms of lap times and of handicaps, so that a correc
 2. Each club votes for the steady mean of its races' gaps, once for each of those races that counts under the cap.
 3. With one or two clubs, the gap is the median vote. With more, drop as many of the highest votes as the busiest club has, and as many of the lowest, and take the steady mean of the rest.
 
-**The rough fit** comes first, and is the same but for two things.
+**A tether** leads from one kind to another if they've met at two or more clubs. It comes from the second's lags behind the first.
+1. Each club votes for the steady mean of its lags, once for each of those races that counts under the cap. The tether's **lag** is the median vote.
+2. Each club votes again, as often, for the distance from that lag to the further end of the range of its own. The **slack** is the higher of the middle two votes.
+3. The clubs whose distance is at most the slack are its backers. Its **backing** is their races of the pair, capped as if no other club had any. It's **firm** if it has three or more backers, or if two clubs each have a pair of lags that are at least a third of the slack apart, or if it has no slack.
+4. A kind's **scatter** is the slack of the best backed firm tether to it, or the largest of those that tie. With no firm tether, it's zero.
+5. Last, loosen each tether that has only a few of the races of the kind that it leads to. Its **doubt** is 2 ÷ backing × the lesser of that kind's counted races ÷ backing and the number of tethers to that kind. If that's over 1, add to its slack (doubt² − 1) × the greater of its slack and that kind's scatter.
+
+**The rough fit** comes first, and is the same but for three things.
+- It skips step 3.
 - A kind's time is the faster middle of its boats', and a side's is the faster middle of up to ten of its best raced kinds, with no other stop.
 - With one or two clubs, each offers the middle two of its races' gaps, or its only one. The gap is the median offer. But if there are just two offers, or the middle two are more than 2 × ln 1.1 apart, it's whichever of those is nearer to zero, or the lower in a tie.
 

@@ -64,7 +64,7 @@ pub fn Ballot.smallest_gap(self) -> F64 {
 }
 
 // The gaps that one club's races bear out: its vote, give or take what chance could explain.
-fn likely_range(gaps: [F64]) -> (F64, F64) {
+pub fn likely_range(gaps: [F64]) -> (F64, F64) {
   if gaps.size == 1 { return (gaps[0], gaps[0]) }
   (vote, rising) = (steady_mean(gaps), gaps.sorted_by(gap => gap))
   margin = ordinary_spread(gaps).1 / 2.0 / F64(gaps.size).sqrt()

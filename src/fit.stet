@@ -3,6 +3,7 @@ import graph
 import json { Json }
 import ./ballot { Ballot }
 import ./links { Heat, Link, Pace, Support, appearances, tally, visit_heats }
+import ./tethers { Tethers }
 
 // How a boat's races connect it to the reference.
 pub type Chain =
@@ -114,6 +115,10 @@ pub fn log_handicaps(
     var is_rival = List.filled(present.size, true)
     for boat in joiner { is_rival[boat] = false }
     fit.align(joiner, rival => is_rival[rival])
+  }
+
+  if pass is :fine {
+    Tethers(fit.heats, fit.supports).hold(edit fit.handicaps, reference)
   }
 
   for boat in 0..present.size {

@@ -60,6 +60,7 @@ fn fit(races: [Sailed], numbers: [Number], reference: Int, is_rough: Bool) -> Fi
     fitted.add_gap(group, kinds.filter(kind => not group.has(kind)))
   }
 
+  if not is_rough { fitted.hold_to_chains(kinds, reference) }
   for kind in kinds {
     if kind != reference { fitted.hold(kind, reference) }
   }
@@ -87,7 +88,98 @@ fn Fit.join_groups(edit self, kinds: [Int]) -> List<List<Int>> {
   again
 }
 
+data Tether { from: Int, to: Int, lag: F64, slack: F64, backing: Int, is_firm: Bool }
+
+fn tether(races: [Sailed], from: Int, to: Int) -> Tether? {
+  met = with_all(races, [from, to])
+  clubs = clubs_of(met)
+  if from == to or clubs.size < 2 { return none }
+  lags = clubs.map(club => {
+    met
+      .filter(race => race.club == club)
+      .map(race => median(race.times_of(to)) - median(race.times_of(from)))
+  })
+
+  var votes = List<F64>(), distance_votes = List<F64>(), backed = List<Sailed>()
+  for i, club in clubs { votes.grow_by(counted_for(met, club), steady_mean(lags[i])) }
+
+  lag = median(votes)
+  distances = lags.map(own => rising(range(own).map(end => (end - lag).abs()))[1])
+  for i, club in clubs { distance_votes.grow_by(counted_for(met, club), distances[i]) }
+
+  slack = slower_middle(distance_votes)
+  for i, club in clubs {
+    if not is_more(distances[i], slack) { backed.extend(met.filter(race => race.club == club)) }
+  }
+
+  spreads = lags.map(own => rising(own)[own.size - 1] - rising(own)[0])
+  is_firm =
+    clubs_of(backed).size >= 3 or spreads.count(spread => not is_more(slack, 3.0 * spread)) >= 2
+  Tether { from, to, lag, slack, backing: counted(backed), is_firm }
+}
+
+fn loosened_tethers(races: [Sailed], kinds: [Int], to: Int) -> List<Tether> {
+  own = with_all(races, [to])
+  tethers = kinds.filter_map(from => tether(own, from, to))
+  firm = tethers.filter(one => one.is_firm).sorted_by(one => (one.backing, one.slack))
+  scatter = firm.last()?.slack else 0.0
+  tethers.map(one => {
+    backing = F64(one.backing)
+    doubt = 2.0 / backing * min(F64(counted(own)) / backing, F64(tethers.size))
+    Tether { ..one, slack: one.slack + max(doubt.powi(2) - 1.0, 0.0) * max(one.slack, scatter) }
+  })
+}
+
+// Returns each kind's shortest chain, which is empty if it has none.
+fn shortest_chains(
+  tethers: [Tether],
+  kinds: [Int],
+  reference: Int,
+  length: fn(Tether) -> F64,
+) -> List<List<Tether>> {
+  var lengths = kinds.map(kind => if kind == reference { 0.0 } else { F64.infinity() })
+  var last = List<Tether?>.filled(kinds.size, none)
+  for _ in kinds {
+    for one in tethers {
+      total = lengths[one.from] + max((1e6 * length(one)).round(), 1.0)
+      wins_tie = last[one.to] is some(other) and total == lengths[one.to] and one.from < other.from
+      if total < lengths[one.to] or wins_tie {
+        lengths[one.to] = total
+        last[one.to] = one
+      }
+    }
+  }
+
+  kinds.map(kind => {
+    var steps = List<Tether>()
+    while last[steps.first()?.from else kind] is some(one) { steps.insert(0, one) }
+
+    steps
+  })
+}
+
 // Step 3.
+fn Fit.hold_to_chains(edit self, kinds: [Int], reference: Int) {
+  tethers = kinds.flat_map(kind => loosened_tethers(@races, kinds, kind))
+  tightest = shortest_chains(tethers, kinds, reference, one => one.slack)
+  for steps in tightest.sorted_by(steps => steps.size) { @hold_by(steps.last_items(1)) }
+
+  firm = tethers.filter(one => one.is_firm)
+  for steps in shortest_chains(firm, kinds, reference, one => 1.0 / F64(one.backing).powi(2)) {
+    @hold_by(steps)
+  }
+}
+
+fn Fit.hold_by(edit self, steps: [Tether]) {
+  if steps.is_empty() { return }
+  kind = steps[steps.size - 1].to
+  error = @handicaps[kind] - @handicaps[steps[0].from] - steps.sum(one => one.lag)
+  slack = steps.sum(one => one.slack)
+  if error > slack { @handicaps[kind] -= error - slack }
+  if error < -slack { @handicaps[kind] -= error + slack }
+}
+
+// Step 4.
 fn Fit.hold(edit self, kind: Int, reference: Int) {
   (own, direct) = (with_all(@races, [kind]), with_all(@races, [kind, reference]))
   share = clubs_of(direct).sum(club => min(sent_by(direct, club), counted_for(own, club)))

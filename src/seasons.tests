@@ -298,17 +298,21 @@ fn Season.meddle(edit self, edit rng: Rng, kinds: [Int]) {
 fn Season.true_estimate(self, kind: Int) -> F64 { F64(@numbers[0]) * @truth[kind] / @truth[0] }
 
 // Scatter can put each link out by that of both its kinds, and nothing else may.
-fn check_chain(edit rng: Rng, scatter: F64, least: Int) {
-  Chained { season: honest, chain } = Chained(edit rng, scatter, least)
-  var season = copy honest
-  season.meddle(edit rng, List.filled_by(season.numbers.size, kind => kind))
-  found = season.evidence()
+fn Season.check_estimates(self, chain: [Int], scatter: F64) {
+  found = @evidence()
   for links, kind in chain {
-    truth = season.true_estimate(kind)
+    truth = @true_estimate(kind)
     allowed = truth * 2.0 * scatter * F64(links) + 0.500_001
     expect found[kind].chain == :several_clubs
     expect found[kind].estimate is some(number) and (F64(number) - truth).abs() <= allowed
   }
+}
+
+fn check_chain(edit rng: Rng, scatter: F64, least: Int) {
+  Chained { season: honest, chain } = Chained(edit rng, scatter, least)
+  var season = copy honest
+  season.meddle(edit rng, List.filled_by(season.numbers.size, kind => kind))
+  season.check_estimates(chain, scatter)
 }
 
 test "one club can't move a boat when two others agree on each link of its chain" (seed: u32) {
@@ -337,4 +341,34 @@ test "nor can it get their results along that chain thrown out" (seed: u32) {
       expect found[kind].stragglers == 0 and found[kind].races == sailed
     }
   }
+}
+
+// Club 5's one race has my boat far out of form. A copy makes two clubs that agree exactly on that.
+test "copying another club's odd race doesn't overrule a well raced chain" {
+  var rng = random.new(each(0..4))
+  for round in 0..100 {
+    scatter = [0.0, 0.002][round % 2]
+    Chained { season: honest, chain } = Chained(edit rng, scatter, least: 5)
+    var season = copy honest
+    mine = chain[chain.size - 1]
+    results: List<Result> = [season.result(0, 1.0), season.result(mine, 1.05 + 0.3 * rng.float())]
+    season.races.push(Sent { club: 5, results })
+    season.races.grow_by(1 + rng.below(30), Sent { club: 4, results })
+    season.check_estimates(chain, scatter)
+  }
+}
+
+test "nor does it move a boat that many clubs race against many kinds" {
+  var rng = random.new(each(0..10))
+  var season = Season(edit rng, 41, error: 0.02)
+  common: List<Int> = List.filled_by(40, kind => kind)
+  for race in 0..1_000 {
+    season.races.push(season.good_race(edit rng, race % 20, rng.sample(common, 4)))
+  }
+
+  results = [(0, 1.0), (40, 1.0), (1, 1.08)].map(((kind, form)) => season.result(kind, form))
+  season.races.push(Sent { club: 0, results })
+  before = season.evidence()[1].estimate else panic("my boat has a chain")
+  season.races.push(Sent { club: 1, results })
+  expect season.evidence()[1].estimate is some(after) and (after - before).abs() <= 2
 }
