@@ -7,6 +7,8 @@ import ./survey { Evidence }
 
 with scenarios
 
+const by_laser = `{"reference":"laser"}`
+
 // The Solo starts at 1100, and every other kind at 1000. Returns the admin.
 fn chain_federation() -> TestClient {
   root = log_in("root")
@@ -29,7 +31,7 @@ fn sail(root: TestClient, club: Str, races: Int, times: [(Str, Int)]) {
   }
 }
 
-fn drafted(root: TestClient, boat: Str, policy: Str = `{"reference":"laser"}`) -> EntryView {
+fn drafted(root: TestClient, boat: Str, policy: Str = by_laser) -> EntryView {
   entries = json.decode<List<EntryView>>(root.put("/drafts/2027", policy).json_at("entries"))
   entries.first_where(entry => entry.boat == boat) else panic("the draft has every boat")
 }
@@ -70,5 +72,42 @@ test "nor does it get their good results thrown out" {
     expect topper.evidence is Evidence { races: 20, stragglers: 0, estimate: some(1000), .. }
     expect solo.evidence is Evidence { races: 10, stragglers: 0, estimate: some(1100), .. }
     expect solo.finding == :estimated
+  })
+}
+
+// Toppers and Solos have ten races together, and have yet to meet the reference.
+fn island() -> TestClient {
+  root = chain_federation()
+  for club in ["north", "south"] { sail(root, club, 5, [("topper", 3000), ("solo", 3300)]) }
+
+  root
+}
+
+// Expects the Topper's and the Solo's entries to have these numbers, and returns them.
+fn check_island(root: TestClient, numbers: [Int], policy: Str = by_laser) -> List<EntryView> {
+  entries = ["topper", "solo"].map(boat => drafted(root, boat, policy))
+  for i, entry in entries { expect entry.number == numbers[i] }
+
+  entries
+}
+
+test "one slow boat in two races with the reference moves no number" {
+  with_server(() => {
+    root = island()
+    sail(root, "north", 1, [("laser", 3000), ("topper", 3000)])
+    sail(root, "south", 1, [("laser", 3000), ("topper", 3270)])
+    for entry in check_island(root, [1000, 1100]) {
+      expect entry.evidence.chain.name == "thin" and entry.finding.name == "thin_chain"
+    }
+  })
+}
+
+test "nor does one in a loop of single races" {
+  with_server(() => {
+    root = island()
+    sail(root, "west", 1, [("laser", 3000), ("k2", 3000), ("solo", 3300)])
+    sail(root, "south", 1, [("topper", 3000), ("k2", 3000)])
+    sail(root, "north", 1, [("laser", 3450), ("k1", 3000), ("topper", 3000)])
+    _ = check_island(root, [1000, 1100])
   })
 }
