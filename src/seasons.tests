@@ -2,6 +2,7 @@
 import json
 import random { Rng }
 import server/scenarios { TestClient }
+import ./draft { Draft, Policy }
 import ./method { Finish, Sailed }
 import ./race { Laps, Race, Seconds, Starter }
 import ./scenes { add_boat, log_in, with_server }
@@ -28,6 +29,8 @@ fn Season.result(self, kind: Int, slowness: F64, laps: Laps = 1) -> Result {
   exact = 3.0 * @truth[kind] * slowness * F64(laps)
   Result { kind, seconds: Seconds.of(exact.round().to_int() else panic("it's finite")), laps }
 }
+
+fn Sent.has(self, kind: Int) -> Bool { @results.any(result => result.kind == kind) }
 
 fn Sent.starters(self) -> List<Starter> {
   List.filled_by(@results.size, i => {
@@ -337,7 +340,7 @@ test "nor can it get their results along that chain thrown out" (seed: u32) {
     season.meddle(edit rng, kinds.filter(kind => not chain[1..].has(kind)))
     found = season.evidence()
     for kind in chain[1..] {
-      sailed = honest.races.count(sent => sent.results.any(result => result.kind == kind))
+      sailed = honest.races.count(sent => sent.has(kind))
       expect found[kind].stragglers == 0 and found[kind].races == sailed
     }
   }
@@ -371,4 +374,41 @@ test "nor does it move a boat that many clubs race against many kinds" {
   before = season.evidence()[1].estimate else panic("my boat has a chain")
   season.races.push(Sent { club: 1, results })
   expect season.evidence()[1].estimate is some(after) and (after - before).abs() <= 2
+}
+
+// The kinds that the reference reaches by links of `least` races or more.
+fn Season.reached(self, least: Int) -> List<Int> {
+  var reached: List<Int> = [0]
+  for _ in @numbers {
+    for kind in 0..@numbers.size {
+      own = @races.filter(sent => sent.has(kind))
+      if reached.any(rival => own.count(sent => sent.has(rival)) >= least) {
+        reached.push_unique(kind)
+      }
+    }
+  }
+
+  reached
+}
+
+// Every number but the reference's is 10% too low, and no boat is slow enough to be left out.
+test "a number never moves on thin links, and one with a sound chain still does" (seed: u32) {
+  var rng = random.new(seed)
+  kinds: List<Int> = List.filled_by(3 + rng.below(6), kind => kind)
+  var season = Season(edit rng, kinds.size, error: 0.0)
+  season.truth[0] /= 1.1
+  for _ in 0..2 * kinds.size {
+    (club, fleet) = (rng.below(3), rng.sample(kinds, 2 + skewed(edit rng, 2)))
+    for _ in 0..[1, 1, 2, 6][rng.below(4)] {
+      season.races.push(season.good_race(edit rng, club, fleet))
+    }
+  }
+
+  policy = Policy { reference: code(0), min_races: [1, 2, 3, 4, 10][rng.below(5)] }
+  boats = kinds.map(kind => (code(kind), season.numbers[kind]))
+  reached = season.reached(min(policy.min_races, 3))
+  for kind, entry in Draft(boats, season.evidence(), policy, 2, Moment.epoch()).entries {
+    has_other_reason = entry.finding is :reference | :too_little_evidence | :rests_on_one_club
+    expect (entry.number() != entry.previous) == (reached.has(kind) and not has_other_reason)
+  }
 }
