@@ -69,6 +69,7 @@ Bodies are JSON, `?` marks what's optional, and times are RFC 3339. A refusal is
 | `too_little_evidence` | Kept | It has fewer than `min_races` (10) races, once its busiest club is capped as above |
 | `no_chain` | Kept | No chain of races connects it to the reference |
 | `rests_on_one_club` | Kept | Taking away one club's results would break every chain |
+| `thin_chain` | Kept | Every chain has a link whose two kinds have met in fewer than three races, or `min_races` if that's fewer |
 | `off_the_scale` | Kept | Its estimate is outside 100 to 9999 |
 
 A draft from 100,000 races of twelve kinds takes about 2 s. One from 10 million results, drawn at random from the limits of 2,000 kinds and 2,000 clubs, takes 50 s in a server of 2.4 GB.
@@ -125,7 +126,7 @@ Work with the natural logarithms of lap times and of handicaps, so that a correc
 2. If the middle two votes are at most ln 1.1 apart, the other kind is a witness, and the higher of them is the **allowance**.
 3. If the boat's race has any boats of witness kinds, add the allowance to the time of each. Put the times of all the boats of its own kind with those. The boat is cleared if it's at most ln 1.1 behind their faster middle.
 
-**The counts** in a boat's evidence are taken once the stragglers are out, along with any race that's then of one kind. `races`, `clubs` and `finishes` are what's left of its own, `counted_races` is its races under the cap, and `stragglers` is how many of its finishes were too slow.
+**The counts** in a boat's evidence are taken once the stragglers are out, along with any race that's then of one kind. `races`, `clubs` and `finishes` are what's left of its own, `counted_races` is its races under the cap, and `stragglers` is how many of its finishes were too slow. Its `chain` comes from the same races, and is the first that applies of `missing`, `one_club` and `thin`, as in the table of findings, or else `several_clubs`. A link's races are counted at all clubs, with no cap.
 
 ## What's proved
 Of every draft and every published list:

@@ -97,7 +97,7 @@ test "one slow boat in two races with the reference moves no number" {
     sail(root, "north", 1, [("laser", 3000), ("topper", 3000)])
     sail(root, "south", 1, [("laser", 3000), ("topper", 3270)])
     for entry in check_island(root, [1000, 1100]) {
-      expect entry.evidence.chain.name == "thin" and entry.finding.name == "thin_chain"
+      expect entry.evidence.chain == :thin and entry.finding == :thin_chain
     }
   })
 }
@@ -109,5 +109,24 @@ test "nor does one in a loop of single races" {
     sail(root, "south", 1, [("topper", 3000), ("k2", 3000)])
     sail(root, "north", 1, [("laser", 3450), ("k1", 3000), ("topper", 3000)])
     _ = check_island(root, [1000, 1100])
+  })
+}
+
+test "two races that agree show an estimate, but it takes a third or a lower min_races to move" {
+  with_server(() => {
+    root = island()
+    for club in ["north", "south"] { sail(root, club, 1, [("laser", 3000), ("topper", 3150)]) }
+    for i, entry in check_island(root, [1000, 1100]) {
+      expect entry.evidence.estimate == [1050, 1155][i] and entry.finding == :thin_chain
+    }
+
+    for entry in check_island(root, [1020, 1122], `{"reference":"laser","min_races":2}`) {
+      expect entry.finding == :limited
+    }
+
+    sail(root, "north", 1, [("laser", 3000), ("topper", 3150)])
+    for entry in check_island(root, [1020, 1122]) {
+      expect entry.finding == :limited and entry.evidence.chain == :several_clubs
+    }
   })
 }

@@ -23,6 +23,7 @@ pub type Finding =
   | too_little_evidence
   | no_chain
   | rests_on_one_club
+  | thin_chain
   | off_the_scale
   | estimated
   | limited
@@ -53,6 +54,7 @@ spec fn Entry.has_true_finding(self, policy: Policy, limit: LimitPercent) -> Boo
     :too_little_evidence => moved == 0 and counted_races < policy.min_races
     :no_chain => moved == 0 and chain is :missing
     :rests_on_one_club => moved == 0 and chain is :one_club
+    :thin_chain => moved == 0 and chain is :thin
     :off_the_scale => moved == 0 and may_move and estimate is none
     :estimated => may_move and estimate == @drafted and moved * 100 <= @previous * limit
 
@@ -180,6 +182,7 @@ fn reason_to_keep(boat: Str, evidence: Evidence, policy: Policy) -> Finding? {
   match evidence.chain {
     :missing => :no_chain
     :one_club => :rests_on_one_club
+    :thin => :thin_chain
     :several_clubs => none
   }
 }

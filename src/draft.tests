@@ -17,6 +17,7 @@ test "a boat that keeps its number is told why" {
   expect outcome("solo", Evidence { ..sound, counted_races: 9 }) == (1100, :too_little_evidence)
   expect outcome("solo", Evidence { ..sound, chain: :missing }) == (1100, :no_chain)
   expect outcome("solo", Evidence { ..sound, chain: :one_club }) == (1100, :rests_on_one_club)
+  expect outcome("solo", Evidence { ..sound, chain: :thin }) == (1100, :thin_chain)
   expect outcome("solo", Evidence { ..sound, estimate: none }) == (1100, :off_the_scale)
 }
 
@@ -27,4 +28,6 @@ test "of several reasons to keep a number, the first in README.md's table is giv
   expect outcome("solo", Evidence { ..unraced, counted_races: 10 }) == (1100, :no_chain)
   expect outcome("solo", Evidence { ..sound, chain: :one_club, estimate: none })
     == (1100, :rests_on_one_club)
+  expect outcome("solo", Evidence { ..unraced, chain: :thin }) == (1100, :too_little_evidence)
+  expect outcome("solo", Evidence { ..sound, chain: :thin, estimate: none }) == (1100, :thin_chain)
 }

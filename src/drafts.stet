@@ -115,7 +115,7 @@ fn assess_boats(
     results.add(row.key().0, row.value())
   }
 
-  Draft(boats, results.evidence(policy.reference), policy, limit, now)
+  Draft(boats, results.evidence(policy.reference, policy.min_races), policy, limit, now)
 }
 
 data Ruling is Json { number: Number, reason: Reason }

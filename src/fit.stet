@@ -10,11 +10,16 @@ pub type Chain =
   | missing
   | one_club       // Some club's results are in every chain.
   | several_clubs  // A chain is left whichever club's results are taken away.
+  | thin           // The same, but every chain has a link with too few races.
 
 pub Chain is Json
 
-pub fn chains(links: [Link], boat_count: Size, reference: Size) -> List<Chain> {
-  var found: List<Chain> = connected(links, boat_count, reference).map(is_connected => {
+// A link needs this many races, or the times can't say which of them had a slow boat.
+pub const link_races = 3
+
+// A link never needs more races than `min_races`, which is what a boat needs.
+pub fn chains(links: [Link], boat_count: Size, reference: Size, min_races: Int) -> List<Chain> {
+  var found: List<Chain> = connected(links, boat_count, reference, 1).map(is_connected => {
     if is_connected { Chain.several_clubs } else { Chain.missing }
   })
 
@@ -28,6 +33,10 @@ pub fn chains(links: [Link], boat_count: Size, reference: Size) -> List<Chain> {
   }
 
   leave_each_out(by_club.values(), joined, reference, edit found)
+  for boat, is_sound in connected(links, boat_count, reference, min(link_races, min_races)) {
+    if found[boat] is :several_clubs and not is_sound { found[boat] = :thin }
+  }
+
   found
 }
 
@@ -68,9 +77,12 @@ fn with_pairs(take joined: graph.UnionFind, clubs: [List<Pair>]) -> graph.UnionF
   joined
 }
 
-fn connected(links: [Link], boat_count: Size, reference: Size) -> List<Bool> {
+// Marks the boats that reach the reference by links of at least this many races.
+fn connected(links: [Link], boat_count: Size, reference: Size, races: Int) -> List<Bool> {
   var groups = graph.UnionFind.new()
-  for link in links { _ = groups.union(link.from, link.to) }
+  for link in links {
+    if link.support.races >= races { _ = groups.union(link.from, link.to) }
+  }
 
   List.filled_by(boat_count, boat => groups.find(boat) == groups.find(reference))
 }

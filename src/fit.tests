@@ -6,9 +6,9 @@ fn link(from: Size, to: Size, only_club: Size? = none) -> Link {
 
 test "well-raced boats still rest on one club if only it ties them to the reference" {
   bridged: List<Link> = [link(0, 1, only_club: 7), link(1, 2)]
-  expect chains(bridged, 4, 0) == [:several_clubs, :one_club, :one_club, :missing]
-  expect chains(bridged + [link(0, 2, only_club: 7)], 3, 0)[2] == :one_club
-  expect chains(bridged + [link(0, 2, only_club: 8)], 3, 0)[2] == :several_clubs
+  expect chains(bridged, 4, 0, 1) == [:several_clubs, :one_club, :one_club, :missing]
+  expect chains(bridged + [link(0, 2, only_club: 7)], 3, 0, 1)[2] == :one_club
+  expect chains(bridged + [link(0, 2, only_club: 8)], 3, 0, 1)[2] == :several_clubs
 }
 
 type Few = Int where 0 <= it < 6
@@ -35,7 +35,7 @@ fn reached_without(all: [Link], club: Int) -> Set<Int> {
 
 test "chains match a plain search" (drawn: List<Drawn>) {
   all = links_of(drawn)
-  for boat, chain in chains(all, 6, 0) {
+  for boat, chain in chains(all, 6, 0, 1) {
     expect (chain is not :missing) == reached_without(all, -1).has(boat)
     expect (chain is :several_clubs)
       == [0, 1, 2, 3, 4, 5].all(club => reached_without(all, club).has(boat))

@@ -341,13 +341,27 @@ fn is_chained(races: [Sailed], kind: Int, reference: Int) -> Bool {
   false
 }
 
-fn chain(races: [Sailed], kind: Int, reference: Int) -> Chain {
+fn has_sound_chain(races: [Sailed], kind: Int, reference: Int, least: Int) -> Bool {
+  var reached: List<Int> = [reference], done = 0
+  while done < reached.size and not reached.has(kind) {
+    rivals = with_all(races, [reached[done]]).flat_map(race => race.kinds())
+    for rival in Set.of(rivals) {
+      if rivals.count(other => other == rival) >= least { reached.push_unique(rival) }
+    }
+
+    done += 1
+  }
+
+  reached.has(kind)
+}
+
+fn chain(races: [Sailed], kind: Int, reference: Int, min_races: Int) -> Chain {
   if not is_chained(races, kind, reference) { return :missing }
   for club in clubs_of(races) {
     if not is_chained(races.filter(race => race.club != club), kind, reference) { return :one_club }
   }
 
-  :several_clubs
+  if has_sound_chain(races, kind, reference, min(min_races, 3)) { :several_clubs } else { :thin }
 }
 
 fn finishes_of(races: [Sailed], kind: Int) -> Int {
@@ -355,7 +369,7 @@ fn finishes_of(races: [Sailed], kind: Int) -> Int {
 }
 
 // Expects `found` to be each kind's evidence from these races.
-pub fn check(found: [Evidence], sent: [Sailed], numbers: [Number], reference: Int) {
+pub fn check(found: [Evidence], sent: [Sailed], numbers: [Number], reference: Int, min_races: Int) {
   mixed = sent.filter(race => race.kinds().size > 1)
   rough = fit(mixed, numbers, reference, is_rough: true)
   is_settled = List.filled_by(numbers.size, kind => rough.is_settled(kind, reference))
@@ -372,7 +386,7 @@ pub fn check(found: [Evidence], sent: [Sailed], numbers: [Number], reference: In
       clubs: clubs_of(own).size,
       finishes: finishes_of(used, kind),
       stragglers: finishes_of(mixed, kind) - finishes_of(kept, kind),
-      chain: chain(used, kind, reference),
+      chain: chain(used, kind, reference, min_races),
       estimate: if is_chained(used, kind, reference) { nearest(exact) } else { none },
     }
   }

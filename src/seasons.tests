@@ -39,7 +39,8 @@ fn Sent.starters(self) -> List<Starter> {
   })
 }
 
-fn Season.evidence(self) -> List<Evidence> {
+// Unless `min_races` is raised, no link is thin.
+fn Season.evidence(self, min_races: Int = 1) -> List<Evidence> {
   var survey = Survey(List.filled_by(@numbers.size, kind => (code(kind), @numbers[kind])))
   for sent in @races {
     survey.add("{sent.club}", Race {
@@ -49,10 +50,10 @@ fn Season.evidence(self) -> List<Evidence> {
     })
   }
 
-  survey.evidence(code(@reference))
+  survey.evidence(code(@reference), min_races)
 }
 
-fn Season.check_method(self, found: [Evidence]) {
+fn Season.check_method(self, found: [Evidence], min_races: Int) {
   sailed = @races.map(sent => Sailed {
     club: sent.club,
     finishes: sent.results.filter_map(result => {
@@ -60,7 +61,7 @@ fn Season.check_method(self, found: [Evidence]) {
     }),
   })
 
-  method.check(found, sailed, @numbers, @reference)
+  method.check(found, sailed, @numbers, @reference, min_races)
 }
 
 // Low numbers are likelier, so that some kinds and clubs are much busier than others.
@@ -93,9 +94,9 @@ fn untidy_season(seed: Int) -> Season {
 }
 
 test "estimates and counts follow the method in README.md" (seed: u32) {
-  for round in 0..4 {
+  for round, min_races in [1, 2, 3, 10] {
     season = untidy_season(4 * Int(seed) + round)
-    season.check_method(season.evidence())
+    season.check_method(season.evidence(min_races), min_races)
   }
 }
 
@@ -126,9 +127,11 @@ test "so does the server's draft, from just the races that count" with scenarios
     }
 
     made = root.put("/drafts/2027", json.object().put("reference", code(season.reference)).finish())
-    season.check_method(List.filled_by(season.numbers.size, kind => {
+    found = List.filled_by(season.numbers.size, kind => {
       json.decode<Evidence>(made.json_at("entries.{kind}.evidence"))
-    }))
+    })
+
+    season.check_method(found, min_races: 10)
   })
 }
 
@@ -407,7 +410,13 @@ test "a number never moves on thin links, and one with a sound chain still does"
   policy = Policy { reference: code(0), min_races: [1, 2, 3, 4, 10][rng.below(5)] }
   boats = kinds.map(kind => (code(kind), season.numbers[kind]))
   reached = season.reached(min(policy.min_races, 3))
-  for kind, entry in Draft(boats, season.evidence(), policy, 2, Moment.epoch()).entries {
+  for kind, entry in Draft(
+    boats,
+    season.evidence(policy.min_races),
+    policy,
+    2,
+    Moment.epoch(),
+  ).entries {
     has_other_reason = entry.finding is :reference | :too_little_evidence | :rests_on_one_club
     expect (entry.number() != entry.previous) == (reached.has(kind) and not has_other_reason)
   }

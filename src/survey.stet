@@ -54,7 +54,11 @@ pub fn Survey.add(edit self, club: Str, sailed: Race) {
 }
 
 // Returns the evidence for each boat, in the order that `new` was given them.
-pub fn Survey.evidence(self, reference_code: Str) -> List<Evidence> {
+pub fn Survey.evidence(
+  self,
+  reference_code: Str,
+  min_races: Int = fit.link_races,
+) -> List<Evidence> {
   (boat_count, reference) = (@numbers.size, @position(reference_code))
   var found = List.filled(boat_count, Evidence { estimate: none }), heats = List<Heat>()
   var races_by_club = List.filled(boat_count, Map<Size, Size>())
@@ -73,7 +77,7 @@ pub fn Survey.evidence(self, reference_code: Str) -> List<Evidence> {
   }
 
   pairs = links.between_boats(heats, boat_count)
-  chains = fit.chains(pairs, boat_count, reference)
+  chains = fit.chains(pairs, boat_count, reference, min_races)
   fitted = fit.log_handicaps(:fine, heats, pairs, @log_numbers(), reference)
   for boat, edit evidence in found {
     sent = races_by_club[boat].values()
