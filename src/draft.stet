@@ -228,6 +228,15 @@ pub fn Draft.follow(edit self, earlier: Draft) {
   for edit entry in @entries { entry.override = earlier.entry(entry.boat)?.override }
 }
 
+// Whether each override has a reason that can be read, or else was already in the earlier revision.
+pub fn Draft.has_readable_reasons_since(self, earlier: Draft?) -> Bool {
+  @entries.all(entry => {
+    ruling = entry.override else return true
+    terms.is_readable(ruling.reason)
+      or (earlier is some(saved) and saved.entry(entry.boat)?.override == ruling)
+  })
+}
+
 // Whether the two differ in nothing but their revisions and overrides.
 spec fn Draft.has_same_assessment(self, other: Draft) -> Bool {
   @drafted_at == other.drafted_at

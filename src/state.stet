@@ -9,7 +9,7 @@ import ./access
 import ./draft { Draft }
 import ./history { History, Rating }
 import ./race { Race, Score }
-import ./terms { Name, Number, Reason }
+import ./terms { Name, Number, Reason, is_readable }
 
 // A kind of boat.
 pub data Boat { name: Name, history: History }
@@ -200,6 +200,16 @@ pub State is saved_state.Stored {
     kept_applies =
       tx.keeps_rule("what's published is what boats get", lists_apply and corrections_apply)
     proved require kept_applies
+
+    can_be_read = corrections.all_changes(before.corrections, (_, _, row) => {
+      if row is some(correction) { is_readable(correction.reason) } else { true }
+    })
+      and drafts.all_changes(before.drafts, (_, earlier, row) => {
+        if row is some(later) { later.has_readable_reasons_since(earlier) } else { true }
+      })
+
+    kept_can_be_read = tx.keeps_rule("a new reason can be read", can_be_read)
+    proved require kept_can_be_read
   }
 }
 

@@ -242,3 +242,21 @@ test "a published correction is never edited or removed" {
     == rule
   expect broken_rule("ann", state => state.corrections.put((2026, "1"), later)) == committee_only
 }
+
+test "a new reason can be read, though one that's already saved may stay" {
+  rule = "a new reason can be read"
+  blank = overridden(solo_draft(), 1200, "\u{200b}")
+  for before in [sample_state(), with_draft(solo_draft())] {
+    expect broken_rule_from(before, "chair", state => state.drafts.put(2027, blank)) == rule
+  }
+
+  expect broken_rule("chair", state => {
+    state.corrections.put((2026, "1"), Correction { ..solo_correction(), reason: "..." })
+    rate(edit state, "solo", Rating { ..new_rig, source: :corrected("...") })
+  }) == rule
+
+  var remade = solo_draft()
+  remade.follow(blank)
+  expect broken_rule_from(with_draft(blank), "chair", state => state.drafts.put(2027, remade))
+    is none
+}

@@ -36,5 +36,35 @@ fn is_filled(text: Str, max_size: Int) -> Bool {
   1 <= text.size <= max_size and not unicode.trim(text).is_empty()
 }
 
+// Whether a text has a visible letter or digit, in any script.
+pub fn is_readable(text: Str) -> Bool {
+  text.char_list().any(char => is_letter_or_digit(char) and not is_invisible(char))
+}
+
+// Some scripts' digits aren't decimal, such as the Ethiopic ones.
+fn is_letter_or_digit(char: Char) -> Bool {
+  unicode.is_letter(char)
+    or unicode.category(char) is :decimal_number | :letter_number | :other_number
+}
+
+// Unicode counts the Hangul fillers as letters, and two blank hieroglyphs.
+fn is_invisible(char: Char) -> Bool {
+  unicode.is_default_ignorable(char) or char is '\u{13441}' | '\u{13442}'
+}
+
 expect is_code("ilca-7") and not is_code("") and not is_code("ILCA") and not is_code("a/b")
 expect is_filled("a b", 3) and not is_filled("a b", 2) and not is_filled(" \u{a0}\n", 9)
+
+test "no run of spaces, controls, marks, fillers and signs is readable, until it has a letter" (
+  drawn: List<u8>,
+) {
+  blanks =
+    " \t\u{0}\u{7f}\u{a0}\u{ad}\u{301}\u{115f}\u{1160}\u{200b}\u{202e}\u{2800}\u{3164}\u{e000}"
+      + "\u{fe0f}\u{feff}\u{ffa0}\u{13441}\u{13442}\u{e0041}._-⛵"
+  chars = blanks.char_list()
+  noise = drawn.map(choice => "{chars[Int(choice) % chars.size]}").join("")
+  expect not is_readable(noise) and not is_readable(blanks)
+  for legible in ["a", "7", "Ж", "ش", "٣", "帆", "한", "፩"] {
+    expect is_readable("{noise}{legible}{noise}")
+  }
+}
