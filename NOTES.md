@@ -35,6 +35,6 @@
 - Times are whole seconds, scaled to the most laps that a finisher sailed. Boats that tie share the better place.
 - Boats and clubs can't be renamed or removed. A club's results stay when its secretary leaves.
 - Overrides and corrections are published with their author's id. Only the committee can see whose that is.
-- A reason only has to be more than white space, so even an invisible character passes.
+- A saved reason stays as it is, even if it can't be read, and so does its override when the draft is made again or published.
 - A repeat of an `Idempotency-Key` can get its first reply even after that secretary is dismissed.
 - Quotas: 2,000 kinds, 2,000 clubs, 2,000 races for a club in a year, 500 boats of 100 kinds in a race, 1,000 laps, 366 days of elapsed time, and 2,000 corrections to a list. A full list still takes a correction that replaces a scheduled one at once.

@@ -32,7 +32,7 @@ curl 127.0.0.1:8080/handicaps
 ```
 
 ## Routes
-Bodies are JSON, `?` marks what's optional, and times are RFC 3339. A refusal is `{"error": code, "message": …}`. A write that repeats an `Idempotency-Key` header isn't done twice.
+Bodies are JSON, `?` marks what's optional, and times are RFC 3339. A refusal is `{"error": code, "message": …}`. A write that repeats an `Idempotency-Key` header isn't done twice. A `reason` needs a visible letter or digit, in any script.
 
 | Who | Route | What it does |
 |-|-|-|

@@ -8,7 +8,7 @@ import server/verbs { Verbs }
 import ./draft { Draft, Entry, Finding, Override, Policy }
 import ./state { State, database }
 import ./survey { Evidence, Survey }
-import ./terms { LimitPercent, Number, Reason, Year, start_of_year }
+import ./terms { LimitPercent, NewReason, Number, Year, start_of_year }
 
 // The operator's setting, which main provides.
 pub data YearlyLimit { percent: LimitPercent }
@@ -101,13 +101,16 @@ fn make(caller: Staff<Text>, request: Request, year: Year, policy: Policy) -> Re
   })
 }
 
+// This lets the change that saves a draft prove that it adds no reason.
+type FreshDraft = Draft where it.entries.all(entry => entry.override is none)
+
 fn assess_boats(
   state: State,
   year: Year,
   policy: Policy,
   limit: LimitPercent,
   now: Moment,
-) -> Draft {
+) -> FreshDraft {
   boats: List<(Text, Number)> =
     state.boats.all().to_list().map(((code, boat)) => (code, boat.history.latest().number))
   var results = Survey(boats)
@@ -118,7 +121,7 @@ fn assess_boats(
   Draft(boats, results.evidence(policy.reference, policy.min_races), policy, limit, now)
 }
 
-data Ruling is Json { number: Number, reason: Reason }
+data Ruling is Json { number: Number, reason: NewReason }
 data Revised is Json { revision: Int }
 
 fn set_override(

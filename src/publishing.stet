@@ -11,7 +11,7 @@ import ./history { Rating }
 import ./lists
 import ./renumbering
 import ./state { Correction, PublishedList, State, database }
-import ./terms { Code, DateTime, LimitPercent, Number, Reason, Year, start_of_year }
+import ./terms { Code, DateTime, LimitPercent, NewReason, Number, Year, start_of_year }
 
 const max_corrections = 2_000  // to each list
 
@@ -79,7 +79,7 @@ fn publish_draft(
   state.drafts.remove(year)
 }
 
-data Amendment is Json { boat: Code, number: Number, reason: Reason, takes_effect: DateTime? }
+data Amendment is Json { boat: Code, number: Number, reason: NewReason, takes_effect: DateTime? }
 
 fn correct(caller: Staff<Text>, request: Request, sent: Amendment) -> Response {
   renumbering.in_turn(() => database.write(request, caller, (state, tx) => {

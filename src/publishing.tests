@@ -356,7 +356,7 @@ const movers = ["solo", "topper"]
 data Ruling is Json { number: Number, reason: Text }
 
 // A step may be refused.
-fn take_step(root: TestClient, step: Step, reason: Reason) {
+fn take_step(root: TestClient, step: Step, reason: NewReason) {
   reply = match step {
     :redraft(year) => root.put("/drafts/{2027 + year}", by_laser)
     :override(year, boat, none) => root.delete("/drafts/{2027 + year}/overrides/{movers[boat]}")

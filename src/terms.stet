@@ -13,6 +13,11 @@ pub type Name = Text where is_filled(it, 120), "must have 1 to 120 bytes, and no
 // Why the committee set a number itself.
 pub type Reason = Text where is_filled(it, 1_000), "must have 1 to 1000 bytes, and not be blank"
 
+// What a request may give as one. Reasons that earlier releases saved needn't meet this.
+pub type NewReason = Text
+  where is_filled(it, 1_000) and is_readable(it),
+    "must have 1 to 1000 bytes, and a visible letter or digit"
+
 // How far a number may move from one list to the next with no reason given.
 pub type LimitPercent = Int where 1 <= it <= 100
 
