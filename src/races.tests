@@ -1,5 +1,5 @@
 import tasks
-import server/scenarios
+import server/scenarios { TestClient }
 import ./scenes { federation, send_race, with_server }
 
 with scenarios
@@ -58,6 +58,45 @@ test "a race that's sent twice at once is saved once" {
       tasks.map_index(2, i => send_race(ann, "north", starts[i], [("laser", 3600)]).status())
     })
 
+    expect statuses.sorted() == [201, 409]
+  })
+}
+
+fn send_lasers(
+  client: TestClient,
+  club: Str,
+  count: Size,
+  start: Str,
+  name: Str,
+) -> scenarios.Reply {
+  send_race(client, club, start, List.filled(count, ("laser", 3000)), name)
+}
+
+test "a club holds 500,000 results over all years, and withdrawing a race makes room" {
+  set_time_limit(5m)
+  with_server(() => {
+    scenes.People { root, ann, bo } = federation()
+    ids = List.filled_by(1_000, i => send_lasers(ann, "north", 500, last_june, "{i}").text_at("id"))
+    earlier = "2025-06-01T11:00:00Z"
+    refusal = send_lasers(ann, "north", 1, earlier, "One")
+    expect refusal.status() == 409 and refusal.text_at("error") == "quota"
+
+    scenarios.kill()
+    scenarios.start([])
+    for sender in [ann, root] {
+      expect send_lasers(sender, "north", 1, earlier, "One").text_at("error") == "quota"
+    }
+
+    expect send_lasers(bo, "south", 1, earlier, "One").status() == 201
+    expect ann.delete("/clubs/north/races/{ids[0]}").status() == 204
+    expect send_lasers(ann, "north", 1, earlier, "One").status() == 201
+    expect send_lasers(ann, "north", 500, earlier, "Many").text_at("error") == "quota"
+    last = send_lasers(ann, "north", 499, earlier, "Many").text_at("id")
+
+    // Two senders can't both take the last of the room.
+    expect ann.delete("/clubs/north/races/{last}").status() == 204
+    statuses =
+      tasks.map_index(2, i => send_lasers([ann, root][i], "north", 250, earlier, "{i}").status())
     expect statuses.sorted() == [201, 409]
   })
 }
