@@ -11,6 +11,9 @@ import ./history { History, Rating }
 import ./race { Race, Score }
 import ./terms { Name, Number, Reason, is_readable }
 
+// Over all years. Each boat in each race is one, whether or not it finished.
+pub const max_club_results = 500_000
+
 // A kind of boat.
 pub data Boat { name: Name, history: History }
 
@@ -35,6 +38,7 @@ pub data RaceIndexes {
   start: store.Index<Moment>,
   season: store.Index<(Text, Int)>,             // club and year
   identity: store.Index<(Text, Moment, Text)>,  // club, start and name
+  results: store.Index<Text>,                   // how many each club holds
 }
 
 pub RaceIndexes is store.Indexes<(Text, Text), Race> {
@@ -42,6 +46,7 @@ pub RaceIndexes is store.Indexes<(Text, Text), Race> {
     @start.add(sailed.started_at)
     @season.add((key.0, time.date(sailed.started_at).year))
     @identity.add_unique((key.0, sailed.started_at, unicode.name_key(sailed.name)))
+    @results.add_amount(key.0, sailed.starters.size)
   }
 }
 
@@ -92,6 +97,8 @@ pub fn State.settled(self, now: Moment) -> Moment {
   if latest.first() is some(sailed) { max(now, sailed.started_at) } else { now }
 }
 
+pub fn State.results_held(self, club: Text) -> Size { @races.sum_by(it => it.results, club) }
+
 // Lists are published once each, and in order.
 pub fn State.check_unpublished(self, year: Int) {
   if @lists.has(year) or @lists.all().after(year).count() > 0 {
@@ -140,6 +147,14 @@ pub State is saved_state.Stored {
       is_committee or by_own_club,
     )
     proved require kept_by_own_club
+
+    // A club that an earlier release let past the total can still withdraw races.
+    within_total = races.all_changes(before.races, ((club, _), _, row) => {
+      row is none or after.results_held(club) <= max_club_results
+    })
+
+    kept_within_total = tx.keeps_rule("no race takes a club past its total", within_total)
+    proved require kept_within_total
 
     // `history.the_past_stands` shows that this leaves every earlier race its numbers.
     settled = before.settled(tx.now)

@@ -260,3 +260,21 @@ test "a new reason can be read, though one that's already saved may stay" {
   expect broken_rule_from(with_draft(blank), "chair", state => state.drafts.put(2027, remade))
     is none
 }
+
+test "no race takes a club past its total, but a club that's over it can withdraw one" {
+  retired = race.Starter { sail: "1", boat: "solo", seconds: none }
+  one = Race { ..race_at(now), starters: [retired] }
+  var full = sample_state()
+  full.races.put(("north", "1"), Race {
+    ..one,
+    name: "Big",
+    starters: List.filled(500_000, retired),
+  })
+
+  expect broken_rule_from(full, "chair", state => state.races.put(("north", "2"), one))
+    == "no race takes a club past its total"
+  expect broken_rule_from(full, "chair", state => state.races.put(("south", "2"), one)) is none
+
+  for id in ["2", "3"] { full.races.put(("north", id), Race { ..one, name: id }) }
+  expect broken_rule_from(full, "ann", state => state.races.remove(("north", "2"))) is none
+}
