@@ -41,7 +41,7 @@ Bodies are JSON, `?` marks what's optional, and times are RFC 3339. A refusal is
 | | `GET /boats`, `GET /clubs` | The registers |
 | | `POST /join`, `POST /login` | `{name, password}` gets a bearer token. A new account has no rights, and its name can't have an @ |
 | Signed in | `POST /logout`, `DELETE /me` | Ends the session, or the account |
-| A club's secretaries, and the committee | `POST /clubs/:club/races` | `{name, started_at, results: [{sail, boat, seconds?, laps?}]}`. Leave out `seconds` for a boat that didn't finish |
+| A club's secretaries, and the committee | `POST /clubs/:club/races` | `{name, started_at, results: [{sail, boat, seconds?, laps?}]}`. Leave out `seconds` for a boat that didn't finish. A club may hold 500,000 results over all years, and a race that would pass that gets 409 `quota` |
 | | `GET /clubs/:club/races?from=&limit=` | A page of races. Pass its `next` as `from` |
 | | `GET`, `DELETE /clubs/:club/races/:id` | Scores a race by the numbers at its start, or withdraws it |
 | The committee | `POST /boats`, `POST /clubs` | `{code, name}`, and a boat's `starting_number` |

@@ -6,7 +6,7 @@ import server/http { Created, Reply, Request, Response, SignedIn }
 import server/verbs { Verbs }
 import ./access
 import ./race { Fleet, Race, Score }
-import ./state { State, database }
+import ./state { State, database, max_club_results }
 import ./terms { Name, PageSize }
 
 const max_races_a_year = 2_000  // for each club
@@ -59,7 +59,12 @@ fn submit(caller: SignedIn<Text>, request: Request, club: Str, sent: Submission)
       fail error.conflict("the club has too many races in that year", code: "quota")
     }
 
+    // A refusal undoes the insert.
     state.races.insert((club, id), sailed)
+    if state.results_held(club) > max_club_results {
+      fail error.conflict("the club would hold too many results", code: "quota")
+    }
+
     Created(view(state, id, sailed)).respond()
   })
 }
