@@ -72,13 +72,17 @@ Bodies are JSON, `?` marks what's optional, and times are RFC 3339. A refusal is
 | `thin_chain` | Kept | Every chain has a link whose two kinds have met in fewer than three races, or `min_races` if that's fewer |
 | `off_the_scale` | Kept | Its estimate is outside 100 to 9999 |
 
-A draft from 100,000 races of twelve kinds takes about 2 s. One from 10 million results, drawn at random from the limits of 2,000 kinds and 2,000 clubs, takes 50 s in a server of 2.4 GB.
+A draft from 100,000 races of twelve kinds takes about 2 s. One from 100,000 races of 100 kinds, drawn at random from the limits of 2,000 kinds and 2,000 clubs, takes about 140 s in a server of 2.4 GB.
 
-### Where one club can still sway an estimate
+### Where one club or one straggler can still sway an estimate
+If two clubs agree exactly on every link of a boat's chain, and nothing else scatters, a third can neither change its estimate nor get their results along that chain thrown out. These cases are left:
 - **Only two clubs race a kind,** or tie it to the rest of its chain. They meet halfway. If they're more than about 20% apart, or more than 10% where one has a single race, one club's results may go as stragglers. The boat then rests on the other, and keeps its number.
 - **The other clubs disagree,** if only by ordinary scatter. A third club decides between two, even with one race.
-- **Through a boat's rivals.** A club that sways a kind in those ways also sways the boats that other clubs' races measure against it, or can freeze them by getting those races thrown out. That can happen even if two other clubs agree on every link of the chain. A boat that mostly races the reference itself is held to those races, so a third club can take it past the other two's votes only as far as their own scatter allows, and never past all of their races.
-- **Two kinds have met in just two races,** and one had a straggler. The times can't say which, so the present numbers decide. If those are far wrong, the straggler may be kept, and a good result left out. Where single races form a loop of three or more kinds, that can happen even if the numbers are right.
+- **Two clubs agree on every link, but with scatter.** A third can move the boat within its chain's slack. For well raced links that's a little more than chance would. It's several times that for a link with only a few of a kind's races, which also gets slack from scatter in the kind's other races. A boat that mostly races the reference itself is held to those races too, so a third club never takes it past all that the other two saw.
+- **Some link of every chain has no two clubs that agree** and have most of its counted races. A club that sways a kind then sways the boats that other clubs' races measure against it. Races that have no such link can be thrown out, which freezes a boat that needs them.
+- **A second club bears it out** on another chain, even by one odd race that it copies. That's held in check by the boat's best raced chain and its scatter, but a boat with no firm tether has neither.
+- **Two kinds have met in just one or two races,** and one had a slow boat. The times can't say which, so it's kept, or the present numbers decide. If those are far wrong, or single races form a loop, a good result may be left out in its place. That moves no number unless the boat has a chain with no thin link, or `min_races` is under three.
+- **A slow boat isn't slow enough to be left out,** and its club has only one or two races on that link. That club's vote is then out, with the same effects as above.
 - **Only one club races a kind.** The estimate is that club's alone, but the number is kept.
 
 ### The method in full
@@ -131,7 +135,7 @@ Work with the natural logarithms of lap times and of handicaps, so that a correc
 ## What's proved
 Of every draft and every published list:
 - Each entry's finding is true of its evidence and its drafted number, as the table above words it. The drafted number is as near to the estimate as the limit allows, or is kept in each "Kept" case.
-- So without an override, no number passes the draft's limit, and a boat with too little evidence or no chain keeps its number. Gathering the evidence is only tested, as is taking the limit from the operator's setting.
+- So without an override, no number passes the draft's limit, and a boat with too little evidence, no chain or a thin one keeps its number. Gathering the evidence, which includes finding that a chain is thin, is only tested, as is taking the limit from the operator's setting.
 - Setting an override changes no other entry, and carrying overrides into a new revision changes no finding or drafted number.
 
 Of every route, and also checked at every change:
@@ -141,6 +145,8 @@ Of every route, and also checked at every change:
 - A published list or correction is never edited or removed.
 - The number that applied to a boat at a moment that's past, by the server's clock, never changes.
 - Only a club's secretaries and the committee change its results.
+- No race is saved that leaves its club with over 500,000 results. That one which fits is accepted, and that each boat counts as one, is only tested.
+- The reason of each new override or correction has a letter or digit that isn't a known blank.
 - Only the committee alters boats, clubs, drafts, lists and corrections, or chooses secretaries. Who may join the committee is only tested.
 
 And:
@@ -156,7 +162,9 @@ These trust the server library's store and sign-in. The rules about routes don't
 
 **Only tested:**
 - That estimates, counts, stragglers and chains follow "The method in full". src/method.tests is a plain version of it, which is compared on generated seasons with scatter.
-- On generated fleets, with and without scatter: that one club can't outvote two that agree on a boat against the reference, or cost it any of their races, that one straggler moves nothing, and that a far wrong number still moves. Without scatter: that more kinds give a club no more say against one other. The exceptions are under "Where one club can still sway an estimate".
+- On generated fleets, with and without scatter: that one club can't outvote two that agree on a boat against the reference, or cost it any of their races, that one straggler moves nothing, and that a far wrong number still moves. Without scatter: that more kinds give a club no more say against one other. The exceptions are under "Where one club or one straggler can still sway an estimate".
+- On generated chains of two to seven links: that one club can't move a boat against two that agree on each link, or cost it their races, and that with scatter and four or more races from each club, the estimate stays within that scatter. On generated seasons, that no number moves on thin links alone.
+- That the test of a reason picks out the characters that a person can read.
 - That estimates are close to the truth in simulated seasons.
 - That valid requests are accepted, that replies reach the caller as they were built, and that `/handicaps` agrees with the lists after generated runs of the committee's work.
 - That numbers fetched while a list or a correction is being saved still stand afterward.
