@@ -95,7 +95,7 @@ fn make_correction(edit state: State, edit tx: Tx, sent: Amendment) -> Correctio
       and (sent.takes_effect is none or sent.takes_effect == result.takes_effect)
   }
 
-  claim if succeeds { is_on_each_list(state, result) }
+  claim if succeeds { is_filed(state, result) and is_on_each_list(state, result) }
 
   Amendment { boat, number, reason, .. } = sent
   error.check(state.boats.has(boat), "that boat isn't registered", code: "unknown_boat")
