@@ -78,7 +78,7 @@ A draft from 100,000 races of twelve kinds takes about 2 s. One from 100,000 rac
 If two clubs agree exactly on every link of a boat's chain, and nothing else scatters, a third can neither change its estimate nor get their results along that chain thrown out. These cases are left:
 - **Only two clubs race a kind,** or tie it to the rest of its chain. They meet halfway. If they're more than about 20% apart, or more than 10% where one has a single race, one club's results may go as stragglers. The boat then rests on the other, and keeps its number.
 - **The other clubs disagree,** if only by ordinary scatter. A third club decides between two, even with one race.
-- **Two clubs agree on every link, but with scatter.** A third can move the boat within its chain's slack. For well raced links that's a little more than chance would. It's several times that for a link with only a few of a kind's races, which also gets slack from scatter in the kind's other races. A boat that mostly races the reference itself is held to those races too, so a third club never takes it past all that the other two saw.
+- **Two clubs agree on every link, but with scatter.** A third can move the boat within its chain's slack. For well raced links that's a little more than chance would. It can be many times that for a link with only a few of a kind's races, which also gets slack from scatter in the kind's other races. A boat that mostly races the reference itself is held to those races too, so a third club never takes it past all that the other two saw.
 - **Some link of every chain has no two clubs that agree** and have most of its counted races. A club that sways a kind then sways the boats that other clubs' races measure against it. Races that have no such link can be thrown out, which freezes a boat that needs them.
 - **A second club bears it out** on another chain, even by one odd race that it copies. That's held in check by the boat's best raced chain and its scatter, but a boat with no firm tether has neither.
 - **Two kinds have met in just one or two races,** and one had a slow boat. The times can't say which, so it's kept, or the present numbers decide. If those are far wrong, or single races form a loop, a good result may be left out in its place. That moves no number unless the boat has a chain with no thin link, or `min_races` is under three.
@@ -104,7 +104,7 @@ Work with the natural logarithms of lap times and of handicaps, so that a correc
 4. Hold each kind to its races with the reference, if two or more clubs sailed those and they're more than half of its counted races, taking no more from a club than count for the kind. Take the votes on its gap to the reference alone, and pull them in to within their reach. If they're all on one side of zero, add the nearest to its handicap.
 
    If three or more clubs sailed those races, take their votes again. Each club has the range of its races' gaps. If the second lowest start of a range is above zero, or the second highest end is below zero, add that to the handicap too.
-4. A boat's estimate is the reference's number × e^(its handicap − the reference's), to the nearest whole number. A half rounds up.
+5. A boat's estimate is the reference's number × e^(its handicap − the reference's), to the nearest whole number. A half rounds up.
 
 **The gap** from one side to another comes from every race that had both.
 1. In each race, take a side's best raced kind, and up to nine of the next best. Stop at one that has fewer clubs (counting up to three) or under half as many counted races as the first. The side's time is the steady mean of their corrected times, or the first's if there are only two. The race's gap is one side's time minus the other's.
