@@ -1,9 +1,7 @@
 # Notes
 
 ## Open questions
-- **Which wins if two chains disagree, and clubs agree on every link of both?** Rule 9 can't hold for both. Taken as the better raced chain. Likewise, two clubs that sailed most of a boat's counted races against the reference itself come before a longer chain.
-- **Does rule 9 cover a boat's races off its chain?** Taken as no, since the ticket says "along that chain". If only one club races a boat against some kind, another can still get those races thrown out. A boat that needs them to reach `min_races` then keeps its number.
-- **Should a draft that an earlier release saved be made again before it's published?** Taken as no, since saved drafts stay as they were. So it can still be published with a move on a thin chain.
+- **Does rule 15 cover what can be worked out from a public list?** Taken as no, since the ticket has the list show an entry's counts and each exclusion's club, race and `results`. So `results` gives away how many finishes a club had, and where two clubs race a kind, each can subtract its own counts to get the other's.
 
 ## Rules that must always hold
 1. My boat's handicap is a whole number, and never moves beyond the yearly limit without a published reason.
@@ -18,6 +16,9 @@
 10. If every chain from my boat to the reference has a thin link, it keeps its number, unless the committee publishes a reason.
 11. Every new reason has something in it that I can read.
 12. No race takes a club past 500,000 results, whoever sends it.
+13. If an exclusion kept a result out of a list's evidence, anyone can read why in that list, for good.
+14. Excluded results have no effect on any estimate or count of evidence.
+15. Only my club's secretaries and the committee see our rows.
 
 ## Other rules
 - The yearly limit is 2% of a boat's number, rounded down, for each list, however soon it follows the last. The operator can set another, and the committee can't.
@@ -29,14 +30,20 @@
 - A list can't take effect until every scheduled correction has. Its limit is measured from each boat's last published number, corrections included.
 - A list's entries stay as they were published, with its corrections beside them. `/handicaps` gives the two combined, and waits for any that are being saved.
 - Until a boat has a published number, its races are scored by its starting number, and `/handicaps` leaves it out.
-- A draft is a snapshot: results sent or withdrawn later only count once it's made again, which keeps its overrides. It has to be made again before publishing if a boat was added, a number has changed or the limit was lowered.
+- A draft is a snapshot: results sent or withdrawn later only count once it's made again, which keeps its overrides. It has to be made again before publishing if a boat was added, a number has changed, the limit was lowered or other exclusions stand. One that's lifted and added again is another exclusion.
+- A draft that an earlier release saved can be published as it is, even with a move on a thin chain, so long as no exclusion stands. Its list has no rows by club.
 - Of two drafts that are being made for one year at once, the second to finish is refused as `overtaken`, and can be asked for again.
 - A chain may pass through boats that have too little evidence themselves. Stragglers, boats that didn't finish and races of one kind make no chain.
+- If two chains disagree, and clubs agree on every link of both, rule 9 holds for the better raced. Two clubs that sailed most of a boat's counted races against the reference itself come before a longer chain.
+- Rule 9 doesn't cover a boat's races off its chain. If only one club races a boat against some kind, another can get those races thrown out, and a boat that needs them to reach `min_races` then keeps its number.
+- Caution goes by the `clubs` in a boat's evidence, so a club with nothing but stragglers or excluded results doesn't count. Rules 4 and 9 are about the estimate: one more club, even one that disagrees, may take a cautious number nearer to it.
+- An exclusion of one race stands after that race is withdrawn, and covers nothing. An exclusion that's wrong in several ways gets its 400 before `duplicate_exclusion`, and that before `quota`.
+- A member with no post gets 403 for a list's rows, even if there's no such list or boat. A secretary sees the rows of the clubs that they serve now, in any year's list.
 - A race is sent after it has started, in 1970 or later. A club can't have two with the same name and start, or one sail twice in a kind, whatever their case or the spaces around them. To mend a race, withdraw it and send it again.
 - Times are whole seconds, scaled to the most laps that a finisher sailed. Boats that tie share the better place.
 - Boats and clubs can't be renamed or removed. A club's results stay when its secretary leaves.
 - The last admin may leave. The operator then starts the server with an `ADMIN_NAME` that hasn't been used. Nobody can change a password.
-- Overrides and corrections are published with their author's id. Only the committee can see whose that is.
+- Overrides, corrections and exclusions are published with their author's id. Only the committee can see whose that is.
 - A saved reason stays as it is, even if it can't be read, and so does its override when the draft is made again or published.
 - A repeat of an `Idempotency-Key` can get its first reply even after that secretary is dismissed.
 - A club's results count each boat in each race, finished or not. A club that's already over its total keeps its races, and can only withdraw them until it has room.
