@@ -7,17 +7,19 @@ import ./terms { Code, LimitPercent, Number, Reason, Year }
 
 pub type Seasons = Int where 1 <= it <= 10
 pub type RaceCount = Int where it >= 1
+pub type Caution = Int where 0 <= it <= 100
 
 // What the committee asks of a draft.
 pub data Policy {
   reference: Code,
   seasons: Seasons = 3,  // How many calendar years before the list's own the evidence goes back.
   min_races: RaceCount = 10,  // How many counted races a boat needs for its number to move.
+  caution: Caution = 0,  // How many clubs it takes to move a number halfway to its estimate.
 }
 
 pub Policy is Json
 
-// Why a boat has its drafted number. Only the last two move it.
+// Why a boat has its drafted number. Only the last three move it.
 pub type Finding =
   | reference
   | too_little_evidence
@@ -27,6 +29,7 @@ pub type Finding =
   | off_the_scale
   | estimated
   | limited
+  | cautious
 
 pub Finding is Json
 
@@ -45,7 +48,7 @@ pub data Entry {
 
 // Whether the finding is the real reason for the drafted number, as README.md's table words it.
 spec fn Entry.has_true_finding(self, policy: Policy, limit: LimitPercent) -> Bool {
-  Evidence { counted_races, chain, estimate, .. } = @evidence
+  Evidence { counted_races, clubs, chain, estimate, .. } = @evidence
   may_move =
     @boat != policy.reference and counted_races >= policy.min_races and chain is :several_clubs
   moved = (@drafted - @previous).abs()
@@ -56,14 +59,31 @@ spec fn Entry.has_true_finding(self, policy: Policy, limit: LimitPercent) -> Boo
     :rests_on_one_club => moved == 0 and chain is :one_club
     :thin_chain => moved == 0 and chain is :thin
     :off_the_scale => moved == 0 and may_move and estimate is none
-    :estimated => may_move and estimate == @drafted and moved * 100 <= @previous * limit
+    :estimated => may_move
+      and estimate == @drafted
+      and moved * 100 <= @previous * limit
+      and policy.dares(moved, moved, clubs)
 
     // It's on its way to the estimate, and one more would break the limit.
     :limited => may_move
       and estimate is some(goal)
       and (@previous < @drafted < goal or goal < @drafted < @previous)
       and moved * 100 <= @previous * limit < (moved + 1) * 100
+      and policy.dares(moved, (goal - @previous).abs(), clubs)
+
+    // The limit would allow one more, but caution wouldn't.
+    :cautious => may_move
+      and estimate is some(goal)
+      and (@previous < @drafted < goal or goal < @drafted < @previous)
+      and (moved + 1) * 100 <= @previous * limit
+      and policy.dares(moved, (goal - @previous).abs(), clubs)
+      and not policy.dares(moved + 1, (goal - @previous).abs(), clubs)
   }
+}
+
+// Whether a move is at most clubs / (clubs + caution) of a distance, once that's rounded up.
+spec fn Policy.dares(self, moved: Int, distance: Int, clubs: Int) -> Bool {
+  @caution == 0 or (moved - 1) * (clubs + @caution) < distance * clubs
 }
 
 // The number that goes on the list.
@@ -157,7 +177,8 @@ fn assess(
   claim result.boat == boat and result.previous == previous and result.evidence == evidence
   claim if keeps_number { result.drafted == previous }
   claim if not keeps_number and evidence.estimate is some(estimate) {
-    result.drafted == move_toward(previous, estimate, limit)
+    result.drafted
+      == move_toward(previous, aim(previous, estimate, evidence.clubs, policy.caution), limit)
   }
 
   claim (result.drafted - previous).abs() * 100 <= previous * limit
@@ -167,8 +188,14 @@ fn assess(
   finding: Finding = if reason_to_keep(boat, evidence, policy) is some(reason) {
     reason
   } else if evidence.estimate is some(estimate) {
-    drafted = move_toward(previous, estimate, limit)
-    if drafted == estimate { :estimated } else { :limited }
+    drafted = move_toward(previous, aim(previous, estimate, evidence.clubs, policy.caution), limit)
+    if drafted == estimate {
+      :estimated
+    } else if (drafted - previous).abs() == largest_move(previous, limit) {
+      :limited
+    } else {
+      :cautious
+    }
   } else {
     :off_the_scale
   }
@@ -187,6 +214,20 @@ fn reason_to_keep(boat: Str, evidence: Evidence, policy: Policy) -> Finding? {
   }
 }
 
+// Goes clubs / (clubs + caution) of the way to the estimate, with the distance rounded up.
+fn aim(previous: Number, estimate: Number, clubs: Int, caution: Caution) -> Number {
+  require caution == 0 or clubs > 0
+  claim if caution == 0 { result == estimate }
+
+  // However cautious the committee is, a wrong number still moves, and never past the evidence.
+  claim (result == previous) == (estimate == previous)
+  claim min(previous, estimate) <= result <= max(previous, estimate)
+
+  if caution == 0 { return estimate }
+  distance = ((estimate - previous).abs() * clubs).ceil_div(clubs + caution)
+  if estimate < previous { previous - distance } else { previous + distance }
+}
+
 // Returns the number nearest to the estimate that the limit allows.
 fn move_toward(previous: Number, estimate: Number, limit: LimitPercent) -> Number {
   claim (result - previous).abs() * 100 <= previous * limit
@@ -195,9 +236,11 @@ fn move_toward(previous: Number, estimate: Number, limit: LimitPercent) -> Numbe
   // A number never moves against the evidence, or past it.
   claim min(previous, estimate) <= result <= max(previous, estimate)
 
-  step = previous * limit / 100
+  step = largest_move(previous, limit)
   estimate.clamp(previous - step, previous + step)
 }
+
+fn largest_move(previous: Number, limit: LimitPercent) -> Int { previous * limit / 100 }
 
 pub fn Draft.entry(self, boat: Str) -> read Entry? {
   @entries.first_where(entry => entry.boat == boat)

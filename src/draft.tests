@@ -31,3 +31,34 @@ test "of several reasons to keep a number, the first in README.md's table is giv
   expect outcome("solo", Evidence { ..unraced, chain: :thin }) == (1100, :too_little_evidence)
   expect outcome("solo", Evidence { ..sound, chain: :thin, estimate: none }) == (1100, :thin_chain)
 }
+
+type Clubs = Int where 1 <= it <= 2_000
+
+test "a number takes one step at a time until its estimate, the limit or caution stops it" (
+  previous: Number,
+  offset: i8,
+  clubs: Clubs,
+  caution: Caution,
+  limit: LimitPercent,
+) {
+  estimate = Number.of(previous + offset) else previous
+  evidence = Evidence { ..sound, clubs, estimate }
+  entry = assess("solo", previous, evidence, Policy { reference: "laser", caution }, limit)
+
+  var moved = 0, stop: Finding? = none
+  distance = (estimate - previous).abs()
+  while stop is none {
+    if moved == distance {
+      stop = :estimated
+    } else if (moved + 1) * 100 > previous * limit {
+      stop = :limited
+    } else if moved * (clubs + caution) >= distance * clubs {
+      stop = :cautious
+    } else {
+      moved += 1
+    }
+  }
+
+  expect entry.drafted == previous + moved * (estimate - previous).sign()
+  expect entry.finding == stop
+}

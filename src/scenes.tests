@@ -80,3 +80,32 @@ pub fn correct(client: TestClient, boat: Str, number: Int, takes_effect: Str? = 
   if takes_effect is some(moment) { body = body.put("takes_effect", moment) }
   client.post("/corrections", body.finish())
 }
+
+// Three clubs have raced a Laser in 3000 s against a Solo: north six times, south five and east
+// eight. `solo_seconds` has the Solo's time at each.
+pub fn three_clubs(solo_seconds: [Int; 3] = [3330, 3360, 3600]) -> People {
+  root = log_in("root")
+  for (code, number) in [("laser", 1000), ("solo", 1100)] {
+    expect add_boat(root, code, number).status() == 201
+  }
+
+  people = People { root, ann: add_club(root, "north", "ann"), bo: add_club(root, "south", "bo") }
+  _ = add_club(root, "east", "eve")
+  for i, (club, races) in [("north", 6), ("south", 5), ("east", 8)] {
+    times = [("laser", 3000), ("solo", solo_seconds[i])]
+    for date in 1..=races {
+      expect send_race(root, club, "2026-06-0{date}T11:00:00Z", times).status() == 201
+    }
+  }
+
+  people
+}
+
+// The Solo's estimate, number and finding, in a draft or a list of those clubs' boats.
+pub fn solo_in(shown: Reply) -> (Int, Int, Text) {
+  (
+    shown.int_at("entries.1.evidence.estimate"),
+    shown.int_at("entries.1.number"),
+    shown.text_at("entries.1.finding"),
+  )
+}
