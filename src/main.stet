@@ -18,6 +18,7 @@ import ./boats
 import ./clubs
 import ./committee
 import ./races
+import ./exclusions
 import ./drafts
 import ./previews
 import ./lists
@@ -31,6 +32,7 @@ fn add_routes(edit router: http.Router<Text>) {
   clubs.add_routes(edit router)
   committee.add_routes(edit router)
   races.add_routes(edit router)
+  exclusions.add_routes(edit router)
   drafts.add_routes(edit router)
   previews.add_routes(edit router)
   lists.add_routes(edit router)

@@ -68,7 +68,7 @@ fn set_up_club(name: Str) -> Customer {
     staff: [root],
     staff_only: [
       "/committee/*", "/drafts/*", "/corrections", "POST /boats", "POST /clubs",
-      "/clubs/:club/secretaries/*",
+      "/clubs/:club/secretaries/*", "/exclusions/*",
     ],
     leavers: [(spare, root.new_request("DELETE", "/clubs/{club}/secretaries/{name}2", ""))],
   }
@@ -122,6 +122,7 @@ test "no sequence of requests breaks a rule" (seed: request_search.Seed) {
     club = set_up_club(name)
     root = club.staff[0]
     _ = scenes.correct(root, "solo", 1200, "2027-06-01T00:00:00Z")
+    _ = scenes.exclude(root, "{name}-club", boat: "solo")
     _ = root.put("/drafts/2028", `{"reference":"laser","min_races":1}`)
     _ = root.put("/drafts/2028/overrides/solo", `{"number":1400,"reason":"Smaller sail"}`)
     club

@@ -109,3 +109,14 @@ pub fn solo_in(shown: Reply) -> (Int, Int, Text) {
     shown.text_at("entries.1.finding"),
   )
 }
+
+pub fn exclude(client: TestClient, club: Str, race: Str? = none, boat: Str? = none) -> Reply {
+  var body = json.object().put("club", club).put("reason", "The national champion")
+  if race is some(id) { body = body.put("race", id) }
+  if boat is some(code) { body = body.put("boat", code) }
+  client.post("/exclusions", body.finish())
+}
+
+pub fn first_race(client: TestClient, club: Str) -> Text {
+  client.get("/clubs/{club}/races").text_at("races.0.id")
+}

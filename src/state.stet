@@ -7,6 +7,7 @@ import server/saved_state { Tx }
 import server/store
 import ./access
 import ./draft { Draft }
+import ./exclusion { Exclusion }
 import ./history { History, Rating }
 import ./race { Race, Score }
 import ./terms { Name, Number, Reason, is_readable }
@@ -50,6 +51,15 @@ pub RaceIndexes is store.Indexes<(Text, Text), Race> {
   }
 }
 
+// By club, race and boat. No id or code is empty, so "" stands for all of them.
+pub data ExclusionIndexes { scope: store.Index<(Text, Text, Text)> }
+
+pub ExclusionIndexes is store.Indexes<Text, Exclusion> {
+  fn add_keys(edit self, _id: Text, standing: Exclusion) {
+    @scope.add_unique((standing.club, standing.race else "", standing.boat else ""))
+  }
+}
+
 pub type State {
   pub boats: store.Table<Text, Boat> = store.Table(),                       // by code
   pub clubs: store.Table<Text, Club> = store.Table(),                       // by code
@@ -60,6 +70,8 @@ pub type State {
   pub lists: store.Table<Int, PublishedList> = store.Table(),  // by year
   // By the year of each list that it amends, and id.
   pub corrections: store.Table<(Int, Text), Correction> = store.Table(),
+  // Those that stand, by id, which puts the oldest first.
+  pub exclusions: store.Table<Text, Exclusion, store.InMemory, ExclusionIndexes> = store.Table(),
 }
 
 pub State is store.Tables
@@ -116,7 +128,7 @@ pub State is saved_state.Stored {
 
   fn rules(before: State, after: State, edit tx: Tx) {
     // A new table won't compile until it's listed here.
-    State { boats, clubs, secretaries, races, drafts, lists, corrections } = after
+    State { boats, clubs, secretaries, races, drafts, lists, corrections, exclusions } = after
     is_committee = tx.role >= access.committee_role
 
     same_records = boats.all_changes(before.boats, (_, _, _) => false)
@@ -124,6 +136,7 @@ pub State is saved_state.Stored {
       and drafts.all_changes(before.drafts, (_, _, _) => false)
       and lists.all_changes(before.lists, (_, _, _) => false)
       and corrections.all_changes(before.corrections, (_, _, _) => false)
+      and exclusions.all_changes(before.exclusions, (_, _, _) => false)
     kept_same_records = tx.keeps_rule(
       "only the committee changes the federation's records",
       is_committee or same_records,
@@ -221,6 +234,9 @@ pub State is saved_state.Stored {
     })
       and drafts.all_changes(before.drafts, (_, earlier, row) => {
         if row is some(later) { later.has_readable_reasons_since(earlier) } else { true }
+      })
+      and exclusions.all_changes(before.exclusions, (_, _, row) => {
+        if row is some(standing) { is_readable(standing.reason) } else { true }
       })
 
     kept_can_be_read = tx.keeps_rule("a new reason can be read", can_be_read)

@@ -278,3 +278,25 @@ test "no race takes a club past its total, but a club that's over it can withdra
   for id in ["2", "3"] { full.races.put(("north", id), Race { ..one, name: id }) }
   expect broken_rule_from(full, "ann", state => state.races.remove(("north", "2"))) is none
 }
+
+const champion = Exclusion {
+  club: "north",
+  race: none,
+  boat: "solo",
+  reason: "The national champion",
+  by: "chair",
+  at: now,
+}
+
+test "only the committee adds or lifts an exclusion, whose reason can be read" {
+  expect broken_rule("chair", state => state.exclusions.put("1", champion)) is none
+  expect broken_rule("ann", state => state.exclusions.put("1", champion)) == committee_only
+  blank = Exclusion { ..champion, reason: "..." }
+  expect broken_rule("chair", state => state.exclusions.put("1", blank))
+    == "a new reason can be read"
+
+  var excluded = sample_state()
+  excluded.exclusions.put("1", champion)
+  expect broken_rule_from(excluded, "chair", state => state.exclusions.remove("1")) is none
+  expect broken_rule_from(excluded, "ann", state => state.exclusions.remove("1")) == committee_only
+}

@@ -1,0 +1,108 @@
+import tasks
+import server/scenarios { anonymous, kill, start }
+import ./scenes { first_race, three_clubs, with_server }
+
+with scenarios
+
+test "exclusions stand, oldest first, until they're lifted" {
+  with_server(() => {
+    root = three_clubs().root
+    (race, chair) = (first_race(root, "south"), root.get("/committee").text_at("members.0.id"))
+    first = scenes.exclude(root, "south", race, "solo")
+    expect first.status() == 201
+    expect json.decode<ExclusionView>(first.body) == ExclusionView {
+      id: first.text_at("id"),
+      club: "south",
+      race,
+      boat: "solo",
+      reason: "The national champion",
+      by: chair,
+      at: json.decode<Moment>(first.json_at("at")),
+    }
+
+    scenarios.move_clock(-1h)
+    second = scenes.exclude(root, "east")
+    kill()
+    start([])
+    expect root.get("/exclusions").json_at("exclusions") == "[{first.body},{second.body}]"
+
+    for status in [204, 404] {
+      expect root.delete("/exclusions/{first.text_at("id")}").status() == status
+    }
+
+    expect root.get("/exclusions").json_at("exclusions") == "[{second.body}]"
+  })
+}
+
+test "an exclusion needs a club, its own race, a boat and a reason that can be read" {
+  with_server(() => {
+    root = three_clubs().root
+    for (refusal, code) in [
+      (scenes.exclude(root, "nowhere"), "unknown_club"),
+      (scenes.exclude(root, "north", boat: "nothing"), "unknown_boat"),
+      (scenes.exclude(root, "north", first_race(root, "south")), "unknown_race"),
+      (scenes.exclude(root, "north", ""), "unknown_race"),
+      (scenes.exclude(root, "north", "0".repeat(60_000)), "unknown_race"),
+    ] {
+      expect refusal.status() == 400 and refusal.text_at("error") == code
+    }
+
+    blank = root.post("/exclusions", `{"club":"east","reason":"..."}`)
+    expect blank.status() == 400 and blank.text_at("field") == "reason"
+    expect scenes.exclude(root, "east", boat: "").status() == 400
+    expect root.get("/exclusions").int_at("exclusions.size") == 0
+  })
+}
+
+test "only the same club, race and boat is a repeat, even if both are sent at once" {
+  with_server(() => {
+    root = three_clubs().root
+    id = first_race(root, "east")
+    scopes: List<(Text?, Text?)> = [(none, none), (none, "solo"), (id, none), (id, "solo")]
+    for (race, boat) in scopes {
+      replies = tasks
+        .map_index(2, _ => scenes.exclude(root, "east", race, boat))
+        .sorted_by(reply => reply.status())
+      expect replies.map(reply => reply.status()) == [201, 409]
+      expect replies[1].text_at("error") == "duplicate_exclusion"
+    }
+  })
+}
+
+test "2,000 exclusions may stand, and lifting one makes room" {
+  set_time_limit(5m)
+  with_server(() => {
+    root = three_clubs().root
+    codes = List.filled_by(250, kind => "k{kind}")
+    for code in codes { expect scenes.add_boat(root, code, 1000).status() == 201 }
+
+    for race in 0..8 {
+      id = root.get("/clubs/east/races").text_at("races.{race}.id")
+      for code in codes {
+        expect scenes.exclude(root, "east", id, code).status() == 201
+      }
+    }
+
+    refusal = scenes.exclude(root, "north")
+    expect refusal.status() == 409 and refusal.text_at("error") == "quota"
+    expect scenes.exclude(root, "east", first_race(root, "east"), "k0").text_at("error")
+      == "duplicate_exclusion"
+
+    oldest = root.get("/exclusions").text_at("exclusions.0.id")
+    expect root.delete("/exclusions/{oldest}").status() == 204
+    statuses = tasks.map_index(2, i => scenes.exclude(root, ["north", "south"][i]).status())
+    expect statuses.sorted() == [201, 409]
+  })
+}
+
+test "exclusions are the committee's, even those of a secretary's own club" {
+  with_server(() => {
+    scenes.People { root, ann, .. } = three_clubs()
+    id = scenes.exclude(root, "north").text_at("id")
+    for (client, status) in [(ann, 403), (anonymous(), 401)] {
+      expect scenes.exclude(client, "north", boat: "solo").status() == status
+      expect client.get("/exclusions").status() == status
+      expect client.delete("/exclusions/{id}").status() == status
+    }
+  })
+}
