@@ -24,6 +24,14 @@ test "a caution of 4 takes three clubs' boat 3/7 of the way, and the list says s
   })
 }
 
+test "a club whose results are excluded doesn't count among a boat's clubs" {
+  with_server(() => {
+    root = three_clubs().root
+    _ = scenes.exclude(root, "east", boat: "solo")
+    expect solo_in(draft_with(root, "4")) == (1115, 1105, "cautious")
+  })
+}
+
 test "a cautious move is rounded up, in either direction, and then the limit applies" {
   (seconds, caution, expected) = each(
     (3600, "4", (1200, 1122, "limited")),
@@ -38,7 +46,7 @@ test "a cautious move is rounded up, in either direction, and then the limit app
   })
 }
 
-test "a club with nothing but a straggler doesn't embolden a draft" {
+test "a club with nothing but a straggler doesn't count among a boat's clubs" {
   with_server(() => {
     root = three_clubs().root
     _ = scenes.add_club(root, "west", "wes")

@@ -1,6 +1,7 @@
 // A year's list before it's published, and how each number follows from its evidence.
 import json { Json }
 import server/store
+import ./exclusion { Applied }
 import ./history { Rating, Source }
 import ./survey { Evidence }
 import ./terms { Code, LimitPercent, Number, Reason, Year }
@@ -115,6 +116,7 @@ pub type Draft {
   pub readonly policy: Policy,
   pub readonly limit_percent: LimitPercent,
   pub readonly entries: List<Entry>,
+  pub readonly exclusions: List<Applied> = [],  // All that stood when it was made, oldest first.
 }
   claim every entry in @entries { entry.has_true_finding(@policy, @limit_percent) }
   // allow(slow-guard): the register has at most 2,000 boats
@@ -132,13 +134,16 @@ pub fn Draft.new(
   policy: Policy,
   limit: LimitPercent,
   now: Moment,
+  exclusions: [Applied] = [],
 ) -> Draft {
   require evidence.size == boats.size
   proved require every j in 0..boats.size {
     every i in 0..j { boats[i].0 != boats[j].0 }
   }
 
-  claim result.policy == policy and result.limit_percent == limit
+  claim result.policy == policy
+    and result.limit_percent == limit
+    and result.exclusions == exclusions
   claim result.entries.size == boats.size
   claim every i, entry in result.entries {
     entry.boat == boats[i].0
@@ -149,7 +154,7 @@ pub fn Draft.new(
 
   entries =
     List.filled_by(boats.size, i => assess(boats[i].0, boats[i].1, evidence[i], policy, limit))
-  Draft { revision: 1, drafted_at: now, policy, limit_percent: limit, entries }
+  Draft { revision: 1, drafted_at: now, policy, limit_percent: limit, entries, exclusions }
 }
 
 // In any draft or list, only the committee's reason takes a number past the limit, or moves a boat
@@ -285,6 +290,7 @@ spec fn Draft.has_same_assessment(self, other: Draft) -> Bool {
   @drafted_at == other.drafted_at
     and @policy == other.policy
     and @limit_percent == other.limit_percent
+    and @exclusions == other.exclusions
     and @entries.size == other.entries.size
     and every i, entry in @entries {
       entry == Entry { ..other.entries[i], override: entry.override }

@@ -6,6 +6,8 @@ import time
 import server/http { Request, Response, Staff }
 import server/verbs { Verbs }
 import ./draft { Draft, Entry, Finding, Override, Policy }
+import ./exclusion { Applied, set_aside }
+import ./exclusions { ExclusionView }
 import ./state { State, database }
 import ./survey { Evidence, Survey }
 import ./terms { LimitPercent, NewReason, Number, Year, start_of_year }
@@ -54,11 +56,20 @@ data DraftView is Json {
   policy: Policy,
   limit_percent: Int,
   entries: List<EntryView>,
+  exclusions: List<ExclusionView>,
 }
 
 fn view(year: Year, shown: Draft) -> DraftView {
-  Draft { revision, drafted_at, policy, limit_percent, entries } = shown
-  DraftView { year, revision, drafted_at, policy, limit_percent, entries: entries.map(entry_view) }
+  Draft { revision, drafted_at, policy, limit_percent, entries, .. } = shown
+  DraftView {
+    year,
+    revision,
+    drafted_at,
+    policy,
+    limit_percent,
+    entries: entries.map(entry_view),
+    exclusions: shown.exclusions.map(exclusions.applied_view),
+  }
 }
 
 fn show(_: Staff<Text>, request: Request, year: Year) -> DraftView {
@@ -114,11 +125,13 @@ fn assess_boats(
   boats: List<(Text, Number)> =
     state.boats.all().to_list().map(((code, boat)) => (code, boat.history.latest().number))
   var results = Survey(boats)
+  var applied = state.exclusions.all().to_list().map(((id, exclusion)) => Applied { id, exclusion })
   for row in state.races.all_by(it => it.start).from(start_of_year(year - policy.seasons)) {
-    results.add(row.key().0, row.value())
+    (club, id) = row.key()
+    results.add(club, set_aside(edit applied, club, id, row.value()))
   }
 
-  Draft(boats, results.evidence(policy.reference, policy.min_races), policy, limit, now)
+  Draft(boats, results.evidence(policy.reference, policy.min_races), policy, limit, now, applied)
 }
 
 data Ruling is Json { number: Number, reason: NewReason }

@@ -3,7 +3,7 @@ import error
 import json { Json }
 import server/http { Created, Reply, Request, Response, Staff }
 import server/verbs { Verbs }
-import ./exclusion { Exclusion }
+import ./exclusion { Applied, Exclusion }
 import ./state { State, database }
 import ./terms { Code, NewReason }
 
@@ -17,7 +17,8 @@ pub fn add_routes(edit router: http.Router<Text>) {
 
 data Proposal is Json { club: Code, race: Text?, boat: Code?, reason: NewReason }
 
-data ExclusionView is Json {
+// `results` is only shown in a draft or a list.
+pub data ExclusionView is Json {
   id: Text,
   club: Text,
   race: Text?,
@@ -25,6 +26,19 @@ data ExclusionView is Json {
   reason: Text,
   by: Text,
   at: Moment,
+  results: Int? = none,
+}
+
+pub spec fn ExclusionView.shows(self, applied: Applied) -> Bool {
+  Exclusion { club, race, boat, reason, by, at } = applied.exclusion
+  self
+    == ExclusionView { id: applied.id, club, race, boat, reason, by, at, results: applied.results }
+}
+
+pub fn applied_view(applied: Applied) -> ExclusionView {
+  claim result.shows(applied)
+
+  ExclusionView { ..view(applied.id, applied.exclusion), results: applied.results }
 }
 
 data Standing is Json { exclusions: List<ExclusionView> }

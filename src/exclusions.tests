@@ -1,8 +1,10 @@
 import tasks
 import server/scenarios { anonymous, kill, start }
-import ./scenes { first_race, three_clubs, with_server }
+import ./scenes { first_race, solo_in, three_clubs, with_server }
 
 with scenarios
+
+const by_laser = `{"reference":"laser"}`
 
 test "exclusions stand, oldest first, until they're lifted" {
   with_server(() => {
@@ -104,5 +106,77 @@ test "exclusions are the committee's, even those of a secretary's own club" {
       expect client.get("/exclusions").status() == status
       expect client.delete("/exclusions/{id}").status() == status
     }
+  })
+}
+
+test "an exclusion counts once the draft is made again, and its races are still scored" {
+  with_server(() => {
+    root = three_clubs().root
+    race = "/clubs/east/races/{first_race(root, "east")}"
+    (scored, before) = (root.get(race), root.put("/drafts/2027", by_laser))
+    id = scenes.exclude(root, "east", boat: "solo").text_at("id")
+    expect root.get("/drafts/2027").body == before.body and before.json_at("exclusions") == "[]"
+
+    made = root.put("/drafts/2027", by_laser)
+    expect made.text_at("exclusions.0.id") == id and made.int_at("exclusions.0.results") == 8
+    expect made.json_at("entries.1.evidence")
+      == `{"races":11,"counted_races":10,"clubs":2,`
+        + `"finishes":11,"stragglers":0,"chain":"several_clubs","estimate":1115}`
+    expect solo_in(made) == (1115, 1115, "estimated")
+
+    expect root.get(race).body == scored.body
+    preview = root.get("/drafts/2027/preview?club=east")
+    expect preview.int_at("races.size") == 8
+    for i in 0..8 { expect preview.text_at("races.{i}.results.1.boat") == "solo" }
+  })
+}
+
+test "a finish counts under each exclusion that covers it, even if it's sent later" {
+  with_server(() => {
+    root = three_clubs().root
+    _ = scenes.exclude(root, "east")
+    _ = scenes.exclude(root, "east", boat: "solo")
+    counts = root.put("/drafts/2027", by_laser)
+    expect [0, 1].map(i => counts.int_at("exclusions.{i}.results")) == [16, 8]
+
+    expect scenes.send_race(root, "east", "2027-01-01T11:00:00Z", [("solo", 3600)]).status() == 201
+    later = root.put("/drafts/2027", by_laser)
+    expect [0, 1].map(i => later.int_at("exclusions.{i}.results")) == [17, 9]
+  })
+}
+
+test "a race that's withdrawn and sent again escapes its own exclusion, which still stands" {
+  with_server(() => {
+    root = three_clubs().root
+    race = first_race(root, "south")
+    _ = scenes.exclude(root, "south", race)
+    expect root.delete("/clubs/south/races/{race}").status() == 204
+    times = [("laser", 3000), ("solo", 3360)]
+    expect scenes.send_race(root, "south", "2026-06-01T11:00:00Z", times).status() == 201
+
+    made = root.put("/drafts/2027", by_laser)
+    expect made.int_at("exclusions.0.results") == 0
+      and made.int_at("entries.1.evidence.races") == 19
+  })
+}
+
+test "anyone can read a list's exclusions for good, and they stand for later drafts until lifted" {
+  with_server(() => {
+    root = three_clubs().root
+    sent = scenes.exclude(root, "east", boat: "solo")
+    expect scenes.publish_year(root, 2027).status() == 201
+    list = anonymous().get("/lists/2027")
+    expect json.decode<List<ExclusionView>>(list.json_at("exclusions"))
+      == [ExclusionView { ..json.decode<ExclusionView>(sent.body), results: 8 }]
+
+    next = root.put("/drafts/2028", by_laser)
+    expect next.json_at("exclusions") == list.json_at("exclusions") and solo_in(next).0 == 1115
+
+    expect root.delete("/exclusions/{sent.text_at("id")}").status() == 204
+    kill()
+    start([])
+    expect anonymous().get("/lists/2027").body == list.body
+    again = root.put("/drafts/2028", by_laser)
+    expect again.json_at("exclusions") == "[]" and solo_in(again).0 == 1120
   })
 }

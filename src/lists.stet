@@ -5,6 +5,7 @@ import server/http { Anyone, Request }
 import server/verbs { Verbs }
 import ./draft { Policy }
 import ./drafts { EntryView }
+import ./exclusions { ExclusionView }
 import ./history { Rating }
 import ./renumbering
 import ./state { Correction, State, database }
@@ -43,6 +44,7 @@ pub data ListView is Json {
   policy: Policy,
   limit_percent: Int,
   entries: List<EntryView>,
+  exclusions: List<ExclusionView>,
   corrections: List<Correction>,
 }
 
@@ -54,6 +56,8 @@ pub fn view(state: State, year: Year) -> ListView {
       and result.limit_percent == saved.draft.limit_percent
       and result.entries.size == saved.draft.entries.size
       and every i, entry in saved.draft.entries { result.entries[i].shows(entry) }
+      and result.exclusions.size == saved.draft.exclusions.size
+      and every i, applied in saved.draft.exclusions { result.exclusions[i].shows(applied) }
   }
 
   claim every id: Text {
@@ -71,6 +75,7 @@ pub fn view(state: State, year: Year) -> ListView {
     policy: list.draft.policy,
     limit_percent: list.draft.limit_percent,
     entries: list.draft.entries.map(drafts.entry_view),
+    exclusions: list.draft.exclusions.map(exclusions.applied_view),
     corrections: state.corrections.all().under(year).values(),
   }
 }

@@ -1,7 +1,7 @@
 // Tests of the survey on generated seasons, whose good results have ordinary scatter.
 import json
 import random { Rng }
-import server/scenarios { TestClient }
+import server/scenarios { Reply, TestClient }
 import ./draft { Draft, Policy }
 import ./method { Finish, Sailed }
 import ./race { Laps, Race, Seconds, Starter }
@@ -106,32 +106,92 @@ fn Sent.post(self, root: TestClient, name: Str, start: Str) -> Text {
   "{path}/{root.post(path, body.finish()).text_at("id")}"
 }
 
+// Registers the boats and clubs, and returns the admin.
+fn Season.register(self) -> TestClient {
+  root = log_in("root")
+  for kind, number in reverse @numbers { expect add_boat(root, code(kind), number).status() == 201 }
+
+  for club in 0..6 {
+    body = json.object().put("code", "{club}").put("name", "A club")
+    expect root.post("/clubs", body.finish()).status() == 201
+  }
+
+  root
+}
+
+// Makes a draft, and expects its evidence to come from just this season's races.
+fn Season.check_draft(self, root: TestClient) -> Reply {
+  made = root.put("/drafts/2027", json.object().put("reference", code(@reference)).finish())
+  found = List.filled_by(@numbers.size, kind => {
+    json.decode<Evidence>(made.json_at("entries.{kind}.evidence"))
+  })
+
+  @check_method(found, min_races: 10)
+  made
+}
+
 test "so does the server's draft, from just the races that count" with scenarios {
   set_time_limit(120s)
   season = untidy_season(each(0..6))
   with_server(() => {
-    root = log_in("root")
-    for kind, number in reverse season.numbers {
-      expect add_boat(root, code(kind), number).status() == 201
-    }
-
-    for club in 0..6 {
-      body = json.object().put("code", "{club}").put("name", "A club")
-      expect root.post("/clubs", body.finish()).status() == 201
-    }
-
+    root = season.register()
     for i, sent in season.races {
       _ = sent.post(root, "{i}", ["2027-03-01T09:00:00Z", "2024-01-01T00:00:00Z"][i % 2])
       _ = sent.post(root, "{i}", "2023-12-31T23:59:59Z")
       expect root.delete(sent.post(root, "{i}", "2026-06-01T11:00:00Z")).status() == 204
     }
 
-    made = root.put("/drafts/2027", json.object().put("reference", code(season.reference)).finish())
-    found = List.filled_by(season.numbers.size, kind => {
-      json.decode<Evidence>(made.json_at("entries.{kind}.evidence"))
+    _ = season.check_draft(root)
+  })
+}
+
+// A race is given by its position in the season.
+data Scope { club: Int, race: Int?, kind: Int? }
+
+fn Scope.covers(self, race: Int, sent: Sent, result: Result) -> Bool {
+  @club == sent.club and (@race else race) == race and (@kind else result.kind) == result.kind
+}
+
+test "a draft is as if the excluded results had never been sent, and counts them" with scenarios {
+  set_time_limit(120s)
+  seed = each(0..12)
+  var season = untidy_season(seed), rng = random.new(seed), scopes = List<Scope>()
+  for _ in 0..=rng.below(6) {
+    race = rng.below(season.races.size)
+    Sent { club, results } = season.races[race]
+    scopes.push_unique(Scope {
+      club,
+      race: if rng.chance(0.5) { race } else { none },
+      kind: if rng.chance(0.7) { results[0].kind } else { none },
+    })
+  }
+
+  with_server(() => {
+    root = season.register()
+    paths = List.filled_by(season.races.size, i => {
+      _ = season.races[i].post(root, "{i}", "2023-12-31T23:59:59Z")
+      season.races[i].post(root, "{i}", "2026-06-01T11:00:00Z")
     })
 
-    season.check_method(found, min_races: 10)
+    for scope in scopes {
+      id = scope.race.map(race => copy paths[race].last_bytes(32))
+      expect scenes.exclude(root, "{scope.club}", id, scope.kind.map(code)).status() == 201
+    }
+
+    var left = copy season, covered = List.filled(scopes.size, 0)
+    for race, sent in season.races {
+      left.races[race].results.retain(
+        result => not scopes.any(scope => scope.covers(race, sent, result))
+      )
+      for i, scope in scopes {
+        covered[i] += sent.results.count(
+          result => result.seconds is not none and scope.covers(race, sent, result)
+        )
+      }
+    }
+
+    made = left.check_draft(root)
+    expect List.filled_by(scopes.size, i => made.int_at("exclusions.{i}.results")) == covered
   })
 }
 
