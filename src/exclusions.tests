@@ -1,5 +1,5 @@
 import tasks
-import server/scenarios { anonymous, kill, start }
+import server/scenarios { TestClient, anonymous, kill, start }
 import ./scenes { first_race, solo_in, three_clubs, with_server }
 
 with scenarios
@@ -178,5 +178,72 @@ test "anyone can read a list's exclusions for good, and they stand for later dra
     expect anonymous().get("/lists/2027").body == list.body
     again = root.put("/drafts/2028", by_laser)
     expect again.json_at("exclusions") == "[]" and solo_in(again).0 == 1120
+  })
+}
+
+fn publish(root: TestClient, reviewed: scenarios.Reply) -> scenarios.Reply {
+  approval = json.object().put("revision", reviewed.int_at("revision"))
+  root.post("/drafts/2027/publish", approval.finish())
+}
+
+fn is_stale(reply: scenarios.Reply) -> Bool {
+  reply.status() == 409 and reply.text_at("error") == "stale_draft"
+}
+
+fn lift_now(root: TestClient, made: scenarios.Reply) {
+  expect root.delete("/exclusions/{made.text_at("id")}").status() == 204
+}
+
+test "a draft is only published while exactly its exclusions stand" {
+  with_server(() => {
+    root = three_clubs().root
+    plain = root.put("/drafts/2027", by_laser)
+    _ = scenes.exclude(root, "east", boat: "solo")
+    expect is_stale(publish(root, plain))
+
+    one_race = scenes.exclude(root, "south", first_race(root, "south"))
+    short = root.put("/drafts/2027", by_laser)
+    expect short.int_at("exclusions.1.results") == 2
+    expect short.int_at("entries.1.evidence.counted_races") == 8
+    expect short.int_at("entries.1.number") == 1100
+    expect short.text_at("entries.1.finding") == "too_little_evidence"
+    lift_now(root, one_race)
+    expect is_stale(publish(root, short))
+
+    // Nor does it help to add the same one again, or to revise the draft by an override.
+    again = scenes.exclude(root, "south", first_race(root, "south"))
+    expect is_stale(publish(root, root.delete("/drafts/2027/overrides/solo")))
+    lift_now(root, again)
+
+    final = root.put("/drafts/2027", by_laser)
+    expect final.int_at("entries.1.number") == 1115
+    lift_now(root, scenes.exclude(root, "north"))
+    expect publish(root, final).status() == 201
+  })
+}
+
+test "however an exclusion overlaps with drafting and publishing, a list explains what it left out" {
+  is_lifted = each(false, true)
+  with_server(() => {
+    root = three_clubs().root
+    earlier = if is_lifted { some(scenes.exclude(root, "east")) } else { none }
+    simulate(only: [], () => {
+      _ = tasks.map_index(2, i => {
+        if i == 0 {
+          reply = scenes.publish_year(root, 2027)
+          expect reply.status() == 201 or is_stale(reply)
+        } else if earlier is some(made) {
+          lift_now(root, made)
+        } else {
+          expect scenes.exclude(root, "east").status() == 201
+        }
+      })
+    })
+
+    if anonymous().get("/lists/2027").status() == 404 { _ = scenes.publish_year(root, 2027) }
+    list = anonymous().get("/lists/2027")
+    shown = json.decode<List<ExclusionView>>(list.json_at("exclusions"))
+    expect list.int_at("entries.1.evidence.races") == 19 - 8 * shown.size
+    expect shown.all(one => one.results == 16)
   })
 }

@@ -66,6 +66,10 @@ fn publish_draft(
     fail error.conflict("the yearly limit has been lowered, so draft it again", code: "stale_draft")
   }
 
+  if not state.has_exclusions_of(draft) {
+    fail error.conflict("the exclusions have changed, so draft it again", code: "stale_draft")
+  }
+
   takes_effect = choose_start(state.settled(now), approval.takes_effect, start_of_year(year))
   error.check(
     start_of_year(year) <= takes_effect < start_of_year(year + 1),

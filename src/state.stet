@@ -111,6 +111,19 @@ pub fn State.settled(self, now: Moment) -> Moment {
 
 pub fn State.results_held(self, club: Text) -> Size { @races.sum_by(it => it.results, club) }
 
+// Whether the exclusions that stand are exactly those that a draft shows.
+pub fn State.has_exclusions_of(self, made: Draft) -> Bool {
+  claim if result {
+    made.exclusions.size == @exclusions.size()
+      and every applied in made.exclusions { @exclusions.row(applied.id) == applied.exclusion }
+  }
+
+  standing = @exclusions.all().to_list()
+  standing.size == made.exclusions.size and every i, applied in made.exclusions {
+    standing[i].0 == applied.id and standing[i].1 == applied.exclusion
+  }
+}
+
 // Lists are published once each, and in order.
 pub fn State.check_unpublished(self, year: Int) {
   if @lists.has(year) or @lists.all().after(year).count() > 0 {
@@ -228,6 +241,14 @@ pub State is saved_state.Stored {
     kept_applies =
       tx.keeps_rule("what's published is what boats get", lists_apply and corrections_apply)
     proved require kept_applies
+
+    shows_exclusions = lists.all_changes(before.lists, (_, _, row) => {
+      row is some(list) and before.has_exclusions_of(list.draft)
+    })
+
+    kept_shows_exclusions =
+      tx.keeps_rule("a new list shows just the exclusions that stand", shows_exclusions)
+    proved require kept_shows_exclusions
 
     can_be_read = corrections.all_changes(before.corrections, (_, _, row) => {
       if row is some(correction) { is_readable(correction.reason) } else { true }

@@ -1,6 +1,7 @@
 // These tests break each rule in `State.rules` on purpose. The routes never do, so nothing else
 // would notice if a rule were weakened or removed.
 import ./draft { Override, Policy }
+import ./exclusion { Applied }
 import ./survey { Evidence }
 
 // Returns the name of the rule that this edit breaks, if any. Only "chair" is on the committee.
@@ -94,8 +95,15 @@ test "a boat's past numbers never change, even if the clock is set back" {
 }
 
 // A draft that leaves the Solo's number as it was.
-fn solo_draft(previous: Number = 1000) -> Draft {
-  Draft([("solo", previous)], [Evidence { estimate: none }], Policy { reference: "solo" }, 2, now)
+fn solo_draft(previous: Number = 1000, exclusions: [Applied] = []) -> Draft {
+  Draft(
+    [("solo", previous)],
+    [Evidence { estimate: none }],
+    Policy { reference: "solo" },
+    2,
+    now,
+    exclusions,
+  )
 }
 
 fn overridden(take revised: Draft, number: Number, reason: Reason = "New rig") -> Draft {
@@ -299,4 +307,27 @@ test "only the committee adds or lifts an exclusion, whose reason can be read" {
   excluded.exclusions.put("1", champion)
   expect broken_rule_from(excluded, "chair", state => state.exclusions.remove("1")) is none
   expect broken_rule_from(excluded, "ann", state => state.exclusions.remove("1")) == committee_only
+}
+
+// The rule that's broken if a list shows these exclusions, while just the champion's stands.
+fn broken_by_showing(shown: [Applied]) -> Text? {
+  reviewed = solo_draft(exclusions: shown)
+  var drafted = with_draft(reviewed)
+  drafted.exclusions.put("1", champion)
+  broken_rule_from(drafted, "chair", state => {
+    state.lists.put(2027, list_of(reviewed))
+    rate(edit state, "solo", as_drafted)
+  })
+}
+
+test "a new list shows each exclusion that stands, with its reason, and no other" {
+  rule = "a new list shows just the exclusions that stand"
+  applied = Applied { id: "1", exclusion: champion, results: 8 }
+  other = Applied { ..applied, id: "2" }
+  reworded = Applied { ..applied, exclusion: Exclusion { ..champion, reason: "Too good" } }
+  expect broken_by_showing([applied]) is none
+  expect broken_by_showing([]) == rule
+  expect broken_by_showing([other]) == rule
+  expect broken_by_showing([reworded]) == rule
+  expect broken_by_showing([applied, other]) == rule
 }
