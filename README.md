@@ -132,6 +132,8 @@ Work with the natural logarithms of lap times and of handicaps, so that a correc
 
 **The counts** in a boat's evidence are taken once the stragglers are out, along with any race that's then of one kind. `races`, `clubs` and `finishes` are what's left of its own, `counted_races` is its races under the cap, and `stragglers` is how many of its finishes were too slow. Its `chain` comes from the same races, and is the first that applies of `missing`, `one_club` and `thin`, as in the table of findings, or else `several_clubs`. A link's races are counted at all clubs, with no cap.
 
+**A club's row** has its part of those counts. For its `sailed_to`, take each of the club's races that's left of that kind, with kinds' times as the fit has them. From the boat's time subtract the median of the other kinds' corrected times, each by its whole-number estimate. Skip kinds with no estimate, and races with no other kind left. `sailed_to` is e to the median over those races, rounded as an estimate is. It's left out if there's no such race, or it's outside 100 to 9999.
+
 ## What's proved
 Of every draft and every published list:
 - Each entry's finding is true of its evidence and its drafted number, as the table above words it. The drafted number is as near to the estimate as the limit allows, or is kept in each "Kept" case.

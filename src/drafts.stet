@@ -131,7 +131,14 @@ fn assess_boats(
     results.add(club, set_aside(edit applied, club, id, row.value()))
   }
 
-  Draft(boats, results.evidence(policy.reference, policy.min_races), policy, limit, now, applied)
+  Draft(
+    boats,
+    results.report(policy.reference, policy.min_races).evidence,
+    policy,
+    limit,
+    now,
+    applied,
+  )
 }
 
 data Ruling is Json { number: Number, reason: NewReason }

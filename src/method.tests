@@ -1,5 +1,6 @@
 // "The method in full" in README.md, step by step and with no regard for speed. It shares no code
 // with the survey that it checks, and has to change whenever that section does.
+import ./by_club { Row }
 import ./fit { Chain }
 import ./survey { Evidence }
 import ./terms { Number }
@@ -368,8 +369,14 @@ fn finishes_of(races: [Sailed], kind: Int) -> Int {
   races.sum(race => race.finishes.count(finish => finish.kind == kind))
 }
 
-// Expects `found` to be each kind's evidence from these races.
-pub fn check(found: [Evidence], sent: [Sailed], numbers: [Number], reference: Int, min_races: Int) {
+// Expects `found` to be each kind's evidence from these races. Returns each kind's rows.
+pub fn check(
+  found: [Evidence],
+  sent: [Sailed],
+  numbers: [Number],
+  reference: Int,
+  min_races: Int,
+) -> List<List<Row>> {
   mixed = sent.filter(race => race.kinds().size > 1)
   rough = fit(mixed, numbers, reference, is_rough: true)
   is_settled = List.filled_by(numbers.size, kind => rough.is_settled(kind, reference))
@@ -390,6 +397,34 @@ pub fn check(found: [Evidence], sent: [Sailed], numbers: [Number], reference: In
       estimate: if is_chained(used, kind, reference) { nearest(exact) } else { none },
     }
   }
+
+  List.filled_by(numbers.size, kind => clubs_of(sent).sorted().filter_map(club => {
+    own = at_club(with_all(used, [kind]), club)
+    stragglers = finishes_of(at_club(mixed, club), kind) - finishes_of(at_club(kept, club), kind)
+    if own.is_empty() and stragglers == 0 { return none }
+    Row {
+      club,
+      races: own.size,
+      counted_races: counted_for(with_all(used, [kind]), club),
+      finishes: finishes_of(own, kind),
+      stragglers,
+      sailed_to: sailed_to(own, kind, found),
+    }
+  }))
+}
+
+fn at_club(races: [Sailed], club: Int) -> List<Sailed> { races.filter(race => race.club == club) }
+
+fn sailed_to(races: [Sailed], kind: Int, found: [Evidence]) -> Number? {
+  logarithms = races.filter_map(race => {
+    others = race.kinds().filter(other => other != kind).filter_map(other => {
+      median(race.times_of(other)) - F64(try found[other].estimate).ln()
+    })
+
+    if others.is_empty() { none } else { median(race.times_of(kind)) - median(others) }
+  })
+
+  if logarithms.is_empty() { none } else { nearest(median(logarithms).exp()) }
 }
 
 fn nearest(exact: F64) -> Number? {

@@ -2,11 +2,12 @@
 import json
 import random { Rng }
 import server/scenarios { Reply, TestClient }
+import ./by_club { Row }
 import ./draft { Draft, Policy }
 import ./method { Finish, Sailed }
 import ./race { Laps, Race, Seconds, Starter }
 import ./scenes { add_boat, log_in, with_server }
-import ./survey { Evidence, Survey }
+import ./survey { Evidence, Report, Survey }
 import ./terms { Number }
 
 data Result { kind: Int, seconds: Seconds?, laps: Laps = 1 }
@@ -16,6 +17,7 @@ data Sent { club: Int, results: List<Result> }
 data Season { numbers: List<Number>, truth: List<F64>, reference: Int, races: List<Sent> = [] }
 
 fn code(kind: Int) -> Text { "k{kind.zero_pad(2)}" }
+fn club_number(club: Str) -> Int { club.to_int() else panic("a club's code is its number") }
 
 // Each present number is out by up to `error`, as a logarithm.
 fn Season.new(edit rng: Rng, kinds: Size, error: F64) -> Season {
@@ -40,7 +42,9 @@ fn Sent.starters(self) -> List<Starter> {
 }
 
 // Unless `min_races` is raised, no link is thin.
-fn Season.evidence(self, min_races: Int = 1) -> List<Evidence> {
+fn Season.evidence(self, min_races: Int = 1) -> List<Evidence> { @report(min_races).evidence }
+
+fn Season.report(self, min_races: Int) -> Report {
   var survey = Survey(List.filled_by(@numbers.size, kind => (code(kind), @numbers[kind])))
   for sent in @races {
     survey.add("{sent.club}", Race {
@@ -50,10 +54,11 @@ fn Season.evidence(self, min_races: Int = 1) -> List<Evidence> {
     })
   }
 
-  survey.evidence(code(@reference), min_races)
+  survey.report(code(@reference), min_races)
 }
 
-fn Season.check_method(self, found: [Evidence], min_races: Int) {
+// Returns the rows that each kind should have.
+fn Season.check_method(self, found: [Evidence], min_races: Int) -> List<List<Row>> {
   sailed = @races.map(sent => Sailed {
     club: sent.club,
     finishes: sent.results.filter_map(result => {
@@ -93,10 +98,14 @@ fn untidy_season(seed: Int) -> Season {
   season
 }
 
-test "estimates and counts follow the method in README.md" (seed: u32) {
+test "estimates, counts and rows follow the method in README.md" (seed: u32) {
   for round, min_races in [1, 2, 3, 10] {
     season = untidy_season(4 * Int(seed) + round)
-    season.check_method(season.evidence(min_races), min_races)
+    Report { evidence, rows, clubs } = season.report(min_races)
+    expected = season.check_method(evidence, min_races)
+    for kind, own in rows {
+      expect own.map(row => Row { ..row, club: club_number(clubs[row.club]) }) == expected[kind]
+    }
   }
 }
 
@@ -126,7 +135,7 @@ fn Season.check_draft(self, root: TestClient) -> Reply {
     json.decode<Evidence>(made.json_at("entries.{kind}.evidence"))
   })
 
-  @check_method(found, min_races: 10)
+  _ = @check_method(found, min_races: 10)
   made
 }
 

@@ -1,6 +1,7 @@
 // Turns race results into evidence about each kind of boat.
 import json { Json }
 import ./ballot { Ballot }
+import ./by_club { Row, Tally, number_at_gap }
 import ./fit { Chain }
 import ./links { Heat, Pace }
 import ./race { Race }
@@ -19,8 +20,13 @@ pub data Evidence {
 
 pub Evidence is Json
 
-// One race's finishers, of which several may be of one kind.
-data Finishers { club: Size, paces: List<Pace> }
+// `evidence` and `rows` have an item for each boat, in the order that the survey was given them.
+// A row's club is a position in `clubs`, which has their codes in order.
+pub data Report { evidence: List<Evidence>, rows: List<List<Row>>, clubs: List<Text> }
+
+// One race's finishers, of which several may be of one kind. Any stragglers are among the `paces`
+// until they're split off.
+data Finishers { club: Size, paces: List<Pace>, stragglers: List<Pace> = [] }
 
 pub type Survey {
   numbers: List<Number>,
@@ -53,44 +59,61 @@ pub fn Survey.add(edit self, club: Str, sailed: Race) {
   @races.push(Finishers { club: @club_positions.get_or_insert(club, next_position), paces })
 }
 
-// Returns the evidence for each boat, in the order that `new` was given them.
-pub fn Survey.evidence(
-  self,
-  reference_code: Str,
-  min_races: Int = fit.link_races,
-) -> List<Evidence> {
+pub fn Survey.report(take self, reference_code: Str, min_races: Int) -> Report {
   (boat_count, reference) = (@numbers.size, @position(reference_code))
-  var found = List.filled(boat_count, Evidence { estimate: none }), heats = List<Heat>()
-  var races_by_club = List.filled(boat_count, Map<Size, Size>())
   rough = @rough_handicaps(reference)
   is_settled = @settled_kinds(reference, rough)
   witnesses = Witnesses(@rough_heats(), boat_count)
-  for finishers in @races {
-    (kept, stragglers) = finishers.split_off_stragglers(rough, is_settled, witnesses)
-    for pace in stragglers { found[pace.boat].stragglers += 1 }
+  for edit finishers in @races { finishers.split_off_stragglers(rough, is_settled, witnesses) }
 
-    heat = kept.heat(times => ballot.median(times))
-    if heat.paces.size < 2 { continue }
-    for pace in kept.paces { found[pace.boat].finishes += 1 }
-    for pace in heat.paces { races_by_club[pace.boat].get_or_insert(heat.club, 0) += 1 }
-    heats.push(heat)
-  }
-
+  heats = @races.filter_map(finishers => finishers.used_heat())
   pairs = links.between_boats(heats, boat_count)
   chains = fit.chains(pairs, boat_count, reference, min_races)
   fitted = fit.log_handicaps(:fine, heats, pairs, @log_numbers(), reference)
-  for boat, edit evidence in found {
-    sent = races_by_club[boat].values()
-    evidence.races = sent.sum()
-    evidence.counted_races = ballot.counted_races(sent).sum()
-    evidence.clubs = sent.size
-    evidence.chain = chains[boat]
-    if evidence.chain is not :missing {
-      evidence.estimate = number_at_gap(@numbers[reference], fitted[boat] - fitted[reference])
+  estimates = List.filled_by(boat_count, boat => {
+    if chains[boat] is :missing { return none }
+    number_at_gap(@numbers[reference], fitted[boat] - fitted[reference])
+  })
+
+  clubs = @club_positions.keys().sorted()
+  rows = @rows(clubs, estimates)
+  evidence = List.filled_by(boat_count, boat => add_up(rows[boat], chains[boat], estimates[boat]))
+  Report { evidence, rows, clubs }
+}
+
+// Returns each boat's rows. Going club by club puts them in order, and holds few gaps at a time.
+fn Survey.rows(self, clubs: [Text], estimates: [Number?]) -> List<List<Row>> {
+  corrections = estimates.map(estimate => estimate.map(by_club.correction))
+  var races_of = List.filled(clubs.size, List<Size>())
+  for position, finishers in @races { races_of[finishers.club].push(position) }
+
+  var rows = List.filled(@numbers.size, List<Row>())
+  for club, code in clubs {
+    var tally = Tally(club)
+    for position in races_of[@club_positions[code]] {
+      finishers = @races[position]
+      for pace in finishers.stragglers { tally.add_straggler(pace.boat) }
+      if finishers.used_heat() is some(heat) { tally.add_race(finishers.paces, heat, corrections) }
     }
+
+    tally.add_rows(edit rows)
   }
 
-  found
+  for edit own in rows { by_club.cap(edit own) }
+
+  rows
+}
+
+fn add_up(rows: [Row], chain: Chain, estimate: Number?) -> Evidence {
+  Evidence {
+    races: rows.sum(row => row.races),
+    counted_races: rows.sum(row => row.counted_races),
+    clubs: rows.count(row => row.races > 0),
+    finishes: rows.sum(row => row.finishes),
+    stragglers: rows.sum(row => row.stragglers),
+    chain,
+    estimate,
+  }
 }
 
 // Returns the logarithm of a handicap for each boat, to judge stragglers by. It comes from a first
@@ -138,11 +161,11 @@ fn Survey.gaps_to(self, reference: Size, rough: [F64]) -> List<Ballot> {
 }
 
 fn Finishers.split_off_stragglers(
-  self,
+  edit self,
   log_handicaps: [F64],
   is_settled: [Bool],
   witnesses: Witnesses,
-) -> (Finishers, List<Pace>) {
+) {
   corrected = @paces.map(pace => pace.log_time - log_handicaps[pace.boat])
   var middle = ballot.faster_middle(corrected), settled = List<F64>()
   for position, pace in @paces {
@@ -162,7 +185,14 @@ fn Finishers.split_off_stragglers(
     }
   }
 
-  (Finishers { club: @club, paces: kept }, stragglers)
+  @paces = kept
+  @stragglers = stragglers
+}
+
+// A race isn't used if it's of one kind once the stragglers are out.
+fn Finishers.used_heat(self) -> Heat? {
+  heat = @heat(times => ballot.median(times))
+  if heat.paces.size < 2 { none } else { heat }
 }
 
 fn Finishers.rough_heat(self) -> Heat { @heat(times => ballot.faster_middle(times)) }
@@ -172,9 +202,4 @@ fn Finishers.heat(self, typical: fn([F64]) -> F64) -> Heat {
   for pace in @paces { by_boat.get_or_insert(pace.boat, []).push(pace.log_time) }
 
   Heat { club: @club, paces: by_boat.map((boat, times) => Pace { boat, log_time: typical(times) }) }
-}
-
-// A half rounds up.
-fn number_at_gap(reference: Number, gap: F64) -> Number? {
-  Number.of(try (F64(reference) * (gap + ballot.rounding_error).exp()).round().to_int())
 }

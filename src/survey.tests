@@ -10,6 +10,10 @@ fn race_of(times: [(Str, Seconds)]) -> Race {
   Race { name: "Race", started_at: Moment.epoch(), starters }
 }
 
+fn Survey.evidence(self, reference: Str) -> List<Evidence> {
+  @report(reference, fit.link_races).evidence
+}
+
 // Adds five such races at each of two clubs.
 fn Survey.add_season(edit self, times: [(Str, Seconds)]) {
   for club in ["north", "south"] {
@@ -403,4 +407,34 @@ test "estimates are close to the truth in fleets of every size" {
   expect mean_error(clubs: 2, races: 80, kinds: 10, fleet: 4) < 0.82
   expect mean_error(clubs: 6, races: 240, kinds: 20, fleet: 4) < 0.76
   expect mean_error(clubs: 3, races: 60, kinds: 27, fleet: 20) < 0.68
+}
+
+fn Survey.sailed_to(self, boat: Size) -> List<Number?> {
+  @report("laser", fit.link_races).rows[boat].map(row => row.sailed_to)
+}
+
+test "a kind with no estimate measures no other, and a number off the scale is left out" {
+  var survey = new_survey()
+  survey.add_season([("laser", 3000), ("solo", 3300), ("topper", 30_000)])
+  expect survey.evidence("laser")[2].estimate is none
+  expect survey.sailed_to(1) == [some(1100), some(1100)] and survey.sailed_to(2) == [none, none]
+
+  var unchained = new_survey()
+  unchained.add_season([("solo", 3000), ("topper", 4000)])
+  expect unchained.sailed_to(1) == [none, none]
+}
+
+test "a kind that's off the scale overall may have sailed to a number at one club" {
+  var survey = new_survey()
+  survey.add_season([("laser", 3000), ("topper", 30_300)])
+  survey.add("east", race_of([("laser", 3000), ("topper", 29_700)]))
+  expect survey.sailed_to(2) == [some(9900), none, none]
+  expect survey.sailed_to(0) == [none, none, none]
+}
+
+test "the number that a club's boats sailed to rounds a half up, however long the race" {
+  var survey = new_survey()
+  unit = each(1..30)
+  survey.add_season([("laser", 2000 * unit), ("solo", 2201 * unit)])
+  expect survey.sailed_to(1) == [some(1101), some(1101)]
 }
