@@ -1,6 +1,7 @@
 // Each club's part of the evidence about each kind of boat.
 //
 // Boats and clubs are numbered here, and times are logarithms.
+import bytes { Bytes }
 import sorted/numbers
 import ./ballot
 import ./links { Heat, Pace }
@@ -15,6 +16,8 @@ pub data Row {
   stragglers: Size = 0,
   sailed_to: Number? = none,
 }
+
+pub Row is Bytes
 
 // A gap is how much slower the kind was in one race than a boat whose number is 1000.
 data Seen { row: Row, gaps: List<F64> = [] }

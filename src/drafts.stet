@@ -5,6 +5,7 @@ import settings
 import time
 import server/http { Request, Response, Staff }
 import server/verbs { Verbs }
+import ./breakdown { Breakdown }
 import ./draft { Draft, Entry, Finding, Override, Policy }
 import ./exclusion { Applied, set_aside }
 import ./exclusions { ExclusionView }
@@ -80,7 +81,7 @@ fn show(_: Staff<Text>, request: Request, year: Year) -> DraftView {
 // before it's saved. One that was saved meanwhile may have newer results, so it isn't replaced.
 fn make(caller: Staff<Text>, request: Request, year: Year, policy: Policy) -> Response {
   (now, limit) = (Clock.now(), settings.Given<YearlyLimit>.get().percent)
-  (fresh, replaces) = database.read(request, state => {
+  ((fresh, breakdown), replaces) = database.read(request, state => {
     this_year = time.date(now).year
     error.check(
       this_year <= year <= this_year + 1,
@@ -108,6 +109,7 @@ fn make(caller: Staff<Text>, request: Request, year: Year, policy: Policy) -> Re
     var made = copy fresh
     if saved is some(earlier) { made.follow(earlier) }
     state.drafts.put(year, made)
+    state.breakdowns.put(year, breakdown)
     http.json_of(200, view(year, made))
   })
 }
@@ -121,7 +123,7 @@ fn assess_boats(
   policy: Policy,
   limit: LimitPercent,
   now: Moment,
-) -> FreshDraft {
+) -> (FreshDraft, Breakdown) {
   boats: List<(Text, Number)> =
     state.boats.all().to_list().map(((code, boat)) => (code, boat.history.latest().number))
   var results = Survey(boats)
@@ -131,14 +133,8 @@ fn assess_boats(
     results.add(club, set_aside(edit applied, club, id, row.value()))
   }
 
-  Draft(
-    boats,
-    results.report(policy.reference, policy.min_races).evidence,
-    policy,
-    limit,
-    now,
-    applied,
-  )
+  report = results.report(policy.reference, policy.min_races)
+  (Draft(boats, report.evidence, policy, limit, now, applied), Breakdown(boats, report))
 }
 
 data Ruling is Json { number: Number, reason: NewReason }

@@ -97,6 +97,8 @@ test "however drafts, results and an override overlap, no revision loses what an
     expect not made.is_empty()
     expect made.map(one => one.drafted_at).is_sorted()
     expect made.map(one => one.entries[1].evidence.races).is_sorted()
+    expect root.get("/drafts/2027/evidence/solo").int_at("clubs.size")
+      == made[made.size - 1].entries[1].evidence.clubs
     if has_draft {
       expect root.get("/drafts/2027").int_at("entries.1.number") == 1200
     }

@@ -21,6 +21,7 @@ import ./races
 import ./exclusions
 import ./drafts
 import ./previews
+import ./breakdowns
 import ./lists
 import ./publishing
 import ./renumbering { Renumbering }
@@ -35,6 +36,7 @@ fn add_routes(edit router: http.Router<Text>) {
   exclusions.add_routes(edit router)
   drafts.add_routes(edit router)
   previews.add_routes(edit router)
+  breakdowns.add_routes(edit router)
   lists.add_routes(edit router)
   publishing.add_routes(edit router)
   router.health("/healthz", () => true)

@@ -2,6 +2,7 @@
 import json
 import random { Rng }
 import server/scenarios { Reply, TestClient }
+import ./breakdown { ClubRow }
 import ./by_club { Row }
 import ./draft { Draft, Policy }
 import ./method { Finish, Sailed }
@@ -128,14 +129,21 @@ fn Season.register(self) -> TestClient {
   root
 }
 
-// Makes a draft, and expects its evidence to come from just this season's races.
+// Makes a draft, and expects its evidence and rows to come from just this season's races.
 fn Season.check_draft(self, root: TestClient) -> Reply {
   made = root.put("/drafts/2027", json.object().put("reference", code(@reference)).finish())
   found = List.filled_by(@numbers.size, kind => {
     json.decode<Evidence>(made.json_at("entries.{kind}.evidence"))
   })
 
-  _ = @check_method(found, min_races: 10)
+  for kind, expected in @check_method(found, min_races: 10) {
+    shown = root.get("/drafts/2027/evidence/{code(kind)}").json_at("clubs")
+    expect expected == json.decode<List<ClubRow>>(shown).map(row => {
+      ClubRow { club, races, counted_races, finishes, stragglers, sailed_to } = row
+      Row { club: club_number(club), races, counted_races, finishes, stragglers, sailed_to }
+    })
+  }
+
   made
 }
 

@@ -6,6 +6,7 @@ import unicode
 import server/saved_state { Tx }
 import server/store
 import ./access
+import ./breakdown { Breakdown }
 import ./draft { Draft }
 import ./exclusion { Exclusion }
 import ./history { History, Rating }
@@ -72,6 +73,9 @@ pub type State {
   pub corrections: store.Table<(Int, Text), Correction> = store.Table(),
   // Those that stand, by id, which puts the oldest first.
   pub exclusions: store.Table<Text, Exclusion, store.InMemory, ExclusionIndexes> = store.Table(),
+  // By year. Each is of that year's draft, and then of its list. It's kept apart from them so that
+  // an override doesn't save it again, and a public read doesn't load it.
+  pub breakdowns: store.Table<Int, Breakdown> = store.Table(),
 }
 
 pub State is store.Tables
@@ -141,7 +145,8 @@ pub State is saved_state.Stored {
 
   fn rules(before: State, after: State, edit tx: Tx) {
     // A new table won't compile until it's listed here.
-    State { boats, clubs, secretaries, races, drafts, lists, corrections, exclusions } = after
+    State { boats, clubs, secretaries, races, drafts, lists, corrections, exclusions, breakdowns } =
+      after
     is_committee = tx.role >= access.committee_role
 
     same_records = boats.all_changes(before.boats, (_, _, _) => false)
@@ -150,6 +155,7 @@ pub State is saved_state.Stored {
       and lists.all_changes(before.lists, (_, _, _) => false)
       and corrections.all_changes(before.corrections, (_, _, _) => false)
       and exclusions.all_changes(before.exclusions, (_, _, _) => false)
+      and breakdowns.all_changes(before.breakdowns, (_, _, _) => false)
     kept_same_records = tx.keeps_rule(
       "only the committee changes the federation's records",
       is_committee or same_records,
@@ -207,6 +213,14 @@ pub State is saved_state.Stored {
 
     kept_revision_rises = tx.keeps_rule("a revision only ever names one draft", revision_rises)
     proved require kept_revision_rises
+
+    with_draft = breakdowns.all_changes(before.breakdowns, (year, _, _) => {
+      not lists.has(year) and drafts.get(year)?.revision != before.drafts.get(year)?.revision
+    })
+
+    kept_with_draft =
+      tx.keeps_rule("rows by club only change with an unpublished draft", with_draft)
+    proved require kept_with_draft
 
     was_drafted =
       lists.all_changes(before.lists, (year, _, list) => { list?.draft == before.drafts.get(year) })

@@ -2,7 +2,7 @@
 // would notice if a rule were weakened or removed.
 import ./draft { Override, Policy }
 import ./exclusion { Applied }
-import ./survey { Evidence }
+import ./survey { Evidence, Report }
 
 // Returns the name of the rule that this edit breaks, if any. Only "chair" is on the committee.
 fn broken_rule(user_id: Str, make_edit: fn(edit State)) -> Text? {
@@ -330,4 +330,29 @@ test "a new list shows each exclusion that stands, with its reason, and no other
   expect broken_by_showing([other]) == rule
   expect broken_by_showing([reworded]) == rule
   expect broken_by_showing([applied, other]) == rule
+}
+
+fn breakdown_of(club: Str) -> Breakdown {
+  Breakdown([], Report { evidence: [], rows: [], clubs: [club] })
+}
+
+fn redraft(edit state: State) {
+  state.drafts.put(2027, overridden(solo_draft(), 1200))
+  state.breakdowns.put(2027, breakdown_of("south"))
+}
+
+test "rows by club change only with their draft's revision, and never once it's published" {
+  rule = "rows by club only change with an unpublished draft"
+  var drafted = with_draft(solo_draft())
+  drafted.breakdowns.put(2027, breakdown_of("north"))
+  other = breakdown_of("south")
+  expect broken_rule_from(drafted, "chair", state => redraft(edit state)) is none
+  expect broken_rule_from(drafted, "ann", state => state.breakdowns.put(2027, other))
+    == committee_only
+  expect broken_rule_from(drafted, "chair", state => state.breakdowns.put(2027, other)) == rule
+  expect broken_rule_from(drafted, "chair", state => state.breakdowns.remove(2027)) == rule
+
+  var published = copy drafted
+  published.lists.put(2027, list_of(solo_draft()))
+  expect broken_rule_from(published, "chair", state => redraft(edit state)) == rule
 }
