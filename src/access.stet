@@ -25,3 +25,14 @@ pub fn check_club(state: State, member: Str, role: Int, club: Str) {
     fail error.forbidden("you aren't a secretary of that club")
   }
 }
+
+// Refuses a member who's neither on the committee nor any club's secretary.
+pub fn check_has_post(state: State, member: Str, role: Int) {
+  if role < committee_role and state.secretaries.count_under(member) == 0 {
+    fail error.forbidden("you aren't a secretary of any club")
+  }
+}
+
+pub fn may_see_rows(state: State, member: Str, role: Int, club: Str) -> Bool {
+  role >= committee_role or state.secretaries.has((member, club))
+}

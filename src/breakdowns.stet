@@ -1,14 +1,16 @@
 // The routes that show a boat's evidence club by club.
 import error
 import json { Json }
-import server/http { Request, Staff }
+import server/http { Request, SignedIn, Staff }
 import server/verbs { Verbs }
+import ./access
 import ./breakdown { ClubRow }
 import ./state { State, database }
 import ./terms { Year }
 
 pub fn add_routes(edit router: http.Router<Text>) {
   router.read("GET /drafts/:year/evidence/:boat", show_drafted)
+  router.read("GET /lists/:year/evidence/:boat", show_published)
 }
 
 data Rows is Json { clubs: List<ClubRow> }
@@ -18,6 +20,22 @@ fn show_drafted(_: Staff<Text>, request: Request, year: Year, boat: Str) -> Rows
     if not state.drafts.has(year) { fail error.not_found() }
     Rows { clubs: saved_rows(state, year, boat) }
   })
+}
+
+fn show_published(caller: SignedIn<Text>, request: Request, year: Year, boat: Str) -> Rows {
+  database.read(request, state => published_for(state, caller.id, caller.role, year, boat))
+}
+
+fn published_for(state: State, member: Str, role: Int, year: Year, boat: Str) -> Rows {
+  claim if succeeds { state.lists.row(year) is not none }
+  claim if succeeds and role < access.committee_role {
+    every row in result.clubs { state.secretaries.row((member, row.club)) is not none }
+  }
+
+  access.check_has_post(state, member, role)
+  if not state.lists.has(year) { fail error.not_found() }
+  rows = saved_rows(state, year, boat)
+  Rows { clubs: rows.filter(row => access.may_see_rows(state, member, role, row.club)) }
 }
 
 // A year has none if an earlier release made its draft.

@@ -1,5 +1,8 @@
 import server/scenarios { TestClient, anonymous, kill, start }
 import ./scenes { add_boat, add_club, first_race, send_race, solo_in, three_clubs, with_server }
+import ./draft { Draft, Policy }
+import ./state { PublishedList }
+import ./survey { Evidence }
 
 with scenarios
 
@@ -64,4 +67,74 @@ test "a draft's rows are the committee's, for a year and a boat that it has" {
     expect ann.get("/drafts/2027/evidence/solo").status() == 403
     expect anonymous().get("/drafts/2027/evidence/solo").status() == 401
   })
+}
+
+const listed_solo = "/lists/2027/evidence/solo"
+
+test "the committee sees all of a list's rows, and a secretary those of the clubs they serve now" {
+  with_server(() => {
+    scenes.People { root, ann, .. } = three_clubs()
+    (idle, stranger) = (add_club(root, "west", "wes"), scenes.sign_up("an"))
+    expect scenes.publish_year(root, 2027).status() == 201
+    (east, north, south) = ("east 8 6 8 0 1200", "north 6 6 6 0 1110", "south 5 5 5 0 1120")
+    expect rows_at(root, listed_solo) == [east, north, south]
+    expect rows_at(ann, listed_solo) == [north]
+    expect idle.get(listed_solo).body == `{"clubs":[]}`
+    expect stranger.get(listed_solo).status() == 403
+    expect anonymous().get(listed_solo).status() == 401
+    expect not anonymous().get("/lists/2027").contains("north")
+
+    expect root.put("/clubs/east/secretaries/ann", "").status() == 204
+    expect rows_at(ann, listed_solo) == [east, north]
+    expect root.delete("/clubs/north/secretaries/ann").status() == 204
+    expect rows_at(ann, listed_solo) == [east]
+    expect root.delete("/clubs/east/secretaries/ann").status() == 204
+    expect ann.get(listed_solo).status() == 403
+
+    expect root.put("/committee/an", "").status() == 204
+    expect rows_at(scenes.log_in("an"), listed_solo) == [east, north, south]
+  })
+}
+
+test "a list's rows are its draft's, from when it's published and for good" {
+  with_server(() => {
+    scenes.People { root, ann, .. } = three_clubs()
+    id = scenes.exclude(root, "east", boat: "solo").text_at("id")
+    _ = root.put("/drafts/2027", by_laser)
+    reviewed = rows_at(root, "/drafts/2027/evidence/solo")
+    for client in [root, ann] { expect client.get(listed_solo).status() == 404 }
+
+    expect ann.delete("/clubs/north/races/{first_race(ann, "north")}").status() == 204
+    expect root.post("/drafts/2027/publish", `{"revision":1}`).status() == 201
+    expect root.get("/drafts/2027/evidence/solo").status() == 404
+    expect ann.get("/lists/2027/evidence/ark").status() == 404
+
+    expect root.delete("/exclusions/{id}").status() == 204
+    expect root.put("/drafts/2027", by_laser).status() == 409
+    expect root.put("/drafts/2028", by_laser).status() == 200
+    kill()
+    start([])
+    expect rows_at(root, listed_solo) == reviewed
+  })
+}
+
+test "a list that an earlier release drafted has no rows" {
+  now = Clock.now()
+  var state = State {}
+  state.lists.put(2027, PublishedList {
+    draft: Draft(
+      [("solo", 1100)],
+      [Evidence { estimate: none }],
+      Policy { reference: "solo" },
+      2,
+      now,
+    ),
+    published_at: now,
+    takes_effect: now,
+  })
+
+  expect published_for(state, "chair", access.committee_role, 2027, "solo") fails error.Error {
+    status: 404,
+    ..,
+  }
 }

@@ -80,7 +80,8 @@ test "each route keeps clubs apart, and the committee's work to the committee" {
   access_test.run(with_lists, set_up_club, [
     // Anyone may see which clubs there are, and what's been published.
     :shared_reply("GET /clubs"),
-    :shared("/lists/*"),
+    :shared("GET /lists"),
+    :shared("GET /lists/:year"),
     // A secretary who's put on the committee rightly keeps their access when they leave the club.
     // committee.tests covers this route.
     :untested("PUT /committee/:name"),
@@ -112,6 +113,29 @@ test "nobody outside the committee can tell what's in a draft" {
 
     _ = send_race(ann, "north", "2026-06-01T11:00:00Z", [("solo", 3450)])
     worlds.also_get(["/lists/2028", "/handicaps?at=2028-06-01T00:00:00Z"])
+  })
+}
+
+test "nobody outside a club and the committee can tell what its boats sailed to in a list" {
+  set_time_limit(5m)
+  two_worlds.run(with_server, worlds => {
+    scenes.People { root, ann, bo } = federation()
+    west = scenes.add_club(root, "west", "wes")
+    start = "2026-06-01T11:00:00Z"
+    for club in ["north", "south"] {
+      _ = send_race(root, club, start, [("laser", 3000), ("solo", 3300)])
+    }
+
+    // Neither time makes a straggler or changes the estimate, which are public.
+    _ = worlds.secretly_either(
+      owner: west,
+      outsiders: [ann, bo, anonymous()],
+      () => send_race(west, "west", start, [("laser", 3000), ("solo", 3200)]),
+      () => send_race(west, "west", start, [("laser", 3000), ("solo", 3400)]),
+    )
+
+    _ = scenes.publish_year(root, 2027)
+    worlds.also_get(["/lists/2027/evidence/solo", "/lists/2027/evidence/laser"])
   })
 }
 
