@@ -14,7 +14,10 @@ data Club is Json { code: Text, name: Text }
 data Finish is Json { sail: Text, boat: Text, seconds: Int }
 data Race is Json { name: Text, started_at: Moment, results: List<Finish> }
 data Entry is Json { boat: Text, number: Int }
-data Published is Json { entries: List<Entry> }
+data Exclusion is Json { club: Text, boat: Text, reason: Text, results: Int? = none }
+data Published is Json { entries: List<Entry>, exclusions: List<Exclusion> }
+data ClubRow is Json { club: Text, sailed_to: Int }
+data Rows is Json { clubs: List<ClubRow> }
 
 const boat_count = 2_000
 const admin = Login { name: "admin", password: "a long password" }
@@ -73,6 +76,21 @@ fn sail_season(api: web.Client) {
   }
 }
 
+const longest_reason = "x".repeat(1_000)
+
+// A third club races every kind, and each is set aside by one of the most exclusions allowed.
+fn exclude_every_kind(api: web.Client) {
+  _ = api.post("/clubs", :json(json.encode(Club { code: "east", name: "east" })))
+  for first_kind in 0..boat_count by 100 {
+    _ = api.post("/clubs/east/races", :json(json.encode(race("{first_kind}", first_kind, 500))))
+  }
+
+  for boat in 0..boat_count {
+    sent = Exclusion { club: "east", boat: "{boat}", reason: longest_reason }
+    _ = api.post("/exclusions", :json(json.encode(sent)))
+  }
+}
+
 fn fill_race_quota(api: web.Client) {
   for number in 1..=2_001 {
     sent = Race { ..race("{number}", 0, 1), started_at: Moment.epoch() }
@@ -88,6 +106,7 @@ fn main() {
   token = api.post_json<Joined>("/login", json.encode(admin)).token
   api.auth = web.bearer_from_secret(copy token, url)
   sail_season(api)
+  exclude_every_kind(api)
   fill_race_quota(api)
 
   year = time.date(Clock.now()).year + 1
@@ -102,12 +121,20 @@ fn main() {
   // The list is really on the disk.
   _ = exec.stop(server, :kill, 0s)
   server = start()
-  entries = api.get_json<Published>("/lists/{year}").entries
+  Published { entries, exclusions } = api.get_json<Published>("/lists/{year}")
   if entries.size != boat_count { panic("boats are missing") }
   for entry in entries {
     boat = entry.boat.to_int() else panic("that boat wasn't registered")
     if entry.number != min(true_number(boat), 1020) { panic("a number is wrong") }
+    rows = ["north", "south"].map(club => ClubRow { club, sailed_to: true_number(boat) })
+    if api.get_json<Rows>("/lists/{year}/evidence/{boat}").clubs != rows { panic("a row is wrong") }
   }
+
+  expected = List.filled_by(boat_count, boat => {
+    Exclusion { club: "east", boat: "{boat}", reason: longest_reason, results: 5 }
+  })
+
+  if exclusions != expected { panic("the exclusions are wrong") }
 
   // On Windows, :term is a kill.
   stopped = exec.stop(server, :term, 10s)
