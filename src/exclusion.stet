@@ -30,16 +30,25 @@ pub fn set_aside(edit applied: List<Applied>, club: Str, race_id: Str, sailed: R
         })
   }
 
-  var kept = copy sailed
-  for edit one in applied {
+  var here = List<Size>()
+  for position, edit one in applied {
+    invariant every i in here { i < position }
+    invariant every i in 0..position {
+      here.has(i) == (old applied)[i].exclusion.has_race(club, race_id)
+    }
+
     if not one.exclusion.has_race(club, race_id) { continue }
-    kept.starters.retain(starter => not one.exclusion.has_boat(starter.boat))
+    here.push(position)
     one.results += sailed.starters.count(starter => {
       starter.seconds is not none and one.exclusion.has_boat(starter.boat)
     })
   }
 
-  kept
+  starters = sailed.starters.filter(starter => {
+    not here.any(position => applied[position].exclusion.has_boat(starter.boat))
+  })
+
+  Race { ..sailed, starters }
 }
 
 fn Exclusion.has_race(self, club: Str, id: Str) -> Bool {

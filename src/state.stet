@@ -122,6 +122,12 @@ pub fn State.has_exclusions_of(self, made: Draft) -> Bool {
       and every applied in made.exclusions { @exclusions.row(applied.id) == applied.exclusion }
   }
 
+  claim every id: Text {
+    if result and @exclusions.row(id) is not none {
+      made.exclusions.any(applied => applied.id == id)
+    }
+  }
+
   standing = @exclusions.all().to_list()
   standing.size == made.exclusions.size and every i, applied in made.exclusions {
     standing[i].0 == applied.id and standing[i].1 == applied.exclusion
