@@ -37,18 +37,22 @@ Bodies are JSON, `?` marks what's optional, and times are RFC 3339. A refusal is
 | Who | Route | What it does |
 |-|-|-|
 | Anyone | `GET /handicaps?at=` | The published numbers for a race that starts then, or now |
-| | `GET /lists`, `GET /lists/:year` | Published lists, with their evidence, overrides and corrections |
+| | `GET /lists`, `GET /lists/:year` | Published lists, with their evidence, exclusions, overrides and corrections |
 | | `GET /boats`, `GET /clubs` | The registers |
 | | `POST /join`, `POST /login` | `{name, password}` gets a bearer token. A new account has no rights, and its name can't have an @ |
 | Signed in | `POST /logout`, `DELETE /me` | Ends the session, or the account |
 | A club's secretaries, and the committee | `POST /clubs/:club/races` | `{name, started_at, results: [{sail, boat, seconds?, laps?}]}`. Leave out `seconds` for a boat that didn't finish. A club may hold 500,000 results over all years, and a race that would pass that gets 409 `quota` |
 | | `GET /clubs/:club/races?from=&limit=` | A page of races. Pass its `next` as `from` |
 | | `GET`, `DELETE /clubs/:club/races/:id` | Scores a race by the numbers at its start, or withdraws it |
+| | `GET /lists/:year/evidence/:boat` | A listed boat's evidence, club by club. A secretary gets only their own clubs' rows |
 | The committee | `POST /boats`, `POST /clubs` | `{code, name}`, and a boat's `starting_number` |
 | | `PUT`, `DELETE /clubs/:club/secretaries/:name` | Appoints or dismisses a secretary |
 | | `GET /clubs/:club/secretaries`, `GET /committee` | Who holds each post |
-| | `PUT /drafts/:year` | `{reference, seasons?, min_races?}` makes the draft, or makes it again |
+| | `POST /exclusions` | `{club, race?, boat?, reason}` sets results aside |
+| | `GET /exclusions`, `DELETE /exclusions/:id` | Those that stand, oldest first, or lifts one |
+| | `PUT /drafts/:year` | `{reference, seasons?, min_races?, caution?}` makes the draft, or makes it again |
 | | `GET /drafts/:year` | The draft and its `revision` |
+| | `GET /drafts/:year/evidence/:boat` | A boat's evidence, club by club |
 | | `GET /drafts/:year/preview?club=&from=&limit=` | Past races as they finished, and as they would have |
 | | `PUT`, `DELETE /drafts/:year/overrides/:boat` | Sets `{number, reason}`, or clears it |
 | | `POST /drafts/:year/publish` | `{revision, takes_effect?}` publishes the revision that was reviewed |
@@ -56,15 +60,16 @@ Bodies are JSON, `?` marks what's optional, and times are RFC 3339. A refusal is
 | The admin | `PUT`, `DELETE /committee/:name` | Appoints or dismisses a committee member |
 
 ## How a draft is made
-1. **Races** count from the start of the calendar year `seasons` (3) before the list's, up to now. Times are compared by the lap.
+1. **Races** count from the start of the calendar year `seasons` (3) before the list's, up to now, less any results that are excluded. Times are compared by the lap.
 2. **Stragglers** are left out: boats more than 10% behind a race's middle finisher on corrected time. That's judged by a rough fit to all the results, so a kind with a bad number isn't mistaken for stragglers. A boat is still kept if it was on pace with the kinds that two or more clubs have measured it against.
 3. **A club's races are capped.** The busiest club counts for no more races than the next busiest, and a club that's alone counts for one.
 4. **A fit** to what's left gives each boat an estimate. A club has one vote for each of its counted races, however many kinds sailed in them, and a boat is held to what the clubs agree on along its chain. "The method in full" has the details.
-5. **The number** moves toward that estimate as far as the yearly limit allows. That's an entry's `drafted`, and its `finding` says what happened. Of several reasons to keep a number, the first below is given. Its `number` is the same, unless it has an `override`.
+5. **The number** moves toward that estimate as far as caution and the yearly limit allow. That's an entry's `drafted`, and its `finding` says what happened. Of several reasons to keep a number, the first below is given. Its `number` is the same, unless it has an `override`.
 
 | Finding | Number | Why |
 |-|-|-|
 | `estimated`, `limited` | Moved | It reached its estimate, or stopped at the limit |
+| `cautious` | Moved | Caution stopped it short of both |
 | `reference` | Kept | It sets the scale |
 | `too_little_evidence` | Kept | It has fewer than `min_races` (10) races, once its busiest club is capped as above |
 | `no_chain` | Kept | No chain of races connects it to the reference |
@@ -72,7 +77,25 @@ Bodies are JSON, `?` marks what's optional, and times are RFC 3339. A refusal is
 | `thin_chain` | Kept | Every chain has a link whose two kinds have met in fewer than three races, or `min_races` if that's fewer |
 | `off_the_scale` | Kept | Its estimate is outside 100 to 9999 |
 
-A draft from 100,000 races of twelve kinds takes about 2 s. One from 100,000 races of 100 kinds, drawn at random from the limits of 2,000 kinds and 2,000 clubs, takes about 140 s in a server of 2.4 GB.
+A draft from 100,000 races of twelve kinds takes about 2 s. One from 100,000 races of 100 kinds, drawn at random from the limits of 2,000 kinds and 2,000 clubs, takes about 140 s in a server of 2.6 GB, and saves about 40 MB of rows. That's close to the 1 GiB that making a draft may use.
+
+### Club by club
+A boat's evidence comes as `{clubs: [{club, races, counted_races, finishes, stragglers, sailed_to?}]}`, in order of code. Each club with a used finish or a straggler of that kind has a row, and the rows add up to the entry's counts. `sailed_to` is the number that the kind sailed to at that club, against the other kinds' estimates, so it shows which clubs disagree.
+
+Rows are part of a draft's snapshot, and then stay with its list. A member with no post gets 403. An unknown year or boat gets 404, as does a draft or list that was made before rows were kept.
+
+### Exclusions
+An exclusion sets results aside without deleting them. It covers a club's results, past and future, narrowed to one race's id, one kind, or both. The reply adds its `id`, `by` and `at`. It stands, for every year's draft, until it's lifted.
+
+- A draft treats covered results as never sent, before stragglers, caps and chains. They're still scored, previewed and counted toward quotas. A race that's withdrawn and sent again is a new race.
+- A draft and its list show `exclusions`: all that stood when the draft was made, oldest first. **So the club, race, boat and reason become public.** Each has `results`, the number of finishes that it covers in the draft's seasons, even if another covers them too.
+- Publishing gets 409 `stale_draft` unless exactly those still stand.
+- An unknown club or boat, or a race that isn't that club's, gets 400. A repeat of a standing club, race and boat gets 409 `duplicate_exclusion`, and one past 2,000 gets 409 `quota`.
+
+### Caution
+An estimate from two or three clubs can be further out than the number that it would replace. With a `caution` from 0 to 100, a number goes `clubs` ÷ (`clubs` + `caution`) of the way to its estimate, with the distance rounded up, and then the yearly limit applies. The default is 0, which goes all the way.
+
+**We suggest a caution of 4.** A boat that two clubs race then goes a third of the way, and one that twenty race goes five sixths. Estimates don't change, so one more club, even one that disagrees, may take a number nearer to its estimate.
 
 ### Where one club or one straggler can still sway an estimate
 If two clubs agree exactly on every link of a boat's chain, and nothing else scatters, a third can neither change its estimate nor get their results along that chain thrown out. These cases are left:
@@ -136,26 +159,30 @@ Work with the natural logarithms of lap times and of handicaps, so that a correc
 
 ## What's proved
 Of every draft and every published list:
-- Each entry's finding is true of its evidence and its drafted number, as the table above words it. The drafted number is as near to the estimate as the limit allows, or is kept in each "Kept" case.
+- Each entry's finding is true of its evidence and its drafted number, as the table above words it. The drafted number is as near to the estimate as caution and the limit allow, or is kept in each "Kept" case.
 - So without an override, no number passes the draft's limit, and a boat with too little evidence, no chain or a thin one keeps its number. Gathering the evidence, which includes finding that a chain is thin, is only tested, as is taking the limit from the operator's setting.
-- Setting an override changes no other entry, and carrying overrides into a new revision changes no finding or drafted number.
+- Setting an override changes no other entry, and carrying overrides into a new revision changes no finding or drafted number. Neither changes the exclusions that the draft shows.
 
 Of every route, and also checked at every change:
 - Each new number that a boat gets is in a published list, or a correction to one, with the same number and start, and the same reason if it has one.
 - A new list has an entry for each boat. It starts from that boat's last number, and gives the boat the listed one. A new correction reaches its boat too.
 - Every change to a draft raises its revision, and no revision is used twice in a year. A list is that year's saved draft, unchanged.
 - A published list or correction is never edited or removed.
+- A new list shows every exclusion that stands, with its reason, and no other.
+- A year's rows by club change only when its draft does, and never once its list is published.
 - The number that applied to a boat at a moment that's past, by the server's clock, never changes.
 - Only a club's secretaries and the committee change its results.
 - No race is saved that leaves its club with over 500,000 results. That one which fits is accepted, and that each boat counts as one, is only tested.
-- The reason of each new override or correction has a letter or digit that isn't a known blank.
-- Only the committee alters boats, clubs, drafts, lists and corrections, or chooses secretaries. Who may join the committee is only tested.
+- The reason of each new override, correction or exclusion has a letter or digit that isn't a known blank.
+- Only the committee alters boats, clubs, exclusions, drafts, rows, lists and corrections, or chooses secretaries. Who may join the committee is only tested.
 
 And:
 - Publishing only succeeds for the revision that the request names, and only if each number without an override is within the present limit.
 - A correction has the boat, number and reason that it was made from, and the start if one was asked for. It's filed under the list that's in force then, and under each later one that's already published.
 - Whenever the number that applies to a boat changes, the new one has a reason, or is within the limit that it was drafted under. The history refuses any other, and that's checked on every call.
-- What `GET /lists/:year` builds has the saved list's start, entries and reasons, and each of its corrections.
+- What `GET /lists/:year` builds has the saved list's start, entries, exclusions and reasons, and each of its corrections.
+- Applying exclusions to a race removes just the results that they cover, and counts each covered finish under each exclusion that covers it. That a draft does this to every race, with the exclusions that it shows, is only tested.
+- Someone who isn't on the committee is given a list's rows only for clubs whose secretary they are, and only once it's published. That trusts the route to pass the real caller. That they get all of their own is only tested.
 - A race is scored by the numbers that applied at its start, and each finisher's corrected time is right to the nearest second, for that number and the most laps that a finisher sailed.
 - When someone who isn't on the committee fetches one race, the reply or refusal doesn't depend on the races of clubs that aren't theirs. That trusts the route to pass the real caller, and says nothing of timing.
 - The cap never leaves a club more than half of the votes, unless it has just one, and takes nothing from any club but the busiest. That's for one vote on a gap. What the votes do to an estimate is only tested.
@@ -163,12 +190,12 @@ And:
 These trust the server library's store and sign-in. The rules about routes don't look back at what earlier releases saved.
 
 **Only tested:**
-- That estimates, counts, stragglers and chains follow "The method in full". src/method.tests is a plain version of it, which is compared on generated seasons with scatter.
+- That estimates, counts, stragglers, chains and rows by club follow "The method in full", with and without exclusions, and that the rows add up to the counts. src/method.tests is a plain version of it, which is compared on generated seasons with scatter.
 - On generated fleets, with and without scatter: that one club can't outvote two that agree on a boat against the reference, or cost it any of their races, that one straggler moves nothing, and that a far wrong number still moves. Without scatter: that more kinds give a club no more say against one other. The exceptions are under "Where one club or one straggler can still sway an estimate".
 - On generated chains of two to seven links: that one club can't move a boat against two that agree on each link, or cost it their races, and that with scatter and four or more races from each club, the estimate stays within that scatter. On generated seasons, that no number moves on thin links alone.
 - That the test of a reason picks out the characters that a person can read.
 - That estimates are close to the truth in simulated seasons.
 - That valid requests are accepted, that replies reach the caller as they were built, and that `/handicaps` agrees with the lists after generated runs of the committee's work.
 - That numbers fetched while a list or a correction is being saved still stand afterward.
-- Who may read what, and that no other route gives away a club's races or a draft.
+- Who may read what, and that no other route gives away a club's races, its rows or a draft.
 - Places and previews, and surviving crashes and disk faults.
