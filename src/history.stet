@@ -8,7 +8,17 @@ pub type Source =
   | overridden(year: Year, reason: Reason)    // A yearly list's number, as the committee set it.
   | corrected(reason: Reason)
 
-pub data Rating { number: Number, takes_effect: Moment, source: Source }
+// When a withdrawn correction stops applying, and why.
+pub data Ending { at: Moment, reason: Reason }
+
+pub data Rating { number: Number, takes_effect: Moment, source: Source, ending: Ending? = none }
+
+pub fn Rating.as_published(self) -> Rating { Rating { ..self, ending: none } }
+
+// Whether it has taken effect by `moment`, and hasn't ended.
+fn Rating.covers(self, moment: Moment) -> Bool {
+  @takes_effect <= moment and not (@ending is some(ending) and ending.at <= moment)
+}
 
 // Whether `next` may be published straight after `last`. A drafted number has to take effect after
 // the one that it was measured against, or sailors would see it replace some other number.
@@ -21,11 +31,23 @@ fn may_follow(last: Rating, next: Rating) -> Bool {
   }
 }
 
+// Whether a drafted number may follow the one that sailors see it replace. If that one is
+// withdrawn, the withdrawal is the reason for the change.
+fn is_explained(ratings: [Rating], position: Size) -> Bool {
+  require position < ratings.size
+
+  next = ratings[position]
+  if next.source is not :drafted(_, _) { return next.source is not :provisional }
+  replaced = ratings[position_at(ratings[..position], next.takes_effect - 1us)]
+  replaced.ending is not none or may_follow(replaced, next)
+}
+
 // The ratings are in the order that they were published, which needn't be the order that they take
 // effect.
 pub type History { pub readonly ratings: List<Rating> }
   claim @ratings.size >= 1
-  claim every i in 1..@ratings.size { may_follow(@ratings[i - 1], @ratings[i]) }
+  claim @ratings[0].ending is none
+  claim every i in 1..@ratings.size { is_explained(@ratings, i) }
 
 pub History is store.Row
 pub History is Equal
@@ -35,23 +57,27 @@ pub fn History.new(starting_number: Number) -> History {
   History { ratings: [first] }
 }
 
-// The last rating to be published, even if it hasn't taken effect yet.
-pub fn History.latest(self) -> Rating { @ratings[@ratings.size - 1] }
+// The last rating to be published and not withdrawn, even if it hasn't taken effect yet.
+pub fn History.latest(self) -> Rating {
+  @ratings[@ratings.find_last_where(rating => rating.ending is none) else 0]
+}
 
-// Of the ratings that have taken effect by `moment`, the last to be published applies.
-pub fn History.at(self, moment: Moment) -> Rating { @ratings[@position_at(moment)] }
+// Of the ratings that cover `moment`, the last to be published applies.
+pub fn History.at(self, moment: Moment) -> Rating {
+  @ratings[position_at(@ratings, moment)].as_published()
+}
 
-fn History.position_at(self, moment: Moment) -> Size {
-  claim result < @ratings.size
-  claim result == 0 or @ratings[result].takes_effect <= moment
-  claim every later in result + 1..@ratings.size { moment < @ratings[later].takes_effect }
+fn position_at(ratings: [Rating], moment: Moment) -> Size {
+  claim result == 0 or (result < ratings.size and ratings[result].covers(moment))
+  claim every later in result + 1..ratings.size { not ratings[later].covers(moment) }
 
   // The starting number covers all the time before the others.
-  @ratings.find_last_where(rating => rating.takes_effect <= moment) else 0
+  ratings.find_last_where(rating => rating.covers(moment)) else 0
 }
 
 // Returns false, and changes nothing, if the rating would break the yearly limit.
 pub fn History.add(edit self, rating: Rating) -> Bool {
+  require rating.ending is none
   claim result == may_follow((old self).latest(), rating)
   claim @ratings == if result { old @ratings + [rating] } else { old @ratings }
 
@@ -60,12 +86,38 @@ pub fn History.add(edit self, rating: Rating) -> Bool {
   true
 }
 
-// Whether this history is `earlier` with nothing added but ratings that take effect after
-// `settled`.
+// The position of the last correction to be published and not withdrawn.
+pub fn History.last_correction(self) -> Size? {
+  @ratings.find_last_where(rating => rating.source is :corrected(_) and rating.ending is none)
+}
+
+// Ends a correction. Returns false, and changes nothing, if a list that's still to come would then
+// break the yearly limit.
+pub fn History.withdraw(edit self, position: Size, ending: Ending) -> Bool {
+  require 0 < position < @ratings.size
+  claim @ratings.size == old @ratings.size
+  claim every i, rating in old @ratings {
+    @ratings[i] == if result and i == position { Rating { ..rating, ending } } else { rating }
+  }
+
+  var ratings = copy @ratings
+  ratings[position].ending = ending
+  if not every i in 1..ratings.size { is_explained(ratings, i) } { return false }
+  @ratings = ratings
+  true
+}
+
+// Whether this history is `earlier` with nothing added but ratings and endings that take effect
+// after `settled`.
 pub fn History.only_adds_after(self, earlier: History, settled: Moment) -> Bool {
   kept = earlier.ratings.size
   kept <= @ratings.size
-    and every i in 0..kept { @ratings[i] == earlier.ratings[i] }
+    and every i in 0..kept {
+      @ratings[i] == earlier.ratings[i]
+        or (@ratings[i].as_published() == earlier.ratings[i]
+          and @ratings[i].ending is some(ending)
+          and settled < ending.at)
+    }
     and every i in kept..@ratings.size { settled < @ratings[i].takes_effect }
 }
 
@@ -74,12 +126,16 @@ pub proof fn the_past_stands(earlier: History, later: History, settled: Moment, 
   claim later.at(race) == earlier.at(race)
 }
 
-// Whenever sailors see a number change, it has a reason or it's within the limit, however lists and
-// corrections were interleaved. Nothing takes effect between `before` and `after`.
+// Whenever sailors see a number change, the old one is withdrawn with a reason, or the new one has
+// a reason or is within the limit, however lists, corrections and withdrawals were interleaved.
+// Nothing takes effect between `before` and `after`.
 pub proof fn no_unexplained_jump(history: History, before: Moment, after: Moment) {
   require before < after
   require every rating in history.ratings { not (before < rating.takes_effect < after) }
-  claim history.at(after) == history.at(before) or match history.at(after).source {
+
+  spec is_withdrawn = history.ratings[position_at(history.ratings, before)].ending is some(ending)
+    and not ending.reason.is_empty()
+  claim history.at(after) == history.at(before) or is_withdrawn or match history.at(after).source {
     :provisional => false
     :drafted(_, limit) => history.at(before).number * (100 - limit)
       <= history.at(after).number * 100

@@ -44,3 +44,44 @@ test "a history that's backdated, cut short or rewritten is noticed" {
   expect not later.only_adds_after(History(1001), second(9))
   expect not History(1000).only_adds_after(later, second(9))
 }
+
+fn withdraw(edit history: History, from: Int) -> Bool {
+  position = history.last_correction() else panic("there's one left")
+  history.withdraw(position, Ending { at: second(from), reason: "Wrong boat" })
+}
+
+test "a withdrawn correction applies until it ends, and then what it replaced does" {
+  var history = History(1000)
+  expect history.add(drafted(1010, 30)) and history.add(corrected(1200, 10))
+  expect withdraw(edit history, 20)
+  expect [9, 10, 19, 20, 30].map(n => history.at(second(n)).number)
+    == [1000, 1200, 1200, 1000, 1010]
+  expect history.latest() == drafted(1010, 30) and history.last_correction() is none
+}
+
+test "the limit isn't measured from a withdrawn correction, whenever that was to take effect" {
+  var history = History(1000)
+  expect history.add(corrected(1200, each(10, 20, 99))) and withdraw(edit history, 20)
+  from = each(15, 20, 30)
+  expect not history.add(drafted(1200, from))
+  expect history.add(drafted(1020, from))
+}
+
+test "a correction can't end before a list that would then pass the limit" {
+  var history = History(1000)
+  expect history.add(corrected(1021, 10)) and history.add(drafted(1021, 20))
+  earlier = copy history
+  expect not withdraw(edit history, each(5, 10, 19)) and history == earlier
+  expect withdraw(edit history, each(20, 21))
+}
+
+test "an ending that's backdated, moved or taken back is noticed" {
+  var standing = History(1000)
+  expect standing.add(corrected(1200, 10))
+  var ended = copy standing, moved = copy standing
+  expect withdraw(edit ended, 20) and withdraw(edit moved, 30)
+  expect ended.only_adds_after(standing, second(19))
+  expect not ended.only_adds_after(standing, second(20))
+  expect not moved.only_adds_after(ended, second(19))
+  expect not standing.only_adds_after(ended, second(19))
+}
