@@ -63,11 +63,17 @@ fn set_up_club(name: Str) -> Customer {
   times = [("laser", 3000), ("solo", 3450)]
   id = send_race(secretary, club, "2026-06-01T11:00:00Z", times, "The {name} cup").text_at("id")
   expect spare.get("/clubs/{club}/races/{id}").status() == 200
+
+  // The access test copies these, and needs some corrections left to withdraw. They keep the
+  // Laser's number, so that the draft can still be published.
+  for _ in 0..4 { _ = scenes.correct(root, "laser", 1000) }
+  expect scenes.withdraw(root, "laser").status() == 200
+  _ = root.put("/drafts/2028", `{"reference":"laser"}`)
   Customer {
     people: [secretary],
     staff: [root],
     staff_only: [
-      "/committee/*", "/drafts/*", "/corrections", "POST /boats", "POST /clubs",
+      "/committee/*", "/drafts/*", "/corrections/*", "POST /boats", "POST /clubs",
       "/clubs/:club/secretaries/*", "/exclusions/*",
     ],
     leavers: [(spare, root.new_request("DELETE", "/clubs/{club}/secretaries/{name}2", ""))],

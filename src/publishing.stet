@@ -1,4 +1,4 @@
-// The only routes that give a boat a new number.
+// The routes that publish lists and corrections. Only these and withdrawals change a boat's number.
 import error
 import json { Json }
 import settings

@@ -81,6 +81,13 @@ pub fn correct(client: TestClient, boat: Str, number: Int, takes_effect: Str? = 
   client.post("/corrections", body.finish())
 }
 
+pub fn withdraw(client: TestClient, boat: Str, reason: Str = "Wrong boat") -> Reply {
+  client.post(
+    "/corrections/withdraw",
+    json.object().put("boat", boat).put("reason", reason).finish(),
+  )
+}
+
 // Three clubs have raced a Laser in 3000 s against a Solo: north six times, south five and east
 // eight. `solo_seconds` has the Solo's time at each.
 pub fn three_clubs(solo_seconds: [Int; 3] = [3330, 3360, 3600]) -> People {

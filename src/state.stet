@@ -24,7 +24,9 @@ pub data Appointment { at: Moment }
 
 pub data PublishedList { draft: Draft, published_at: Moment, takes_effect: Moment }
 
-// `by` is the id of the committee member who made it.
+// In both of these, `by` is the id of the committee member who made it.
+pub data Withdrawal { reason: Reason, by: Text, at: Moment }
+
 pub data Correction {
   boat: Text,
   number: Number,
@@ -32,6 +34,7 @@ pub data Correction {
   takes_effect: Moment,
   published_at: Moment,
   by: Text,
+  withdrawn: Withdrawal? = none,
 }
 
 pub Correction is Json
@@ -99,7 +102,7 @@ pub fn State.score(self, sailed: Race) -> List<Score> {
   race.score(sailed.starters, numbers)
 }
 
-// The last rating to be published for a boat, or none if it isn't registered.
+// A boat's last rating to be published and not withdrawn, or none if it isn't registered.
 pub fn State.latest_rating(self, code: Str) -> Rating? {
   @boats.read(code, boat => boat.history.latest())
 }
@@ -206,7 +209,10 @@ pub State is saved_state.Stored {
     proved require kept_past_stands
 
     only_grows = lists.all_old_rows(before.lists, _ => false)
-      and corrections.all_old_rows(before.corrections, _ => false)
+      and corrections.all_changes(before.corrections, (_, was, now_is) => {
+        now_is is some(later) and (was is none or was == Correction { ..later, withdrawn: none })
+      })
+
     kept_only_grows = tx.keeps_rule("a published list is never rewritten", only_grows)
     proved require kept_only_grows
 
@@ -236,9 +242,8 @@ pub State is saved_state.Stored {
 
     is_published = boats.all_changes(before.boats, (code, was, now_is) => match (was, now_is) {
       (some(earlier), some(later)) => {
-        ratings = later.history.ratings
-        every i in earlier.history.ratings.size..ratings.size {
-          after.has_published(code, ratings[i])
+        every i, rating in later.history.ratings {
+          earlier.history.ratings.get(i) == rating or after.has_published(code, rating)
         }
       }
       (none, some(added)) => added.history.latest().source is :provisional
@@ -252,9 +257,10 @@ pub State is saved_state.Stored {
       row is some(list) and list.moves_boats(before, after)
     })
 
-    corrections_apply = corrections.all_changes(before.corrections, (_, _, row) => {
-      row is some(correction)
-        and after.latest_rating(correction.boat) is some(rating)
+    corrections_apply = corrections.all_changes(before.corrections, (_, was, row) => {
+      correction = row else return false
+      if was is not none { return correction.has_just_ended(before, after) }
+      after.latest_rating(correction.boat) is some(rating)
         and correction.shows(correction.boat, rating)
     })
 
@@ -271,7 +277,8 @@ pub State is saved_state.Stored {
     proved require kept_shows_exclusions
 
     can_be_read = corrections.all_changes(before.corrections, (_, _, row) => {
-      if row is some(correction) { is_readable(correction.reason) } else { true }
+      correction = row else return true
+      is_readable(correction.withdrawn?.reason else correction.reason)
     })
       and drafts.all_changes(before.drafts, (_, earlier, row) => {
         if row is some(later) { later.has_readable_reasons_since(earlier) } else { true }
@@ -324,8 +331,18 @@ fn PublishedList.moves_boats(self, before: State, after: State) -> Bool {
   })
 }
 
-fn Correction.shows(self, boat: Str, rating: Rating) -> Bool {
+// Whether it was its boat's last correction to stand, and has now ended for the reason it shows.
+fn Correction.has_just_ended(self, before: State, after: State) -> Bool {
+  before.boats.get(@boat) is some(earlier)
+    and after.boats.get(@boat) is some(later)
+    and earlier.history.last_correction() is some(position)
+    and later.history.ratings.get(position) is some(rating)
+    and @shows(@boat, rating)
+}
+
+pub fn Correction.shows(self, boat: Str, rating: Rating) -> Bool {
   @boat == boat
-    and rating
+    and @withdrawn?.reason == rating.ending?.reason
+    and rating.as_published()
       == Rating { number: @number, takes_effect: @takes_effect, source: :corrected(@reason) }
 }

@@ -2,6 +2,7 @@
 // would notice if a rule were weakened or removed.
 import ./draft { Override, Policy }
 import ./exclusion { Applied }
+import ./history { Ending }
 import ./survey { Evidence, Report }
 
 // Returns the name of the rule that this edit breaks, if any. Only "chair" is on the committee.
@@ -249,6 +250,52 @@ test "a published correction is never edited or removed" {
   expect broken_rule_from(corrected, "chair", state => state.corrections.remove((2026, "1")))
     == rule
   expect broken_rule("ann", state => state.corrections.put((2026, "1"), later)) == committee_only
+}
+
+fn corrected_state() -> State {
+  var state = sample_state()
+  correct_solo(edit state, now + 1h)
+  state
+}
+
+fn mark_withdrawn(edit state: State, reason: Reason = "Wrong boat") {
+  withdrawn = Withdrawal { reason, by: "chair", at: now }
+  state.corrections.put((2026, "1"), Correction { ..solo_correction(), withdrawn })
+}
+
+fn end_correction(edit state: State, at: Moment = now + 1ms, reason: Reason = "Wrong boat") {
+  expect state.boats.update("solo", boat => {
+    expect boat.history.withdraw(1, Ending { at, reason })
+  })
+}
+
+// The rule that's broken if the list shows one reason, and the correction ends for another.
+fn broken_by_withdrawal(shown: Reason?, given: Reason?, at: Moment = now + 1ms) -> Text? {
+  broken_rule_from(corrected_state(), "chair", state => {
+    if shown is some(reason) { mark_withdrawn(edit state, reason) }
+    if given is some(reason) { end_correction(edit state, at, reason) }
+  })
+}
+
+test "a withdrawal is published with a reason that can be read, and reaches only later races" {
+  expect broken_by_withdrawal("Slip", "Slip") is none
+  expect broken_by_withdrawal("Slip", "Slip", now) == "a boat's past numbers never change"
+  expect broken_by_withdrawal(none, "Slip") == unpublished
+  expect broken_by_withdrawal("Slip", "A private reason") == unpublished
+  expect broken_by_withdrawal("Slip", none) == not_given
+  expect broken_by_withdrawal("...", "...") == "a new reason can be read"
+}
+
+test "a withdrawal is never reworded, taken back or removed" {
+  var withdrawn = corrected_state()
+  mark_withdrawn(edit withdrawn)
+  end_correction(edit withdrawn)
+  change = each(0..3)
+  expect broken_rule_from(withdrawn, "chair", state => match change {
+    0 => mark_withdrawn(edit state, "Slip")
+    1 => state.corrections.put((2026, "1"), solo_correction())
+    else => state.corrections.remove((2026, "1"))
+  }) == "a published list is never rewritten"
 }
 
 test "a new reason can be read, though one that's already saved may stay" {

@@ -1,0 +1,180 @@
+import server/scenarios { TestClient, anonymous, wait }
+import ./lists { ListView }
+import ./scenes { correct, federation, publish_year, send_race, with_server }
+
+with scenarios
+
+const november = "2027-11-01T00:00:00Z"
+const december = "2027-12-01T00:00:00Z"
+const by_laser = `{"reference":"laser"}`
+
+// This year's list is in force, with the Laser at 1000 and the Solo at 1100.
+fn with_list(scene: fn(TestClient)) {
+  with_server(() => {
+    root = federation().root
+    expect publish_year(root, 2027).status() == 201
+    wait(1s)
+    scene(root)
+  })
+}
+
+fn solo_on(dates: [Str]) -> List<Int> {
+  dates.map(date => anonymous().get("/handicaps?at={date}T00:00:00Z").int_at("handicaps.1.number"))
+}
+
+fn corrections_of(year: Int) -> List<Correction> {
+  json.decode<ListView>(anonymous().get("/lists/{year}").body).corrections
+}
+
+fn publish_overridden(root: TestClient, solo: Int) {
+  _ = root.put("/drafts/2028", by_laser)
+  ruling = json.object().put("number", solo).put("reason", "Smaller sail").finish()
+  expect root.put("/drafts/2028/overrides/solo", ruling).status() == 200
+  expect publish_year(root, 2028).status() == 201
+}
+
+test "a withdrawn correction stays on the list with both reasons, and never applies" {
+  with_list(root => {
+    made = json.decode<Correction>(correct(root, "solo", 1200, december).body)
+    entries = anonymous().get("/lists/2027").json_at("entries")
+    wait(1h)
+    asked_at = Clock.now().round_down(1ms)
+    reply = scenes.withdraw(root, "solo")
+    expect reply.status() == 200
+    shown = json.decode<Correction>(reply.body)
+    expect Correction { ..shown, withdrawn: none } == made
+    expect shown.withdrawn is some(withdrawal)
+      and withdrawal.reason == "Wrong boat"
+      and withdrawal.by == made.by
+      and asked_at <= withdrawal.at <= Clock.now()
+
+    for _ in 0..2 {
+      expect solo_on(["2027-12-02"]) == [1100] and corrections_of(2027) == [shown]
+      expect anonymous().get("/lists/2027").json_at("entries") == entries
+      scenarios.kill()
+      scenarios.start([])
+    }
+  })
+}
+
+test "withdrawing one boat's correction leaves another's alone" {
+  with_list(root => {
+    _ = correct(root, "solo", 1200)
+    _ = correct(root, "laser", 1010)
+    expect scenes.withdraw(root, "solo").status() == 200
+    wait(1ms)
+    given = anonymous().get("/handicaps")
+    expect given.int_at("handicaps.0.number") == 1010 and given.int_at("handicaps.1.number") == 1100
+    expect not anonymous().get("/lists/2027").json_at("corrections.1").contains("withdrawn")
+  })
+}
+
+test "each withdrawal takes the last correction made, and brings back what that replaced" {
+  with_list(root => {
+    dates = ["2027-11-02", "2027-12-02"]
+    _ = correct(root, "solo", 1150, december)
+    _ = correct(root, "solo", 1200, november)
+    expect solo_on(dates) == [1200, 1200]
+    expect scenes.withdraw(root, "solo").int_at("number") == 1200 and solo_on(dates) == [1100, 1150]
+    expect scenes.withdraw(root, "solo").int_at("number") == 1150 and solo_on(dates) == [1100, 1100]
+    third = scenes.withdraw(root, "solo")
+    expect third.status() == 409 and third.text_at("error") == "no_correction"
+    expect corrections_of(2027).map(shown => (shown.number, shown.withdrawn is not none))
+      == [(1150, true), (1200, true)]
+  })
+}
+
+test "a correction that amends two lists is withdrawn from both" {
+  with_list(root => {
+    publish_overridden(root, 1110)
+    _ = correct(root, "solo", 1200, december)
+    expect solo_on(["2028-01-02"]) == [1200]
+    shown = json.decode<Correction>(scenes.withdraw(root, "solo").body)
+    expect shown.withdrawn is not none
+    for year in [2027, 2028] { expect corrections_of(year) == [shown] }
+
+    expect solo_on(["2027-12-02", "2028-01-02"]) == [1100, 1110]
+    expect scenes.withdraw(root, "solo").text_at("error") == "no_correction"
+  })
+}
+
+test "a draft that started from a withdrawn correction has to be made again" {
+  with_list(root => {
+    _ = correct(root, "solo", 1200, december)
+    expect root.put("/drafts/2028", by_laser).int_at("entries.1.previous") == 1200
+    _ = scenes.withdraw(root, "solo")
+    stale = root.post("/drafts/2028/publish", `{"revision":1}`)
+    expect stale.status() == 409 and stale.text_at("error") == "stale_draft"
+    list = publish_year(root, 2028)
+    expect list.status() == 201 and list.int_at("entries.1.previous") == 1100
+  })
+}
+
+test "a withdrawn correction no longer holds up the next list" {
+  with_list(root => {
+    _ = correct(root, "solo", 1200, "2028-03-01T00:00:00Z")
+    expect publish_year(root, 2028).text_at("error") == "too_early"
+    _ = scenes.withdraw(root, "solo")
+    expect publish_year(root, 2028).text_at("takes_effect") == "2028-01-01T00:00:00.000Z"
+    expect solo_on(["2028-03-02"]) == [1100]
+  })
+}
+
+test "a withdrawal needs the committee, a boat, a reason that can be read and a correction" {
+  with_list(root => {
+    made = json.decode<Correction>(correct(root, "solo", 1200, december).body)
+    expect scenes.withdraw(anonymous(), "solo").status() == 401
+    expect scenes.withdraw(scenes.log_in("ann"), "solo").status() == 403
+    expect scenes.withdraw(root, "nothing").status() == 400
+    expect scenes.withdraw(root, "solo", "...").status() == 400
+    refusal = scenes.withdraw(root, "laser")
+    expect refusal.status() == 409 and refusal.text_at("error") == "no_correction"
+    expect solo_on(["2027-12-02"]) == [1200] and corrections_of(2027) == [made]
+  })
+}
+
+test "a race that started under a correction keeps that number once it's withdrawn" {
+  with_list(root => {
+    _ = correct(root, "solo", 1200)
+    wait(3h)
+    morning = "2027-03-01T11:00:00Z"
+    sent = send_race(root, "north", morning, [("solo", 3450)])
+    used = anonymous().get("/handicaps?at={morning}").body
+    expect scenes.withdraw(root, "solo").status() == 200
+    wait(3h)
+
+    expect anonymous().get("/handicaps?at={morning}").body == used
+    expect root.get("/clubs/north/races/{sent.text_at("id")}").body == sent.body
+    for (start, number) in [(morning, 1200), ("2027-03-01T14:00:00Z", 1100)] {
+      expect send_race(root, "south", start, [("solo", 3450)]).int_at("results.0.score.number")
+        == number
+    }
+  })
+}
+
+test "a withdrawal can't leave a waiting list to pass the limit, but may follow one in force" {
+  with_list(root => {
+    _ = correct(root, "solo", 1200, december)
+    _ = publish_year(root, 2028)
+    made = corrections_of(2027)
+    refusal = scenes.withdraw(root, "solo")
+    expect refusal.status() == 409 and refusal.text_at("error") == "list_relies_on_it"
+    expect solo_on(["2027-12-02", "2028-01-02"]) == [1200, 1200] and corrections_of(2027) == made
+
+    scenarios.kill()
+    wait(366 * 24h)
+    scenarios.start([])
+    expect scenes.withdraw(scenes.log_in("root"), "solo").status() == 200
+    expect solo_on(["2027-12-02", "2028-06-01"]) == [1200, 1200]
+    expect corrections_of(2027)[0].withdrawn is not none and corrections_of(2028).is_empty()
+  })
+}
+
+test "a waiting list that overrides the boat has its own reason, so the boat can go back" {
+  with_list(root => {
+    _ = correct(root, "solo", 1200, december)
+    publish_overridden(root, 1300)
+    expect scenes.withdraw(root, "solo").status() == 200
+    expect solo_on(["2027-12-02", "2028-01-02"]) == [1100, 1300]
+  })
+}
