@@ -90,6 +90,11 @@ spec fn Policy.dares(self, moved: Int, distance: Int, clubs: Int) -> Bool {
 // The number that goes on the list.
 pub fn Entry.number(self) -> Number { @override?.number else @drafted }
 
+// Whether neither evidence nor an override lets the number move.
+pub fn Entry.is_kept(self) -> Bool {
+  @override is none and @finding is not :estimated | :limited | :cautious
+}
+
 pub fn Entry.rating(self, year: Year, limit: LimitPercent, takes_effect: Moment) -> Rating {
   claim result.takes_effect == takes_effect
   claim if @override is some(ruling) {

@@ -137,6 +137,21 @@ pub fn State.has_exclusions_of(self, made: Draft) -> Bool {
   }
 }
 
+// Whether each list that takes effect after `moment`, and keeps the boat's number, would find it at
+// that number.
+pub fn State.kept_numbers_stay(self, code: Str, history: History, moment: Moment) -> Bool {
+  @lists.all().keys().all(year => {
+    @lists.read(year, list => list.takes_effect <= moment or not list.moves_kept(code, history))
+      == true
+  })
+}
+
+fn PublishedList.moves_kept(self, code: Str, history: History) -> Bool {
+  @draft.entry(code) is some(entry)
+    and entry.is_kept()
+    and entry.number() != history.at(@takes_effect - 1us).number
+}
+
 // Lists are published once each, and in order.
 pub fn State.check_unpublished(self, year: Int) {
   if @lists.has(year) or @lists.all().after(year).count() > 0 {
@@ -267,6 +282,21 @@ pub State is saved_state.Stored {
     kept_applies =
       tx.keeps_rule("what's published is what boats get", lists_apply and corrections_apply)
     proved require kept_applies
+
+    stay_kept = boats.all_changes(before.boats, (code, was, now_is) => {
+      (some(earlier), some(later)) = (was, now_is) else return true
+      every i, rating in later.history.ratings {
+        if rating.ending is some(ending) and earlier.history.ratings.get(i) != rating {
+          after.kept_numbers_stay(code, later.history, ending.at)
+        } else {
+          true
+        }
+      }
+    })
+
+    kept_stay_kept =
+      tx.keeps_rule("no withdrawal makes a list move a number that it keeps", stay_kept)
+    proved require kept_stay_kept
 
     shows_exclusions = lists.all_changes(before.lists, (_, _, row) => {
       row is some(list) and before.has_exclusions_of(list.draft)

@@ -286,6 +286,22 @@ test "a withdrawal is published with a reason that can be read, and reaches only
   expect broken_by_withdrawal("...", "...") == "a new reason can be read"
 }
 
+test "no withdrawal makes a waiting list move a number that it keeps" {
+  var listed = corrected_state()
+  listed.lists.put(2027, PublishedList { ..list_of(solo_draft(1200)), takes_effect: now + 2h })
+  (at, is_allowed) = each((now + 2h - 1ms, false), (now + 2h, true))
+  broken = broken_rule_from(listed, "chair", state => {
+    mark_withdrawn(edit state)
+    end_correction(edit state, at)
+  })
+
+  if is_allowed {
+    expect broken is none
+  } else {
+    expect broken == "no withdrawal makes a list move a number that it keeps"
+  }
+}
+
 test "a withdrawal is never reworded, taken back or removed" {
   var withdrawn = corrected_state()
   mark_withdrawn(edit withdrawn)

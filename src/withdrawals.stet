@@ -30,7 +30,8 @@ fn withdraw_last(edit state: State, code: Str, withdrawal: Withdrawal) -> Correc
   made = last_filed(state, code, boat.history.ratings[position])
 
   ending = Ending { at: state.settled(withdrawal.at) + 1ms, reason: withdrawal.reason }
-  if not boat.history.withdraw(position, ending) {
+  if not boat.history.withdraw(position, ending)
+      or not state.kept_numbers_stay(code, boat.history, ending.at) {
     fail error.conflict(
       "the next list would then move the boat with no reason, so correct it instead",
       code: "list_relies_on_it",

@@ -178,3 +178,37 @@ test "a waiting list that overrides the boat has its own reason, so the boat can
     expect solo_on(["2027-12-02", "2028-01-02"]) == [1100, 1300]
   })
 }
+
+test "within the limit, a waiting list may move the boat only if it has the evidence" {
+  has_evidence = each(false, true)
+  with_server(() => {
+    people = federation()
+    root = people.root
+    _ = publish_year(root, 2027)
+    if has_evidence {
+      scenes.sail_season(people, 2026, [("laser", 3000), ("solo", 3366)])
+    }
+
+    _ = correct(root, "solo", 1110, december)
+    _ = publish_year(root, 2028)
+    reply = scenes.withdraw(root, "solo")
+    numbers = solo_on(["2027-12-02", "2028-01-02"])
+    if has_evidence {
+      expect reply.status() == 200 and numbers == [1100, 1122]
+    } else {
+      expect reply.text_at("error") == "list_relies_on_it" and numbers == [1110, 1110]
+    }
+  })
+}
+
+test "a waiting list doesn't rely on a correction that came after it, or left the number alone" {
+  with_list(root => {
+    _ = correct(root, "solo", 1100, november)
+    _ = publish_year(root, 2028)
+    _ = correct(root, "solo", 1200)
+    wait(1h)
+    for _ in 0..2 { expect scenes.withdraw(root, "solo").status() == 200 }
+
+    expect solo_on(["2027-12-02", "2028-01-02"]) == [1100, 1100]
+  })
+}
