@@ -140,7 +140,8 @@ fn file_correction(edit state: State, edit tx: Tx, correction: Correction) {
     }
 
     if state.corrections.count_under(year) >= max_corrections
-        and not calls_off_another(state, correction) {
+        and (not calls_off_another(state, correction)
+          or withdrew_extra(state, year, correction.boat)) {
       fail error.conflict("the list has too many corrections", code: "quota")
     }
 
@@ -155,6 +156,13 @@ fn calls_off_another(state: State, correction: Correction) -> Bool {
     and state.latest_rating(correction.boat) is some(last)
     and last.source is :corrected(_)
     and correction.takes_effect < last.takes_effect
+}
+
+// Whether a list took a boat's correction past its quota, and that's been withdrawn. The scheduled
+// one is then back, and calling it off again and again would grow the list without end.
+fn withdrew_extra(state: State, year: Int, boat: Str) -> Bool {
+  filed = state.corrections.all().under(year).values()
+  any i in max_corrections..filed.size { filed[i].boat == boat and filed[i].withdrawn is not none }
 }
 
 spec fn is_filed(state: State, correction: Correction) -> Bool {

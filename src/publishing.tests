@@ -5,8 +5,9 @@ import server/scenarios { TestClient, anonymous, wait }
 import ./draft { Policy }
 import ./history { History }
 import ./scenes { add_boat, federation, publish_year, sail_season, send_race, with_server }
-import ./state { Boat }
+import ./state { Boat, Withdrawal }
 import ./survey { Evidence }
+import ./withdrawals
 
 with scenarios
 
@@ -301,7 +302,8 @@ fn nearly_full(room: Int) -> State {
   state.boats.put("solo", Boat { name: "Solo", history: History(1100) })
   publish_solo(edit state, 2027, new_year)
   first = correct_solo(edit state, new_year, none)
-  for id in 1..max_corrections - room { state.corrections.put((2027, "{id}"), first) }
+  var tx = saved_state.fake_tx("chair", new_year + 1m)
+  for _ in 1..max_corrections - room { state.corrections.insert((2027, tx.new_id()), first) }
 
   state
 }
@@ -311,6 +313,36 @@ test "it can be replaced even if it was the last that the list had room for" {
   _ = correct_solo(edit state, new_year + 1h, start_of_year(2072))
   expect correct_solo(edit state, new_year + 2h, none) succeeds
   expect publish_solo(edit state, 2028, new_year + 3h) succeeds
+}
+
+fn withdraw_solo(edit state: State, at: Moment) -> Correction {
+  withdrawals.withdraw_last(edit state, "solo", Withdrawal { reason: "Slip", by: "chair", at })
+}
+
+test "a full list allows a withdrawal, which makes no room for another correction" {
+  var state = nearly_full(room: 1)
+  _ = correct_solo(edit state, new_year + 1h, start_of_year(2072))
+  _ = correct_solo(edit state, new_year + 2h, none)
+  for now in [new_year + 3h, new_year + 4h] {
+    expect withdraw_solo(edit state, now) succeeds
+    expect correct_solo(edit state, now, none) fails error.Error { code: "quota", .. }
+  }
+
+  expect state.corrections.size() == max_corrections + 1
+  expect publish_solo(edit state, 2028, new_year + 4h) succeeds
+}
+
+test "twin corrections from one millisecond are withdrawn one at a time, from each list" {
+  var state = State {}
+  state.boats.put("solo", Boat { name: "Solo", history: History(1100) })
+  for year in [2027, 2028] { publish_solo(edit state, year, new_year) }
+  var tx = saved_state.fake_tx("chair", new_year)
+  twin = Amendment { boat: "solo", number: 1200, reason: "New rig", takes_effect: none }
+  for _ in 0..2 { _ = make_correction(edit state, edit tx, twin) }
+  for expected in [[false, true, false, true], [true, true, true, true]] {
+    _ = withdraw_solo(edit state, new_year)
+    expect state.corrections.all().values().map(filed => filed.withdrawn is not none) == expected
+  }
 }
 
 type Room = Int where 0 <= it <= 3

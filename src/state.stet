@@ -138,7 +138,7 @@ pub fn State.has_exclusions_of(self, made: Draft) -> Bool {
 }
 
 // Whether each list that takes effect after `moment`, and keeps the boat's number, would find it at
-// that number.
+// that number, unless a later correction has replaced its entry.
 pub fn State.kept_numbers_stay(self, code: Str, history: History, moment: Moment) -> Bool {
   @lists.all().keys().all(year => {
     @lists.read(year, list => list.takes_effect <= moment or not list.moves_kept(code, history))
@@ -149,6 +149,7 @@ pub fn State.kept_numbers_stay(self, code: Str, history: History, moment: Moment
 fn PublishedList.moves_kept(self, code: Str, history: History) -> Bool {
   @draft.entry(code) is some(entry)
     and entry.is_kept()
+    and history.at(@takes_effect).source is :drafted(_, _)
     and entry.number() != history.at(@takes_effect - 1us).number
 }
 

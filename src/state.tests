@@ -287,7 +287,10 @@ test "a withdrawal is published with a reason that can be read, and reaches only
 }
 
 test "no withdrawal makes a waiting list move a number that it keeps" {
-  var listed = corrected_state()
+  var listed = sample_state()
+  listed.boats.put("solo", Boat { name: "Solo", history: History(1190) })
+  correct_solo(edit listed, now + 1h)
+  rate(edit listed, "solo", Rating { ..as_drafted, number: 1200, takes_effect: now + 2h })
   listed.lists.put(2027, PublishedList { ..list_of(solo_draft(1200)), takes_effect: now + 2h })
   (at, is_allowed) = each((now + 2h - 1ms, false), (now + 2h, true))
   broken = broken_rule_from(listed, "chair", state => {

@@ -22,7 +22,7 @@ fn withdraw(caller: Staff<Text>, request: Request, sent: Mistake) -> Response {
 }
 
 // Races that have started keep their numbers, so the boat only goes back from now on.
-fn withdraw_last(edit state: State, code: Str, withdrawal: Withdrawal) -> Correction {
+pub fn withdraw_last(edit state: State, code: Str, withdrawal: Withdrawal) -> Correction {
   var boat = state.boats.get(code)
     else fail error.bad_request("that boat isn't registered", code: "unknown_boat")
   position = boat.history.last_correction()

@@ -212,3 +212,13 @@ test "a waiting list doesn't rely on a correction that came after it, or left th
     expect solo_on(["2027-12-02", "2028-01-02"]) == [1100, 1100]
   })
 }
+
+test "nor does one that an earlier correction has already replaced" {
+  with_list(root => {
+    _ = publish_year(root, 2028)
+    for number in [1150, 1200] { _ = correct(root, "solo", number, december) }
+
+    expect scenes.withdraw(root, "solo").status() == 200
+    expect solo_on(["2027-12-02", "2028-01-02"]) == [1150, 1150]
+  })
+}
