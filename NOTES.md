@@ -32,6 +32,7 @@
 - Of the numbers that have taken effect for a boat, the last to be published applies, leaving out any that were withdrawn by then. So from its own start, a correction replaces any number that's still to come for that boat, though both stay on the record.
 - A list can't take effect until every scheduled correction has, or is withdrawn. Its limit is measured from each boat's last published number, including corrections that aren't withdrawn.
 - A list's entries stay as they were published, with its corrections beside them. `/handicaps` gives the two combined, and waits for any that are being saved.
+- When a boat goes back from a correction that was in force, `/handicaps` gives that moment as `since`, and the withdrawal's `reason` if the number has none of its own.
 - Until a boat has a published number, its races are scored by its starting number, and `/handicaps` leaves it out.
 - A draft is a snapshot: results sent or withdrawn later only count once it's made again, which keeps its overrides. It has to be made again before publishing if a boat was added, a number has changed, the limit was lowered or other exclusions stand. One that's lifted and added again is another exclusion.
 - A draft that an earlier release saved can be published as it is, even with a move on a thin chain, so long as no exclusion stands. Its list has no rows by club.

@@ -67,6 +67,19 @@ pub fn History.at(self, moment: Moment) -> Rating {
   @ratings[position_at(@ratings, moment)].as_published()
 }
 
+// The withdrawal, if any, that gave the boat the rating that it has at `moment`.
+pub fn History.restored_by(self, moment: Moment) -> Ending? {
+  position = position_at(@ratings, moment)
+  endings: List<Ending> = @ratings[position + 1..].filter_map(later => {
+    ending = try later.ending
+    start = max(later.takes_effect, @ratings[position].takes_effect)
+    if start < ending.at <= moment { ending } else { none }
+  })
+
+  // In a tie, the earliest correction was the last to be withdrawn.
+  endings.max_by(ending => ending.at)
+}
+
 fn position_at(ratings: [Rating], moment: Moment) -> Size {
   claim result == 0 or (result < ratings.size and ratings[result].covers(moment))
   claim every later in result + 1..ratings.size { not ratings[later].covers(moment) }

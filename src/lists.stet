@@ -6,7 +6,7 @@ import server/verbs { Verbs }
 import ./draft { Policy }
 import ./drafts { EntryView }
 import ./exclusions { ExclusionView }
-import ./history { Rating }
+import ./history { History }
 import ./renumbering
 import ./state { Correction, State, database }
 import ./terms { DateTime, Number, Year }
@@ -96,18 +96,19 @@ fn handicaps(_: Anyone, request: Request, when: When) -> Handicaps {
     at,
     handicaps: state.boats.all()
       .to_list()
-      .filter_map(((code, boat)) => handicap(code, boat.history.at(at))),
+      .filter_map(((code, boat)) => handicap(code, boat.history, at)),
   })
 }
 
 // A provisional number is left out, so that registering a boat doesn't alter a past day's list.
-fn handicap(boat: Str, rating: Rating) -> Handicap? {
+fn handicap(boat: Str, history: History, at: Moment) -> Handicap? {
+  (rating, withdrawal) = (history.at(at), history.restored_by(at))
   plain = Handicap {
     boat,
     number: rating.number,
-    since: rating.takes_effect,
+    since: withdrawal?.at else rating.takes_effect,
     list: none,
-    reason: none,
+    reason: withdrawal?.reason,
   }
 
   match rating.source {

@@ -222,3 +222,25 @@ test "nor does one that an earlier correction has already replaced" {
     expect solo_on(["2027-12-02", "2028-01-02"]) == [1150, 1150]
   })
 }
+
+test "a number that a boat goes back to dates from the withdrawal, and has a reason" {
+  with_list(root => {
+    listed = anonymous().get("/handicaps").json_at("handicaps")
+    _ = correct(root, "solo", 1250, december)
+    _ = scenes.withdraw(root, "solo")
+    wait(1h)
+    expect anonymous().get("/handicaps").json_at("handicaps") == listed
+
+    for number in [1150, 1200] { _ = correct(root, "solo", number) }
+
+    wait(1h)
+    for (number, reason) in [(1150, "New rig"), (1100, "Wrong boat")] {
+      at = json.decode<Moment>(scenes.withdraw(root, "solo").json_at("withdrawn.at"))
+      wait(1h)
+      given = anonymous().get("/handicaps")
+      expect given.int_at("handicaps.1.number") == number
+      expect given.text_at("handicaps.1.reason") == reason
+      expect given.text_at("handicaps.1.since") == "{at + 1ms}"
+    }
+  })
+}
