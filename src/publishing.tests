@@ -183,23 +183,29 @@ test "nor does it change the numbers that a club fetched while it was being save
   })
 }
 
+type Saved = list | correction | withdrawal
+
 test "numbers that a club was given stand, whatever was being saved and however slowly" {
-  (is_correction, save_time) = (each(false, true), each(5ms, 2s, 45s, 100s))
+  (saved, save_time) = (each(Saved.all), each(5ms, 2s, 45s, 100s))
   with_server(() => {
     (root, club) = (federation().root.with_timeout(10m), anonymous().with_timeout(10m))
     _ = root.put("/drafts/2027", by_laser)
-    if is_correction { _ = publish_year(root, 2027) }
+    if saved is not :list { _ = publish_year(root, 2027) }
+    if saved is :withdrawal { _ = scenes.correct(root, "solo", 1200) }
     wait(5m)
     scenarios.set_disk_fault(:slow(save_time))
     replies = tasks.map_index(10, i => {
       wait(save_time * i / 8)
       if i == 9 { scenarios.set_disk_fault(:ok) }
       if i > 0 { return club.get("/handicaps") }
-      if is_correction { return scenes.correct(root, "solo", 1200) }
-      root.post("/drafts/2027/publish", `{"revision":1}`)
+      match saved {
+        :list => root.post("/drafts/2027/publish", `{"revision":1}`)
+        :correction => scenes.correct(root, "solo", 1200)
+        :withdrawal => scenes.withdraw(root, "solo")
+      }
     })
 
-    expect replies[0].status() == 201
+    expect replies[0].status() == if saved is :withdrawal { 200 } else { 201 }
     for given in replies[1..] {
       // A request may only take 30 s.
       if save_time > 30s and given.status() == 504 { continue }
@@ -284,11 +290,16 @@ fn publish_solo(edit state: State, year: Year, now: Moment) {
   publish_draft(edit state, year, Approval { revision: 1, takes_effect: none }, 2, now)
 }
 
-fn correct_solo(edit state: State, now: Moment, takes_effect: Moment?) -> Correction {
+fn correct_solo(
+  edit state: State,
+  now: Moment,
+  takes_effect: Moment?,
+  number: Number = 1200,
+) -> Correction {
   var tx = saved_state.fake_tx("chair", now)
   make_correction(edit state, edit tx, Amendment {
     boat: "solo",
-    number: 1200,
+    number,
     reason: "New rig",
     takes_effect,
   })
@@ -378,6 +389,7 @@ type Step =
   | override(year: Which, boat: Which, number: Number?)
   | publish(year: Which, is_redrafted: Bool, start: Months?)
   | correct(boat: Which, number: Number, start: Months?)
+  | withdraw(boat: Which)
   | restart
 
 type Steps = List<Step> where it.size <= 10
@@ -414,6 +426,7 @@ fn take_step(root: TestClient, step: Step, reason: NewReason) {
       sent = Amendment { boat: movers[boat], number, reason, takes_effect: ahead(months) }
       root.post("/corrections", json.encode(sent))
     }
+    :withdraw(boat) => scenes.withdraw(root, movers[boat], reason)
     :restart => {
       scenarios.kill()
       return scenarios.start([])
@@ -431,9 +444,15 @@ fn shown_at(moment: Moment) -> List<Shown> {
   json.decode<List<Shown>>(anonymous().get("/handicaps?at={moment}").json_at("handicaps"))
 }
 
+data Listed { shown: Shown, withdrawn: Withdrawal? = none }
+
+fn Listed.has_ended(self, moment: Moment) -> Bool {
+  @withdrawn is some(withdrawal) and withdrawal.at + 1ms <= moment
+}
+
 // Every number that a club can find in the lists, in the order that they were published.
-fn public_record() -> List<Shown> {
-  var record = List<(Moment, Shown)>()
+fn public_record() -> List<Listed> {
+  var record = List<(Moment, Listed)>()
   for year in [2027, 2028] {
     reply = anonymous().get("/lists/{year}")
     if reply.status() == 404 { continue }
@@ -441,16 +460,38 @@ fn public_record() -> List<Shown> {
     for entry in list.entries {
       reason: Text? = entry.override?.reason
       shown = Shown { boat: entry.boat, number: entry.number, since: list.takes_effect, reason }
-      record.push((list.published_at, shown))
+      record.push((list.published_at, Listed { shown }))
     }
 
     for correction in list.corrections {
-      Correction { boat, number, reason, takes_effect, published_at, .. } = correction
-      record.push((published_at, Shown { boat, number, since: takes_effect, reason }))
+      Correction { boat, number, reason, takes_effect, published_at, withdrawn, .. } = correction
+      shown = Shown { boat, number, since: takes_effect, reason }
+      record.push((published_at, Listed { shown, withdrawn }))
     }
   }
 
   record.sorted_by(item => item.0).map(item => item.1)
+}
+
+// What a club would work out from the record, by going through its moments in order.
+fn worked_out(record: [Listed], boat: Str, moments: [Moment]) -> Shown? {
+  var in_force: Listed? = none, shown: Shown? = none
+  for moment in moments {
+    next: Listed? = record.last_where(listed => {
+      listed.shown.boat == boat and listed.shown.since <= moment and not listed.has_ended(moment)
+    })
+
+    if next == in_force { continue }
+    shown = next?.shown
+    if in_force is some(last) and last.has_ended(moment) and next is some(back) {
+      reason = back.shown.reason else last.withdrawn?.reason
+      shown = Shown { ..back.shown, since: moment, reason }
+    }
+
+    in_force = next
+  }
+
+  shown
 }
 
 test "whatever the committee does, the lists explain every number that clubs are given" (
@@ -470,12 +511,19 @@ test "whatever the committee does, the lists explain every number that clubs are
     }
 
     record = public_record()
-    var numbers: Map<Text, Int> = Map.of_pairs([("laser", 1000), ("solo", 1100), ("topper", 1300)])
-    for moment in record.flat_map(shown => [shown.since - 1ms, shown.since]).sorted() {
+    starting: Map<Text, Int> = Map.of_pairs([("laser", 1000), ("solo", 1100), ("topper", 1300)])
+    var numbers = copy starting
+    changes = record.map(listed => listed.shown.since)
+      + record.filter_map(listed => listed.withdrawn.map(withdrawal => withdrawal.at + 1ms))
+    moments = changes.flat_map(moment => [moment - 1ms, moment]).sorted()
+    for i, moment in moments {
       given = shown_at(moment)
-      expect given == numbers.keys().filter_map(boat => {
-        record.last_where(shown => shown.boat == boat and shown.since <= moment)
-      })
+      expect given == numbers.keys().filter_map(boat => worked_out(record, boat, moments[..i + 1]))
+
+      // A withdrawal before its first list takes a boat back to its starting number.
+      for boat, number in starting {
+        if not given.any(shown => shown.boat == boat) { numbers[boat] = number }
+      }
 
       // Only the Solo has the evidence to move.
       for shown in given {
@@ -486,4 +534,82 @@ test "whatever the committee does, the lists explain every number that clubs are
       }
     }
   })
+}
+
+type Slip = Int where 0 <= it <= 2
+type Event = correct(number: Slip, start: Months?) | withdraw | publish | pass(Months)
+type Events = List<Event> where it.size <= 30
+
+// A number, in a plain model of the Solo's history.
+data Span { number: Int, is_listed: Bool, start: Moment, end: Moment? = none }
+
+fn span_at(spans: [Span], moment: Moment) -> Span {
+  spans.last_where(span => span.start <= moment and moment < (span.end else (moment + 1ms)))
+    else spans[0]
+}
+
+// The Solo has no evidence, so only a correction or a withdrawal may be seen to move it.
+fn has_unexplained_move(spans: [Span]) -> Bool {
+  spans.any(span => {
+    before = span_at(spans, span.start - 1ms)
+    span.is_listed and span_at(spans, span.start) == span and before.number != span.number
+  })
+}
+
+test "over the years, a boat goes back just when that leaves no list to move it unexplained" (
+  events: Events,
+) {
+  var state = State {}, now = new_year
+  state.boats.put("solo", Boat { name: "Solo", history: History(1100) })
+  publish_solo(edit state, 2027, now)
+  var spans: List<Span> = [Span { number: 1100, is_listed: true, start: now + 1ms }]
+  for event in events {
+    now += 1s
+    match event {
+      :pass(months) => now += month * months
+      :correct(slip, months) => {
+        start = months.map(count => now + month * count + 1h)
+        made = correct_solo(edit state, now, start, 1100 + 15 * slip)
+        spans.push(Span { number: made.number, is_listed: false, start: made.takes_effect })
+      }
+      :publish => {
+        year = time.date(now).year + 1
+        last = spans.last_where(span => span.end is none) else panic("a list never ends")
+        if state.lists.has(year) { continue }
+        if start_of_year(year) <= last.start {
+          expect publish_solo(edit state, year, now) fails error.Error { code: "too_early", .. }
+          continue
+        }
+
+        publish_solo(edit state, year, now)
+        spans.push(Span { number: last.number, is_listed: true, start: start_of_year(year) })
+      }
+      :withdraw => {
+        last = spans.find_last_where(span => not span.is_listed and span.end is none) else {
+          expect withdraw_solo(edit state, now) fails error.Error { code: "no_correction", .. }
+          continue
+        }
+
+        spans[last].end = now + 1ms
+        if has_unexplained_move(spans) {
+          expect withdraw_solo(edit state, now) fails error.Error { code: "list_relies_on_it", .. }
+          spans[last].end = none
+        } else {
+          expect withdraw_solo(edit state, now).takes_effect == spans[last].start
+        }
+      }
+    }
+  }
+
+  solo = state.boats.get("solo") else panic("it's registered")
+  for change in spans.map(span => span.start) + spans.filter_map(span => span.end) {
+    for moment in [change - 1ms, change] {
+      expect solo.history.at(moment).number == span_at(spans, moment).number
+    }
+  }
+
+  for filed in state.corrections.all().values() {
+    expect filed.withdrawn.map(withdrawal => withdrawal.at + 1ms)
+      == spans.first_where(span => span.start == filed.takes_effect)?.end
+  }
 }

@@ -1,3 +1,4 @@
+import tasks
 import server/scenarios { TestClient, anonymous, wait }
 import ./lists { ListView }
 import ./scenes { correct, federation, publish_year, send_race, with_server }
@@ -242,5 +243,38 @@ test "a number that a boat goes back to dates from the withdrawal, and has a rea
       expect given.text_at("handicaps.1.reason") == reason
       expect given.text_at("handicaps.1.since") == "{at + 1ms}"
     }
+  })
+}
+
+test "withdrawals that are sent together each take a different correction" {
+  with_list(root => {
+    for number in [1150, 1200] { _ = correct(root, "solo", number, december) }
+
+    replies = simulate(only: [], () => tasks.map_index(3, _ => scenes.withdraw(root, "solo")))
+    outcomes = replies.map(reply => if reply.status() == 200 {
+      reply.int_at("number")
+    } else {
+      reply.status()
+    })
+
+    expect outcomes.sorted() == [409, 1150, 1200] and solo_on(["2027-12-02"]) == [1100]
+  })
+}
+
+test "whatever fails, a withdrawal reaches both lists and the boat or none, and only once" {
+  set_time_limit(120s)
+  with_list(root => {
+    _ = publish_year(root, 2028)
+    for number in [1150, 1200] { _ = correct(root, "solo", number, december) }
+
+    client = root.with_header("idempotency-key", "slip")
+    reply = simulate(() => scenes.withdraw(client, "solo"))
+    is_done = corrections_of(2027)[1].withdrawn is not none
+    if reply.end is :status(200) { expect is_done }
+    expect corrections_of(2028) == corrections_of(2027)
+    expect solo_on(["2027-12-02"]) == [if is_done { 1150 } else { 1200 }]
+
+    expect scenes.withdraw(client, "solo").int_at("number") == 1200
+    expect solo_on(["2027-12-02"]) == [1150]
   })
 }
