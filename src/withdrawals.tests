@@ -63,7 +63,6 @@ test "withdrawing one boat's correction leaves another's alone" {
     _ = correct(root, "solo", 1200)
     _ = correct(root, "laser", 1010)
     expect scenes.withdraw(root, "solo").status() == 200
-    wait(1ms)
     given = anonymous().get("/handicaps")
     expect given.int_at("handicaps.0.number") == 1010 and given.int_at("handicaps.1.number") == 1100
     expect not anonymous().get("/lists/2027").json_at("corrections.1").contains("withdrawn")
