@@ -20,6 +20,8 @@ fn Rating.covers(self, moment: Moment) -> Bool {
   @takes_effect <= moment and not (@ending is some(ending) and ending.at <= moment)
 }
 
+spec fn Rating.is_standing_correction(self) -> Bool { @source is :corrected(_) and @ending is none }
+
 // Whether `next` may be published straight after `last`. A drafted number has to take effect after
 // the one that it was measured against, or sailors would see it replace some other number.
 fn may_follow(last: Rating, next: Rating) -> Bool {
@@ -33,12 +35,9 @@ fn may_follow(last: Rating, next: Rating) -> Bool {
 
 // Whether a drafted number may follow the one that sailors see it replace. If that one is
 // withdrawn, the withdrawal is the reason for the change.
-fn is_explained(ratings: [Rating], position: Size) -> Bool {
-  require position < ratings.size
-
-  next = ratings[position]
+fn is_explained(earlier: [Rating], next: Rating) -> Bool {
   if next.source is not :drafted(_, _) { return next.source is not :provisional }
-  replaced = ratings[position_at(ratings[..position], next.takes_effect - 1us)]
+  replaced = earlier.get(position_at(earlier, next.takes_effect - 1us)) else return false
   replaced.ending is not none or may_follow(replaced, next)
 }
 
@@ -47,7 +46,7 @@ fn is_explained(ratings: [Rating], position: Size) -> Bool {
 pub type History { pub readonly ratings: List<Rating> }
   claim @ratings.size >= 1
   claim @ratings[0].ending is none
-  claim every i in 1..@ratings.size { is_explained(@ratings, i) }
+  claim every i in 1..@ratings.size { is_explained(@ratings[..i], @ratings[i]) }
 
 pub History is store.Row
 pub History is Equal
@@ -93,6 +92,7 @@ pub fn History.add(edit self, rating: Rating) -> Bool {
   require rating.ending is none
   claim result == may_follow((old self).latest(), rating)
   claim @ratings == if result { old @ratings + [rating] } else { old @ratings }
+  claim if result { @latest() == rating }
 
   if not may_follow(@latest(), rating) { return false }
   @ratings.push(rating)
@@ -101,6 +101,14 @@ pub fn History.add(edit self, rating: Rating) -> Bool {
 
 // The position of the last correction to be published and not withdrawn.
 pub fn History.last_correction(self) -> Size? {
+  claim if result is some(position) {
+    position < @ratings.size and @ratings[position].is_standing_correction()
+  }
+
+  claim every later in (result else -1) + 1..@ratings.size {
+    not @ratings[later].is_standing_correction()
+  }
+
   @ratings.find_last_where(rating => rating.source is :corrected(_) and rating.ending is none)
 }
 
@@ -115,7 +123,7 @@ pub fn History.withdraw(edit self, position: Size, ending: Ending) -> Bool {
 
   var ratings = copy @ratings
   ratings[position].ending = ending
-  if not every i in 1..ratings.size { is_explained(ratings, i) } { return false }
+  if not every i in 1..ratings.size { is_explained(ratings[..i], ratings[i]) } { return false }
   @ratings = ratings
   true
 }
@@ -137,6 +145,15 @@ pub fn History.only_adds_after(self, earlier: History, settled: Moment) -> Bool 
 pub proof fn the_past_stands(earlier: History, later: History, settled: Moment, race: Moment) {
   require later.only_adds_after(earlier, settled), race <= settled
   claim later.at(race) == earlier.at(race)
+}
+
+// Once a correction has ended, the boat has just the ratings that it would have had without it.
+pub proof fn goes_back(history: History, without: History, position: Size, moment: Moment) {
+  require position < history.ratings.size
+  require history.ratings[position].ending is some(ending) and ending.at <= moment
+  require without.ratings == history.ratings[..position] + history.ratings[position + 1..]
+  claim history.at(moment) == without.at(moment)
+  claim history.latest() == without.latest()
 }
 
 // Whenever sailors see a number change, the old one is withdrawn with a reason, or the new one has

@@ -165,7 +165,7 @@ fn withdrew_extra(state: State, year: Int, boat: Str) -> Bool {
   any i in max_corrections..filed.size { filed[i].boat == boat and filed[i].withdrawn is not none }
 }
 
-spec fn is_filed(state: State, correction: Correction) -> Bool {
+pub spec fn is_filed(state: State, correction: Correction) -> Bool {
   any key: (Int, Text) {
     state.corrections.row(key) == correction and state.lists.row(key.0) is not none
   }
@@ -205,7 +205,7 @@ fn lists_from(state: State, moment: Moment) -> List<Int> {
 
 // Returns when new numbers take effect: as asked, or else at the usual time or as soon after as can
 // be.
-fn choose_start(settled: Moment, asked: Moment?, usual: Moment) -> Moment {
+pub fn choose_start(settled: Moment, asked: Moment?, usual: Moment) -> Moment {
   claim fails == ((asked else (settled + 1ms)) <= settled)
   claim if succeeds { settled < result and (asked is none or asked == result) }
 
@@ -273,6 +273,8 @@ spec fn was_rated(before: State, after: State, code: Str, rating: Rating) -> Boo
   before.boats.row(code) is some(earlier)
     and after.boats.row(code) is some(later)
     and later.history.ratings == earlier.history.ratings + [rating]
+    and later.history.latest() == rating
+    and rating.ending is none
 }
 
 fn rate(edit state: State, code: Str, rating: Rating) {

@@ -325,6 +325,14 @@ pub State is saved_state.Stored {
 
 // Whether clubs can fetch a list or a correction that shows this rating's number, start and reason.
 fn State.has_published(self, boat: Str, rating: Rating) -> Bool {
+  claim every key: (Int, Text) {
+    if @corrections.row(key) is some(filed)
+        and filed.shows(boat, rating)
+        and @lists.row(key.0) is not none {
+      result
+    }
+  }
+
   match rating.source {
     :provisional => false
     :drafted(year, _) | :overridden(year, _) =>
