@@ -15,7 +15,17 @@ data Finish is Json { sail: Text, boat: Text, seconds: Int }
 data Race is Json { name: Text, started_at: Moment, results: List<Finish> }
 data Entry is Json { boat: Text, number: Int }
 data Exclusion is Json { club: Text, boat: Text, reason: Text, results: Int? = none }
-data Published is Json { entries: List<Entry>, exclusions: List<Exclusion> }
+data Mistake is Json { boat: Text, reason: Text }
+data Withdrawal is Json { reason: Text }
+data Correction is Json { boat: Text, number: Int, reason: Text, withdrawn: Withdrawal? = none }
+
+data Published is Json {
+  entries: List<Entry>,
+  exclusions: List<Exclusion>,
+  corrections: List<Correction>,
+}
+
+data Handicaps is Json { handicaps: List<Entry> }
 data ClubRow is Json { club: Text, sailed_to: Int }
 data Rows is Json { clubs: List<ClubRow> }
 
@@ -100,6 +110,25 @@ fn fill_race_quota(api: web.Client) {
   }
 }
 
+// Fills the list with a correction for each boat, and withdraws them all. Returns what it should
+// show.
+fn withdraw_a_full_list(api: web.Client) -> List<Correction> {
+  made = List.filled_by(boat_count, boat => Correction {
+    boat: "{boat}",
+    number: 1200,
+    reason: longest_reason,
+  })
+
+  for sent in made { _ = api.post("/corrections", :json(json.encode(sent))) }
+
+  for sent in made {
+    mistake = Mistake { boat: sent.boat, reason: longest_reason }
+    _ = api.post("/corrections/withdraw", :json(json.encode(mistake)))
+  }
+
+  made.map(sent => Correction { ..sent, withdrawn: Withdrawal { reason: longest_reason } })
+}
+
 fn main() {
   url = settings.url("URL") else panic("URL isn't set")
   var api = web.Client { site: web.site(url) }, server = start()
@@ -117,11 +146,12 @@ fn main() {
   })
 
   _ = api.post("/drafts/{year}/publish", :json(`{"revision":1}`))
+  withdrawn = withdraw_a_full_list(api)
 
   // The list is really on the disk.
   _ = exec.stop(server, :kill, 0s)
   server = start()
-  Published { entries, exclusions } = api.get_json<Published>("/lists/{year}")
+  Published { entries, exclusions, corrections } = api.get_json<Published>("/lists/{year}")
   if entries.size != boat_count { panic("boats are missing") }
   for entry in entries {
     boat = entry.boat.to_int() else panic("that boat wasn't registered")
@@ -135,6 +165,10 @@ fn main() {
   })
 
   if exclusions != expected { panic("the exclusions are wrong") }
+  if corrections != withdrawn { panic("the corrections are wrong") }
+  if api.get_json<Handicaps>("/handicaps?at={year}-06-01T00:00:00Z").handicaps != entries {
+    panic("a boat didn't go back to its listed number")
+  }
 
   // On Windows, :term is a kill.
   stopped = exec.stop(server, :term, 10s)
