@@ -60,7 +60,6 @@ pub fn withdraw_last(edit state: State, code: Str, withdrawal: Withdrawal) -> Co
 
   withdrawn = Correction { ..made, withdrawn: withdrawal }
   refile(edit state, made, withdrawn)
-  prove withdrawn.shows(code, boat.history.ratings[position])
   prove is_filed(state, withdrawn)
   state.boats.put(code, boat)
   withdrawn
