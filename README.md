@@ -57,7 +57,15 @@ Bodies are JSON, `?` marks what's optional, and times are RFC 3339. A refusal is
 | | `PUT`, `DELETE /drafts/:year/overrides/:boat` | Sets `{number, reason}`, or clears it |
 | | `POST /drafts/:year/publish` | `{revision, takes_effect?}` publishes the revision that was reviewed |
 | | `POST /corrections` | `{boat, number, reason, takes_effect?}` |
+| | `POST /corrections/withdraw` | `{boat, reason}` withdraws that boat's last correction that isn't already withdrawn |
 | The admin | `PUT`, `DELETE /committee/:name` | Appoints or dismisses a committee member |
+
+### Withdrawing a correction
+The reply is 200 with the correction, which now has `withdrawn: {reason, by, at}`. It stays like that on every list that showed it, and still counts toward their quotas. Asking again withdraws the one before.
+
+- **From then on,** the boat has the numbers that it would have had without that correction, including any scheduled one that it replaced, and drafts start from those. A race that has already started keeps its numbers.
+- **A list that was published after the correction keeps its entry.** If that list is still to take effect, and would then move the boat with no reason, the withdrawal gets 409 `list_relies_on_it`. That's a move past the yearly limit, or any move of a number that the list keeps. Correct the boat instead. Once that list has taken effect, the withdrawal is recorded and changes no number.
+- An unknown boat or an unreadable reason gets 400, and a boat with nothing left to withdraw gets 409 `no_correction`.
 
 ## How a draft is made
 1. **Races** count from the start of the calendar year `seasons` (3) before the list's, up to now, less any results that are excluded. Times are compared by the lap.
@@ -165,21 +173,25 @@ Of every draft and every published list:
 
 Of every route, and also checked at every change:
 - Each new number that a boat gets is in a published list, or a correction to one, with the same number and start, and the same reason if it has one.
-- A new list has an entry for each boat. It starts from that boat's last number, and gives the boat the listed one. A new correction reaches its boat too.
+- A new list has an entry for each boat. It starts from that boat's last number that isn't withdrawn, and gives the boat the listed one. A new correction reaches its boat too.
 - Every change to a draft raises its revision, and no revision is used twice in a year. A list is that year's saved draft, unchanged.
-- A published list or correction is never edited or removed.
+- A published list or correction is never edited or removed, except that a correction may gain `withdrawn`, once.
+- A correction is only marked as withdrawn if it was its boat's last to stand, and is ended. It's only ended if a list shows it withdrawn, with the same reason.
+- No withdrawal leaves a waiting list to move a number that it keeps.
 - A new list shows every exclusion that stands, with its reason, and no other.
 - A year's rows by club change only when its draft does, and never once its list is published.
 - The number that applied to a boat at a moment that's past, by the server's clock, never changes.
 - Only a club's secretaries and the committee change its results.
 - No race is saved that leaves its club with over 500,000 results. That one which fits is accepted, and that each boat counts as one, is only tested.
-- The reason of each new override, correction or exclusion has a letter or digit that isn't a known blank.
+- The reason of each new override, correction, withdrawal or exclusion has a letter or digit that isn't a known blank.
 - Only the committee alters boats, clubs, exclusions, drafts, rows, lists and corrections, or chooses secretaries. Who may join the committee is only tested.
 
 And:
 - Publishing only succeeds for the revision that the request names, and only if each number without an override is within the present limit.
 - A correction has the boat, number and reason that it was made from, and the start if one was asked for. It's filed under the list that's in force then, and under each later one that's already published.
-- Whenever the number that applies to a boat changes, the new one has a reason, or is within the limit that it was drafted under. The history refuses any other, and that's checked on every call.
+- A withdrawal is shown on every list that showed its correction, and changes no other boat's numbers or corrections. That trusts the route to pass the boat and reason that were sent.
+- Once a withdrawn correction has ended, the boat has the numbers that its history would give without it.
+- Whenever the number that applies to a boat changes, the old one is withdrawn with a reason, or the new one has a reason or is within the limit that it was drafted under. The history refuses any other, and that's checked on every call.
 - What `GET /lists/:year` builds has the saved list's start, entries, exclusions and reasons, and each of its corrections.
 - Applying exclusions to a race removes just the results that they cover, and counts each covered finish under each exclusion that covers it. That a draft does this to every race, with the exclusions that it shows, is only tested.
 - Someone who isn't on the committee is given a list's rows only for clubs whose secretary they are, and only once it's published. That trusts the route to pass the real caller. That they get all of their own is only tested.
@@ -196,6 +208,7 @@ These trust the server library's store and sign-in. The rules about routes don't
 - That the test of a reason picks out the characters that a person can read.
 - That estimates are close to the truth in simulated seasons.
 - That valid requests are accepted, that replies reach the caller as they were built, and that `/handicaps` agrees with the lists after generated runs of the committee's work.
-- That numbers fetched while a list or a correction is being saved still stand afterward.
+- That a withdrawal is refused only when it has to be, takes effect at once and makes no room on a full list, and the `since` and `reason` of a number that a boat goes back to.
+- That numbers fetched while a list, a correction or a withdrawal is being saved still stand afterward.
 - Who may read what, and that no other route gives away a club's races, its rows or a draft.
 - Places and previews, and surviving crashes and disk faults.
