@@ -166,49 +166,52 @@ Work with the natural logarithms of lap times and of handicaps, so that a correc
 **A club's row** has its part of those counts. For its `sailed_to`, take each of the club's races that's left of that kind, with kinds' times as the fit has them. From the boat's time subtract the median of the other kinds' corrected times, each by its whole-number estimate. Skip kinds with no estimate, and races with no other kind left. `sailed_to` is e to the median over those races, rounded as an estimate is. It's left out if there's no such race, or it's outside 100 to 9999.
 
 ## What's proved
-Of every draft and every published list:
-- Each entry's finding is true of its evidence and its drafted number, as the table above words it. The drafted number is as near to the estimate as caution and the limit allow, or is kept in each "Kept" case.
-- So without an override, no number passes the draft's limit, and a boat with too little evidence, no chain or a thin one keeps its number. Gathering the evidence, which includes finding that a chain is thin, is only tested, as is taking the limit from the operator's setting.
-- Setting an override changes no other entry, and carrying overrides into a new revision changes no finding or drafted number. Neither changes the exclusions that the draft shows.
+The proofs cover what's worked out and what's saved. They trust the server library's store and sign-in, and don't look back at what earlier releases saved. It's only tested that a route passes on the real caller, what they sent and the operator's limit, and that its reply shows what was worked out. **So what `/handicaps` replies is only tested.**
 
-Of every route, and also checked at every change:
-- Each new number that a boat gets is in a published list, or a correction to one, with the same number and start, and the same reason if it has one.
-- A new list has an entry for each boat. It starts from that boat's last number that isn't withdrawn, and gives the boat the listed one. A new correction reaches its boat too.
-- Every change to a draft raises its revision, and no revision is used twice in a year. A list is that year's saved draft, unchanged.
-- A published list or correction is never edited or removed, except that a correction may gain `withdrawn`, once.
-- A correction is only marked as withdrawn if it was its boat's last to stand, and is ended. It's only ended if a list shows it withdrawn, with the same reason.
-- No withdrawal leaves a waiting list to move a number that it keeps.
+**Drafts**
+- Each entry's finding is true of its evidence, as the table above words it. Its drafted number is kept in each "Kept" case, and is otherwise as near to the estimate as caution and the limit allow.
+- So without an override, no number passes the draft's limit, and a boat with too little evidence, no chain or a thin one keeps its number. Gathering the evidence, which includes finding that a chain is thin, is only tested.
+- Setting an override changes no other entry. Carrying overrides into a new revision changes no finding or drafted number. Neither changes the exclusions that the draft shows.
+- Every change to a draft raises its revision, and no revision is used twice in a year.
+- Exclusions take from a race just the results that they cover, and each counts every finish that it covers. That a draft applies the exclusions that it shows to every race is only tested.
+- The cap takes races only from the busiest club. It leaves no club more than half of the counted races, unless that club counts for just one. That votes and counts use the cap, and what that does to an estimate, is only tested.
+
+**Lists**
+- A list is that year's saved draft, unchanged, at the revision that the request names. It's only published if each number without an override is within the present limit.
+- A new list has an entry for each boat. It starts from that boat's last number that isn't withdrawn, and gives the boat the listed one.
 - A new list shows every exclusion that stands, with its reason, and no other.
+- A published list or correction is never edited or removed, except that a correction may gain `withdrawn`, once.
 - A year's rows by club change only when its draft does, and never once its list is published.
+- `GET /lists/:year` builds its reply with the saved list's start, entries, exclusions and reasons, and each of its corrections.
+
+**Corrections and withdrawals**
+- A correction has the boat, number and reason that were asked for, and the start if one was given. The boat gets that number. The correction is on the list that's in force at its start, and on each later one that's already published.
+- A withdrawal takes away only its boat's last standing correction, and changes no other boat's numbers or corrections. It's shown, with its reason, on every list that showed the correction.
+- Once a withdrawal takes effect, the boat has the numbers that the lists and its other corrections give it. A list that was drafted from the mistaken number keeps its entry, so the mistake can live on there. That a withdrawal takes effect at once is only tested.
+- Every withdrawal is checked, and refused if a waiting list would then move a number that it's meant to keep. That the check finds every such list is only tested.
+
+**A boat's numbers**
+- Each new number that a boat gets is in a published list, or a correction to one, with the same start, and the same reason if it has one.
+- A boat's number only moves past the limit if the new number has a reason, or the old one is a correction that's withdrawn with a reason. The limit is the one that the list was drafted under. This rule is checked each time a number is added or withdrawn.
 - The number that applied to a boat at a moment that's past, by the server's clock, never changes.
+- A race is scored by the numbers that applied at its start. Each finisher's corrected time is right to the nearest second, for the most laps that any finisher sailed.
+- Each new override, correction, withdrawal or exclusion has a reason that passed the check for a visible letter or digit.
+
+**Who may do what**
+- Only the committee alters boats, clubs, exclusions, drafts, rows, lists and corrections, or chooses secretaries. Who may join the committee is only tested.
 - Only a club's secretaries and the committee change its results.
 - No race is saved that leaves its club with over 500,000 results. That one which fits is accepted, and that each boat counts as one, is only tested.
-- The reason of each new override, correction, withdrawal or exclusion has a letter or digit that isn't a known blank.
-- Only the committee alters boats, clubs, exclusions, drafts, rows, lists and corrections, or chooses secretaries. Who may join the committee is only tested.
-
-And:
-- Publishing only succeeds for the revision that the request names, and only if each number without an override is within the present limit.
-- A correction has the boat, number and reason that it was made from, and the start if one was asked for. It's filed under the list that's in force then, and under each later one that's already published.
-- A withdrawal is shown on every list that showed its correction, and changes no other boat's numbers or corrections. That trusts the route to pass the boat and reason that were sent.
-- Once a withdrawn correction has ended, the boat has the numbers that its history would give without it.
-- Whenever the number that applies to a boat changes, the old one is withdrawn with a reason, or the new one has a reason or is within the limit that it was drafted under. The history refuses any other, and that's checked on every call.
-- What `GET /lists/:year` builds has the saved list's start, entries, exclusions and reasons, and each of its corrections.
-- Applying exclusions to a race removes just the results that they cover, and counts each covered finish under each exclusion that covers it. That a draft does this to every race, with the exclusions that it shows, is only tested.
-- Someone who isn't on the committee is given a list's rows only for clubs whose secretary they are, and only once it's published. That trusts the route to pass the real caller. That they get all of their own is only tested.
-- A race is scored by the numbers that applied at its start, and each finisher's corrected time is right to the nearest second, for that number and the most laps that a finisher sailed.
-- When someone who isn't on the committee fetches one race, the reply or refusal doesn't depend on the races of clubs that aren't theirs. That trusts the route to pass the real caller, and says nothing of timing.
-- The cap never leaves a club more than half of the votes, unless it has just one, and takes nothing from any club but the busiest. That's for one vote on a gap. What the votes do to an estimate is only tested.
-
-These trust the server library's store and sign-in. The rules about routes don't look back at what earlier releases saved.
+- Someone who isn't on the committee is given a list's rows only once it's published, and only for clubs whose secretary they are. That they get all of their own is only tested.
+- When they fetch one race, the reply or refusal doesn't depend on other clubs' races. That says nothing of how long it takes.
 
 **Only tested:**
 - That estimates, counts, stragglers, chains and rows by club follow "The method in full", with and without exclusions, and that the rows add up to the counts. src/method.tests is a plain version of it, which is compared on generated seasons with scatter.
 - On generated fleets, with and without scatter: that one club can't outvote two that agree on a boat against the reference, or cost it any of their races, that one straggler moves nothing, and that a far wrong number still moves. Without scatter: that more kinds give a club no more say against one other. The exceptions are under "Where one club or one straggler can still sway an estimate".
 - On generated chains of two to seven links: that one club can't move a boat against two that agree on each link, or cost it their races, and that with scatter and four or more races from each club, the estimate stays within that scatter. On generated seasons, that no number moves on thin links alone.
-- That the test of a reason picks out the characters that a person can read.
+- That the check of a reason picks out the characters that a person can read.
 - That estimates are close to the truth in simulated seasons.
-- That valid requests are accepted, that replies reach the caller as they were built, and that `/handicaps` agrees with the lists after generated runs of the committee's work.
-- That a withdrawal is refused only when it has to be, takes effect at once and makes no room on a full list, and the `since` and `reason` of a number that a boat goes back to.
+- That valid requests are accepted, and that `/handicaps` agrees with the lists after generated runs of the committee's work.
+- That a withdrawal is refused only when it has to be, and makes no room on a full list. Also the `since` and `reason` of a number that a boat goes back to.
 - That numbers fetched while a list, a correction or a withdrawal is being saved still stand afterward.
 - Who may read what, and that no other route gives away a club's races, its rows or a draft.
 - Places and previews, and surviving crashes and disk faults.
