@@ -1,5 +1,38 @@
 # Reviews
 
+## 2027-01-08, at 720489a: one bug
+
+### Bug: one straggler gets another club's good results thrown out, and moves or freezes a number
+Register `laser` at 1000, `solo` at 1100, and clubs A, B and C. Each race has one Laser, which takes 3000 s, and one Solo. Draft with `{"reference":"laser"}`. Then C sends its only race, with a Solo at 6000 s, and the committee drafts again and publishes.
+
+| The Solo's times | Before C's race | After it |
+|-|-|-|
+| A: five of 3090 s and five of 3270. B: ten of 3420 | 1099, from 20 races, with no stragglers | **1115**, from 15 races. Five of A's Lasers are now stragglers |
+| A: ten of 3450 s. B: ten of 3810 | 1122, `limited`, from 20 races, with no stragglers | **1100**, `too_little_evidence`. All ten of A's Lasers are now stragglers |
+
+**The right answer** is the earlier one, with one more straggler. The draft itself leaves C's Solo out, and uses no race of C's. Rule 5 says that one straggler neither drags a number along nor gets other clubs' good results thrown out. Its only exception is a thin link, and this one has 20 races. The second row also breaks rule 6, since both clubs find 1100 too low.
+
+- The first row gives 1115 too if A and B have five boats of each kind in every race, and C has five Lasers.
+- In the second, if C's race has a Laser at 6000 s and a Solo at 3600, it's B's ten Solos that go.
+- Ordinary scatter is enough. I drew 200 seasons of ten races each at A and B, with Solos around 3300 s at both and a standard deviation of 4%. C's straggler cost the Solo races in 24, and changed its number in 31, by up to 15. With the clubs 6% apart, it did each in 156, by up to 26.
+
+README.md warns that a third club decides between two that disagree, and that races with no agreed link can be thrown out. I still count this as a bug, since rule 5 makes no such exception, and C has no result that counts.
+
+### What I tried
+All on the built server, where the last review hadn't looked. Only the bug above came of it.
+- **Earlier releases' data:** saved by builds of 707e833, f593c1c, b3d8ecc and afbc1f8, after a stop and after a kill. That included unreadable reasons, an email address as a name and a correction in the year 10000. It all opened with the same replies, old drafts were published, and old corrections were withdrawn.
+- **Seasons with scatter:** 1,720 with mixed laps, non-finishers and far wrong numbers. The order of sending changed no entry or row, and excluding results was the same as never sending them. Then 4,700 in which the clubs agree, with scatter of 1% or less, each with 20 lone stragglers in turn. None cost a boat a finish.
+- **Races and previews:** paging, another club's cursor or race id, and odd names, times and JSON. A preview of 100 races of 500 boats matched my own sums for times and places.
+- **Accounts:** appointing odd names, joining under the name of a secretary who had left, an `ADMIN_NAME` that a member already had, and a logout followed by a kill.
+- **Size:** a draft from 100,000 races of 100 kinds, among 2,000 kinds and 2,000 clubs, took 78 s, and every estimate was within 1 of the truth. One from 130,000 took 106 s. A kill or a stop during a draft left the earlier one whole.
+
+I didn't try the turn of a year, a clock that's set back, or a full disk.
+
+### For the owner to decide
+1. **An admin can't be removed.** A second admin, added by `ADMIN_NAME`, gets 403 `outranked` for `DELETE /committee/admin`. As nobody can change a password, a former admin keeps every right until that account deletes itself.
+2. **An old override undoes a newer correction.** Override the Solo to 1110 in 2028's draft, and then correct it to 1200. Publishing gets 409 `stale_draft`. The new draft keeps the override, and is published with no warning, so the Solo drops to 1110 on 1 January.
+3. **The quotas allow more races than a draft can use.** With 200,000 races of 100 kinds, 2% of what the clubs may hold, drafting gets 500 for its memory limit. Nothing is lost. At 130,000, a draft for a year that's already published works for 102 s before its 409.
+
 ## 2027-01-08, at 35ee650: no bug found
 
 ### What I tried
