@@ -183,6 +183,23 @@ test "nor does it change the numbers that a club fetched while it was being save
   })
 }
 
+// A scene's calls take several milliseconds each. On a fast machine, several fit in one.
+fn outrun_the_clock() { scenarios.main_host().set_clock_speed(5) }
+
+test "a list or a correction that takes effect at once is there as soon as its reply is" {
+  set_time_limit(120s)
+  with_server(() => {
+    root = federation().root
+    outrun_the_clock()
+    expect publish_year(root, 2027).status() == 201
+    expect anonymous().get("/handicaps").int_at("handicaps.size") == 3
+    for number in 1000..1200 {
+      expect scenes.correct(root, "solo", number).status() == 201
+      expect anonymous().get("/handicaps").int_at("handicaps.1.number") == number
+    }
+  })
+}
+
 type Saved = list | correction | withdrawal
 
 test "numbers that a club was given stand, whatever was being saved and however slowly" {
