@@ -553,6 +553,23 @@ test "whatever the committee does, the lists explain every number that clubs are
   })
 }
 
+// Whatever has a date is an hour or more away.
+test "whatever the committee does at once, clubs have it as soon as the reply has come" (
+  steps: Steps,
+) {
+  set_time_limit(120s)
+  with_server(() => {
+    root = federation().root
+    for year in [2027, 2028] { _ = root.put("/drafts/{year}", by_laser) }
+    outrun_the_clock()
+    for i, step in steps {
+      take_step(root, step, "Reason {i}")
+      given = json.decode<List<Shown>>(anonymous().get("/handicaps").json_at("handicaps"))
+      expect given == shown_at(Clock.now() + 1m)
+    }
+  })
+}
+
 type Slip = Int where 0 <= it <= 2
 type Event = correct(number: Slip, start: Months?) | withdraw | publish | pass(Months)
 type Events = List<Event> where it.size <= 30
