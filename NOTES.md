@@ -29,6 +29,7 @@
 - A correction made while next year's list is waiting to take effect amends both lists.
 - Years are calendar years in UTC. A draft is for this year or the next. Lists are published once each, in order, and a year may be skipped.
 - A list takes effect within its own year, by default on 1 January, or at once if that has passed. A correction takes effect at once by default. Neither can be backdated, by the server's clock, and neither needs notice.
+- "At once" is the millisecond after the change, and the reply waits for it. If the server's clock has been set back, such a number may only be in force once the clock has caught up with the last change or recorded race.
 - Of the numbers that have taken effect for a boat, the last to be published applies, leaving out any that were withdrawn by then. So from its own start, a correction replaces any number that's still to come for that boat, though both stay on the record.
 - A list can't take effect until every scheduled correction has, or is withdrawn. Its limit is measured from each boat's last published number, including corrections that aren't withdrawn.
 - A list's entries stay as they were published, with its corrections beside them. `/handicaps` gives the two combined, and waits for any that are being saved.

@@ -6,13 +6,27 @@ import tasks
 
 pub locked port Renumbering = semaphore.Semaphore
 
-// Runs a write that gives boats new numbers.
+// Runs a write that gives boats new numbers. Those that take effect at once start in the next
+// millisecond, so this waits for that, or a fast caller could read before then.
 pub inline fn in_turn<R>(save: fn() -> R fails error.Error) -> R {
-  semaphore.with_permit(Renumbering, () => save()) catch tasks.CancelReason(_) {
+  reply = with_turn(() => save())
+  wait_for_next_millisecond()
+  reply
+}
+
+pub fn wait_for_save() {
+  with_turn(() => {})
+}
+
+inline fn with_turn<R>(work: fn() -> R fails error.Error) -> R {
+  semaphore.with_permit(Renumbering, () => work()) catch tasks.CancelReason(_) {
     fail error.unavailable("new numbers are still being saved")
   }
 }
 
-pub fn wait_for_save() {
-  in_turn(() => {})
+fn wait_for_next_millisecond() {
+  current = Clock.now().round_down(1ms)
+  while Clock.now().round_down(1ms) == current {
+    if tasks.sleep(1ms) is not :woke { return }
+  }
 }

@@ -1,7 +1,6 @@
 // The route by which the committee withdraws a mistaken correction.
 import error
 import json { Json }
-import tasks
 import server/http { Request, Response, Staff }
 import server/verbs { Verbs }
 import ./history { Ending, Rating }
@@ -17,14 +16,10 @@ pub fn add_routes(edit router: http.Router<Text>) {
 data Mistake is Json { boat: Code, reason: NewReason }
 
 fn withdraw(caller: Staff<Text>, request: Request, sent: Mistake) -> Response {
-  reply = renumbering.in_turn(() => database.write(request, caller, (state, tx) => {
+  renumbering.in_turn(() => database.write(request, caller, (state, tx) => {
     withdrawal = Withdrawal { reason: sent.reason, by: tx.user_id, at: tx.now }
     http.json_of(200, withdraw_last(edit state, sent.boat, withdrawal))
   }))
-
-  // The boat goes back in the next millisecond, and a fast caller could otherwise read before then.
-  _ = tasks.sleep(1ms)
-  reply
 }
 
 // Races that have started keep their numbers, so the boat only goes back from now on.
