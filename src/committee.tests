@@ -57,3 +57,50 @@ test "the admin whom the operator names dismisses another, whom no restart bring
     expect root.get("/lists/2027").body == published
   })
 }
+
+const names = ["root", "second", "third", "ann"]
+
+type Who = Int where 0 <= it < 4
+type Post = member | committee | admin
+type Step = restart(named: Who) | appoint(by: Who, whom: Who) | dismiss(by: Who, whom: Who)
+type Steps = List<Step> where it.size <= 20
+
+test "whoever is appointed, dismissed or named, each member has just the rights of their post" (
+  steps: Steps,
+) {
+  set_time_limit(120s)
+  with_server(() => {
+    _ = sign_up("ann")
+    for name in ["second", "third"] { restart_naming(name) }
+    clients = names.map(name => log_in(name))
+    var posts: List<Post> = [:admin, :admin, :admin, :member], named = 2
+    for step in steps {
+      match step {
+        :restart(who) => {
+          restart_naming(names[who])
+          named = who
+        }
+        :appoint(by, whom) => {
+          may = posts[by] is :admin and posts[whom] is not :admin
+          expect clients[by].put("/committee/{names[whom]}", "").status()
+            == if may { 204 } else { 403 }
+          if may { posts[whom] = :committee }
+        }
+        :dismiss(by, whom) => {
+          may = posts[by] is :admin and (posts[whom] is not :admin or (by == named and whom != by))
+          expect clients[by].delete("/committee/{names[whom]}").status()
+            == if may { 204 } else { 403 }
+          if may { posts[whom] = :member }
+        }
+      }
+
+      // There's no such boat or member, which only someone with the right is told.
+      for who, post in posts {
+        expect scenes.correct(clients[who], "ark", 1200).status()
+          == if post is :member { 403 } else { 400 }
+        expect clients[who].put("/committee/nobody", "").status()
+          == if post is :admin { 404 } else { 403 }
+      }
+    }
+  })
+}
