@@ -22,6 +22,7 @@
 15. Only my club's secretaries and the committee see our rows.
 16. Anyone can read a withdrawn correction, and why it was withdrawn, on every list that showed it, for good.
 17. Withdrawing another boat's correction never changes my boat's number.
+18. A dismissed admin can't set numbers or appoint anyone, unless they're appointed again.
 
 ## Other rules
 - The yearly limit is 2% of a boat's number, rounded down, for each list, however soon it follows the last. The operator can set another, and the committee can't.
@@ -49,6 +50,7 @@
 - Times are whole seconds, scaled to the most laps that a finisher sailed. Boats that tie share the better place.
 - Boats and clubs can't be renamed or removed. A club's results stay when its secretary leaves.
 - The last admin may leave. The operator then starts the server with an `ADMIN_NAME` that hasn't been used. Nobody can change a password.
+- A dismissed admin who's appointed again is an ordinary committee member. Those whom an admin appointed keep their posts when that admin goes.
 - Overrides, corrections and exclusions are published with their author's id. Only the committee can see whose that is.
 - A saved reason stays as it is, even if it can't be read, and so does its override when the draft is made again or published.
 - A repeat of an `Idempotency-Key` can get its first reply even after that secretary is dismissed.

@@ -58,7 +58,12 @@ Bodies are JSON, `?` marks what's optional, and times are RFC 3339. A refusal is
 | | `POST /drafts/:year/publish` | `{revision, takes_effect?}` publishes the revision that was reviewed |
 | | `POST /corrections` | `{boat, number, reason, takes_effect?}` |
 | | `POST /corrections/withdraw` | `{boat, reason}` withdraws that boat's last correction that isn't already withdrawn |
-| The admin | `PUT`, `DELETE /committee/:name` | Appoints or dismisses a committee member |
+| An admin | `PUT`, `DELETE /committee/:name` | Appoints or dismisses a committee member |
+
+### Replacing an admin
+Start the server with a new `ADMIN_NAME` and `ADMIN_PASSWORD`. The admin whom `ADMIN_NAME` names at this start may dismiss any other, by `DELETE /committee/:name`. Anyone else who tries gets 403, as does an admin who names themselves.
+
+The account loses its admin and committee rights at once, even where it's signed in. It keeps any secretary's post, and its published work stays. No restart gives those rights back, since `ADMIN_NAME` gives none to an account that already exists.
 
 ### Withdrawing a correction
 The reply is 200 with the correction, which now has `withdrawn: {reason, by, at}`. It stays like that on every list that showed it, and still counts toward their quotas. Asking again withdraws the one before.

@@ -15,6 +15,12 @@ pub fn check_admin(caller: Staff<Text>) {
   if caller.role < admin_role { fail error.forbidden("only an admin appoints the committee") }
 }
 
+// Admins are equals, except that the one whom the operator has named may dismiss any other. Members
+// are given by their ids.
+pub fn may_dismiss_admin(member: Str, role: Int, named: Str?, other: Str) -> Bool {
+  role >= admin_role and named == member and other != member
+}
+
 // A club's results are for its secretaries and the committee, who may all read and change them.
 pub fn check_club(state: State, member: Str, role: Int, club: Str) {
   spec is_allowed = role >= committee_role or state.secretaries.row((member, club)) is not none

@@ -1,11 +1,15 @@
 // Who sits on the committee.
 import error
 import json { Json }
+import settings
 import server/http { Request, Response, Staff }
 import server/members
 import server/verbs { Verbs }
 import ./access
 import ./state { database }
+
+// The operator's ADMIN_NAME at this start, which main provides.
+pub data NamedAdmin { name: Text? }
 
 pub fn add_routes(edit router: http.Router<Text>) {
   router.read("GET /committee", list)
@@ -22,18 +26,29 @@ fn list(_: Staff<Text>) -> Committee {
 }
 
 fn appoint(caller: Staff<Text>, request: Request, name: Str) -> Response {
-  set_role(caller, request, name, access.committee_role)
-}
-
-fn dismiss(caller: Staff<Text>, request: Request, name: Str) -> Response {
-  set_role(caller, request, name, access.public_role)
-}
-
-fn set_role(caller: Staff<Text>, request: Request, name: Str, role: Int) -> Response {
   access.check_admin(caller)
   database.write(request, caller, (_, tx) => {
     member = error.found(tx.members.by_name(name))
-    members.set_role(edit tx, member.id, role, members.as_staff(caller), database)
+    members.set_role(edit tx, member.id, access.committee_role, members.as_staff(caller), database)
     http.empty(204)
   })
+}
+
+fn dismiss(caller: Staff<Text>, request: Request, name: Str) -> Response {
+  access.check_admin(caller)
+  database.write(request, caller, (_, tx) => {
+    member = error.found(tx.members.by_name(name))
+    permission = if access.may_dismiss_admin(tx.user_id, tx.role, named_id(tx.members), member.id) {
+      members.allowed_by_app()
+    } else {
+      members.as_staff(caller)  // This only covers a lower role.
+    }
+
+    members.set_role(edit tx, member.id, access.public_role, permission, database)
+    http.empty(204)
+  })
+}
+
+fn named_id(all: members.Members) -> Text? {
+  all.by_name(try settings.Given<NamedAdmin>.get().name)?.id
 }

@@ -1,3 +1,4 @@
+import tasks
 import server/scenarios { TestClient }
 import ./scenes { add_boat, log_in, sign_up, with_server }
 
@@ -55,6 +56,52 @@ test "the admin whom the operator names dismisses another, whom no restart bring
     }
 
     expect root.get("/lists/2027").body == published
+  })
+}
+
+test "a dismissed admin gets nothing back by leaving, or by joining again under the name" {
+  joins_again = each(false, true)
+  with_server(() => {
+    restart_naming("second")
+    second = log_in("second")
+    expect second.delete("/committee/root").status() == 204
+    expect log_in("root").delete("/me").status() == 204
+    if joins_again { _ = sign_up("root") }
+    for name in ["root", "Root"] {
+      restart_naming(name)
+      expect seated(second) == ["second"]
+      if joins_again {
+        expect log_in("root").delete("/committee/second").status() == 403
+      }
+    }
+  })
+}
+
+test "the case of a name changes neither who's named nor who's dismissed" {
+  with_server(() => {
+    for name in ["second", "SECOND"] { restart_naming(name) }
+    second = log_in("second")
+    expect second.delete("/committee/Second").status() == 403
+    expect second.delete("/committee/Root").status() == 204
+  })
+}
+
+test "nothing that an admin has sent is saved after their dismissal" {
+  with_server(() => {
+    root = scenes.federation().root
+    _ = scenes.publish_year(root, 2027)
+    restart_naming("second")
+    second = log_in("second")
+    seen = simulate(only: [], () => tasks.map_index(3, i => match i {
+      0 => scenes.correct(root, "solo", 1200).body
+      1 => root.put("/committee/ann", "").body
+      else => {
+        expect second.delete("/committee/root").status() == 204
+        second.get("/committee").body + second.get("/lists/2027").body
+      }
+    }))
+
+    expect seen[2] == second.get("/committee").body + second.get("/lists/2027").body
   })
 }
 

@@ -54,6 +54,7 @@ pub fn main() {
   host = settings.host("HOST") else "127.0.0.1"
   port = settings.port("PORT") else 8080
   limit = drafts.YearlyLimit { percent: settings.int("YEARLY_LIMIT_PERCENT", 1, 100) else 2 }
+  admin = committee.NamedAdmin { name: settings.text("ADMIN_NAME").map(name => "{name}") }
 
   http_config = http.Config { max_body: 65_536, staff_role: access.committee_role }
 
@@ -61,6 +62,7 @@ pub fn main() {
   http_config.validate(host)
   with saved_state.Store = database.open(),
       settings.Given = settings.give(limit),
+      settings.Given = settings.give(admin),
       Renumbering = semaphore.Semaphore.new(1) {
     members.add_admin_from_env("ADMIN_NAME", "ADMIN_PASSWORD", database, access.admin_role)
 
