@@ -179,6 +179,47 @@ test "a waiting list that overrides the boat has its own reason, so the boat can
   })
 }
 
+// Two clubs find that the Solo sails to 1090, and it's corrected to 1140 by mistake.
+fn with_mistake(scene: fn(TestClient)) {
+  with_server(() => {
+    people = federation()
+    _ = publish_year(people.root, 2027)
+    scenes.sail_season(people, 2026, [("laser", 3000), ("solo", 3270)])
+    expect correct(people.root, "solo", 1140).status() == 201
+    scene(people.root)
+  })
+}
+
+test "a withdrawal can't leave a waiting list to move a boat against its evidence" {
+  with_mistake(root => {
+    expect scenes.solo_in(publish_year(root, 2028)) == (1090, 1118, "limited")
+    refusal = scenes.withdraw(root, "solo")
+    expect refusal.status() == 409 and refusal.text_at("error") == "list_relies_on_it"
+    expect solo_on(["2027-03-02", "2028-01-02"]) == [1140, 1118]
+    _ = correct(root, "solo", 1100)
+    expect solo_on(["2027-03-02", "2028-01-02"]) == [1100, 1100]
+  })
+}
+
+test "that mistake can be withdrawn if the list overrides the boat" {
+  with_mistake(root => {
+    publish_overridden(root, 1090)
+    expect scenes.withdraw(root, "solo").status() == 200
+    expect solo_on(["2027-03-02", "2028-01-02"]) == [1100, 1090]
+  })
+}
+
+test "a withdrawal can't leave a waiting list in the way of a scheduled number" {
+  with_list(root => {
+    _ = correct(root, "solo", 1150, "2028-03-01T00:00:00Z")
+    _ = correct(root, "solo", 1100)
+    expect publish_year(root, 2028).status() == 201
+    refusal = scenes.withdraw(root, "solo")
+    expect refusal.status() == 409 and refusal.text_at("error") == "list_relies_on_it"
+    expect corrections_of(2027).map(shown => shown.withdrawn) == [none, none]
+  })
+}
+
 test "within the limit, a waiting list may move the boat only if it has the evidence" {
   has_evidence = each(false, true)
   with_server(() => {
