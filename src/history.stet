@@ -112,6 +112,14 @@ pub fn History.last_correction(self) -> Size? {
   @ratings.find_last_where(rating => rating.source is :corrected(_) and rating.ending is none)
 }
 
+// Whether a list that was published after a rating, and doesn't override the boat, is still to take
+// effect at `moment`.
+pub fn History.is_relied_on(self, position: Size, moment: Moment) -> Bool {
+  any later in position + 1..@ratings.size {
+    @ratings[later].source is :drafted(_, _) and moment < @ratings[later].takes_effect
+  }
+}
+
 // Ends a correction. Returns false, and changes nothing, if a list that's still to come would then
 // break the yearly limit.
 pub fn History.withdraw(edit self, position: Size, ending: Ending) -> Bool {

@@ -299,6 +299,20 @@ pub State is saved_state.Stored {
       tx.keeps_rule("no withdrawal makes a list move a number that it keeps", stay_kept)
     proved require kept_stay_kept
 
+    bases_stand = boats.all_changes(before.boats, (_, was, now_is) => {
+      (some(earlier), some(later)) = (was, now_is) else return true
+      every i, rating in later.history.ratings {
+        if rating.ending is some(ending) and earlier.history.ratings.get(i) != rating {
+          not later.history.is_relied_on(i, ending.at)
+        } else {
+          true
+        }
+      }
+    })
+
+    kept_bases_stand = tx.keeps_rule("what a waiting list was drafted from stands", bases_stand)
+    proved require kept_bases_stand
+
     shows_exclusions = lists.all_changes(before.lists, (_, _, row) => {
       row is some(list) and before.has_exclusions_of(list.draft)
     })

@@ -305,6 +305,24 @@ test "no withdrawal makes a waiting list move a number that it keeps" {
   }
 }
 
+test "nor takes away what a waiting list was drafted from, unless that overrides the boat" {
+  (listed, at) = (each(as_drafted, as_overridden), each(now + 2h - 1ms, now + 2h))
+  var waiting = sample_state()
+  waiting.boats.put("solo", Boat { name: "Solo", history: History(1200) })
+  correct_solo(edit waiting, now + 1h)
+  rate(edit waiting, "solo", Rating { ..listed, number: 1200, takes_effect: now + 2h })
+  broken = broken_rule_from(waiting, "chair", state => {
+    mark_withdrawn(edit state)
+    end_correction(edit state, at)
+  })
+
+  if listed == as_drafted and at < now + 2h {
+    expect broken == "what a waiting list was drafted from stands"
+  } else {
+    expect broken is none
+  }
+}
+
 test "a withdrawal is never reworded, taken back or removed" {
   var withdrawn = corrected_state()
   mark_withdrawn(edit withdrawn)
