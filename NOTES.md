@@ -1,9 +1,5 @@
 # Notes
 
-## Open questions
-- **What if a withdrawn correction has already taken effect?** Rule 3 outranks going back, so the boat goes back from the withdrawal on. Races that started in between keep the corrected number.
-- **What if a later list was drafted from the corrected number?** Its entry stands, as entries are left as they are, and it still replaces every earlier correction. While that list is waiting, going back could leave it to move the boat with no reason, against rule 1, 2 or 10. Just those withdrawals get 409 `list_relies_on_it`, and the committee can correct the boat instead. Once the list has taken effect, the withdrawal is recorded and changes no number.
-
 ## Rules that must always hold
 1. My boat's handicap is a whole number, and never moves beyond the yearly limit without a published reason.
 2. If my boat has too little evidence, or no chain of races to the reference boat, it keeps its number, unless the committee publishes a reason.

@@ -69,7 +69,7 @@ The account loses its admin and committee rights at once, even where it's signed
 The reply is 200 with the correction, which now has `withdrawn: {reason, by, at}`. It stays like that on every list that showed it, and still counts toward their quotas. Asking again withdraws the one before.
 
 - **From then on,** the boat has the numbers that it would have had without that correction, including any scheduled one that it replaced, and drafts start from those. A race that has already started keeps its numbers.
-- **A list that was published after the correction keeps its entry.** If that list is still to take effect, and would then move the boat with no reason, the withdrawal gets 409 `list_relies_on_it`. That's a move past the yearly limit, or any move of a number that the list keeps. Correct the boat instead. Once that list has taken effect, the withdrawal is recorded and changes no number.
+- **A list that was published after the correction keeps its entry.** While that list is still to take effect, the withdrawal gets 409 `list_relies_on_it`, unless the list overrides the boat. Correct the boat instead. Once that list has taken effect, the withdrawal is recorded and changes no number.
 - An unknown boat or an unreadable reason gets 400, and a boat with nothing left to withdraw gets 409 `no_correction`.
 
 ## How a draft is made
@@ -192,8 +192,9 @@ The proofs cover what's worked out and what's saved. They trust the server libra
 **Corrections and withdrawals**
 - A correction has the boat, number and reason that were asked for, and the start if one was given. The boat gets that number. The correction is on the list that's in force at its start, and on each later one that's already published.
 - A withdrawal takes away only its boat's last standing correction, and changes no other boat's numbers or corrections. It's shown, with its reason, on every list that showed the correction.
-- Once a withdrawal takes effect, the boat has the numbers that the lists and its other corrections give it. A list that was drafted from the mistaken number keeps its entry, so the mistake can live on there. That a withdrawal takes effect at once is only tested.
-- Every withdrawal is checked, and refused if a waiting list would then move a number that it's meant to keep. That the check finds every such list is only tested.
+- Once a withdrawal takes effect, the boat has the numbers that the lists and its other corrections give it. A list that's already in force keeps its entry, so the mistake can live on there. That a withdrawal takes effect at once is only tested.
+- No correction ends while a number that a later list drafted for its boat is still to take effect.
+- Every withdrawal is also checked, and refused if a waiting list would then move a number that it's meant to keep. That the check finds every such list is only tested.
 
 **A boat's numbers**
 - Each new number that a boat gets is in a published list, or a correction to one, with the same start, and the same reason if it has one.

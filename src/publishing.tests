@@ -590,7 +590,7 @@ fn has_unexplained_move(spans: [Span]) -> Bool {
   })
 }
 
-test "over the years, a boat goes back just when that leaves no list to move it unexplained" (
+test "over the years, a boat goes back unless a later list is waiting, and no list moves it" (
   events: Events,
 ) {
   var state = State {}, now = new_year
@@ -624,13 +624,14 @@ test "over the years, a boat goes back just when that leaves no list to move it 
           continue
         }
 
-        spans[last].end = now + 1ms
-        if has_unexplained_move(spans) {
+        if spans[last..].any(span => span.is_listed and now < span.start) {
           expect withdraw_solo(edit state, now) fails error.Error { code: "list_relies_on_it", .. }
-          spans[last].end = none
         } else {
           expect withdraw_solo(edit state, now).takes_effect == spans[last].start
+          spans[last].end = now + 1ms
         }
+
+        expect not has_unexplained_move(spans)
       }
     }
   }

@@ -45,10 +45,11 @@ pub fn withdraw_last(edit state: State, code: Str, withdrawal: Withdrawal) -> Co
 
   at = choose_start(state.settled(withdrawal.at), none, withdrawal.at)
   ending = Ending { at, reason: withdrawal.reason }
-  if not boat.history.withdraw(position, ending)
+  if boat.history.is_relied_on(position, at)
+      or not boat.history.withdraw(position, ending)
       or not state.kept_numbers_stay(code, boat.history, at) {
     fail error.conflict(
-      "the next list would then move the boat with no reason, so correct it instead",
+      "a list that's still to come relies on that correction, so correct the boat instead",
       code: "list_relies_on_it",
     )
   }

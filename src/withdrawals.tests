@@ -220,7 +220,7 @@ test "a withdrawal can't leave a waiting list in the way of a scheduled number" 
   })
 }
 
-test "within the limit, a waiting list may move the boat only if it has the evidence" {
+test "a waiting list relies even on a correction that's within the limit" {
   has_evidence = each(false, true)
   with_server(() => {
     people = federation()
@@ -234,27 +234,47 @@ test "within the limit, a waiting list may move the boat only if it has the evid
     _ = publish_year(root, 2028)
     reply = scenes.withdraw(root, "solo")
     numbers = solo_on(["2027-12-02", "2028-01-02"])
-    if has_evidence {
-      expect reply.status() == 200 and numbers == [1100, 1122]
-    } else {
-      expect reply.text_at("error") == "list_relies_on_it" and numbers == [1110, 1110]
-    }
+    expect reply.text_at("error") == "list_relies_on_it"
+    expect numbers == [1110, if has_evidence { 1122 } else { 1110 }]
   })
 }
 
-test "a waiting list doesn't rely on a correction that came after it, or left the number alone" {
+test "a waiting list relies on any correction that came before it, and none that came after" {
   with_list(root => {
     _ = correct(root, "solo", 1100, november)
     _ = publish_year(root, 2028)
     _ = correct(root, "solo", 1200)
     wait(1h)
-    for _ in 0..2 { expect scenes.withdraw(root, "solo").status() == 200 }
-
+    expect scenes.withdraw(root, "solo").status() == 200
+    expect scenes.withdraw(root, "solo").text_at("error") == "list_relies_on_it"
     expect solo_on(["2027-12-02", "2028-01-02"]) == [1100, 1100]
   })
 }
 
-test "nor does one that an earlier correction has already replaced" {
+test "of two waiting lists, both have to override the boat" {
+  overridden = each(2027, 2028)
+  with_server(() => {
+    scenarios.move_clock(-90 * 24h)
+    expect publish_year(federation().root, 2026).status() == 201
+    scenarios.move_clock(90 * 24h)
+    root = scenes.log_in("root")
+    _ = correct(root, "solo", 1100)
+    for (year, start) in [(2027, december), (2028, "2028-01-01T00:00:00Z")] {
+      _ = root.put("/drafts/{year}", by_laser)
+      if year == overridden {
+        _ = root.put("/drafts/{year}/overrides/solo", `{"number":1100,"reason":"Same sail"}`)
+      }
+
+      revision = root.get("/drafts/{year}").int_at("revision")
+      approval = json.object().put("revision", revision).put("takes_effect", start).finish()
+      expect root.post("/drafts/{year}/publish", approval).status() == 201
+    }
+
+    expect scenes.withdraw(root, "solo").text_at("error") == "list_relies_on_it"
+  })
+}
+
+test "a withdrawal can go back to a correction that has replaced a waiting list's number" {
   with_list(root => {
     _ = publish_year(root, 2028)
     for number in [1150, 1200] { _ = correct(root, "solo", number, december) }
