@@ -1,0 +1,64 @@
+// Scenes about an override that a correction or a withdrawal has overtaken.
+import json
+import server/scenarios { Reply, TestClient, anonymous }
+import ./scenes { correct, federation, publish_year, with_server, withdraw }
+
+with scenarios
+
+fn set_override(root: TestClient, boat: Str) {
+  ruling = `{"number":1110,"reason":"Smaller sail"}`
+  expect root.put("/drafts/2028/overrides/{boat}", ruling).status() == 200
+}
+
+// This year's list is in force, and next year's draft overrides the Solo.
+fn with_override(scene: fn(TestClient)) {
+  with_server(() => {
+    root = federation().root
+    _ = publish_year(root, 2027)
+    _ = root.put("/drafts/2028", `{"reference":"laser"}`)
+    set_override(root, "solo")
+    scene(root)
+  })
+}
+
+fn publish_as_it_is(root: TestClient) -> Reply {
+  revision = root.get("/drafts/2028").int_at("revision")
+  root.post("/drafts/2028/publish", json.object().put("revision", revision).finish())
+}
+
+fn check_stale(refusal: Reply, boat: Str) {
+  expect refusal.status() == 409 and refusal.text_at("error") == "stale_override"
+  expect refusal.text_at("message").contains(boat)
+}
+
+test "an override from before a correction has to be set again or cleared" {
+  is_cleared = each(false, true)
+  with_override(root => {
+    _ = correct(root, "solo", 1200)
+    expect publish_as_it_is(root).text_at("error") == "stale_draft"
+    check_stale(publish_year(root, 2028), "solo")
+    saved = root.get("/drafts/2028")
+    expect saved.int_at("entries.1.override.number") == 1110
+
+    scenarios.kill()
+    scenarios.start([])
+    check_stale(publish_as_it_is(root), "solo")
+    expect root.get("/drafts/2028").body == saved.body
+    expect anonymous().get("/lists/2028").status() == 404
+
+    if is_cleared {
+      _ = root.delete("/drafts/2028/overrides/solo")
+    } else {
+      set_override(root, "solo")
+    }
+
+    expect publish_as_it_is(root).int_at("entries.1.number") == if is_cleared { 1200 } else { 1110 }
+  })
+}
+
+test "another boat's correction only needs the draft to be made again" {
+  with_override(root => {
+    _ = correct(root, "laser", 1200)
+    expect publish_year(root, 2028).int_at("entries.1.number") == 1110
+  })
+}
