@@ -1,5 +1,6 @@
 // Scenes about an override that a correction or a withdrawal has overtaken.
 import json
+import random
 import server/scenarios { Reply, TestClient, anonymous }
 import ./scenes { correct, federation, publish_year, with_server, withdraw }
 
@@ -60,5 +61,41 @@ test "another boat's correction only needs the draft to be made again" {
   with_override(root => {
     _ = correct(root, "laser", 1200)
     expect publish_year(root, 2028).int_at("entries.1.number") == 1110
+  })
+}
+
+const boats = ["laser", "solo"]
+
+type Step = set | clear | correct | schedule | withdraw | redraft | set_clock_back | restart
+
+test "a list is refused just while it has an override from before its boat's last amendment" {
+  set_time_limit(120s)
+  var rng = random.new(each(0..24))
+  with_override(root => {
+    var is_set = [false, true], is_stale = [false, false], steps_left = rng.below(25)
+    while steps_left > 0 or is_stale.has(true) {
+      steps_left -= 1
+      (step, boat) = (Step.all[rng.below(Step.all.size)], rng.below(boats.size))
+      match step {
+        :set => set_override(root, boats[boat])
+        :clear => expect root.delete("/drafts/2028/overrides/{boats[boat]}").status() == 200
+        :correct => expect correct(root, boats[boat], 1100).status() == 201
+        :schedule => expect correct(root, boats[boat], 1150, "2027-12-01T00:00:00Z").status() == 201
+        :withdraw => if withdraw(root, boats[boat]).status() != 200 { continue }
+        :redraft => expect root.put("/drafts/2028", `{"reference":"laser"}`).status() == 200
+        :set_clock_back => scenarios.move_clock(-10m)
+        :restart => scenarios.start([])
+      }
+
+      if step is :set | :clear {
+        is_set[boat] = step is :set
+        is_stale[boat] = false
+      }
+
+      if step is :correct | :schedule | :withdraw { is_stale[boat] = is_set[boat] }
+      if is_stale.find(true) is some(first) { check_stale(publish_year(root, 2028), boats[first]) }
+    }
+
+    expect publish_year(root, 2028).status() == 201
   })
 }
