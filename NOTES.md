@@ -19,6 +19,7 @@
 16. Anyone can read a withdrawn correction, and why it was withdrawn, on every list that showed it, for good.
 17. Withdrawing another boat's correction never changes my boat's number.
 18. A dismissed admin can't set numbers or appoint anyone, unless they're appointed again.
+19. No new list overrides my boat with a number that was set before its latest correction or withdrawal.
 
 ## Other rules
 - The yearly limit is 2% of a boat's number, rounded down, for each list, however soon it follows the last. The operator can set another, and the committee can't.
@@ -33,7 +34,8 @@
 - When a boat goes back from a correction that was in force, `/handicaps` gives that moment as `since`, and the withdrawal's `reason` if the number has none of its own.
 - Until a boat has a published number, its races are scored by its starting number, and `/handicaps` leaves it out.
 - A draft is a snapshot: results sent or withdrawn later only count once it's made again, which keeps its overrides. It has to be made again before publishing if a boat was added, a number has changed, the limit was lowered or other exclusions stand. One that's lifted and added again is another exclusion.
-- A draft that an earlier release saved can be published as it is, even with a move on a thin chain, so long as no exclusion stands. Its list has no rows by club.
+- A draft that an earlier release saved can be published as it is, even with a move on a thin chain, so long as no exclusion stands and no override is stale. Its list has no rows by club.
+- An override is stale by the order of the changes, whatever the clock said, and even if the correction left the number alone. One that an earlier release saved goes by its time, and is stale in a tie.
 - Of two drafts that are being made for one year at once, the second to finish is refused as `overtaken`, and can be asked for again.
 - A chain may pass through boats that have too little evidence themselves. Stragglers, boats that didn't finish and races of one kind make no chain.
 - If two chains disagree, and clubs agree on every link of both, rule 9 holds for the better raced. Two clubs that sailed most of a boat's counted races against the reference itself come before a longer chain.

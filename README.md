@@ -65,6 +65,9 @@ Start the server with a new `ADMIN_NAME` and `ADMIN_PASSWORD`. The admin whom `A
 
 The account loses its admin and committee rights at once, even where it's signed in. It keeps any secretary's post, and its published work stays. No restart gives those rights back, since `ADMIN_NAME` gives none to an account that already exists.
 
+### Stale overrides
+If a correction of a boat has been made or withdrawn since its override was set, publishing gets 409 `stale_override` until that override is set again or cleared. Making the draft again isn't enough, as that keeps its overrides. The message names the first such boat, in order of code. Any other refusal comes first.
+
 ### Withdrawing a correction
 The reply is 200 with the correction, which now has `withdrawn: {reason, by, at}`. It stays like that on every list that showed it, and still counts toward their quotas. Asking again withdraws the one before.
 
@@ -184,6 +187,7 @@ The proofs cover what's worked out and what's saved. They trust the server libra
 **Lists**
 - A list is that year's saved draft, unchanged, at the revision that the request names. It's only published if each number without an override is within the present limit.
 - A new list has an entry for each boat. It starts from that boat's last number that isn't withdrawn, and gives the boat the listed one.
+- Every new list is checked for stale overrides, and refused if it has one. That the check finds just those is only tested.
 - A new list shows every exclusion that stands, with its reason, and no other.
 - A published list or correction is never edited or removed, except that a correction may gain `withdrawn`, once.
 - A year's rows by club change only when its draft does, and never once its list is published.

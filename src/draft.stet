@@ -34,9 +34,17 @@ pub type Finding =
 
 pub Finding is Json
 
-// `by` is the id of the committee member who recorded it.
-pub data Override { number: Number, reason: Reason, by: Text, at: Moment }
-pub Override is Json
+pub data Override {
+  number: Number,
+  reason: Reason,
+  by: Text,  // The id of the committee member who recorded it.
+  at: Moment,
+  // The boat's `History.amendments` then. Earlier releases didn't save it.
+  amendments: Int? = none,
+}
+
+pub Override is Json { skip amendments }
+pub Override is store.Row
 
 pub data Entry {
   boat: Text,

@@ -148,7 +148,14 @@ fn set_override(
   ruling: Ruling,
 ) -> Response {
   database.write(request, caller, (state, tx) => {
-    override = Override { number: ruling.number, reason: ruling.reason, by: tx.user_id, at: tx.now }
+    override = Override {
+      number: ruling.number,
+      reason: ruling.reason,
+      by: tx.user_id,
+      at: tx.now,
+      amendments: state.amendments(boat),
+    }
+
     revise(edit state, year, boat, override)
   })
 }

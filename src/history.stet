@@ -112,6 +112,12 @@ pub fn History.last_correction(self) -> Size? {
   @ratings.find_last_where(rating => rating.source is :corrected(_) and rating.ending is none)
 }
 
+// How many times a correction has been made or withdrawn.
+pub fn History.amendments(self) -> Int {
+  @ratings.count(rating => rating.source is :corrected(_))
+    + @ratings.count(rating => rating.ending is not none)
+}
+
 // Whether a list that was published after a rating, and doesn't override the boat, is still to take
 // effect at `moment`.
 pub fn History.is_relied_on(self, position: Size, moment: Moment) -> Bool {

@@ -77,6 +77,15 @@ fn publish_draft(
     code: "bad_year",
   )
   check_follows_on(state, draft, takes_effect)
+  if state.first_stale_override(draft) is some(boat) {
+    // A registered boat's code is public, and has only letters, digits and hyphens.
+    fail error.conflict(
+      error.any_text(
+        "the override of {boat} is older than a correction or a withdrawal, so set it again or clear it"
+      ),
+      code: "stale_override",
+    )
+  }
 
   rate_entries(edit state, draft, year, takes_effect)
   state.lists.insert(year, PublishedList { draft, published_at: now, takes_effect })

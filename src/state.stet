@@ -107,6 +107,35 @@ pub fn State.latest_rating(self, code: Str) -> Rating? {
   @boats.read(code, boat => boat.history.latest())
 }
 
+pub fn State.amendments(self, code: Str) -> Int? {
+  @boats.read(code, boat => boat.history.amendments())
+}
+
+// The first boat in a draft that has had a correction made or withdrawn since its override was set.
+pub fn State.first_stale_override(self, made: Draft) -> Text? {
+  amended_at = @last_amended()
+  made.entries.first_where(entry => {
+    ruling = entry.override else return false
+    if ruling.amendments is not none { return ruling.amendments != @amendments(entry.boat) }
+
+    // An earlier release's override only has its time, and in a tie it may have come first.
+    amended_at.get(entry.boat) is some(last) and ruling.at <= last
+  })?.boat
+}
+
+// When each boat last had a correction made or withdrawn.
+fn State.last_amended(self) -> Map<Text, Moment> {
+  var found = Map<Text, Moment>()
+  for row in @corrections.all() {
+    filed = row.value()
+    at = max(filed.published_at, filed.withdrawn?.at else filed.published_at)
+    edit last = found.get_or_insert(filed.boat, at)
+    last = max(last, at)
+  }
+
+  found
+}
+
 // The moment up to which numbers can no longer change. That's now, unless the clock has been set
 // back to before a recorded race.
 pub fn State.settled(self, now: Moment) -> Moment {
@@ -320,6 +349,13 @@ pub State is saved_state.Stored {
     kept_shows_exclusions =
       tx.keeps_rule("a new list shows just the exclusions that stand", shows_exclusions)
     proved require kept_shows_exclusions
+
+    none_stale = lists.all_changes(before.lists, (_, _, row) => {
+      row is some(list) and before.first_stale_override(list.draft) is none
+    })
+
+    kept_none_stale = tx.keeps_rule("a new list has no stale override", none_stale)
+    proved require kept_none_stale
 
     can_be_read = corrections.all_changes(before.corrections, (_, _, row) => {
       correction = row else return true
