@@ -1,4 +1,4 @@
-// Scenes in which the Solo only reaches the reference through other kinds.
+// Scenes about the links between the Solo and the reference, and what can sway them.
 import json
 import server/scenarios { TestClient }
 import ./drafts { EntryView }
@@ -72,6 +72,25 @@ test "nor does it get their good results thrown out" {
     expect topper.evidence is Evidence { races: 20, stragglers: 0, estimate: some(1000), .. }
     expect solo.evidence is Evidence { races: 10, stragglers: 0, estimate: some(1100), .. }
     expect solo.finding == :estimated
+  })
+}
+
+test "a third club's lone straggler doesn't decide between two that don't quite agree" {
+  (north, south, outcome) =
+    each(([3090, 3270], 3420, (1099, 1099)), ([3450, 3450], 3810, (1209, 1122)))
+  (late, rival, seconds) = each(("solo", "laser", 3000), ("laser", "solo", 3600))
+  with_server(() => {
+    root = chain_federation()
+    for time in north { sail(root, "north", 5, [("laser", 3000), ("solo", time)]) }
+    sail(root, "south", 10, [("laser", 3000), ("solo", south)])
+    var expected = [late, rival].map(boat => drafted(root, boat))
+    expect expected.all(entry => entry.evidence is Evidence { races: 20, stragglers: 0, .. })
+    solo = drafted(root, "solo")
+    expect solo.evidence.estimate == outcome.0 and solo.number == outcome.1
+
+    sail(root, "east", 1, [(late, 6000), (rival, seconds)])
+    expected[0].evidence.stragglers = 1
+    expect [late, rival].map(boat => drafted(root, boat)) == expected
   })
 }
 
