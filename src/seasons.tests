@@ -318,6 +318,39 @@ test "one straggler leaves every estimate and count as if it had stayed ashore" 
   check_one_straggler(Int(seed), clubs: 1, least: 1, error: 0.02)
 }
 
+// One to four clubs sail the same fleet, and may be 12% apart on a kind. With this much scatter,
+// some of their results are near the line, and some are over it. Then any club sends one more race.
+fn check_straggler_amid_scatter(edit rng: Rng) {
+  (kinds, clubs) = (2 + skewed(edit rng, 5), 1 + rng.below(4))
+  var season = Season(edit rng, kinds, error: 0.3)
+  fleet: List<Int> = List.filled_by(kinds + skewed(edit rng, 8), boat => boat % kinds)
+  (apart, scatter) = (0.12 * rng.float(), 0.04 * rng.float())
+  for club in 0..clubs {
+    biases = List.filled_by(kinds, _ => apart * (rng.float() - 0.5))
+    for _ in 0..5 + rng.below(8) {
+      results =
+        fleet.map(kind => season.result(kind, (biases[kind] + scatter * rng.normal()).exp()))
+      season.races.push(Sent { club, results })
+    }
+  }
+
+  starters = rng.sample(fleet, fleet.size)
+  results = starters[1..].map(kind => season.result(kind, 0.96 + 0.08 * rng.float()))
+  season.races.push(Sent { club: rng.below(2 * clubs), results })
+  var expected = season.evidence()
+  expected[starters[0]].stragglers += 1
+
+  straggler = season.result(starters[0], 1.4 + 2.0 * rng.float() * rng.float())
+  season.races[season.races.size - 1].results.push(straggler)
+  expect season.evidence() == expected
+}
+
+// The seeds are fixed, since enough bad luck could make a club's usual times as slow as this.
+test "so does one among clubs that don't quite agree, and have stragglers of their own" {
+  var rng = random.new(each(0..8))
+  for _ in 0..250 { check_straggler_amid_scatter(edit rng) }
+}
+
 test "of two lone races, either could have had the straggler, so the present numbers decide" {
   mine = each(1000, 1300)
   races = [(0, 3000), (1, 3900)].map(((club, seconds)) => Sent {
