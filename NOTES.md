@@ -1,11 +1,14 @@
 # Notes
 
+## Open questions
+- **Is a boat a straggler under rule 5 if it's within 10% of what's usual at some club?** The times can't tell that from one more club that sides with that one, so I took it that it isn't. It can still decide between two clubs, or tip a result that's near the line. README.md gives the limit.
+
 ## Rules that must always hold
 1. My boat's handicap is a whole number, and never moves beyond the yearly limit without a published reason.
 2. If my boat has too little evidence, or no chain of races to the reference boat, it keeps its number, unless the committee publishes a reason.
 3. Once my race has started, no correction, withdrawal or new list changes the numbers that it's scored by.
 4. No club can outvote the rest by sending in more races. A club gets no more say in my boat's number because more kinds sail in its races, and can't outvote two other clubs that agree and have more counted races between them.
-5. One straggler neither drags my boat's number along nor gets other clubs' good results thrown out, however many kinds were in its race. On a thin link, a good result may be mistaken for it.
+5. One straggler neither drags my boat's number along nor gets other clubs' good results thrown out, however many kinds were in its race, and even if those clubs don't quite agree, unless it's on a thin link.
 6. When the clubs agree that my boat's number is wrong, even far wrong, it still moves, unless rule 10 keeps it.
 7. What's published is the draft that the committee reviewed, and it's never rewritten.
 8. Only my club's secretaries and the committee can touch our results, and only the committee sets numbers.

@@ -77,7 +77,7 @@ The reply is 200 with the correction, which now has `withdrawn: {reason, by, at}
 
 ## How a draft is made
 1. **Races** count from the start of the calendar year `seasons` (3) before the list's, up to now, less any results that are excluded. Times are compared by the lap.
-2. **Stragglers** are left out: boats more than 10% behind a race's middle finisher on corrected time. That's judged by a rough fit to all the results, so a kind with a bad number isn't mistaken for stragglers. A boat is still kept if it was on pace with the kinds that two or more clubs have measured it against.
+2. **Stragglers** are left out: boats more than 10% behind a race's middle finisher on corrected time. Plain stragglers go first, and have no say in anything else. They're that far behind even by the times that are usual at the club that favors them most. The rest are judged by a rough fit to what's left, so a kind with a bad number isn't mistaken for stragglers. One of those is still kept if it was on pace with the kinds that two or more clubs have measured it against.
 3. **A club's races are capped.** The busiest club counts for no more races than the next busiest, and a club that's alone counts for one.
 4. **A fit** to what's left gives each boat an estimate. A club has one vote for each of its counted races, however many kinds sailed in them, and a boat is held to what the clubs agree on along its chain. "The method in full" has the details.
 5. **The number** moves toward that estimate as far as caution and the yearly limit allow. That's an entry's `drafted`, and its `finding` says what happened. Of several reasons to keep a number, the first below is given. Its `number` is the same, unless it has an `override`.
@@ -114,13 +114,14 @@ An estimate from two or three clubs can be further out than the number that it w
 **We suggest a caution of 4.** A boat that two clubs race then goes a third of the way, and one that twenty race goes five sixths. Estimates don't change, so one more club, even one that disagrees, may take a number nearer to its estimate.
 
 ### Where one club or one straggler can still sway an estimate
-If two clubs agree exactly on every link of a boat's chain, and nothing else scatters, a third can neither change its estimate nor get their results along that chain thrown out. These cases are left:
+If two clubs agree exactly on every link of a boat's chain, and nothing else scatters, a third can neither change its estimate nor get their results along that chain thrown out. Whether or not they agree, a plain straggler leaves the draft as if it had stayed ashore, with one more straggler. These cases are left:
 - **Only two clubs race a kind,** or tie it to the rest of its chain. They meet halfway. If they're more than about 20% apart, or more than 10% where one has a single race, one club's results may go as stragglers. The boat then rests on the other, and keeps its number.
-- **The other clubs disagree,** if only by ordinary scatter. A third club decides between two, even with one race.
+- **The other clubs disagree,** if only by ordinary scatter. A third club decides between two, even with one race, unless a plain straggler spoils that race. If the two are about 10% apart or more, the other's results may then go as stragglers.
+- **A slow boat is within 10% of what's usual at some club,** so the times can't say that it was slow. It has a say in the rough fit, where it can decide between two clubs as above. Even if it's then left out, it can tip other results over the line, or back. So, rarely, can a plain straggler that's only just one.
 - **Two clubs agree on every link, but with scatter.** A third can move the boat within its chain's slack. For well raced links that's a little more than chance would. It can be many times that for a link with only a few of a kind's races, which also gets slack from scatter in the kind's other races. A boat that mostly races the reference itself is held to those races too, so a third club never takes it past all that the other two saw.
 - **Some link of every chain has no two clubs that agree** and have most of its counted races. A club that sways a kind then sways the boats that other clubs' races measure against it. Races that have no such link can be thrown out, which freezes a boat that needs them.
 - **A second club bears it out** on another chain, even by one odd race that it copies. That's held in check by the boat's best raced chain and its scatter, but a boat with no firm tether has neither.
-- **Two kinds have met in just one or two races,** and one had a slow boat. The times can't say which, so it's kept, or the present numbers decide. If those are far wrong, or single races form a loop, a good result may be left out in its place. That moves no number unless the boat has a chain with no thin link, or `min_races` is under three.
+- **Two kinds have met in just one or two races,** and one had a slow boat. The times can't say which, so it's kept, or the present numbers decide. If those are far wrong, or single races form a loop, a good result may be left out in its place. **So a straggler on a thin link can move a boat that wasn't in its race,** as far as the yearly limit allows. That takes a boat that also has a chain with no thin link, or a `min_races` under three.
 - **A slow boat isn't slow enough to be left out,** and its club has only one or two races on that link. That club's vote is then out, with the same effects as above.
 - **Only one club races a kind.** The estimate is that club's alone, but the number is kept.
 
@@ -129,8 +130,16 @@ Work with the natural logarithms of lap times and of handicaps, so that a correc
 - The **middle two** of an odd number of values are the same one. The **median** is halfway between them, and the **faster middle** is the lower.
 - The **steady mean** of some values is their mean, once each is pulled in to within their **reach** of the median. The reach is four times their median distance from the median.
 - The **range** of n values is their steady mean, give or take their reach ÷ 2√n, but no further than the values go.
+- The **core** of some values is what's left once the furthest from their median has been dropped, again and again, until all are within ln 1.1 of it or no more than two are left. If the lowest and the highest tie, both go.
+- Their **usual** value is the median of their core. They have none if the core has under two values, or just two that are more than ln 1.1 apart.
 - One kind's **lag** behind another, in a race that had both, is its time minus the other's, with no handicaps.
 - Of two kinds, or two pairs of kinds, the **better raced** is raced at more clubs, counting up to three. Ties go to more counted races, then to more races, and then to the order of their codes.
+
+**Plain stragglers** go first, along with any race that's then of one kind. Here a kind's time in a race is the usual value of its boats' times, or else the lowest of their core.
+1. For each pair of kinds, each club votes for the usual value of its lags, once for each lag in their core. If it has none, each of those lags votes as if it were a club with one race. The cap applies.
+2. A kind's **leeway** against another is the highest usual value of its lags behind it, of any club's or of the votes'. It's **agreed** if the votes have one.
+3. Take the boats in a race against whose kinds a boat has an agreed leeway, or if there are none, any leeway. Add the leeway to the time of each. If there are any, put the times of all the boats of its own kind with those. It's a plain straggler if it's more than ln 1.1 behind their faster middle.
+4. Take those out of the race, and repeat step 3 until it finds none.
 
 **The fit** starts from the present numbers. A kind's time in a race is the median of its boats' times.
 1. Put each kind in a group of its own. Go through the pairs of kinds that have met, the best raced first. If a pair's kinds are in different groups, add to the smaller group's handicaps its *gap* to the larger, and join the two. If they're of one size, the pair's later code is in the "smaller".
@@ -157,12 +166,12 @@ Work with the natural logarithms of lap times and of handicaps, so that a correc
 4. A kind's **scatter** is the slack of the best backed firm tether to it, or the largest of those that tie. With no firm tether, it's zero.
 5. Last, loosen each tether that has only a few of the races of the kind that it leads to. Its **doubt** is 2 ÷ backing × the lesser of that kind's counted races ÷ backing and the number of tethers to that kind. If that's over 1, add to its slack (doubt² − 1) × the greater of its slack and that kind's scatter.
 
-**The rough fit** comes first, and is the same but for three things.
+**The rough fit** comes before that fit, and is the same but for three things.
 - It skips step 3.
 - A kind's time is the faster middle of its boats', and a side's is the faster middle of up to ten of its best raced kinds, with no other stop.
 - With one or two clubs, each offers the middle two of its races' gaps, or its only one. The gap is the median offer. But if there are just two offers, or the middle two are more than 2 × ln 1.1 apart, it's whichever of those is nearer to zero, or the lower in a tie.
 
-**A straggler** is more than ln 1.1 behind the faster middle of its race's corrected times, by the rough fit, and isn't cleared by its witnesses. If two or more of the race's boats are of **settled** kinds, and their faster middle is later, that's used instead. The reference is settled, as is a kind that three clubs race. So is one that two clubs have raced against the reference, if after the rough fit both their votes on its gap to the reference alone are within ½ × ln 1.1 of zero.
+**Any other straggler** is more than ln 1.1 behind the faster middle of its race's corrected times, by the rough fit, and isn't cleared by its witnesses. If two or more of the race's boats are of **settled** kinds, and their faster middle is later, that's used instead. The reference is settled, as is a kind that three clubs race. So is one that two clubs have raced against the reference, if after the rough fit both their votes on its gap to the reference alone are within ½ × ln 1.1 of zero.
 
 **A boat's witnesses** come from its kind's lags behind each other kind that it has met at two or more clubs. A kind's time is as in the rough fit.
 1. Take the middle two of each club's lags, as two values even if they're the same one, and find the median of them all. Each club votes for the point between its own two that's nearest to that, once for each of those races that counts under the cap.
@@ -217,6 +226,7 @@ The proofs cover what's worked out and what's saved. They trust the server libra
 **Only tested:**
 - That estimates, counts, stragglers, chains and rows by club follow "The method in full", with and without exclusions, and that the rows add up to the counts. src/method.tests is a plain version of it, which is compared on generated seasons with scatter.
 - On generated fleets, with and without scatter: that one club can't outvote two that agree on a boat against the reference, or cost it any of their races, that one straggler moves nothing, and that a far wrong number still moves. Without scatter: that more kinds give a club no more say against one other. The exceptions are under "Where one club or one straggler can still sway an estimate".
+- On generated seasons whose clubs are up to 12% apart, with up to 4% scatter: that a boat that's 40% slow or more changes nothing but its kind's count of stragglers.
 - On generated chains of two to seven links: that one club can't move a boat against two that agree on each link, or cost it their races, and that with scatter and four or more races from each club, the estimate stays within that scatter. On generated seasons, that no number moves on thin links alone.
 - That the check of a reason picks out the characters that a person can read.
 - That estimates are close to the truth in simulated seasons.

@@ -98,6 +98,7 @@ fn Ballot.votes(self) -> List<F64> {
 
 // Repeats each club's value for each of its races that count, given how many it sent in.
 pub fn votes_for(values: [F64], sent: [Size]) -> List<F64> {
+  if sent.all(count => count == 1) { return copy values }
   var votes = List<F64>()
   votes.reserve(sent.sum())
   for club, count in counted_races(sent) { votes.grow_by(count, values[club]) }

@@ -75,13 +75,20 @@ fn Meetings.add(edit self, club: Size, gap: F64) {
   @last_club = club
 }
 
-// Calls `f` with each club's gaps.
-pub fn Meetings.map_clubs<T: Plain>(self, f: fn([F64]) -> T) -> List<T> {
+// Calls `visit` with each club's gaps.
+pub fn Meetings.visit_clubs(self, visit: fn([F64])) {
   var end = 0
-  @sent.map(count => {
+  for count in @sent {
     end += count
-    f(@gaps[end - count..end])
-  })
+    visit(@gaps[end - count..end])
+  }
+}
+
+pub fn Meetings.map_clubs<T: Plain>(self, f: fn([F64]) -> T) -> List<T> {
+  var results = List<T>()
+  results.reserve(@sent.size)
+  @visit_clubs(gaps => results.push(f(gaps)))
+  results
 }
 
 // Visits each pair of kinds that have met, the earlier first. A gap is how much slower the later

@@ -280,6 +280,87 @@ fn Sailed.times_of(self, kind: Int) -> List<F64> {
   @finishes.filter(finish => finish.kind == kind).map(finish => finish.time)
 }
 
+fn core(values: [F64]) -> List<F64> {
+  var left = rising(values)
+  while left.size > 2 {
+    middle = median(left)
+    (below, above) = (middle - left[0], left[left.size - 1] - middle)
+    if not is_more(below, 1.1.ln()) and not is_more(above, 1.1.ln()) { break }
+    if not is_more(below, above) { _ = left.pop() }
+    if not is_more(above, below) { _ = left.remove(0) }
+  }
+
+  left
+}
+
+fn usual_value(values: [F64]) -> F64? {
+  left = core(values)
+  if left.size > 2 or (left.size == 2 and not is_more(left[1] - left[0], 1.1.ln())) {
+    median(left)
+  } else {
+    none
+  }
+}
+
+fn Sailed.usual_time(self, kind: Int) -> F64 {
+  usual_value(@times_of(kind)) else core(@times_of(kind))[0]
+}
+
+// Returns a kind's highest usual lag behind a rival, and whether their votes have a usual value.
+fn leeway(races: [Sailed], kind: Int, rival: Int) -> (F64, Bool)? {
+  if kind == rival { return none }
+  met = with_all(races, [kind, rival])
+  lags = clubs_of(met).map(club => {
+    at_club(met, club).map(race => race.usual_time(kind) - race.usual_time(rival))
+  })
+
+  var voters = List<(F64, Int)>(), votes = List<F64>()
+  for own in lags {
+    if usual_value(own) is some(lag) {
+      voters.push((lag, core(own).size))
+    } else {
+      for lag in core(own) { voters.push((lag, 1)) }
+    }
+  }
+
+  cap = voters.map(voter => voter.1).sorted().reversed().get(1) else 1
+  for (lag, count) in voters { votes.grow_by(min(count, cap), lag) }
+  usual = (lags + [votes]).filter_map(values => usual_value(values))
+  (try rising(usual).last(), usual_value(votes) is not none)
+}
+
+// Takes the suspect's leeway against each kind.
+fn is_plain_straggler(suspect: Finish, race: Sailed, leeways: [(F64, Bool)?]) -> Bool {
+  for needs_agreement in [true, false] {
+    times: List<F64> = race.finishes.filter_map(rival => {
+      (lag, is_agreed) = try leeways[rival.kind]
+      if is_agreed or not needs_agreement { rival.time + lag } else { none }
+    })
+
+    if times.is_empty() { continue }
+    return is_more(suspect.time - faster_middle(times + race.times_of(suspect.kind)), 1.1.ln())
+  }
+
+  false
+}
+
+fn without_plain_stragglers(races: [Sailed], kinds: Size) -> List<Sailed> {
+  leeways = List.filled_by(kinds, kind => {
+    own = with_all(races, [kind])
+    List.filled_by(kinds, rival => leeway(own, kind, rival))
+  })
+
+  races.map(race => {
+    var left = copy race
+    loop {
+      finishes =
+        left.finishes.filter(finish => not is_plain_straggler(finish, left, leeways[finish.kind]))
+      if finishes.size == left.finishes.size { return left }
+      left.finishes = finishes
+    }
+  })
+}
+
 // Returns a kind's allowance against a rival, if the rival is a witness for it.
 fn allowance(races: [Sailed], kind: Int, rival: Int) -> F64? {
   met = with_all(races, [kind, rival])
@@ -378,9 +459,12 @@ pub fn check(
   min_races: Int,
 ) -> List<List<Row>> {
   mixed = sent.filter(race => race.kinds().size > 1)
-  rough = fit(mixed, numbers, reference, is_rough: true)
+  screened = without_plain_stragglers(mixed, numbers.size)
+  judged = screened.filter(race => race.kinds().size > 1)
+  rough = fit(judged, numbers, reference, is_rough: true)
   is_settled = List.filled_by(numbers.size, kind => rough.is_settled(kind, reference))
-  kept = mixed.map(race => without_stragglers(race, mixed, rough.handicaps, is_settled))
+  kept = judged.map(race => without_stragglers(race, judged, rough.handicaps, is_settled))
+    + screened.filter(race => race.kinds().size <= 1)
   used = kept.filter(race => race.kinds().size > 1)
   handicaps = fit(used, numbers, reference, is_rough: false).handicaps
   expect found.size == numbers.size

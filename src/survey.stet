@@ -5,6 +5,7 @@ import ./by_club { Row, Tally, number_at_gap }
 import ./fit { Chain }
 import ./links { Heat, Pace }
 import ./race { Race }
+import ./screen { Screen }
 import ./terms { Number }
 import ./witnesses { Witnesses }
 
@@ -54,13 +55,16 @@ pub fn Survey.add(edit self, club: Str, sailed: Race) {
   })
 
   // A race of one kind says nothing about handicaps.
-  if paces.all(pace => pace.boat == paces[0].boat) { return }
+  if is_one_kind(paces) { return }
   next_position = @club_positions.size
   @races.push(Finishers { club: @club_positions.get_or_insert(club, next_position), paces })
 }
 
+fn is_one_kind(paces: [Pace]) -> Bool { paces.all(pace => pace.boat == paces[0].boat) }
+
 pub fn Survey.report(take self, reference_code: Str, min_races: Int) -> Report {
   (boat_count, reference) = (@numbers.size, @position(reference_code))
+  @split_off_plain_stragglers()
   rough = @rough_handicaps(reference)
   is_settled = @settled_kinds(reference, rough)
   witnesses = Witnesses(@rough_heats(), boat_count)
@@ -116,9 +120,19 @@ fn add_up(rows: [Row], chain: Chain, estimate: Number?) -> Evidence {
   }
 }
 
-// Returns the logarithm of a handicap for each boat, to judge stragglers by. It comes from a first
-// fit to all the results. By the published numbers, a kind whose number is far too low would always
-// straggle, and so would never be put right.
+fn Survey.split_off_plain_stragglers(edit self) {
+  plain = Screen(@races.map(finishers => finishers.heat(screen.kind_time)), @numbers.size)
+  for edit finishers in @races {
+    // One straggler can hide another in its race.
+    while finishers.split_off((pace, all) => plain.catches(pace, all)) {}
+
+    if is_one_kind(finishers.paces) { finishers.paces.clear() }
+  }
+}
+
+// Returns the logarithm of a handicap for each boat, to judge the other stragglers by. It comes
+// from a first fit to the results that are left. By the published numbers, a kind whose number is
+// far too low would always straggle, and so would never be put right.
 fn Survey.rough_handicaps(self, reference: Size) -> List<F64> {
   heats = @rough_heats()
   pairs = links.between_boats(heats, @numbers.size)
@@ -166,6 +180,7 @@ fn Finishers.split_off_stragglers(
   is_settled: [Bool],
   witnesses: Witnesses,
 ) {
+  if @paces.is_empty() { return }
   corrected = @paces.map(pace => pace.log_time - log_handicaps[pace.boat])
   var middle = ballot.faster_middle(corrected), settled = List<F64>()
   for position, pace in @paces {
@@ -176,17 +191,21 @@ fn Finishers.split_off_stragglers(
   if settled.size > 1 { middle = max(middle, ballot.faster_middle(settled)) }
 
   cutoff = middle + ballot.straggler_ratio.ln()
-  var kept = List<Pace>(), stragglers = List<Pace>()
-  for position, pace in @paces {
-    if ballot.exceeds(corrected[position], cutoff) and not witnesses.clear(pace, @paces) {
-      stragglers.push(pace)
-    } else {
-      kept.push(pace)
-    }
+  _ = @split_off((pace, all) => {
+    ballot.exceeds(pace.log_time - log_handicaps[pace.boat], cutoff)
+      and not witnesses.clear(pace, all)
+  })
+}
+
+// Judges each finisher among all of them, and returns whether any was a straggler.
+fn Finishers.split_off(edit self, is_straggler: fn(Pace, [Pace]) -> Bool) -> Bool {
+  all = replace(edit @paces, [])
+  @paces.reserve(all.size)
+  for pace in all {
+    if is_straggler(pace, all) { @stragglers.push(pace) } else { @paces.push(pace) }
   }
 
-  @paces = kept
-  @stragglers = stragglers
+  @paces.size < all.size
 }
 
 // A race isn't used if it's of one kind once the stragglers are out.

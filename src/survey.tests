@@ -96,6 +96,35 @@ test "a straggler doesn't cost the only other club its races" {
   expect found[1] is Evidence { clubs: 1, stragglers: 0, estimate: some(1100), .. }
 }
 
+test "stragglers don't bear each other out, at several clubs or in one race" {
+  var survey = new_survey()
+  for _ in 0..10 {
+    survey.add("north", race_of([("laser", 3000), ("solo", 3450), ("topper", 3900)]))
+    survey.add("south", race_of([("laser", 3000), ("solo", 3810), ("topper", 3900)]))
+  }
+
+  var expected = survey.evidence("laser")
+  for club in ["east", "west", "lake"] {
+    survey.add(club, race_of([("laser", 3000), ("solo", 6000), ("topper", 9000)]))
+    for kind in [1, 2] { expected[kind].stragglers += 1 }
+    expect survey.evidence("laser") == expected
+  }
+}
+
+test "a boat has no say once it's over 10% behind what's usual at every club" {
+  (late, laser, solo) = each((1, 3000, 4192), (0, 3301, 3450))
+  var survey = new_survey()
+  for _ in 0..10 {
+    survey.add("north", race_of([("laser", 3000), ("solo", 3450)]))
+    survey.add("south", race_of([("laser", 3000), ("solo", 3810)]))
+  }
+
+  var expected = survey.evidence("laser")
+  expected[late].stragglers = 1
+  survey.add(each("north", "south", "east"), race_of([("laser", laser), ("solo", solo)]))
+  expect survey.evidence("laser") == expected
+}
+
 test "a kind whose number is far too low isn't taken for stragglers" {
   var survey = new_survey()
   survey.add_season([("laser", 3000), ("solo", 4500)])
