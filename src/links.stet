@@ -39,6 +39,11 @@ pub data Link {
   only_club: Size?,  // Set if the two have met at just one club.
 }
 
+pub fn Link.new(from: Size, to: Size, met: Meetings) -> Link {
+  only_club = if met.sent.size == 1 { met.last_club } else { none }
+  Link { from, to, support: Support(met.sent), only_club }
+}
+
 // Returns the positions of the heats that each boat was in.
 pub fn appearances(heats: [Heat], boat_count: Size) -> List<List<Size>> {
   var found = List.filled(boat_count, List<Size>())
@@ -95,20 +100,23 @@ pub fn Meetings.map_clubs<T: Plain>(self, f: fn([F64]) -> T) -> List<T> {
 // was.
 pub fn visit_pairs(heats: [Heat], boat_count: Size, visit: fn(Size, Size, Meetings)) {
   // A large race has thousands of pairs, so only one boat's meetings are held at a time.
-  var meetings = List.filled(boat_count, Meetings {}), heats_of = appearances(heats, boat_count)
+  var seen = List.filled(boat_count, List<(Size, F64)>()), met = Meetings {}
+  var heats_of = appearances(heats, boat_count)
   for from, edit own_heats in heats_of {
     own_heats.sort_by_int(position => heats[position].club)
     visit_heats(heats, own_heats, heat => {
       own = heat.paces.first_where(pace => pace.boat == from) else panic("it was in this heat")
       for rival in heat.paces {
         if rival.boat > from {
-          meetings[rival.boat].add(heat.club, rival.log_time - own.log_time)
+          seen[rival.boat].push((heat.club, rival.log_time - own.log_time))
         }
       }
     })
 
-    for to, edit met in meetings {
-      if met.sent.is_empty() { continue }
+    for to, edit races in seen {
+      if races.is_empty() { continue }
+      for (club, gap) in races { met.add(club, gap) }
+      races.clear()
       visit(from, to, met)
       met.sent.clear()
       met.gaps.clear()
@@ -120,11 +128,7 @@ pub fn visit_pairs(heats: [Heat], boat_count: Size, visit: fn(Size, Size, Meetin
 // Returns a link for each pair of kinds that have met.
 pub fn between_boats(heats: [Heat], boat_count: Size) -> List<Link> {
   var links = List<Link>()
-  visit_pairs(heats, boat_count, (from, to, met) => {
-    only_club = if met.sent.size == 1 { met.last_club } else { none }
-    links.push(Link { from, to, support: Support(met.sent), only_club })
-  })
-
+  visit_pairs(heats, boat_count, (from, to, met) => links.push(Link(from, to, met)))
   links
 }
 

@@ -99,6 +99,9 @@ pub fn Screen.catches(self, suspect: Pace, finishers: [Pace]) -> Bool {
     if rival.boat == suspect.boat { own.add(lead) }
     Allowance { gap, is_agreed } = allowances[rival.boat] else continue
     if is_agreed { agreed.add(lead - gap) } else { others.add(lead - gap) }
+
+    // The rest can't change the answer, and looking them up is slow.
+    if 2 * (agreed.boats - agreed.far_ahead) > finishers.size { return false }
   }
 
   // One club can set an allowance that isn't agreed, so those are a last resort.

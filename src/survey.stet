@@ -3,7 +3,7 @@ import json { Json }
 import ./ballot { Ballot }
 import ./by_club { Row, Tally, number_at_gap }
 import ./fit { Chain }
-import ./links { Heat, Pace }
+import ./links { Heat, Link, Pace }
 import ./race { Race }
 import ./screen { Screen }
 import ./terms { Number }
@@ -49,13 +49,16 @@ fn Survey.position(self, boat: Str) -> Size {
 }
 
 pub fn Survey.add(edit self, club: Str, sailed: Race) {
-  paces = sailed.starters.filter_map(starter => {
+  var paces = sailed.starters.filter_map(starter => {
     lap_time = F64(try starter.seconds) / F64(starter.laps)
     Pace { boat: @position(starter.boat), log_time: lap_time.ln() }
   })
 
   // A race of one kind says nothing about handicaps.
   if is_one_kind(paces) { return }
+
+  // Going through pairs of kinds is faster if each race has them in order.
+  paces.sort_by_int(pace => pace.boat)
   next_position = @club_positions.size
   @races.push(Finishers { club: @club_positions.get_or_insert(club, next_position), paces })
 }
@@ -65,9 +68,8 @@ fn is_one_kind(paces: [Pace]) -> Bool { paces.all(pace => pace.boat == paces[0].
 pub fn Survey.report(take self, reference_code: Str, min_races: Int) -> Report {
   (boat_count, reference) = (@numbers.size, @position(reference_code))
   @split_off_plain_stragglers()
-  rough = @rough_handicaps(reference)
+  (rough, witnesses) = @rough_fit(reference)
   is_settled = @settled_kinds(reference, rough)
-  witnesses = Witnesses(@rough_heats(), boat_count)
   for edit finishers in @races { finishers.split_off_stragglers(rough, is_settled, witnesses) }
 
   heats = @races.filter_map(finishers => finishers.used_heat())
@@ -133,10 +135,17 @@ fn Survey.split_off_plain_stragglers(edit self) {
 // Returns the logarithm of a handicap for each boat, to judge the other stragglers by. It comes
 // from a first fit to the results that are left. By the published numbers, a kind whose number is
 // far too low would always straggle, and so would never be put right.
-fn Survey.rough_handicaps(self, reference: Size) -> List<F64> {
+//
+// The witnesses come with it, since a pass over every pair of kinds is slow.
+fn Survey.rough_fit(self, reference: Size) -> (List<F64>, Witnesses) {
   heats = @rough_heats()
-  pairs = links.between_boats(heats, @numbers.size)
-  fit.log_handicaps(:rough, heats, pairs, @log_numbers(), reference)
+  var pairs = List<Link>(), witnesses = Witnesses(@numbers.size)
+  links.visit_pairs(heats, @numbers.size, (from, to, met) => {
+    pairs.push(Link(from, to, met))
+    witnesses.add(from, to, met)
+  })
+
+  (fit.log_handicaps(:rough, heats, pairs, @log_numbers(), reference), witnesses)
 }
 
 fn Survey.rough_heats(self) -> List<Heat> { @races.map(finishers => finishers.rough_heat()) }

@@ -3,25 +3,24 @@
 // One club can sway the rough fit, and so make other clubs' good results look slow. The gaps here
 // come from two kinds' own times, so no third kind can alter them.
 import ./ballot { exceeds, middle_two, straggler_ratio }
-import ./links { Heat, Meetings, Pace }
+import ./links { Meetings, Pace }
 
 // `allowances[boat][rival]` is how much slower than the rival the clubs expect the boat to be. A
 // rival that has one is a witness for the boat.
 pub type Witnesses { allowances: List<List<F64?>> }
 
-pub fn Witnesses.new(heats: [Heat], boat_count: Size) -> Witnesses {
-  var allowances = List.filled(boat_count, List<F64?>.filled(boat_count, none))
-  links.visit_pairs(heats, boat_count, (from, to, met) => {
-    if met.sent.size < 2 { return }
-    (low, high) = middle_votes(met)
-    if exceeds(high - low, straggler_ratio.ln()) { return }
+pub fn Witnesses.new(boat_count: Size) -> Witnesses {
+  Witnesses { allowances: List.filled(boat_count, List<F64?>.filled(boat_count, none)) }
+}
 
-    // Each kind gets the vote that favors it, so that one club of two can't count against it.
-    allowances[to][from] = high
-    allowances[from][to] = -low
-  })
+pub fn Witnesses.add(edit self, from: Size, to: Size, met: Meetings) {
+  if met.sent.size < 2 { return }
+  (low, high) = middle_votes(met)
+  if exceeds(high - low, straggler_ratio.ln()) { return }
 
-  Witnesses { allowances }
+  // Each kind gets the vote that favors it, so that one club of two can't count against it.
+  @allowances[to][from] = high
+  @allowances[from][to] = -low
 }
 
 // A club's two races may include a straggler, so the other clubs choose between its middle gaps.
