@@ -42,23 +42,23 @@ pub fn kind_time(times: [F64]) -> F64 {
 }
 
 // The most that one kind is usually slower than another, at any club or among them all.
-data Allowance {
+data Leeway {
   gap: F64,
   is_agreed: Bool,  // Whether the clubs have a usual gap between them.
 }
 
-// `allowances[boat][rival]` is the boat's against that rival.
-pub type Screen { allowances: List<List<Allowance?>> }
+// `leeways[boat][rival]` is the boat's against that rival.
+pub type Screen { leeways: List<List<Leeway?>> }
 
 pub fn Screen.new(heats: [Heat], boat_count: Size) -> Screen {
-  var allowances = List.filled(boat_count, List<Allowance?>.filled(boat_count, none))
+  var leeways = List.filled(boat_count, List<Leeway?>.filled(boat_count, none))
   links.visit_pairs(heats, boat_count, (from, to, met) => {
     (gaps, is_agreed) = usual_gaps(met)
-    allowances[to][from] = gaps.max_by(gap => gap).map(gap => Allowance { gap, is_agreed })
-    allowances[from][to] = gaps.min_by(gap => gap).map(gap => Allowance { gap: -gap, is_agreed })
+    leeways[to][from] = gaps.max_by(gap => gap).map(gap => Leeway { gap, is_agreed })
+    leeways[from][to] = gaps.min_by(gap => gap).map(gap => Leeway { gap: -gap, is_agreed })
   })
 
-  Screen { allowances }
+  Screen { leeways }
 }
 
 // Returns each club's usual gap and that of all their votes, and whether the votes have one.
@@ -89,22 +89,21 @@ fn usual_gaps(met: Meetings) -> (List<F64>, Bool) {
   (found, true)
 }
 
-// Whether a boat is a straggler beside its own kind and the rivals that it has an allowance
-// against.
+// Whether a boat is a straggler beside its own kind and the rivals that it has a leeway against.
 pub fn Screen.catches(self, suspect: Pace, finishers: [Pace]) -> Bool {
-  allowances = @allowances[suspect.boat]
+  leeways = @leeways[suspect.boat]
   var own = Poll {}, agreed = Poll {}, others = Poll {}
   for rival in finishers {
     lead = suspect.log_time - rival.log_time
     if rival.boat == suspect.boat { own.add(lead) }
-    Allowance { gap, is_agreed } = allowances[rival.boat] else continue
+    Leeway { gap, is_agreed } = leeways[rival.boat] else continue
     if is_agreed { agreed.add(lead - gap) } else { others.add(lead - gap) }
 
     // The rest can't change the answer, and looking them up is slow.
     if 2 * (agreed.boats - agreed.far_ahead) > finishers.size { return false }
   }
 
-  // One club can set an allowance that isn't agreed, so those are a last resort.
+  // One club can set a leeway that isn't agreed, so those are a last resort.
   rivals = if agreed.boats > 0 { agreed } else { others }
   rivals.boats > 0 and 2 * (own.far_ahead + rivals.far_ahead) >= own.boats + rivals.boats
 }
