@@ -32,7 +32,7 @@ curl 127.0.0.1:8080/handicaps
 ```
 
 ## Routes
-Bodies are JSON, `?` marks what's optional, and times are RFC 3339. A refusal is `{"error": code, "message": …}`. A write that repeats an `Idempotency-Key` header isn't done twice. A `reason` needs a visible letter or digit, in any script.
+Bodies are JSON, `?` marks what's optional, and times are RFC 3339. A refusal is `{"error": code, "message": …}`. A write that repeats an `Idempotency-Key` header isn't done twice. A `reason` needs a visible letter or digit, in any script. Numbers that take effect at once are in force when the reply comes.
 
 | Who | Route | What it does |
 |-|-|-|
@@ -217,7 +217,7 @@ The proofs cover what's worked out and what's saved. They trust the server libra
 - Each new override, correction, withdrawal or exclusion has a reason that passed the check for a visible letter or digit.
 
 **Who may do what**
-- Only the committee alters boats, clubs, exclusions, drafts, rows, lists and corrections, or chooses secretaries. Who may join the committee is only tested.
+- Only the committee alters boats, clubs, exclusions, drafts, rows, lists and corrections, or chooses secretaries. Who may join the committee, who may dismiss an admin, and that a dismissal ends their rights, is only tested.
 - Only a club's secretaries and the committee change its results.
 - No race is saved that leaves its club with over 500,000 results. That one which fits is accepted, and that each boat counts as one, is only tested.
 - Someone who isn't on the committee is given a list's rows only once it's published, and only for clubs whose secretary they are. That they get all of their own is only tested.
@@ -232,6 +232,6 @@ The proofs cover what's worked out and what's saved. They trust the server libra
 - That estimates are close to the truth in simulated seasons.
 - That valid requests are accepted, and that `/handicaps` agrees with the lists after generated runs of the committee's work.
 - That a withdrawal is refused only when it has to be, and makes no room on a full list. Also the `since` and `reason` of a number that a boat goes back to.
-- That numbers fetched while a list, a correction or a withdrawal is being saved still stand afterward.
+- That numbers fetched while a list, a correction or a withdrawal is being saved still stand afterward, and that those which take effect at once are in force by the reply.
 - Who may read what, and that no other route gives away a club's races, its rows or a draft.
 - Places and previews, and surviving crashes and disk faults.
