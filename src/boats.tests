@@ -1,5 +1,5 @@
-import server/scenarios { anonymous, kill, start }
-import ./scenes { add_boat, log_in, sign_up, with_server }
+import server/scenarios { anonymous }
+import ./scenes { add_boat, log_in, restart, sign_up, with_server }
 
 with scenarios
 
@@ -10,8 +10,7 @@ test "the committee registers a boat once, and anyone sees it after a crash" {
     expect add_boat(root, "solo", 1140).status() == 201
     expect add_boat(root, "solo", 900).text_at("error") == "taken"
 
-    kill()
-    start([])
+    restart()
     expect anonymous().get("/boats").json_at("boats")
       == `[{"code":"solo","name":"The solo","starting_number":1140}]`
   })

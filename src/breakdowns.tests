@@ -1,12 +1,13 @@
-import server/scenarios { TestClient, anonymous, kill, start }
-import ./scenes { add_boat, add_club, first_race, send_race, solo_in, three_clubs, with_server }
+import server/scenarios { TestClient, anonymous }
+import ./scenes {
+  add_boat, add_club_with_secretary, first_race, last_june, make_draft, publish, restart, send_race,
+  set_override, solo_in, three_clubs, with_server,
+}
 import ./draft { Draft, Policy }
 import ./state { PublishedList }
 import ./survey { Evidence }
 
 with scenarios
-
-const by_laser = `{"reference":"laser"}`
 
 // Each row's club, races, counted races, finishes, stragglers and the number that it sailed to.
 fn rows_at(client: TestClient, path: Str) -> List<Text> {
@@ -21,8 +22,8 @@ test "a draft has a row for each club with a used finish or a straggler, until i
   with_server(() => {
     scenes.People { root, ann, .. } = three_clubs()
     times = [("laser", 3000), ("laser", 3000), ("solo", 6000)]
-    _ = send_race(add_club(root, "west", "wes"), "west", "2026-06-01T11:00:00Z", times)
-    expect solo_in(root.put("/drafts/2027", by_laser)) == (1120, 1120, "estimated")
+    _ = send_race(add_club_with_secretary(root, "west", "wes"), "west", last_june, times)
+    expect solo_in(make_draft(root, 2027)) == (1120, 1120, "estimated")
 
     (solo, laser) = ("/drafts/2027/evidence/solo", "/drafts/2027/evidence/laser")
     rows = rows_at(root, solo)
@@ -33,12 +34,12 @@ test "a draft has a row for each club with a used finish or a straggler, until i
     expect rows_at(root, laser) == ["east 8 6 8 0 933", "north 6 6 6 0 1009", "south 5 5 5 0 1000"]
 
     expect ann.delete("/clubs/north/races/{first_race(ann, "north")}").status() == 204
-    _ = add_club(root, "bay", "bea")
-    _ = root.put("/drafts/2027/overrides/solo", `{"number":1200,"reason":"Smaller sail"}`)
-    _ = root.put("/drafts/2028", by_laser)
+    _ = add_club_with_secretary(root, "bay", "bea")
+    _ = set_override(root, 2027, "solo", 1200)
+    _ = make_draft(root, 2028)
     expect rows_at(root, solo) == rows
 
-    _ = root.put("/drafts/2027", by_laser)
+    _ = make_draft(root, 2027)
     expect rows_at(root, solo)[..2] == ["east 8 5 8 0 1200", "north 5 5 5 0 1110"]
   })
 }
@@ -47,7 +48,7 @@ test "excluded results are in no row" {
   with_server(() => {
     root = three_clubs().root
     _ = scenes.exclude(root, "east", boat: "solo")
-    _ = root.put("/drafts/2027", by_laser)
+    _ = make_draft(root, 2027)
     expect rows_at(root, "/drafts/2027/evidence/solo")
       == ["north 6 5 6 0 1110", "south 5 5 5 0 1120"]
   })
@@ -57,7 +58,7 @@ test "a draft's rows are the committee's, for a year and a boat that it has" {
   with_server(() => {
     scenes.People { root, ann, .. } = three_clubs()
     _ = add_boat(root, "topper", 1300)
-    _ = root.put("/drafts/2027", by_laser)
+    _ = make_draft(root, 2027)
     _ = add_boat(root, "moth", 600)
     expect root.get("/drafts/2027/evidence/topper").body == `{"clubs":[]}`
     for path in ["2028/evidence/solo", "2027/evidence/ark", "2027/evidence/moth"] {
@@ -74,7 +75,7 @@ const listed_solo = "/lists/2027/evidence/solo"
 test "the committee sees all of a list's rows, and a secretary those of the clubs they serve now" {
   with_server(() => {
     scenes.People { root, ann, .. } = three_clubs()
-    (idle, stranger) = (add_club(root, "west", "wes"), scenes.sign_up("an"))
+    (idle, stranger) = (add_club_with_secretary(root, "west", "wes"), scenes.sign_up("an"))
     expect scenes.publish_year(root, 2027).status() == 201
     (east, north, south) = ("east 8 6 8 0 1200", "north 6 6 6 0 1110", "south 5 5 5 0 1120")
     expect rows_at(root, listed_solo) == [east, north, south]
@@ -100,20 +101,19 @@ test "a list's rows are its draft's, from when it's published and for good" {
   with_server(() => {
     scenes.People { root, ann, .. } = three_clubs()
     id = scenes.exclude(root, "east", boat: "solo").text_at("id")
-    _ = root.put("/drafts/2027", by_laser)
+    _ = make_draft(root, 2027)
     reviewed = rows_at(root, "/drafts/2027/evidence/solo")
     for client in [root, ann] { expect client.get(listed_solo).status() == 404 }
 
     expect ann.delete("/clubs/north/races/{first_race(ann, "north")}").status() == 204
-    expect root.post("/drafts/2027/publish", `{"revision":1}`).status() == 201
+    expect publish(root, 2027, 1).status() == 201
     expect root.get("/drafts/2027/evidence/solo").status() == 404
     expect ann.get("/lists/2027/evidence/ark").status() == 404
 
     expect root.delete("/exclusions/{id}").status() == 204
-    expect root.put("/drafts/2027", by_laser).status() == 409
-    expect root.put("/drafts/2028", by_laser).status() == 200
-    kill()
-    start([])
+    expect make_draft(root, 2027).status() == 409
+    expect make_draft(root, 2028).status() == 200
+    restart()
     expect rows_at(root, listed_solo) == reviewed
   })
 }

@@ -1,24 +1,23 @@
 // Scenes about how far a cautious draft moves a number.
-import server/scenarios { Reply, TestClient, anonymous, kill, start }
-import ./scenes { solo_in, three_clubs, with_server }
+import server/scenarios { Reply, TestClient, anonymous }
+import ./scenes { last_june, make_draft, publish, restart, solo_in, three_clubs, with_server }
 
 with scenarios
 
 fn draft_with(root: TestClient, caution: Str) -> Reply {
-  root.put("/drafts/2027", `{"reference":"laser","caution":` + caution + "}")
+  make_draft(root, 2027, `{"reference":"laser","caution":` + caution + "}")
 }
 
 test "a caution of 4 takes three clubs' boat 3/7 of the way, and the list says so" {
   with_server(() => {
     root = three_clubs().root
-    plain = root.put("/drafts/2027", `{"reference":"laser"}`)
+    plain = make_draft(root, 2027)
     expect solo_in(plain) == (1120, 1120, "estimated") and plain.int_at("policy.caution") == 0
     expect solo_in(draft_with(root, "4")) == (1120, 1109, "cautious")
     for caution in ["101", "-1", "1.5"] { expect draft_with(root, caution).status() == 400 }
 
-    expect root.post("/drafts/2027/publish", `{"revision":2}`).status() == 201
-    kill()
-    start([])
+    expect publish(root, 2027, 2).status() == 201
+    restart()
     list = anonymous().get("/lists/2027")
     expect solo_in(list) == (1120, 1109, "cautious") and list.int_at("policy.caution") == 4
   })
@@ -49,9 +48,9 @@ test "a cautious move is rounded up, in either direction, and then the limit app
 test "a club with nothing but a straggler doesn't count among a boat's clubs" {
   with_server(() => {
     root = three_clubs().root
-    _ = scenes.add_club(root, "west", "wes")
+    _ = scenes.add_club_with_secretary(root, "west", "wes")
     times = [("laser", 3000), ("laser", 3000), ("solo", 6000)]
-    expect scenes.send_race(root, "west", "2026-06-01T11:00:00Z", times).status() == 201
+    expect scenes.send_race(root, "west", last_june, times).status() == 201
     expect solo_in(draft_with(root, "4")) == (1120, 1109, "cautious")
   })
 }

@@ -1,13 +1,10 @@
 // Scenes about the links between the Solo and the reference, and what can sway them.
-import json
 import server/scenarios { TestClient }
 import ./drafts { EntryView }
-import ./scenes { add_boat, log_in, send_race, with_server }
+import ./scenes { add_boat, add_club, by_laser, drafted, last_june, log_in, send_race, with_server }
 import ./survey { Evidence }
 
 with scenarios
-
-const by_laser = `{"reference":"laser"}`
 
 // The Solo starts at 1100, and every other kind at 1000. Returns the admin.
 fn chain_federation() -> TestClient {
@@ -16,10 +13,7 @@ fn chain_federation() -> TestClient {
     expect add_boat(root, code, if code == "solo" { 1100 } else { 1000 }).status() == 201
   }
 
-  for club in ["north", "south", "east", "west"] {
-    body = json.object().put("code", club).put("name", "A club")
-    expect root.post("/clubs", body.finish()).status() == 201
-  }
+  for club in ["north", "south", "east", "west"] { expect add_club(root, club).status() == 201 }
 
   root
 }
@@ -27,13 +21,8 @@ fn chain_federation() -> TestClient {
 fn sail(root: TestClient, club: Str, races: Int, times: [(Str, Int)]) {
   sent = root.get("/clubs/{club}/races").int_at("races.size")
   for race in sent..sent + races {
-    expect send_race(root, club, "2026-06-01T11:00:00Z", times, "{race}").status() == 201
+    expect send_race(root, club, last_june, times, "{race}").status() == 201
   }
-}
-
-fn drafted(root: TestClient, boat: Str, policy: Str = by_laser) -> EntryView {
-  entries = json.decode<List<EntryView>>(root.put("/drafts/2027", policy).json_at("entries"))
-  entries.first_where(entry => entry.boat == boat) else panic("the draft has every boat")
 }
 
 test "a club that races neither Toppers nor Solos doesn't move them" {

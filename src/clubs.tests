@@ -1,7 +1,7 @@
 import json
 import unicode
 import server/scenarios { anonymous }
-import ./scenes { log_in, sign_up, with_server }
+import ./scenes { add_club, log_in, sign_up, with_server }
 
 with scenarios
 
@@ -39,7 +39,7 @@ test "or whatever punctuation it has" {
 // Expects the name to be refused as it joins, or else to work for both posts.
 fn check_can_be_appointed(name: Str) {
   root = log_in("root")
-  _ = root.post("/clubs", `{"code":"north","name":"North SC"}`)
+  _ = add_club(root, "north")
   login = json.object().put("name", name).put("password", "a long way to windward")
   joined = anonymous().post("/join", login.finish())
   if joined.status() == 409 {

@@ -1,6 +1,6 @@
 import tasks
 import server/scenarios { TestClient }
-import ./scenes { add_boat, log_in, sign_up, with_server }
+import ./scenes { add_boat, log_in, restart, sign_up, with_server }
 
 with scenarios
 
@@ -20,8 +20,7 @@ test "only an admin appoints and dismisses the committee" {
 }
 
 fn restart_naming(name: Str) {
-  scenarios.kill()
-  scenarios.start(["ADMIN_NAME={name}", "ADMIN_PASSWORD={name} sails far"])
+  restart(["ADMIN_NAME={name}", "ADMIN_PASSWORD={name} sails far"])
 }
 
 fn seated(client: TestClient) -> List<Text> {

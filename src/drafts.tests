@@ -1,16 +1,17 @@
 import tasks
-import server/scenarios { TestClient, kill, start }
-import ./scenes { add_boat, add_club, federation, sail_season, send_race, with_server }
+import server/scenarios { TestClient }
+import ./scenes {
+  add_boat, add_club_with_secretary, drafted, federation, last_june, make_draft, restart,
+  sail_season, send_race, with_server,
+}
 
 with scenarios
-
-const by_laser = `{"reference":"laser"}`
 
 test "a draft moves a well-raced boat by the limit, and leaves an unraced one" {
   with_server(() => {
     people = federation()
     sail_season(people, 2026, [("laser", 3000), ("solo", 3450)])
-    expect people.root.put("/drafts/2027", by_laser).status() == 200
+    expect make_draft(people.root, 2027).status() == 200
 
     shown = people.root.get("/drafts/2027")
     expect shown.int_at("entries.1.drafted") == 1122
@@ -20,9 +21,8 @@ test "a draft moves a well-raced boat by the limit, and leaves an unraced one" {
     expect shown.int_at("entries.2.drafted") == 1300
     expect shown.text_at("entries.2.finding") == "too_little_evidence"
 
-    kill()
-    start(["YEARLY_LIMIT_PERCENT=3"])
-    expect people.root.put("/drafts/2027", by_laser).int_at("entries.1.drafted") == 1133
+    restart(["YEARLY_LIMIT_PERCENT=3"])
+    expect make_draft(people.root, 2027).int_at("entries.1.drafted") == 1133
   })
 }
 
@@ -31,11 +31,11 @@ test "boats keep their numbers once their chain to the reference is too old to c
     people = federation()
     sail_season(people, 2023, [("laser", 3000), ("solo", 3450)])
     sail_season(people, 2024, [("solo", 3000), ("topper", 4000)])
-    recent = people.root.put("/drafts/2027", by_laser)
+    recent = make_draft(people.root, 2027)
     expect recent.text_at("entries.2.finding") == "no_chain"
     expect recent.int_at("entries.2.drafted") == 1300
 
-    longer = people.root.put("/drafts/2027", `{"reference":"laser","seasons":4}`)
+    longer = make_draft(people.root, 2027, `{"reference":"laser","seasons":4}`)
     expect longer.int_at("entries.2.drafted") == 1326
     expect longer.int_at("revision") == 2
   })
@@ -44,10 +44,10 @@ test "boats keep their numbers once their chain to the reference is too old to c
 test "a draft is the committee's, for a year that's near and a registered reference" {
   with_server(() => {
     scenes.People { root, ann, .. } = federation()
-    expect root.put(each("/drafts/2026", "/drafts/2029"), by_laser).text_at("error") == "bad_year"
-    expect root.put("/drafts/2027", `{"reference":"ark"}`).text_at("error") == "unknown_boat"
+    expect make_draft(root, each(2026, 2029)).text_at("error") == "bad_year"
+    expect make_draft(root, 2027, `{"reference":"ark"}`).text_at("error") == "unknown_boat"
     expect root.get("/drafts/2027").status() == 404
-    expect ann.put("/drafts/2027", by_laser).status() == 403
+    expect make_draft(ann, 2027).status() == 403
     expect ann.get("/drafts/2027").status() == 403
   })
 }
@@ -55,17 +55,16 @@ test "a draft is the committee's, for a year that's near and a registered refere
 test "an override needs a reason, outlasts a new draft and can be cleared" {
   with_server(() => {
     scenes.People { root, ann, .. } = federation()
-    ruling = `{"number":1200,"reason":"Smaller sail"}`
-    _ = root.put("/drafts/2027", by_laser)
+    _ = make_draft(root, 2027)
     for unexplained in [`{"number":1200}`, `{"number":1200,"reason":" "}`] {
       expect root.put("/drafts/2027/overrides/solo", unexplained).text_at("field") == "reason"
     }
 
-    expect root.put("/drafts/2027/overrides/ark", ruling).status() == 404
-    expect ann.put("/drafts/2027/overrides/solo", ruling).status() == 403
-    expect root.put("/drafts/2027/overrides/solo", ruling).int_at("revision") == 2
+    expect scenes.set_override(root, 2027, "ark", 1200).status() == 404
+    expect scenes.set_override(ann, 2027, "solo", 1200).status() == 403
+    expect scenes.set_override(root, 2027, "solo", 1200).int_at("revision") == 2
 
-    again = root.put("/drafts/2027", by_laser)
+    again = make_draft(root, 2027)
     expect again.int_at("entries.1.number") == 1200 and again.int_at("entries.1.drafted") == 1100
     expect again.text_at("entries.1.override.reason") == "Smaller sail"
     expect root.delete("/drafts/2027/overrides/solo").int_at("revision") == 4
@@ -76,7 +75,7 @@ test "an override needs a reason, outlasts a new draft and can be cleared" {
 test "a slow draft doesn't replace a newer one" {
   with_server(() => {
     root = federation().root
-    replies = simulate(only: [], () => tasks.map_index(3, _ => root.put("/drafts/2027", by_laser)))
+    replies = simulate(only: [], () => tasks.map_index(3, _ => make_draft(root, 2027)))
     saved = json.decode<DraftView>(root.get("/drafts/2027").body)
     expect drafts_in(replies).all(made => made.drafted_at <= saved.drafted_at)
   })
@@ -86,11 +85,11 @@ test "however drafts, results and an override overlap, no revision loses what an
   has_draft = each(false, true)
   with_server(() => {
     scenes.People { root, ann, .. } = federation()
-    if has_draft { _ = root.put("/drafts/2027", by_laser) }
+    if has_draft { _ = make_draft(root, 2027) }
     replies = simulate(only: [], () => tasks.map_index(5, i => match i {
-      0 => root.put("/drafts/2027/overrides/solo", `{"number":1200,"reason":"Smaller sail"}`)
-      1 => send_race(ann, "north", "2026-06-01T11:00:00Z", [("laser", 3000), ("solo", 3450)])
-      else => root.put("/drafts/2027", by_laser)
+      0 => scenes.set_override(root, 2027, "solo", 1200)
+      1 => send_race(ann, "north", last_june, [("laser", 3000), ("solo", 3450)])
+      else => make_draft(root, 2027)
     }))
 
     made = drafts_in(replies[2..])
@@ -105,7 +104,7 @@ test "however drafts, results and an override overlap, no revision loses what an
 
     // One that overlaps no other is saved, even if the clock has been set back.
     scenarios.move_clock(-1h)
-    expect root.put("/drafts/2027", by_laser).int_at("entries.1.evidence.races") == 1
+    expect make_draft(root, 2027).int_at("entries.1.evidence.races") == 1
   })
 }
 
@@ -125,7 +124,7 @@ fn mixed_federation(solo_seconds: Int = 3300) -> TestClient {
     expect add_boat(people.root, "k{kind}", 1000).status() == 201
   }
 
-  for club in ["east", "west", "lake"] { _ = add_club(people.root, club, club) }
+  for club in ["east", "west", "lake"] { _ = add_club_with_secretary(people.root, club, club) }
 
   sail_season(people, 2026, [("laser", 3000), ("solo", solo_seconds)])
   people.root
@@ -146,11 +145,6 @@ fn send_fleet(
   for code in codes { times.push((code, 3000)) }
 
   expect send_race(root, club, "2026-06-01T00:00:00Z", times, name).status() == 201
-}
-
-fn drafted(root: TestClient, boat: Str) -> EntryView {
-  entries = json.decode<DraftView>(root.put("/drafts/2027", by_laser).body).entries
-  entries.first_where(entry => entry.boat == boat) else panic("the draft has every boat")
 }
 
 test "one race of many kinds doesn't outvote two clubs" {

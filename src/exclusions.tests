@@ -1,10 +1,10 @@
 import tasks
-import server/scenarios { TestClient, anonymous, kill, start }
-import ./scenes { first_race, solo_in, three_clubs, with_server }
+import server/scenarios { TestClient, anonymous }
+import ./scenes {
+  first_race, last_june, make_draft, publish, restart, solo_in, three_clubs, with_server,
+}
 
 with scenarios
-
-const by_laser = `{"reference":"laser"}`
 
 test "exclusions stand, oldest first, until they're lifted" {
   with_server(() => {
@@ -24,8 +24,7 @@ test "exclusions stand, oldest first, until they're lifted" {
 
     scenarios.move_clock(-1h)
     second = scenes.exclude(root, "east")
-    kill()
-    start([])
+    restart()
     expect root.get("/exclusions").json_at("exclusions") == "[{first.body},{second.body}]"
 
     for status in [204, 404] {
@@ -113,11 +112,11 @@ test "an exclusion counts once the draft is made again, and its races are still 
   with_server(() => {
     root = three_clubs().root
     race = "/clubs/east/races/{first_race(root, "east")}"
-    (scored, before) = (root.get(race), root.put("/drafts/2027", by_laser))
+    (scored, before) = (root.get(race), make_draft(root, 2027))
     id = scenes.exclude(root, "east", boat: "solo").text_at("id")
     expect root.get("/drafts/2027").body == before.body and before.json_at("exclusions") == "[]"
 
-    made = root.put("/drafts/2027", by_laser)
+    made = make_draft(root, 2027)
     expect made.text_at("exclusions.0.id") == id and made.int_at("exclusions.0.results") == 8
     expect made.json_at("entries.1.evidence")
       == `{"races":11,"counted_races":10,"clubs":2,`
@@ -136,11 +135,11 @@ test "a finish counts under each exclusion that covers it, even if it's sent lat
     root = three_clubs().root
     _ = scenes.exclude(root, "east")
     _ = scenes.exclude(root, "east", boat: "solo")
-    counts = root.put("/drafts/2027", by_laser)
+    counts = make_draft(root, 2027)
     expect [0, 1].map(i => counts.int_at("exclusions.{i}.results")) == [16, 8]
 
     expect scenes.send_race(root, "east", "2027-01-01T11:00:00Z", [("solo", 3600)]).status() == 201
-    later = root.put("/drafts/2027", by_laser)
+    later = make_draft(root, 2027)
     expect [0, 1].map(i => later.int_at("exclusions.{i}.results")) == [17, 9]
   })
 }
@@ -152,9 +151,9 @@ test "a race that's withdrawn and sent again escapes its own exclusion, which st
     _ = scenes.exclude(root, "south", race)
     expect root.delete("/clubs/south/races/{race}").status() == 204
     times = [("laser", 3000), ("solo", 3360)]
-    expect scenes.send_race(root, "south", "2026-06-01T11:00:00Z", times).status() == 201
+    expect scenes.send_race(root, "south", last_june, times).status() == 201
 
-    made = root.put("/drafts/2027", by_laser)
+    made = make_draft(root, 2027)
     expect made.int_at("exclusions.0.results") == 0
       and made.int_at("entries.1.evidence.races") == 19
   })
@@ -169,21 +168,19 @@ test "anyone can read a list's exclusions for good, and they stand for later dra
     expect json.decode<List<ExclusionView>>(list.json_at("exclusions"))
       == [ExclusionView { ..json.decode<ExclusionView>(sent.body), results: 8 }]
 
-    next = root.put("/drafts/2028", by_laser)
+    next = make_draft(root, 2028)
     expect next.json_at("exclusions") == list.json_at("exclusions") and solo_in(next).0 == 1115
 
     expect root.delete("/exclusions/{sent.text_at("id")}").status() == 204
-    kill()
-    start([])
+    restart()
     expect anonymous().get("/lists/2027").body == list.body
-    again = root.put("/drafts/2028", by_laser)
+    again = make_draft(root, 2028)
     expect again.json_at("exclusions") == "[]" and solo_in(again).0 == 1120
   })
 }
 
-fn publish(root: TestClient, reviewed: scenarios.Reply) -> scenarios.Reply {
-  approval = json.object().put("revision", reviewed.int_at("revision"))
-  root.post("/drafts/2027/publish", approval.finish())
+fn publish_reviewed(root: TestClient, reviewed: scenarios.Reply) -> scenarios.Reply {
+  publish(root, 2027, reviewed.int_at("revision"))
 }
 
 fn is_stale(reply: scenarios.Reply) -> Bool {
@@ -197,28 +194,28 @@ fn lift_now(root: TestClient, made: scenarios.Reply) {
 test "a draft is only published while exactly its exclusions stand" {
   with_server(() => {
     root = three_clubs().root
-    plain = root.put("/drafts/2027", by_laser)
+    plain = make_draft(root, 2027)
     _ = scenes.exclude(root, "east", boat: "solo")
-    expect is_stale(publish(root, plain))
+    expect is_stale(publish_reviewed(root, plain))
 
     one_race = scenes.exclude(root, "south", first_race(root, "south"))
-    short = root.put("/drafts/2027", by_laser)
+    short = make_draft(root, 2027)
     expect short.int_at("exclusions.1.results") == 2
     expect short.int_at("entries.1.evidence.counted_races") == 8
     expect short.int_at("entries.1.number") == 1100
     expect short.text_at("entries.1.finding") == "too_little_evidence"
     lift_now(root, one_race)
-    expect is_stale(publish(root, short))
+    expect is_stale(publish_reviewed(root, short))
 
     // Nor does it help to add the same one again, or to revise the draft by an override.
     again = scenes.exclude(root, "south", first_race(root, "south"))
-    expect is_stale(publish(root, root.delete("/drafts/2027/overrides/solo")))
+    expect is_stale(publish_reviewed(root, root.delete("/drafts/2027/overrides/solo")))
     lift_now(root, again)
 
-    final = root.put("/drafts/2027", by_laser)
+    final = make_draft(root, 2027)
     expect final.int_at("entries.1.number") == 1115
     lift_now(root, scenes.exclude(root, "north"))
-    expect publish(root, final).status() == 201
+    expect publish_reviewed(root, final).status() == 201
   })
 }
 

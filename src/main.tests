@@ -4,7 +4,9 @@ import server/access_test { Customer }
 import server/request_search
 import server/scenarios { Reply, TestClient, anonymous, day, wait }
 import server/two_worlds
-import ./scenes { federation, log_in, send_race, sign_up, with_server }
+import ./scenes {
+  federation, last_june, log_in, make_draft, publish, send_race, set_override, sign_up, with_server,
+}
 
 with scenarios
 
@@ -18,8 +20,7 @@ test "an old session needs the password to delete the account" {
 }
 
 fn publish_and_correct(root: TestClient) -> (Reply, Reply) {
-  published =
-    root.with_header("idempotency-key", "list").post("/drafts/2027/publish", `{"revision":1}`)
+  published = publish(root.with_header("idempotency-key", "list"), 2027, 1)
   (published, scenes.correct(root.with_header("idempotency-key", "fix"), "solo", 1200))
 }
 
@@ -28,7 +29,7 @@ test "whatever fails, a list is published whole or not at all, and a retry does 
   set_time_limit(120s)
   with_server(() => {
     root = federation().root
-    _ = root.put("/drafts/2027", `{"reference":"laser"}`)
+    _ = make_draft(root, 2027)
     (published, corrected) = simulate(() => publish_and_correct(root))
 
     lists = anonymous().get("/lists").int_at("lists.size")
@@ -50,7 +51,7 @@ fn with_lists(scene: fn()) {
     for boat in ["laser", "solo"] { _ = scenes.add_boat(root, boat, 1000) }
 
     _ = scenes.publish_year(root, 2027)
-    _ = root.put("/drafts/2028", `{"reference":"laser"}`)
+    _ = make_draft(root, 2028)
     scene()
   })
 }
@@ -58,17 +59,17 @@ fn with_lists(scene: fn()) {
 // A customer is a club.
 fn set_up_club(name: Str) -> Customer {
   (root, club) = (log_in("root"), "{name}-club")
-  (secretary, spare) = (scenes.add_club(root, club, name), sign_up("{name}2"))
+  (secretary, spare) = (scenes.add_club_with_secretary(root, club, name), sign_up("{name}2"))
   _ = root.put("/clubs/{club}/secretaries/{name}2", "")
   times = [("laser", 3000), ("solo", 3450)]
-  id = send_race(secretary, club, "2026-06-01T11:00:00Z", times, "The {name} cup").text_at("id")
+  id = send_race(secretary, club, last_june, times, "The {name} cup").text_at("id")
   expect spare.get("/clubs/{club}/races/{id}").status() == 200
 
   // The access test copies these, and needs some corrections left to withdraw. They keep the
   // Laser's number, so that the draft can still be published.
   for _ in 0..4 { _ = scenes.correct(root, "laser", 1000) }
   expect scenes.withdraw(root, "laser").status() == 200
-  _ = root.put("/drafts/2028", `{"reference":"laser"}`)
+  _ = make_draft(root, 2028)
   Customer {
     people: [secretary],
     staff: [root],
@@ -98,13 +99,16 @@ test "nobody outside a club and the committee can tell that it sent a race" {
   set_time_limit(5m)
   two_worlds.run(with_lists, worlds => {
     root = log_in("root")
-    (ann, bo) = (scenes.add_club(root, "north", "ann"), scenes.add_club(root, "south", "bo"))
-    (start, times) = ("2026-06-01T11:00:00Z", [("laser", 3000), ("solo", 3450)])
+    (ann, bo) = (
+      scenes.add_club_with_secretary(root, "north", "ann"),
+      scenes.add_club_with_secretary(root, "south", "bo"),
+    )
+    times = [("laser", 3000), ("solo", 3450)]
     _ = worlds.secretly(owner: ann, outsiders: [bo, anonymous()], () => {
-      send_race(ann, "north", start, times)
+      send_race(ann, "north", last_june, times)
     })
 
-    for club in ["north", "south"] { _ = send_race(bo, club, start, times) }
+    for club in ["north", "south"] { _ = send_race(bo, club, last_june, times) }
   })
 }
 
@@ -112,12 +116,12 @@ test "nobody outside the committee can tell what's in a draft" {
   set_time_limit(5m)
   two_worlds.run(with_lists, worlds => {
     root = log_in("root")
-    ann = scenes.add_club(root, "north", "ann")
+    ann = scenes.add_club_with_secretary(root, "north", "ann")
     _ = worlds.secretly(owner: root, outsiders: [ann, anonymous()], () => {
-      root.put("/drafts/2028/overrides/solo", `{"number":1400,"reason":"Smaller sail"}`)
+      set_override(root, 2028, "solo", 1400)
     })
 
-    _ = send_race(ann, "north", "2026-06-01T11:00:00Z", [("solo", 3450)])
+    _ = send_race(ann, "north", last_june, [("solo", 3450)])
     worlds.also_get(["/lists/2028", "/handicaps?at=2028-06-01T00:00:00Z"])
   })
 }
@@ -126,18 +130,17 @@ test "nobody outside a club and the committee can tell what its boats sailed to 
   set_time_limit(5m)
   two_worlds.run(with_server, worlds => {
     scenes.People { root, ann, bo } = federation()
-    west = scenes.add_club(root, "west", "wes")
-    start = "2026-06-01T11:00:00Z"
+    west = scenes.add_club_with_secretary(root, "west", "wes")
     for club in ["north", "south"] {
-      _ = send_race(root, club, start, [("laser", 3000), ("solo", 3300)])
+      _ = send_race(root, club, last_june, [("laser", 3000), ("solo", 3300)])
     }
 
     // Neither time makes a straggler or changes the estimate, which are public.
     _ = worlds.secretly_either(
       owner: west,
       outsiders: [ann, bo, anonymous()],
-      () => send_race(west, "west", start, [("laser", 3000), ("solo", 3200)]),
-      () => send_race(west, "west", start, [("laser", 3000), ("solo", 3400)]),
+      () => send_race(west, "west", last_june, [("laser", 3000), ("solo", 3200)]),
+      () => send_race(west, "west", last_june, [("laser", 3000), ("solo", 3400)]),
     )
 
     _ = scenes.publish_year(root, 2027)
@@ -153,8 +156,8 @@ test "no sequence of requests breaks a rule" (seed: request_search.Seed) {
     root = club.staff[0]
     _ = scenes.correct(root, "solo", 1200, "2027-06-01T00:00:00Z")
     _ = scenes.exclude(root, "{name}-club", boat: "solo")
-    _ = root.put("/drafts/2028", `{"reference":"laser","min_races":1}`)
-    _ = root.put("/drafts/2028/overrides/solo", `{"number":1400,"reason":"Smaller sail"}`)
+    _ = make_draft(root, 2028, `{"reference":"laser","min_races":1}`)
+    _ = set_override(root, 2028, "solo", 1400)
     club
   })
 }

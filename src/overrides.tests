@@ -1,14 +1,15 @@
 // Scenes about an override that a correction or a withdrawal has overtaken.
-import json
 import random
 import server/scenarios { Reply, TestClient, anonymous }
-import ./scenes { correct, federation, publish_year, with_server, withdraw }
+import ./scenes {
+  correct, federation, make_draft, publish, publish_year, restart, set_override, with_server,
+  withdraw,
+}
 
 with scenarios
 
-fn set_override(root: TestClient, boat: Str) {
-  ruling = `{"number":1110,"reason":"Smaller sail"}`
-  expect root.put("/drafts/2028/overrides/{boat}", ruling).status() == 200
+fn override_in_2028(root: TestClient, boat: Str) {
+  expect set_override(root, 2028, boat, 1110).status() == 200
 }
 
 // This year's list is in force, and next year's draft overrides the Solo.
@@ -16,15 +17,14 @@ fn with_override(scene: fn(TestClient)) {
   with_server(() => {
     root = federation().root
     _ = publish_year(root, 2027)
-    _ = root.put("/drafts/2028", `{"reference":"laser"}`)
-    set_override(root, "solo")
+    _ = make_draft(root, 2028)
+    override_in_2028(root, "solo")
     scene(root)
   })
 }
 
 fn publish_as_it_is(root: TestClient) -> Reply {
-  revision = root.get("/drafts/2028").int_at("revision")
-  root.post("/drafts/2028/publish", json.object().put("revision", revision).finish())
+  publish(root, 2028, root.get("/drafts/2028").int_at("revision"))
 }
 
 fn check_stale(refusal: Reply, boat: Str) {
@@ -41,8 +41,7 @@ test "an override from before a correction has to be set again or cleared" {
     saved = root.get("/drafts/2028")
     expect saved.int_at("entries.1.override.number") == 1110
 
-    scenarios.kill()
-    scenarios.start([])
+    restart()
     check_stale(publish_as_it_is(root), "solo")
     expect root.get("/drafts/2028").body == saved.body
     expect anonymous().get("/lists/2028").status() == 404
@@ -50,7 +49,7 @@ test "an override from before a correction has to be set again or cleared" {
     if is_cleared {
       _ = root.delete("/drafts/2028/overrides/solo")
     } else {
-      set_override(root, "solo")
+      override_in_2028(root, "solo")
     }
 
     expect publish_as_it_is(root).int_at("entries.1.number") == if is_cleared { 1200 } else { 1110 }
@@ -77,12 +76,12 @@ test "a list is refused just while it has an override from before its boat's las
       steps_left -= 1
       (step, boat) = (Step.all[rng.below(Step.all.size)], rng.below(boats.size))
       match step {
-        :set => set_override(root, boats[boat])
+        :set => override_in_2028(root, boats[boat])
         :clear => expect root.delete("/drafts/2028/overrides/{boats[boat]}").status() == 200
         :correct => expect correct(root, boats[boat], 1100).status() == 201
         :schedule => expect correct(root, boats[boat], 1150, "2027-12-01T00:00:00Z").status() == 201
         :withdraw => if withdraw(root, boats[boat]).status() != 200 { continue }
-        :redraft => expect root.put("/drafts/2028", `{"reference":"laser"}`).status() == 200
+        :redraft => expect make_draft(root, 2028).status() == 200
         :set_clock_back => scenarios.move_clock(-10m)
         :restart => scenarios.start([])
       }

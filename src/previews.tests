@@ -1,16 +1,16 @@
 import server/scenarios
-import ./scenes { add_boat, federation, send_race, with_server }
+import ./scenes {
+  add_boat, federation, last_june, make_draft, send_race, set_override, with_server,
+}
 
 with scenarios
-
-const last_june = "2026-06-01T11:00:00Z"
 
 test "a preview shows the new winner, and leaves the real result alone" {
   with_server(() => {
     scenes.People { root, ann, .. } = federation()
     sent = send_race(ann, "north", last_june, [("laser", 3000), ("solo", 3450)])
-    _ = root.put("/drafts/2027", `{"reference":"laser"}`)
-    _ = root.put("/drafts/2027/overrides/solo", `{"number":1200,"reason":"Smaller sail"}`)
+    _ = make_draft(root, 2027)
+    _ = set_override(root, 2027, "solo", 1200)
 
     shown = root.get("/drafts/2027/preview")
     expect shown.int_at("races.0.places_changed") == 2
@@ -28,7 +28,7 @@ test "a preview comes in pages or for one club, and needs every boat that raced"
     scenes.People { root, ann, bo } = federation()
     _ = send_race(ann, "north", last_june, [("laser", 3000)])
     _ = send_race(bo, "south", last_june, [("laser", 3000)])
-    _ = root.put("/drafts/2027", `{"reference":"laser"}`)
+    _ = make_draft(root, 2027)
     next = root.get("/drafts/2027/preview?limit=1").text_at("next")
     expect root.get("/drafts/2027/preview?from={next}").text_at("races.0.club") == "south"
     expect root.get("/drafts/2027/preview?club=south").text_at("races.0.club") == "south"

@@ -4,27 +4,27 @@ import server/saved_state
 import server/scenarios { TestClient, anonymous, wait }
 import ./draft { Policy }
 import ./history { History }
-import ./scenes { add_boat, federation, publish_year, sail_season, send_race, with_server }
+import ./scenes {
+  add_boat, federation, make_draft, publish_year, restart, sail_season, send_race, set_override,
+  solo_on, with_server,
+}
 import ./state { Boat, Withdrawal }
 import ./survey { Evidence }
 import ./withdrawals
 
 with scenarios
 
-const by_laser = `{"reference":"laser"}`
-const ruling = `{"number":1400,"reason":"Smaller sail"}`
-
 test "anyone can fetch the list that was reviewed, with its evidence and reasons" {
   with_server(() => {
     people = federation()
     root = people.root
     sail_season(people, 2026, [("laser", 3000), ("solo", 3450)])
-    _ = root.put("/drafts/2027", by_laser)
-    _ = root.put("/drafts/2027/overrides/topper", ruling)
+    _ = make_draft(root, 2027)
+    _ = set_override(root, 2027, "topper", 1400)
     reviewed = root.get("/drafts/2027")
     expect anonymous().get("/lists/2027").status() == 404
 
-    expect root.post("/drafts/2027/publish", `{"revision":2}`).status() == 201
+    expect scenes.publish(root, 2027, 2).status() == 201
     expect anonymous().get("/lists").int_at("lists.0.year") == 2027
     expect anonymous().get("/lists/2027").json_at("entries") == reviewed.json_at("entries")
     april = anonymous().get("/handicaps?at=2027-04-01T00:00:00Z")
@@ -32,8 +32,8 @@ test "anyone can fetch the list that was reviewed, with its evidence and reasons
     expect april.text_at("handicaps.2.reason") == "Smaller sail"
     expect anonymous().get("/handicaps?at=2027-03-01T09:00:00Z").int_at("handicaps.size") == 0
 
-    expect root.put("/drafts/2027", by_laser).text_at("error") == "already_published"
-    expect root.put("/drafts/2027/overrides/solo", ruling).status() == 404
+    expect make_draft(root, 2027).text_at("error") == "already_published"
+    expect set_override(root, 2027, "solo", 1400).status() == 404
   })
 }
 
@@ -41,8 +41,8 @@ test "a boat with no chain keeps its number through a new draft, another's overr
   with_server(() => {
     people = federation()
     sail_season(people, 2026, [("solo", 3000), ("topper", 4000)])
-    _ = people.root.put("/drafts/2027", by_laser)
-    _ = people.root.put("/drafts/2027/overrides/topper", ruling)
+    _ = make_draft(people.root, 2027)
+    _ = set_override(people.root, 2027, "topper", 1400)
     expect publish_year(people.root, 2027).text_at("entries.1.finding") == "no_chain"
 
     april = anonymous().get("/handicaps?at=2027-04-01T00:00:00Z")
@@ -71,9 +71,8 @@ test "a list takes effect in the future, and in its own year" {
       (2027, "2028-01-01T00:00:00Z", "bad_year"),
       (2028, "2027-12-31T23:59:59Z", "bad_year"),
     ] {
-      revision = root.put("/drafts/{year}", by_laser).int_at("revision")
-      approval = json.object().put("revision", revision).put("takes_effect", start).finish()
-      expect root.post("/drafts/{year}/publish", approval).text_at("error") == refusal
+      revision = make_draft(root, year).int_at("revision")
+      expect scenes.publish(root, year, revision, start).text_at("error") == refusal
     }
   })
 }
@@ -81,12 +80,11 @@ test "a list takes effect in the future, and in its own year" {
 test "a draft that lacks a boat, or that a later list has overtaken, isn't published" {
   with_server(() => {
     root = federation().root
-    _ = root.put("/drafts/2027", by_laser)
+    _ = make_draft(root, 2027)
     _ = add_boat(root, "moth", 600)
-    expect root.post("/drafts/2027/publish", `{"revision":1}`).text_at("error") == "stale_draft"
+    expect scenes.publish(root, 2027, 1).text_at("error") == "stale_draft"
     expect publish_year(root, 2028).status() == 201
-    expect root.post("/drafts/2027/publish", `{"revision":1}`).text_at("error")
-      == "already_published"
+    expect scenes.publish(root, 2027, 1).text_at("error") == "already_published"
   })
 }
 
@@ -94,13 +92,11 @@ test "a draft that passes a limit that's since been lowered has to be made again
   with_server(() => {
     people = federation()
     sail_season(people, 2026, [("laser", 3000), ("solo", 4500)])
-    scenarios.kill()
-    scenarios.start(["YEARLY_LIMIT_PERCENT=20"])
-    expect people.root.put("/drafts/2027", by_laser).int_at("entries.1.number") == 1320
+    restart(["YEARLY_LIMIT_PERCENT=20"])
+    expect make_draft(people.root, 2027).int_at("entries.1.number") == 1320
 
-    scenarios.kill()
-    scenarios.start(["YEARLY_LIMIT_PERCENT=2"])
-    expect people.root.post("/drafts/2027/publish", `{"revision":1}`).status() == 409
+    restart(["YEARLY_LIMIT_PERCENT=2"])
+    expect scenes.publish(people.root, 2027, 1).status() == 409
     expect publish_year(people.root, 2027).int_at("entries.1.number") == 1122
   })
 }
@@ -108,35 +104,29 @@ test "a draft that passes a limit that's since been lowered has to be made again
 test "a draft that was made again after its review isn't published as the old revision" {
   with_server(() => {
     people = federation()
-    _ = people.root.put("/drafts/2027", by_laser)
+    _ = make_draft(people.root, 2027)
     sail_season(people, 2026, [("laser", 3000), ("solo", 3450)])
-    _ = people.root.put("/drafts/2027", by_laser)
-    for other in [`{"revision":1}`, `{"revision":3}`] {
-      expect people.root.post("/drafts/2027/publish", other).text_at("error") == "wrong_revision"
+    _ = make_draft(people.root, 2027)
+    for other in [1, 3] {
+      expect scenes.publish(people.root, 2027, other).text_at("error") == "wrong_revision"
     }
 
-    expect people.root.post("/drafts/2027/publish", `{"revision":2}`).status() == 201
+    expect scenes.publish(people.root, 2027, 2).status() == 201
   })
 }
 
 test "an override that races with publishing is neither lost nor slipped in" {
   with_server(() => {
     root = federation().root
-    _ = root.put("/drafts/2027", by_laser)
+    _ = make_draft(root, 2027)
     statuses = simulate(only: [], () => tasks.map_index(2, i => {
-      if i == 0 {
-        return root.post("/drafts/2027/publish", `{"revision":1}`).status()
-      }
+      if i == 0 { return scenes.publish(root, 2027, 1).status() }
 
-      root.put("/drafts/2027/overrides/solo", ruling).status()
+      set_override(root, 2027, "solo", 1400).status()
     }))
 
     expect statuses == [201, 404] or statuses == [409, 200]
   })
-}
-
-fn solo_at(moment: Str) -> Int {
-  anonymous().get("/handicaps?at={moment}").int_at("handicaps.1.number")
 }
 
 test "a correction leaves an earlier race alone, even one whose results come in later" {
@@ -206,7 +196,7 @@ test "numbers that a club was given stand, whatever was being saved and however 
   (saved, save_time) = (each(Saved.all), each(5ms, 2s, 45s, 100s))
   with_server(() => {
     (root, club) = (federation().root.with_timeout(10m), anonymous().with_timeout(10m))
-    _ = root.put("/drafts/2027", by_laser)
+    _ = make_draft(root, 2027)
     if saved is not :list { _ = publish_year(root, 2027) }
     if saved is :withdrawal { _ = scenes.correct(root, "solo", 1200) }
     wait(5m)
@@ -216,7 +206,7 @@ test "numbers that a club was given stand, whatever was being saved and however 
       if i == 9 { scenarios.set_disk_fault(:ok) }
       if i > 0 { return club.get("/handicaps") }
       match saved {
-        :list => root.post("/drafts/2027/publish", `{"revision":1}`)
+        :list => scenes.publish(root, 2027, 1)
         :correction => scenes.correct(root, "solo", 1200)
         :withdrawal => scenes.withdraw(root, "solo")
       }
@@ -272,14 +262,14 @@ test "next year's list never undoes a correction, whether it's a draft or publis
   with_server(() => {
     root = federation().root
     _ = publish_year(root, 2027)
-    _ = root.put("/drafts/2028", by_laser)
+    _ = make_draft(root, 2028)
     _ = scenes.correct(root, "solo", 1200)
-    expect root.post("/drafts/2028/publish", `{"revision":1}`).text_at("error") == "stale_draft"
+    expect scenes.publish(root, 2028, 1).text_at("error") == "stale_draft"
     expect publish_year(root, 2028).int_at("entries.1.previous") == 1200
 
     _ = scenes.correct(root, "solo", 1250)
     _ = scenes.correct(root, "solo", 1260, "2028-06-01T00:00:00Z")
-    expect solo_at("2028-01-01T00:00:00Z") == 1250 and solo_at("2028-06-01T00:00:00Z") == 1260
+    expect solo_on(["2028-01-01", "2028-06-01"]) == [1250, 1260]
     expect anonymous().get("/lists/2027").int_at("corrections.size") == 2
     expect anonymous().get("/lists/2028").int_at("corrections.0.number") == 1250
   })
@@ -293,7 +283,7 @@ test "a correction dated far ahead holds up the next list until it's replaced" {
     expect publish_year(root, 2028).text_at("error") == "too_early"
     _ = scenes.correct(root, "solo", 1150, "2027-06-01T00:00:00Z")
     expect publish_year(root, 2028).status() == 201
-    expect solo_at("2073-01-01T00:00:00Z") == 1150
+    expect solo_on(["2073-01-01"]) == [1150]
   })
 }
 
@@ -414,46 +404,38 @@ type Steps = List<Step> where it.size <= 10
 const month = 30 * 24h
 const movers = ["solo", "topper"]
 
-data Ruling is Json { number: Number, reason: Text }
-
 // A step may be refused.
 fn take_step(root: TestClient, step: Step, reason: NewReason) {
   reply = match step {
-    :redraft(year) => root.put("/drafts/{2027 + year}", by_laser)
+    :redraft(year) => make_draft(root, 2027 + year)
     :override(year, boat, none) => root.delete("/drafts/{2027 + year}/overrides/{movers[boat]}")
-    :override(year, boat, some(number)) => {
-      root.put("/drafts/{2027 + year}/overrides/{movers[boat]}", json.encode(Ruling {
-        number,
-        reason,
-      }))
-    }
+    :override(year, boat, some(number)) =>
+      set_override(root, 2027 + year, movers[boat], number, reason)
     :publish(year, is_redrafted, months) => {
-      path = "/drafts/{2027 + year}"
-      reviewed = if is_redrafted { root.put(path, by_laser) } else { root.get(path) }
+      reviewed = if is_redrafted {
+        make_draft(root, 2027 + year)
+      } else {
+        root.get("/drafts/{2027 + year}")
+      }
+
       if reviewed.status() is 404 | 409 { return }
-      approval = Approval { revision: reviewed.int_at("revision"), takes_effect: ahead(months) }
-      list = root.post("{path}/publish", json.encode(approval))
+      list = scenes.publish(root, 2027 + year, reviewed.int_at("revision"), ahead(months))
       if list.status() == 201 {
         expect list.json_at("entries") == reviewed.json_at("entries")
       }
 
       list
     }
-    :correct(boat, number, months) => {
-      sent = Amendment { boat: movers[boat], number, reason, takes_effect: ahead(months) }
-      root.post("/corrections", json.encode(sent))
-    }
+    :correct(boat, number, months) =>
+      scenes.correct(root, movers[boat], number, ahead(months), reason)
     :withdraw(boat) => scenes.withdraw(root, movers[boat], reason)
-    :restart => {
-      scenarios.kill()
-      return scenarios.start([])
-    }
+    :restart => return restart()
   }
 
   expect reply.status() < 500
 }
 
-fn ahead(months: Months?) -> Moment? { months.map(count => Clock.now() + month * count + 1h) }
+fn ahead(months: Months?) -> Text? { months.map(count => "{Clock.now() + month * count + 1h}") }
 
 data Shown is Json { boat: Text, number: Int, since: Moment, reason: Text? }
 
@@ -518,7 +500,7 @@ test "whatever the committee does, the lists explain every number that clubs are
   with_server(() => {
     people = federation()
     sail_season(people, 2026, [("laser", 3000), ("solo", 3450)])
-    for year in [2027, 2028] { _ = people.root.put("/drafts/{year}", by_laser) }
+    for year in [2027, 2028] { _ = make_draft(people.root, year) }
     for i, step in steps {
       race_start = Clock.now()
       used = shown_at(race_start)
@@ -560,7 +542,7 @@ test "whatever the committee does at once, clubs have it as soon as the reply ha
   set_time_limit(120s)
   with_server(() => {
     root = federation().root
-    for year in [2027, 2028] { _ = root.put("/drafts/{year}", by_laser) }
+    for year in [2027, 2028] { _ = make_draft(root, year) }
     outrun_the_clock()
     for i, step in steps {
       take_step(root, step, "Reason {i}")

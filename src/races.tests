@@ -1,10 +1,8 @@
 import tasks
 import server/scenarios { TestClient }
-import ./scenes { federation, send_race, with_server }
+import ./scenes { federation, last_june, restart, send_race, with_server }
 
 with scenarios
-
-const last_june = "2026-06-01T11:00:00Z"
 
 test "a secretary sends in a race, sees it scored and withdraws it" {
   with_server(() => {
@@ -81,8 +79,7 @@ test "a club holds 500,000 results over all years, and withdrawing a race makes 
     refusal = send_lasers(ann, "north", 1, earlier, "One")
     expect refusal.status() == 409 and refusal.text_at("error") == "quota"
 
-    scenarios.kill()
-    scenarios.start([])
+    restart()
     for sender in [ann, root] {
       expect send_lasers(sender, "north", 1, earlier, "One").text_at("error") == "quota"
     }

@@ -2,10 +2,20 @@
 // starting on 2027-03-01 just after 09:00 UTC.
 import json
 import server/scenarios { Reply, TestClient, anonymous, as_user }
+import ./drafts { EntryView }
 import ./main
+
+pub const by_laser = `{"reference":"laser"}`
+pub const last_june = "2026-06-01T11:00:00Z"
 
 pub fn with_server(scene: fn()) {
   scenarios.run(main.main, settings: ["ADMIN_NAME=root", "ADMIN_PASSWORD=root sails far"], scene)
+}
+
+// Kills the server, and starts it again with these settings added.
+pub fn restart(settings: [Text] = []) {
+  scenarios.kill()
+  scenarios.start(settings)
 }
 
 pub fn sign_up(name: Str) -> TestClient {
@@ -32,15 +42,21 @@ pub fn federation() -> People {
     expect add_boat(root, code, number).status() == 201
   }
 
-  People { root, ann: add_club(root, "north", "ann"), bo: add_club(root, "south", "bo") }
+  People {
+    root,
+    ann: add_club_with_secretary(root, "north", "ann"),
+    bo: add_club_with_secretary(root, "south", "bo"),
+  }
+}
+
+pub fn add_club(client: TestClient, code: Str) -> Reply {
+  client.post("/clubs", json.object().put("code", code).put("name", "A club").finish())
 }
 
 // Returns the new club's secretary.
-pub fn add_club(root: TestClient, club: Str, secretary: Str) -> TestClient {
+pub fn add_club_with_secretary(root: TestClient, club: Str, secretary: Str) -> TestClient {
   client = sign_up(secretary)
-  expect root.post("/clubs", json.object().put("code", club).put("name", "A club").finish())
-      .status()
-    == 201
+  expect add_club(root, club).status() == 201
   expect root.put("/clubs/{club}/secretaries/{secretary}", "").status() == 204
   client
 }
@@ -69,14 +85,46 @@ pub fn sail_season(people: People, year: Int, times: [(Str, Int)]) {
   }
 }
 
-// Drafts a year's list, and publishes it as it comes.
-pub fn publish_year(root: TestClient, year: Int) -> Reply {
-  revision = root.put("/drafts/{year}", `{"reference":"laser"}`).int_at("revision")
-  root.post("/drafts/{year}/publish", json.object().put("revision", revision).finish())
+pub fn make_draft(client: TestClient, year: Int, policy: Str = by_laser) -> Reply {
+  client.put("/drafts/{year}", policy)
 }
 
-pub fn correct(client: TestClient, boat: Str, number: Int, takes_effect: Str? = none) -> Reply {
-  var body = json.object().put("boat", boat).put("number", number).put("reason", "New rig")
+// Makes this year's draft, and returns one boat's entry.
+pub fn drafted(root: TestClient, boat: Str, policy: Str = by_laser) -> EntryView {
+  entries = json.decode<List<EntryView>>(make_draft(root, 2027, policy).json_at("entries"))
+  entries.first_where(entry => entry.boat == boat) else panic("the draft has every boat")
+}
+
+pub fn set_override(
+  client: TestClient,
+  year: Int,
+  boat: Str,
+  number: Int,
+  reason: Str = "Smaller sail",
+) -> Reply {
+  body = json.object().put("number", number).put("reason", reason)
+  client.put("/drafts/{year}/overrides/{boat}", body.finish())
+}
+
+pub fn publish(client: TestClient, year: Int, revision: Int, takes_effect: Str? = none) -> Reply {
+  var body = json.object().put("revision", revision)
+  if takes_effect is some(moment) { body = body.put("takes_effect", moment) }
+  client.post("/drafts/{year}/publish", body.finish())
+}
+
+// Drafts a year's list, and publishes it as it comes.
+pub fn publish_year(root: TestClient, year: Int) -> Reply {
+  publish(root, year, make_draft(root, year).int_at("revision"))
+}
+
+pub fn correct(
+  client: TestClient,
+  boat: Str,
+  number: Int,
+  takes_effect: Str? = none,
+  reason: Str = "New rig",
+) -> Reply {
+  var body = json.object().put("boat", boat).put("number", number).put("reason", reason)
   if takes_effect is some(moment) { body = body.put("takes_effect", moment) }
   client.post("/corrections", body.finish())
 }
@@ -88,6 +136,11 @@ pub fn withdraw(client: TestClient, boat: Str, reason: Str = "Wrong boat") -> Re
   )
 }
 
+// The Solo's published number at the start of each of these days.
+pub fn solo_on(dates: [Str]) -> List<Int> {
+  dates.map(date => anonymous().get("/handicaps?at={date}T00:00:00Z").int_at("handicaps.1.number"))
+}
+
 // Three clubs have raced a Laser in 3000 s against a Solo: north six times, south five and east
 // eight. `solo_seconds` has the Solo's time at each.
 pub fn three_clubs(solo_seconds: [Int; 3] = [3330, 3360, 3600]) -> People {
@@ -96,8 +149,13 @@ pub fn three_clubs(solo_seconds: [Int; 3] = [3330, 3360, 3600]) -> People {
     expect add_boat(root, code, number).status() == 201
   }
 
-  people = People { root, ann: add_club(root, "north", "ann"), bo: add_club(root, "south", "bo") }
-  _ = add_club(root, "east", "eve")
+  people = People {
+    root,
+    ann: add_club_with_secretary(root, "north", "ann"),
+    bo: add_club_with_secretary(root, "south", "bo"),
+  }
+
+  _ = add_club_with_secretary(root, "east", "eve")
   for i, (club, races) in [("north", 6), ("south", 5), ("east", 8)] {
     times = [("laser", 3000), ("solo", solo_seconds[i])]
     for date in 1..=races {

@@ -7,7 +7,7 @@ import ./by_club { Row }
 import ./draft { Draft, Policy }
 import ./method { Finish, Sailed }
 import ./race { Laps, Race, Seconds, Starter }
-import ./scenes { add_boat, log_in, with_server }
+import ./scenes { add_boat, add_club, log_in, make_draft, with_server }
 import ./survey { Evidence, Report, Survey }
 import ./terms { Number }
 
@@ -121,17 +121,14 @@ fn Season.register(self) -> TestClient {
   root = log_in("root")
   for kind, number in reverse @numbers { expect add_boat(root, code(kind), number).status() == 201 }
 
-  for club in 0..6 {
-    body = json.object().put("code", "{club}").put("name", "A club")
-    expect root.post("/clubs", body.finish()).status() == 201
-  }
+  for club in 0..6 { expect add_club(root, "{club}").status() == 201 }
 
   root
 }
 
 // Makes a draft, and expects its evidence and rows to come from just this season's races.
 fn Season.check_draft(self, root: TestClient) -> Reply {
-  made = root.put("/drafts/2027", json.object().put("reference", code(@reference)).finish())
+  made = make_draft(root, 2027, json.object().put("reference", code(@reference)).finish())
   found = List.filled_by(@numbers.size, kind => {
     json.decode<Evidence>(made.json_at("entries.{kind}.evidence"))
   })

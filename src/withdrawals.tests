@@ -1,13 +1,15 @@
 import tasks
 import server/scenarios { TestClient, anonymous, wait }
 import ./lists { ListView }
-import ./scenes { correct, federation, publish_year, send_race, with_server }
+import ./scenes {
+  correct, federation, make_draft, publish, publish_year, restart, send_race, set_override, solo_on,
+  with_server,
+}
 
 with scenarios
 
 const november = "2027-11-01T00:00:00Z"
 const december = "2027-12-01T00:00:00Z"
-const by_laser = `{"reference":"laser"}`
 
 // This year's list is in force, with the Laser at 1000 and the Solo at 1100.
 fn with_list(scene: fn(TestClient)) {
@@ -19,18 +21,13 @@ fn with_list(scene: fn(TestClient)) {
   })
 }
 
-fn solo_on(dates: [Str]) -> List<Int> {
-  dates.map(date => anonymous().get("/handicaps?at={date}T00:00:00Z").int_at("handicaps.1.number"))
-}
-
 fn corrections_of(year: Int) -> List<Correction> {
   json.decode<ListView>(anonymous().get("/lists/{year}").body).corrections
 }
 
 fn publish_overridden(root: TestClient, solo: Int) {
-  _ = root.put("/drafts/2028", by_laser)
-  ruling = json.object().put("number", solo).put("reason", "Smaller sail").finish()
-  expect root.put("/drafts/2028/overrides/solo", ruling).status() == 200
+  _ = make_draft(root, 2028)
+  expect set_override(root, 2028, "solo", solo).status() == 200
   expect publish_year(root, 2028).status() == 201
 }
 
@@ -52,8 +49,7 @@ test "a withdrawn correction stays on the list with both reasons, and never appl
     for _ in 0..2 {
       expect solo_on(["2027-12-02"]) == [1100] and corrections_of(2027) == [shown]
       expect anonymous().get("/lists/2027").json_at("entries") == entries
-      scenarios.kill()
-      scenarios.start([])
+      restart()
     }
   })
 }
@@ -101,9 +97,9 @@ test "a correction that amends two lists is withdrawn from both" {
 test "a draft that started from a withdrawn correction has to be made again" {
   with_list(root => {
     _ = correct(root, "solo", 1200, december)
-    expect root.put("/drafts/2028", by_laser).int_at("entries.1.previous") == 1200
+    expect make_draft(root, 2028).int_at("entries.1.previous") == 1200
     _ = scenes.withdraw(root, "solo")
-    stale = root.post("/drafts/2028/publish", `{"revision":1}`)
+    stale = publish(root, 2028, 1)
     expect stale.status() == 409 and stale.text_at("error") == "stale_draft"
     list = publish_year(root, 2028)
     expect list.status() == 201 and list.int_at("entries.1.previous") == 1100
@@ -260,14 +256,11 @@ test "of two waiting lists, both have to override the boat" {
     root = scenes.log_in("root")
     _ = correct(root, "solo", 1100)
     for (year, start) in [(2027, december), (2028, "2028-01-01T00:00:00Z")] {
-      _ = root.put("/drafts/{year}", by_laser)
-      if year == overridden {
-        _ = root.put("/drafts/{year}/overrides/solo", `{"number":1100,"reason":"Same sail"}`)
-      }
+      _ = make_draft(root, year)
+      if year == overridden { _ = set_override(root, year, "solo", 1100, "Same sail") }
 
       revision = root.get("/drafts/{year}").int_at("revision")
-      approval = json.object().put("revision", revision).put("takes_effect", start).finish()
-      expect root.post("/drafts/{year}/publish", approval).status() == 201
+      expect publish(root, year, revision, start).status() == 201
     }
 
     expect scenes.withdraw(root, "solo").text_at("error") == "list_relies_on_it"
