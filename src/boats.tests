@@ -1,5 +1,5 @@
 import server/scenarios { anonymous }
-import ./scenes { add_boat, log_in, restart, sign_up, with_server }
+import ./scenes { add_boat, log_in, refusal_of, restart, sign_up, two_clubs, with_server }
 
 with scenarios
 
@@ -23,5 +23,16 @@ test "a number is whole, and on the scale" {
       body = `{"code":"solo","name":"Solo","starting_number":` + number + "}"
       expect root.post("/boats", body).text_at("field") == "starting_number"
     }
+  })
+}
+
+test "with 2,000 kinds, a new code is over the quota and one that's in use is taken" {
+  set_time_limit(120s)
+  with_server(() => {
+    root = two_clubs()
+    for kind in 3..=2_000 { expect add_boat(root, "k{kind}", 1000).status() == 201 }
+
+    expect refusal_of(add_boat(root, "moth", 600)) == (409, "quota")
+    expect refusal_of(add_boat(root, "solo", 1100)) == (409, "taken")
   })
 }

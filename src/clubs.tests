@@ -1,7 +1,7 @@
 import json
 import unicode
 import server/scenarios { anonymous }
-import ./scenes { add_club, log_in, sign_up, with_server }
+import ./scenes { add_club, log_in, refusal_of, sign_up, two_clubs, with_server }
 
 with scenarios
 
@@ -20,6 +20,17 @@ test "the committee adds a club once, and appoints and dismisses its secretaries
     expect root.get("/clubs/north/secretaries").json_at("secretaries") == `["ann"]`
     expect root.delete("/clubs/north/secretaries/ann").status() == 204
     expect root.get("/clubs/north/secretaries").json_at("secretaries") == "[]"
+  })
+}
+
+test "with 2,000 clubs, a new code is over the quota and one that's in use is taken" {
+  set_time_limit(120s)
+  with_server(() => {
+    root = two_clubs()
+    for club in 3..=2_000 { expect add_club(root, "c{club}").status() == 201 }
+
+    expect refusal_of(add_club(root, "north")) == (409, "quota")
+    expect refusal_of(add_club(root, "a")) == (409, "taken")
   })
 }
 

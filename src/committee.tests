@@ -1,6 +1,6 @@
 import tasks
 import server/scenarios { TestClient }
-import ./scenes { add_boat, log_in, restart, sign_up, with_server }
+import ./scenes { add_boat, log_in, restart, sign_up, two_clubs, with_server }
 
 with scenarios
 
@@ -72,6 +72,27 @@ test "a dismissed admin gets nothing back by leaving, or by joining again under 
       if joins_again {
         expect log_in("root").delete("/committee/second").status() == 403
       }
+    }
+  })
+}
+
+test "ADMIN_NAME gives an account that already exists no rights and no new password" {
+  with_server(() => {
+    root = two_clubs()
+    expect scenes.publish_year(root, 2027).status() == 201
+    for name in ["ann", "bo"] { _ = sign_up(name) }
+    expect root.put("/committee/bo", "").status() == 204
+
+    for (name, correction_status) in [("ann", 403), ("bo", 201)] {
+      restart(["ADMIN_NAME={name}", "ADMIN_PASSWORD=quite another password"])
+      login = "name={name}&password=quite+another+password"
+      expect scenarios.anonymous().post("/login", login, :form).status() == 401
+
+      named = log_in(name)
+      expect scenes.correct(named, "solo", 1200).status() == correction_status
+      expect named.put("/committee/ann", "").status() == 403
+      expect named.delete("/committee/root").status() == 403
+      expect scenes.correct(root, "solo", 1210).status() == 201
     }
   })
 }

@@ -2,7 +2,7 @@ import tasks
 import server/scenarios { TestClient }
 import ./scenes {
   add_boat, add_club_with_secretary, drafted, federation, last_june, make_draft, restart,
-  sail_season, send_race, with_server,
+  sail_season, send_race, two_clubs, with_server,
 }
 
 with scenarios
@@ -49,6 +49,20 @@ test "a draft is the committee's, for a year that's near and a registered refere
     expect root.get("/drafts/2027").status() == 404
     expect make_draft(ann, 2027).status() == 403
     expect ann.get("/drafts/2027").status() == 403
+  })
+}
+
+test "a draft takes 1 to 10 seasons and a min_races of 1 or more, and a refusal changes nothing" {
+  with_server(() => {
+    root = two_clubs()
+    _ = make_draft(root, 2027)
+    for setting in [`"seasons":0`, `"seasons":11`, `"min_races":0`] {
+      expect make_draft(root, 2027, `{"reference":"laser",` + setting + "}").status() == 400
+    }
+
+    expect root.get("/drafts/2027").int_at("revision") == 1
+    widest = `{"reference":"laser","seasons":10,"min_races":1}`
+    expect make_draft(root, 2027, widest).int_at("revision") == 2
   })
 }
 

@@ -1,7 +1,8 @@
 import tasks
 import server/scenarios { TestClient, anonymous }
 import ./scenes {
-  first_race, last_june, make_draft, publish, restart, solo_in, three_clubs, with_server,
+  first_race, last_june, make_draft, publish, refusal_of, restart, solo_in, three_clubs,
+  with_server,
 }
 
 with scenarios
@@ -45,7 +46,7 @@ test "an exclusion needs a club, its own race, a boat and a reason that can be r
       (scenes.exclude(root, "north", ""), "unknown_race"),
       (scenes.exclude(root, "north", "0".repeat(60_000)), "unknown_race"),
     ] {
-      expect refusal.status() == 400 and refusal.text_at("error") == code
+      expect refusal_of(refusal) == (400, code)
     }
 
     blank = root.post("/exclusions", `{"club":"east","reason":"..."}`)
@@ -84,8 +85,7 @@ test "2,000 exclusions may stand, and lifting one makes room" {
       }
     }
 
-    refusal = scenes.exclude(root, "north")
-    expect refusal.status() == 409 and refusal.text_at("error") == "quota"
+    expect refusal_of(scenes.exclude(root, "north")) == (409, "quota")
     expect scenes.exclude(root, "east", first_race(root, "east"), "k0").text_at("error")
       == "duplicate_exclusion"
 
@@ -183,9 +183,7 @@ fn publish_reviewed(root: TestClient, reviewed: scenarios.Reply) -> scenarios.Re
   publish(root, 2027, reviewed.int_at("revision"))
 }
 
-fn is_stale(reply: scenarios.Reply) -> Bool {
-  reply.status() == 409 and reply.text_at("error") == "stale_draft"
-}
+fn is_stale(reply: scenarios.Reply) -> Bool { refusal_of(reply) == (409, "stale_draft") }
 
 fn lift_now(root: TestClient, made: scenarios.Reply) {
   expect root.delete("/exclusions/{made.text_at("id")}").status() == 204

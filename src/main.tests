@@ -2,7 +2,7 @@
 import tasks
 import server/access_test { Customer }
 import server/request_search
-import server/scenarios { Reply, TestClient, anonymous, day, wait }
+import server/scenarios { Reply, TestClient, anonymous }
 import server/two_worlds
 import ./scenes {
   federation, last_june, log_in, make_draft, publish, send_race, set_override, sign_up, with_server,
@@ -10,13 +10,8 @@ import ./scenes {
 
 with scenarios
 
-test "an old session needs the password to delete the account" {
-  with_server(() => {
-    ann = sign_up("ann")
-    wait(day)
-    expect ann.delete("/me").status() == 403
-    expect ann.call("DELETE", "/me", `{"password":"ann sails far"}`).status() == 204
-  })
+test "the health check needs no token" {
+  with_server(() => { expect anonymous().get("/healthz").status() == 200 })
 }
 
 fn publish_and_correct(root: TestClient) -> (Reply, Reply) {

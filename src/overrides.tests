@@ -2,8 +2,8 @@
 import random
 import server/scenarios { Reply, TestClient, anonymous }
 import ./scenes {
-  correct, federation, make_draft, publish, publish_year, restart, set_override, with_server,
-  withdraw,
+  correct, federation, make_draft, publish, publish_year, refusal_of, restart, set_override,
+  with_server, withdraw,
 }
 
 with scenarios
@@ -28,7 +28,7 @@ fn publish_as_it_is(root: TestClient) -> Reply {
 }
 
 fn check_stale(refusal: Reply, boat: Str) {
-  expect refusal.status() == 409 and refusal.text_at("error") == "stale_override"
+  expect refusal_of(refusal) == (409, "stale_override")
   expect refusal.text_at("message").contains(boat)
 }
 

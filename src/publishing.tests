@@ -5,8 +5,8 @@ import server/scenarios { TestClient, anonymous, wait }
 import ./draft { Policy }
 import ./history { History }
 import ./scenes {
-  add_boat, federation, make_draft, publish_year, restart, sail_season, send_race, set_override,
-  solo_on, with_server,
+  add_boat, federation, make_draft, publish_year, refusal_of, restart, sail_season, send_race,
+  set_override, solo_on, two_clubs, with_server,
 }
 import ./state { Boat, Withdrawal }
 import ./survey { Evidence }
@@ -112,6 +112,32 @@ test "a draft that was made again after its review isn't published as the old re
     }
 
     expect scenes.publish(people.root, 2027, 2).status() == 201
+  })
+}
+
+test "a request to publish that's wrong in several ways gets its refusals in one order" {
+  with_server(() => {
+    root = two_clubs()
+    (last_year, corrected, after) =
+      ("2026-06-01T00:00:00Z", "2028-03-01T00:00:00Z", "2028-03-02T00:00:00Z")
+    expect publish_year(root, 2027).status() == 201
+    _ = make_draft(root, 2028)
+    expect set_override(root, 2028, "solo", 1110).int_at("revision") == 2
+    expect scenes.correct(root, "solo", 1100, corrected).status() == 201
+    exclusion = scenes.exclude(root, "a").text_at("id")
+    expect refusal_of(scenes.publish(root, 2028, 1, last_year)) == (409, "wrong_revision")
+    expect refusal_of(scenes.publish(root, 2028, 2, last_year)) == (409, "stale_draft")
+
+    expect root.delete("/exclusions/{exclusion}").status() == 204
+    expect refusal_of(scenes.publish(root, 2028, 2, last_year)) == (409, "backdated")
+    expect refusal_of(scenes.publish(root, 2028, 2, "2029-01-01T00:00:00Z")) == (400, "bad_year")
+    expect refusal_of(scenes.publish(root, 2028, 2)) == (409, "too_early")
+    expect refusal_of(scenes.publish(root, 2028, 2, corrected)) == (409, "too_early")
+    expect refusal_of(scenes.publish(root, 2028, 2, after)) == (409, "stale_override")
+
+    expect set_override(root, 2028, "solo", 1110).int_at("revision") == 3
+    expect scenes.publish(root, 2028, 3, after).status() == 201
+    expect refusal_of(scenes.publish(root, 2028, 1)) == (409, "already_published")
   })
 }
 

@@ -1,6 +1,6 @@
 import tasks
 import server/scenarios { TestClient }
-import ./scenes { federation, last_june, restart, send_race, with_server }
+import ./scenes { federation, last_june, refusal_of, restart, send_race, two_clubs, with_server }
 
 with scenarios
 
@@ -60,6 +60,37 @@ test "a race that's sent twice at once is saved once" {
   })
 }
 
+test "a race repeats another of its club's whatever its name's case or the spaces around it" {
+  with_server(() => {
+    (root, times) = (two_clubs(), [("laser", 3000)])
+    expect send_race(root, "a", last_june, times, "Icicle").status() == 201
+    expect refusal_of(send_race(root, "a", last_june, times, " ICICLE ")) == (409, "duplicate_race")
+    expect send_race(root, "b", last_june, times, "Icicle").status() == 201
+  })
+}
+
+// The names of the races on a page, and where the next page starts.
+fn page_of(root: TestClient, query: Str) -> (List<Text>, Text?) {
+  page = json.decode<Races>(root.get("/clubs/a/races?{query}").body)
+  (page.races.map(summary => summary.name), page.next)
+}
+
+test "a club's races come in pages of 1 to 100, in the order that they were sent" {
+  with_server(() => {
+    root = two_clubs()
+    for name in ["Icicle", "Frostbite", "Spring"] {
+      expect send_race(root, "a", last_june, [("laser", 3000)], name).status() == 201
+    }
+
+    (names, next) = page_of(root, "limit=2")
+    expect names == ["Icicle", "Frostbite"]
+    expect next is some(from) and page_of(root, "limit=2&from={from}") == (["Spring"], none)
+    for (limit, status) in [(100, 200), (0, 400), (101, 400)] {
+      expect root.get("/clubs/a/races?limit={limit}").status() == status
+    }
+  })
+}
+
 fn send_lasers(
   client: TestClient,
   club: Str,
@@ -76,8 +107,7 @@ test "a club holds 500,000 results over all years, and withdrawing a race makes 
     scenes.People { root, ann, bo } = federation()
     ids = List.filled_by(1_000, i => send_lasers(ann, "north", 500, last_june, "{i}").text_at("id"))
     earlier = "2025-06-01T11:00:00Z"
-    refusal = send_lasers(ann, "north", 1, earlier, "One")
-    expect refusal.status() == 409 and refusal.text_at("error") == "quota"
+    expect refusal_of(send_lasers(ann, "north", 1, earlier, "One")) == (409, "quota")
 
     restart()
     for sender in [ann, root] {

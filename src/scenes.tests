@@ -33,6 +33,21 @@ pub fn add_boat(client: TestClient, code: Str, number: Int) -> Reply {
   client.post("/boats", body.finish())
 }
 
+pub fn refusal_of(reply: Reply) -> (Int, Text) { (reply.status(), reply.text_at("error")) }
+
+// The Laser is at 1000 and the Solo at 1100, and the clubs "a" and "b" have no secretaries or
+// races. Returns the admin.
+pub fn two_clubs() -> TestClient {
+  root = log_in("root")
+  for (code, number) in [("laser", 1000), ("solo", 1100)] {
+    expect add_boat(root, code, number).status() == 201
+  }
+
+  for club in ["a", "b"] { expect add_club(root, club).status() == 201 }
+
+  root
+}
+
 // Root is the admin, Ann is the secretary of the club "north", and Bo is that of "south".
 pub data People { root: TestClient, ann: TestClient, bo: TestClient }
 

@@ -2,8 +2,8 @@ import tasks
 import server/scenarios { TestClient, anonymous, wait }
 import ./lists { ListView }
 import ./scenes {
-  correct, federation, make_draft, publish, publish_year, restart, send_race, set_override, solo_on,
-  with_server,
+  correct, federation, make_draft, publish, publish_year, refusal_of, restart, send_race,
+  set_override, solo_on, with_server,
 }
 
 with scenarios
@@ -73,8 +73,7 @@ test "each withdrawal takes the last correction made, and brings back what that 
     expect solo_on(dates) == [1200, 1200]
     expect scenes.withdraw(root, "solo").int_at("number") == 1200 and solo_on(dates) == [1100, 1150]
     expect scenes.withdraw(root, "solo").int_at("number") == 1150 and solo_on(dates) == [1100, 1100]
-    third = scenes.withdraw(root, "solo")
-    expect third.status() == 409 and third.text_at("error") == "no_correction"
+    expect refusal_of(scenes.withdraw(root, "solo")) == (409, "no_correction")
     expect corrections_of(2027).map(shown => (shown.number, shown.withdrawn is not none))
       == [(1150, true), (1200, true)]
   })
@@ -99,8 +98,7 @@ test "a draft that started from a withdrawn correction has to be made again" {
     _ = correct(root, "solo", 1200, december)
     expect make_draft(root, 2028).int_at("entries.1.previous") == 1200
     _ = scenes.withdraw(root, "solo")
-    stale = publish(root, 2028, 1)
-    expect stale.status() == 409 and stale.text_at("error") == "stale_draft"
+    expect refusal_of(publish(root, 2028, 1)) == (409, "stale_draft")
     list = publish_year(root, 2028)
     expect list.status() == 201 and list.int_at("entries.1.previous") == 1100
   })
@@ -123,8 +121,7 @@ test "a withdrawal needs the committee, a boat, a reason that can be read and a 
     expect scenes.withdraw(scenes.log_in("ann"), "solo").status() == 403
     expect scenes.withdraw(root, "nothing").status() == 400
     expect scenes.withdraw(root, "solo", "...").status() == 400
-    refusal = scenes.withdraw(root, "laser")
-    expect refusal.status() == 409 and refusal.text_at("error") == "no_correction"
+    expect refusal_of(scenes.withdraw(root, "laser")) == (409, "no_correction")
     expect solo_on(["2027-12-02"]) == [1200] and corrections_of(2027) == [made]
   })
 }
@@ -153,8 +150,7 @@ test "a withdrawal can't leave a waiting list to pass the limit, but may follow 
     _ = correct(root, "solo", 1200, december)
     _ = publish_year(root, 2028)
     made = corrections_of(2027)
-    refusal = scenes.withdraw(root, "solo")
-    expect refusal.status() == 409 and refusal.text_at("error") == "list_relies_on_it"
+    expect refusal_of(scenes.withdraw(root, "solo")) == (409, "list_relies_on_it")
     expect solo_on(["2027-12-02", "2028-01-02"]) == [1200, 1200] and corrections_of(2027) == made
 
     scenarios.kill()
@@ -189,8 +185,7 @@ fn with_mistake(scene: fn(TestClient)) {
 test "a withdrawal can't leave a waiting list to move a boat against its evidence" {
   with_mistake(root => {
     expect scenes.solo_in(publish_year(root, 2028)) == (1090, 1118, "limited")
-    refusal = scenes.withdraw(root, "solo")
-    expect refusal.status() == 409 and refusal.text_at("error") == "list_relies_on_it"
+    expect refusal_of(scenes.withdraw(root, "solo")) == (409, "list_relies_on_it")
     expect solo_on(["2027-03-02", "2028-01-02"]) == [1140, 1118]
     _ = correct(root, "solo", 1100)
     expect solo_on(["2027-03-02", "2028-01-02"]) == [1100, 1100]
@@ -210,8 +205,7 @@ test "a withdrawal can't leave a waiting list in the way of a scheduled number" 
     _ = correct(root, "solo", 1150, "2028-03-01T00:00:00Z")
     _ = correct(root, "solo", 1100)
     expect publish_year(root, 2028).status() == 201
-    refusal = scenes.withdraw(root, "solo")
-    expect refusal.status() == 409 and refusal.text_at("error") == "list_relies_on_it"
+    expect refusal_of(scenes.withdraw(root, "solo")) == (409, "list_relies_on_it")
     expect corrections_of(2027).map(shown => shown.withdrawn) == [none, none]
   })
 }
