@@ -1,7 +1,9 @@
 // A sailing federation's handicap list. Clubs send in results, the committee drafts and publishes
 // each year's numbers, and anyone can fetch them.
 //
-// NOTES.md lists what must never happen. `State.rules` holds every change to those rules.
+// NOTES.md lists the rules that must always hold. `State.rules` in rules.stet holds every change to
+// those that are about saved data. Others, such as how far one club can sway an estimate, are only
+// tested, and README.md says which.
 
 import cores
 import semaphore

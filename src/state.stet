@@ -1,4 +1,6 @@
-// The stored data, and the rules that every change to it has to pass.
+// The stored data. rules.stet has the rules that every change to it has to pass.
+part rules
+
 import error
 import json { Json }
 import time
@@ -192,241 +194,6 @@ pub fn State.check_unpublished(self, year: Int) {
 // Ends a removed member's appointments. The library calls it as that member.
 pub fn State.remove_member(edit self, edit tx: Tx, _member_id: Str) {
   _ = @secretaries.remove_range(:under(tx.user_id))
-}
-
-pub State is saved_state.Stored {
-  keeps_members = true
-
-  fn rules(before: State, after: State, edit tx: Tx) {
-    // A new table won't compile until it's listed here.
-    State { boats, clubs, secretaries, races, drafts, lists, corrections, exclusions, breakdowns } =
-      after
-    is_committee = tx.role >= access.committee_role
-
-    same_records = boats.all_changes(before.boats, (_, _, _) => false)
-      and clubs.all_changes(before.clubs, (_, _, _) => false)
-      and drafts.all_changes(before.drafts, (_, _, _) => false)
-      and lists.all_changes(before.lists, (_, _, _) => false)
-      and corrections.all_changes(before.corrections, (_, _, _) => false)
-      and exclusions.all_changes(before.exclusions, (_, _, _) => false)
-      and breakdowns.all_changes(before.breakdowns, (_, _, _) => false)
-    kept_same_records = tx.keeps_rule(
-      "only the committee changes the federation's records",
-      is_committee or same_records,
-    )
-    proved require kept_same_records
-
-    only_leaves = secretaries.all_changes(before.secretaries, ((member, _), _, new) => {
-      new is none and member == tx.user_id
-    })
-
-    kept_only_leaves =
-      tx.keeps_rule("only the committee chooses secretaries", is_committee or only_leaves)
-    proved require kept_only_leaves
-
-    by_own_club = races.all_changes(before.races, ((club, _), _, _) => {
-      before.secretaries.has((tx.user_id, club))
-    })
-
-    kept_by_own_club = tx.keeps_rule(
-      "a secretary changes only their own club's results",
-      is_committee or by_own_club,
-    )
-    proved require kept_by_own_club
-
-    // A club that an earlier release let past the total can still withdraw races.
-    within_total = races.all_changes(before.races, ((club, _), _, row) => {
-      row is none or after.results_held(club) <= max_club_results
-    })
-
-    kept_within_total = tx.keeps_rule("no race takes a club past its total", within_total)
-    proved require kept_within_total
-
-    // `history.the_past_stands` shows that this leaves every earlier race its numbers.
-    settled = before.settled(tx.now)
-    past_stands = boats.all_changes(before.boats, (_, was, now_is) => match (was, now_is) {
-      (some(earlier), some(later)) => later.history.only_adds_after(earlier.history, settled)
-      (none, some(added)) => added.history.ratings.size == 1
-      (_, none) => false
-    })
-
-    kept_past_stands = tx.keeps_rule("a boat's past numbers never change", past_stands)
-    proved require kept_past_stands
-
-    only_grows = lists.all_old_rows(before.lists, _ => false)
-      and corrections.all_changes(before.corrections, (_, was, now_is) => {
-        now_is is some(later) and (was is none or was == Correction { ..later, withdrawn: none })
-      })
-
-    kept_only_grows = tx.keeps_rule("a published list is never rewritten", only_grows)
-    proved require kept_only_grows
-
-    // A draft that came back after it was removed could reuse a revision.
-    revision_rises = drafts.all_changes(before.drafts, (year, was, now_is) => match (was, now_is) {
-      (some(earlier), some(later)) => later.revision > earlier.revision
-      (none, some(_)) => not lists.has(year)
-      (_, none) => lists.has(year)
-    })
-
-    kept_revision_rises = tx.keeps_rule("a revision only ever names one draft", revision_rises)
-    proved require kept_revision_rises
-
-    with_draft = breakdowns.all_changes(before.breakdowns, (year, _, _) => {
-      not lists.has(year) and drafts.get(year)?.revision != before.drafts.get(year)?.revision
-    })
-
-    kept_with_draft =
-      tx.keeps_rule("rows by club only change with an unpublished draft", with_draft)
-    proved require kept_with_draft
-
-    was_drafted =
-      lists.all_changes(before.lists, (year, _, list) => { list?.draft == before.drafts.get(year) })
-
-    kept_was_drafted = tx.keeps_rule("a list is its year's saved draft", was_drafted)
-    proved require kept_was_drafted
-
-    is_published = boats.all_changes(before.boats, (code, was, now_is) => match (was, now_is) {
-      (some(earlier), some(later)) => {
-        every i, rating in later.history.ratings {
-          earlier.history.ratings.get(i) == rating or after.has_published(code, rating)
-        }
-      }
-      (none, some(added)) => added.history.latest().source is :provisional
-      (_, none) => true
-    })
-
-    kept_is_published = tx.keeps_rule("a boat's new number is published", is_published)
-    proved require kept_is_published
-
-    lists_apply = lists.all_changes(before.lists, (_, _, row) => {
-      row is some(list) and list.moves_boats(before, after)
-    })
-
-    corrections_apply = corrections.all_changes(before.corrections, (_, was, row) => {
-      correction = row else return false
-      if was is not none { return correction.has_just_ended(before, after) }
-      after.latest_rating(correction.boat) is some(rating)
-        and correction.shows(correction.boat, rating)
-    })
-
-    kept_applies =
-      tx.keeps_rule("what's published is what boats get", lists_apply and corrections_apply)
-    proved require kept_applies
-
-    stay_kept = boats.all_changes(before.boats, (code, was, now_is) => {
-      (some(earlier), some(later)) = (was, now_is) else return true
-      every i, rating in later.history.ratings {
-        if rating.ending is some(ending) and earlier.history.ratings.get(i) != rating {
-          after.kept_numbers_stay(code, later.history, ending.at)
-        } else {
-          true
-        }
-      }
-    })
-
-    kept_stay_kept =
-      tx.keeps_rule("no withdrawal makes a list move a number that it keeps", stay_kept)
-    proved require kept_stay_kept
-
-    bases_stand = boats.all_changes(before.boats, (_, was, now_is) => {
-      (some(earlier), some(later)) = (was, now_is) else return true
-      every i, rating in later.history.ratings {
-        if rating.ending is some(ending) and earlier.history.ratings.get(i) != rating {
-          not later.history.is_relied_on(i, ending.at)
-        } else {
-          true
-        }
-      }
-    })
-
-    kept_bases_stand = tx.keeps_rule("what a waiting list was drafted from stands", bases_stand)
-    proved require kept_bases_stand
-
-    shows_exclusions = lists.all_changes(before.lists, (_, _, row) => {
-      row is some(list) and before.has_exclusions_of(list.draft)
-    })
-
-    kept_shows_exclusions =
-      tx.keeps_rule("a new list shows just the exclusions that stand", shows_exclusions)
-    proved require kept_shows_exclusions
-
-    none_stale = lists.all_changes(before.lists, (_, _, row) => {
-      row is some(list) and before.first_stale_override(list.draft) is none
-    })
-
-    kept_none_stale = tx.keeps_rule("a new list has no stale override", none_stale)
-    proved require kept_none_stale
-
-    can_be_read = corrections.all_changes(before.corrections, (_, _, row) => {
-      correction = row else return true
-      is_readable(correction.withdrawn?.reason else correction.reason)
-    })
-      and drafts.all_changes(before.drafts, (_, earlier, row) => {
-        if row is some(later) { later.has_readable_reasons_since(earlier) } else { true }
-      })
-      and exclusions.all_changes(before.exclusions, (_, _, row) => {
-        if row is some(standing) { is_readable(standing.reason) } else { true }
-      })
-
-    kept_can_be_read = tx.keeps_rule("a new reason can be read", can_be_read)
-    proved require kept_can_be_read
-  }
-}
-
-// Whether clubs can fetch a list or a correction that shows this rating's number, start and reason.
-fn State.has_published(self, boat: Str, rating: Rating) -> Bool {
-  claim every key: (Int, Text) {
-    if @corrections.row(key) is some(filed)
-        and filed.shows(boat, rating)
-        and @lists.row(key.0) is not none {
-      result
-    }
-  }
-
-  match rating.source {
-    :provisional => false
-    :drafted(year, _) | :overridden(year, _) =>
-      @lists.read(year, list => list.shows(boat, rating)) == true
-    :corrected(_) => @corrections.all()
-      .to_list()
-      .any((((year, _), correction)) => { correction.shows(boat, rating) and @lists.has(year) })
-  }
-}
-
-// This doesn't call `Entry.rating`, or a slip there would change the rule along with the code.
-fn PublishedList.shows(self, boat: Str, rating: Rating) -> Bool {
-  @takes_effect == rating.takes_effect and @draft.entries.any(entry => {
-    entry.boat == boat and match rating.source {
-      :drafted(_, limit) =>
-        entry.override is none and entry.drafted == rating.number and limit == @draft.limit_percent
-      :overridden(_, reason) => entry.override is some(ruling)
-        and ruling.number == rating.number
-        and ruling.reason == reason
-      :provisional | :corrected(_) => false
-    }
-  })
-}
-
-// Whether every boat goes from its entry's `previous` to its listed number as the list takes
-// effect.
-fn PublishedList.moves_boats(self, before: State, after: State) -> Bool {
-  @draft.entries.size == before.boats.size() and @draft.entries.all(entry => {
-    before.latest_rating(entry.boat) is some(last)
-      and after.latest_rating(entry.boat) is some(next)
-      and last.number == entry.previous
-      and last.takes_effect < @takes_effect
-      and next.number == entry.number()
-      and next.takes_effect == @takes_effect
-  })
-}
-
-// Whether it was its boat's last correction to stand, and has now ended for the reason it shows.
-fn Correction.has_just_ended(self, before: State, after: State) -> Bool {
-  before.boats.get(@boat) is some(earlier)
-    and after.boats.get(@boat) is some(later)
-    and earlier.history.last_correction() is some(position)
-    and later.history.ratings.get(position) is some(rating)
-    and @shows(@boat, rating)
 }
 
 pub fn Correction.shows(self, boat: Str, rating: Rating) -> Bool {
