@@ -1,9 +1,7 @@
 // How the clubs decide a gap, with each club's say capped. A gap is how much slower some boats were
 // than others, as a logarithm.
 import sorted/numbers
-
-// A straggler's corrected time is more than this many times that of the race's middle finisher.
-pub const straggler_ratio = 1.1
+import ./stragglers
 
 // It takes this many clubs for any one of them to be outvoted.
 pub const quorum = 3
@@ -42,7 +40,7 @@ pub fn Ballot.rough_gap(self) -> F64 {
   // Two races can't say which had the straggler, and halfway between two distant gaps would make
   // stragglers of both. Then the handicaps as they stand decide.
   (low, high) = middle_two(offered)
-  if offered.size == 2 or exceeds(high - low, 2.0 * straggler_ratio.ln()) {
+  if offered.size == 2 or exceeds(high - low, 2.0 * stragglers.margin) {
     return if exceeds(low.abs(), high.abs()) { high } else { low }
   }
 
@@ -82,11 +80,9 @@ pub fn Ballot.has_most_of(self, sent: Map<Size, Size>) -> Bool {
   @by_club.size > 1 and 2 * here > counted.sum()
 }
 
-// Whether this has several clubs, and each finds a gap too small to make stragglers of good
-// results.
-pub fn Ballot.agrees_on_no_gap(self) -> Bool {
-  margin = straggler_ratio.ln() / 2.0
-  @by_club.size > 1 and @by_club.all((_, gaps) => not exceeds(steady_mean(gaps).abs(), margin))
+// Whether this has several clubs, and none finds a gap of more than `tolerance` either way.
+pub fn Ballot.agrees_within(self, tolerance: F64) -> Bool {
+  @by_club.size > 1 and @by_club.all((_, gaps) => not exceeds(steady_mean(gaps).abs(), tolerance))
 }
 
 fn Ballot.counts(self) -> List<Size> { counted_races(@by_club.map((_, gaps) => gaps.size)) }
@@ -132,10 +128,11 @@ pub fn counted_races(sent: [Size]) -> List<Size> {
 
 pub fn exceeds(value: F64, limit: F64) -> Bool { value > limit + rounding_error }
 
-pub fn median(values: [F64]) -> F64 {
-  (low, high) = middle_two(values)
-  (low + high) / 2.0
-}
+pub fn median(values: [F64]) -> F64 { halfway(middle_two(values)) }
+
+pub fn median_of_sorted(rising: [F64]) -> F64 { halfway(middle_two_of_sorted(rising)) }
+
+fn halfway(ends: (F64, F64)) -> F64 { (ends.0 + ends.1) / 2.0 }
 
 // The mean, once any wild values are pulled in. Like a median, it's exact if most of the values
 // agree, but it varies less under ordinary scatter.
@@ -159,5 +156,9 @@ pub fn middle_two(values: [F64]) -> (F64, F64) {
   if values.size == 1 { return (values[0], values[0]) }
   var rising = copy values
   numbers.sort_floats(edit rising)
+  middle_two_of_sorted(rising)
+}
+
+fn middle_two_of_sorted(rising: [F64]) -> (F64, F64) {
   (rising[(rising.size - 1) / 2], rising[rising.size / 2])
 }

@@ -6,6 +6,19 @@ import ./ballot
 // How long one kind took over a lap.
 pub data Pace { boat: Size, log_time: F64 }
 
+pub fn is_one_kind(paces: [Pace]) -> Bool { paces.all(pace => pace.boat == paces[0].boat) }
+
+// One race's finishers, of which several may be of one kind.
+pub data Finishers { club: Size, paces: List<Pace> }
+
+// `typical` gives a kind's time from those of its boats.
+pub fn Finishers.heat(self, typical: fn([F64]) -> F64) -> Heat {
+  var by_boat = Map<Size, List<F64>>()
+  for pace in @paces { by_boat.get_or_insert(pace.boat, []).push(pace.log_time) }
+
+  Heat { club: @club, paces: by_boat.map((boat, times) => Pace { boat, log_time: typical(times) }) }
+}
+
 // A race, reduced to one pace for each kind in it.
 pub data Heat { club: Size, paces: List<Pace> }
 
