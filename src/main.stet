@@ -26,6 +26,7 @@ import ./previews
 import ./breakdowns
 import ./lists
 import ./publishing
+import ./corrections
 import ./withdrawals
 import ./renumbering { Renumbering }
 import ./state { database }
@@ -42,6 +43,7 @@ fn add_routes(edit router: http.Router<Text>) {
   breakdowns.add_routes(edit router)
   lists.add_routes(edit router)
   publishing.add_routes(edit router)
+  corrections.add_routes(edit router)
   withdrawals.add_routes(edit router)
   router.health("/healthz", () => true)
 }

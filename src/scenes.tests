@@ -7,6 +7,7 @@ import ./main
 
 pub const by_laser = `{"reference":"laser"}`
 pub const last_june = "2026-06-01T11:00:00Z"
+pub const month = 30 * 24h
 
 pub fn with_server(scene: fn()) {
   scenarios.run(main.main, settings: ["ADMIN_NAME=root", "ADMIN_PASSWORD=root sails far"], scene)
@@ -17,6 +18,9 @@ pub fn restart(settings: [Text] = []) {
   scenarios.kill()
   scenarios.start(settings)
 }
+
+// A scene's calls take several milliseconds each. On a fast machine, several fit in one.
+pub fn outrun_the_clock() { scenarios.main_host().set_clock_speed(5) }
 
 pub fn sign_up(name: Str) -> TestClient {
   as_user(name)

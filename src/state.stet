@@ -113,6 +113,13 @@ pub fn State.amendments(self, code: Str) -> Int? {
   @boats.read(code, boat => boat.history.amendments())
 }
 
+// Whether a published list shows this correction.
+pub spec fn State.has_filed(self, correction: Correction) -> Bool {
+  any key: (Int, Text) {
+    @corrections.row(key) == correction and @lists.row(key.0) is not none
+  }
+}
+
 // The first boat in a draft that has had a correction made or withdrawn since its override was set.
 pub fn State.first_stale_override(self, made: Draft) -> Text? {
   amended_at = @last_amended()

@@ -4,8 +4,7 @@ import json { Json }
 import server/http { Request, Response, Staff }
 import server/verbs { Verbs }
 import ./history { Ending, Rating }
-import ./publishing { choose_start, is_filed }
-import ./renumbering
+import ./renumbering { choose_start }
 import ./state { Correction, State, Withdrawal, database }
 import ./terms { Code, NewReason }
 
@@ -56,14 +55,14 @@ pub fn withdraw_last(edit state: State, code: Str, withdrawal: Withdrawal) -> Co
 
   withdrawn = Correction { ..made, withdrawn: withdrawal }
   refile(edit state, made, withdrawn)
-  prove is_filed(state, withdrawn)
+  prove state.has_filed(withdrawn)
   state.boats.put(code, boat)
   withdrawn
 }
 
 // The last correction to be made that shows this rating. Ids sort in the order that they were made.
 fn last_filed(state: State, code: Str, rating: Rating) -> Correction {
-  claim result.shows(code, rating) and is_filed(state, result)
+  claim result.shows(code, rating) and state.has_filed(result)
 
   keys = state.corrections.all().keys().sorted_by(((_, id)) => id)
   for key in reverse keys {

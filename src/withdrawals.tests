@@ -1,10 +1,13 @@
 import tasks
+import server/saved_state
 import server/scenarios { TestClient, anonymous, wait }
+import ./corrections { Amendment, make_correction }
 import ./lists { ListView }
 import ./scenes {
   correct, federation, make_draft, publish, publish_year, refusal_of, restart, send_race,
   set_override, solo_on, with_server,
 }
+import ./solo { listed_solo, new_year, publish_solo, withdraw_solo }
 
 with scenarios
 
@@ -324,4 +327,16 @@ test "whatever fails, a withdrawal reaches both lists and the boat or none, and 
     expect scenes.withdraw(client, "solo").int_at("number") == 1200
     expect solo_on(["2027-12-02"]) == [1150]
   })
+}
+
+test "twin corrections from one millisecond are withdrawn one at a time, from each list" {
+  var state = listed_solo()
+  publish_solo(edit state, 2028, new_year)
+  var tx = saved_state.fake_tx("chair", new_year)
+  twin = Amendment { boat: "solo", number: 1200, reason: "New rig", takes_effect: none }
+  for _ in 0..2 { _ = make_correction(edit state, edit tx, twin) }
+  for expected in [[false, true, false, true], [true, true, true, true]] {
+    _ = withdraw_solo(edit state, new_year)
+    expect state.corrections.all().values().map(filed => filed.withdrawn is not none) == expected
+  }
 }
