@@ -131,6 +131,14 @@ pub fn History.is_relied_on(self, position: Size, moment: Moment) -> Bool {
 pub fn History.withdraw(edit self, position: Size, ending: Ending) -> Bool {
   require 0 < position < @ratings.size
   claim @ratings.size == old @ratings.size
+
+  // Only a waiting list that was drafted from the correction can be in the way. This covers what
+  // earlier releases saved too, since a history is tested against the type's claims as it's read.
+  claim if (old @ratings)[position].ending is none
+      and not (old self).is_relied_on(position, ending.at) {
+    result
+  }
+
   claim every i, rating in old @ratings {
     @ratings[i] == if result and i == position { Rating { ..rating, ending } } else { rating }
   }

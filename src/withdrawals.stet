@@ -43,21 +43,32 @@ pub fn withdraw_last(edit state: State, code: Str, withdrawal: Withdrawal) -> Co
   made = last_filed(state, code, boat.history.ratings[position])
 
   at = choose_start(state.settled(withdrawal.at), none, withdrawal.at)
-  ending = Ending { at, reason: withdrawal.reason }
-  if boat.history.is_relied_on(position, at)
-      or not boat.history.withdraw(position, ending)
-      or not state.kept_numbers_stay(code, boat.history, at) {
-    fail error.conflict(
-      "a list that's still to come relies on that correction, so correct the boat instead",
-      code: "list_relies_on_it",
-    )
-  }
+
+  // A waiting list that was drafted from the correction would lose its basis.
+  if boat.history.is_relied_on(position, at) { fail relied_on() }
+
+  // `History.withdraw` guards the yearly limit, which only such a list could break. So it never
+  // refuses here.
+  has_ended = boat.history.withdraw(position, Ending { at, reason: withdrawal.reason })
+  prove has_ended
+
+  // The first check doesn't look at lists from before the correction. If the clock has been set
+  // back, one of those may be due while an older, withdrawn correction still applies. Without this
+  // correction in its place, that list would move a number that it's meant to keep.
+  if not state.kept_numbers_stay(code, boat.history, at) { fail relied_on() }
 
   withdrawn = Correction { ..made, withdrawn: withdrawal }
   refile(edit state, made, withdrawn)
   prove state.has_filed(withdrawn)
   state.boats.put(code, boat)
   withdrawn
+}
+
+fn relied_on() -> error.Error {
+  error.conflict(
+    "a list that's still to come relies on that correction, so correct the boat instead",
+    code: "list_relies_on_it",
+  )
 }
 
 // The last correction to be made that shows this rating. Ids sort in the order that they were made.

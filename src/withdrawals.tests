@@ -7,7 +7,7 @@ import ./scenes {
   correct, federation, make_draft, publish, publish_year, refusal_of, restart, send_race,
   set_override, solo_on, with_server,
 }
-import ./solo { listed_solo, new_year, publish_solo, withdraw_solo }
+import ./solo { correct_solo, listed_solo, new_year, publish_solo, withdraw_solo }
 
 with scenarios
 
@@ -262,6 +262,21 @@ test "of two waiting lists, both have to override the boat" {
 
     expect scenes.withdraw(root, "solo").text_at("error") == "list_relies_on_it"
   })
+}
+
+test "once the clock is set back, a waiting list can rely on a correction that came after it" {
+  var state = listed_solo()
+  next_year = terms.start_of_year(2028)
+  _ = correct_solo(edit state, new_year + 1h, none, 1200)
+  _ = withdraw_solo(edit state, next_year + 1h)
+
+  // This list keeps the Solo at 1100, but the 1200 applies until an hour after it starts.
+  publish_solo(edit state, 2028, next_year - 3h)
+  _ = correct_solo(edit state, next_year - 2h, none, 1150)
+  expect withdraw_solo(edit state, next_year - 1h) fails error.Error {
+    code: "list_relies_on_it",
+    ..,
+  }
 }
 
 test "a withdrawal can go back to a correction that has replaced a waiting list's number" {
