@@ -11,8 +11,8 @@ with scenarios
 
 // Each row's club, races, counted races, finishes, stragglers and the number that it sailed to.
 fn rows_at(client: TestClient, path: Str) -> List<Text> {
-  json.decode<Rows>(client.get(path).body).clubs.map(row => {
-    ClubRow { club, races, counted_races, finishes, stragglers, sailed_to } = row
+  json.decode<BreakdownView>(client.get(path).body).clubs.map(row => {
+    RowView { club, races, counted_races, finishes, stragglers, sailed_to } = row
     number = if sailed_to is some(found) { "{found}" } else { "-" }
     "{club} {races} {counted_races} {finishes} {stragglers} {number}"
   })

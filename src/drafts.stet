@@ -134,7 +134,10 @@ fn assess_boats(
   }
 
   report = results.report(policy.reference, policy.min_races)
-  (Draft(boats, report.evidence, policy, limit, now, applied), Breakdown(boats, report))
+  (
+    Draft(boats, report.evidence, policy, limit, now, applied),
+    Breakdown(boats, report.clubs, report.rows),
+  )
 }
 
 data Ruling is Json { number: Number, reason: NewReason }

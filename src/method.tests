@@ -1,6 +1,6 @@
 // "The method in full" in README.md, step by step and with no regard for speed. It shares no code
 // with the survey that it checks, and has to change whenever that section does.
-import ./by_club { Row }
+import ./breakdown { Row }
 import ./fit { Chain }
 import ./survey { Evidence }
 import ./terms { Number }

@@ -3,7 +3,7 @@
 import ./draft { Override, Policy }
 import ./exclusion { Applied }
 import ./history { Ending }
-import ./survey { Evidence, Report }
+import ./survey { Evidence }
 
 // Returns the name of the rule that this edit breaks, if any. Only "chair" is on the committee.
 fn broken_rule(user_id: Str, make_edit: fn(edit State)) -> Text? {
@@ -468,9 +468,7 @@ test "an override that an earlier release saved goes by its time" {
   expect broken_by_override(amended, now + 1m + 1ms, none) is none
 }
 
-fn breakdown_of(club: Str) -> Breakdown {
-  Breakdown([], Report { evidence: [], rows: [], clubs: [club] })
-}
+fn breakdown_of(club: Str) -> Breakdown { Breakdown([], [club], []) }
 
 fn redraft(edit state: State) {
   state.drafts.put(2027, overridden(solo_draft(), 1200))

@@ -2,8 +2,7 @@
 import json
 import random { Rng }
 import server/scenarios { Reply, TestClient }
-import ./breakdown { ClubRow }
-import ./by_club { Row }
+import ./breakdown { RowView, Row }
 import ./draft { Draft, Policy }
 import ./method { Finish, Sailed }
 import ./race { Laps, Race, Seconds, Starter }
@@ -135,8 +134,8 @@ fn Season.check_draft(self, root: TestClient) -> Reply {
 
   for kind, expected in @check_method(found, min_races: 10) {
     shown = root.get("/drafts/2027/evidence/{code(kind)}").json_at("clubs")
-    expect expected == json.decode<List<ClubRow>>(shown).map(row => {
-      ClubRow { club, races, counted_races, finishes, stragglers, sailed_to } = row
+    expect expected == json.decode<List<RowView>>(shown).map(row => {
+      RowView { club, races, counted_races, finishes, stragglers, sailed_to } = row
       Row { club: club_number(club), races, counted_races, finishes, stragglers, sailed_to }
     })
   }

@@ -1,7 +1,7 @@
 // Turns race results into evidence about each kind of boat.
 import json { Json }
 import ./ballot
-import ./by_club { Row, Tally, number_at_gap }
+import ./breakdown { Row, RowBuilder, scaled_number }
 import ./fit { Chain }
 import ./links { Finishers, Heat, Pace }
 import ./race { Race }
@@ -69,7 +69,7 @@ pub fn Survey.report(take self, reference_code: Str, min_races: Int) -> Report {
   fitted = fit.log_handicaps(:fine, heats, pairs, present, reference)
   estimates = List.filled_by(boat_count, boat => {
     if chains[boat] is :missing { return none }
-    number_at_gap(@numbers[reference], fitted[boat] - fitted[reference])
+    scaled_number(@numbers[reference], fitted[boat] - fitted[reference])
   })
 
   clubs = @club_positions.keys().sorted()
@@ -80,14 +80,14 @@ pub fn Survey.report(take self, reference_code: Str, min_races: Int) -> Report {
 
 fn fine_heat(finishers: Finishers) -> Heat { finishers.heat(times => ballot.median(times)) }
 
-// Returns each boat's rows. Going club by club puts them in order, and holds few gaps at a time.
+// Returns each boat's rows. Going club by club puts them in order, and holds few ratios at a time.
 fn Survey.rows(
   self,
   clubs: [Text],
   left_out: [Straggler],
   estimates: [Number?],
 ) -> List<List<Row>> {
-  corrections = estimates.map(estimate => estimate.map(by_club.correction))
+  handicaps = estimates.map(estimate => estimate.map(breakdown.log_ratio_to_1000))
   var races_of = List.filled(clubs.size, List<Size>())
   for position, finishers in @races { races_of[finishers.club].push(position) }
 
@@ -96,17 +96,17 @@ fn Survey.rows(
 
   var rows = List.filled(@numbers.size, List<Row>())
   for club, code in clubs {
-    var tally = Tally(club)
-    for boat in stragglers_of[@club_positions[code]] { tally.add_straggler(boat) }
+    var builder = RowBuilder(club)
+    for boat in stragglers_of[@club_positions[code]] { builder.add_straggler(boat) }
     for position in races_of[@club_positions[code]] {
       finishers = @races[position]
-      tally.add_race(finishers.paces, fine_heat(finishers), corrections)
+      builder.add_race(finishers.paces, fine_heat(finishers), handicaps)
     }
 
-    tally.add_rows(edit rows)
+    builder.add_rows(edit rows)
   }
 
-  for edit own in rows { by_club.cap(edit own) }
+  for edit own in rows { breakdown.cap(edit own) }
 
   rows
 }
