@@ -1,5 +1,6 @@
 // How the clubs decide a gap, with each club's say capped. A gap is how much slower some boats were
-// than others, as a logarithm.
+// than others on corrected time, as a logarithm. The cap and the averages here also serve for lags,
+// which compare two kinds' own times.
 import sorted/numbers
 import ./stragglers
 
@@ -61,12 +62,13 @@ pub fn Ballot.smallest_gap(self) -> F64 {
   nearest.clamp(lows[1], highs[highs.size - 2])
 }
 
-// The gaps that one club's races bear out: its vote, give or take what chance could explain.
-pub fn likely_range(gaps: [F64]) -> (F64, F64) {
-  if gaps.size == 1 { return (gaps[0], gaps[0]) }
-  (vote, rising) = (steady_mean(gaps), gaps.sorted_by(gap => gap))
-  margin = ordinary_spread(gaps).1 / 2.0 / F64(gaps.size).sqrt()
-  (max(vote - margin, rising[0]), min(vote + margin, rising[gaps.size - 1]))
+// The gaps or lags that one club's races bear out: its vote, give or take what chance could
+// explain.
+pub fn likely_range(values: [F64]) -> (F64, F64) {
+  if values.size == 1 { return (values[0], values[0]) }
+  (vote, rising) = (steady_mean(values), values.sorted_by(value => value))
+  margin = ordinary_spread(values).1 / 2.0 / F64(values.size).sqrt()
+  (max(vote - margin, rising[0]), min(vote + margin, rising[values.size - 1]))
 }
 
 // Whether this has several clubs, and most of a boat's counted races, given all each club sent.

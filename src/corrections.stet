@@ -13,20 +13,20 @@ const max_corrections = 2_000  // to each list
 
 pub fn add_routes(edit router: http.Router<Text>) { router.write("POST /corrections", correct) }
 
-pub data Amendment is Json {
+pub data CorrectionRequest is Json {
   boat: Code,
   number: Number,
   reason: NewReason,
   takes_effect: DateTime?,
 }
 
-fn correct(caller: Staff<Text>, request: Request, sent: Amendment) -> Response {
+fn correct(caller: Staff<Text>, request: Request, sent: CorrectionRequest) -> Response {
   renumbering.in_turn(() => database.write(request, caller, (state, tx) => {
     Created(make_correction(edit state, edit tx, sent)).respond()
   }))
 }
 
-pub fn make_correction(edit state: State, edit tx: Tx, sent: Amendment) -> Correction {
+pub fn make_correction(edit state: State, edit tx: Tx, sent: CorrectionRequest) -> Correction {
   claim if succeeds {
     result.boat == sent.boat
       and result.number == sent.number
@@ -36,7 +36,7 @@ pub fn make_correction(edit state: State, edit tx: Tx, sent: Amendment) -> Corre
 
   claim if succeeds { state.has_filed(result) and is_on_each_list(state, result) }
 
-  Amendment { boat, number, reason, .. } = sent
+  CorrectionRequest { boat, number, reason, .. } = sent
   error.check(state.boats.has(boat), "that boat isn't registered", code: "unknown_boat")
   takes_effect = choose_start(state.settled(tx.now), sent.takes_effect, tx.now)
   correction = Correction {

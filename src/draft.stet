@@ -39,12 +39,12 @@ pub data Override {
   reason: Reason,
   by: Text,  // The id of the committee member who recorded it.
   at: Moment,
-  // The boat's `History.amendments` then. Earlier releases didn't save it.
-  amendments: Int? = none,
+  // How many the boat had had by then. Earlier releases didn't save it.
+  corrections_and_withdrawals: Int? = none,
 }
 
-pub Override is Json { skip amendments }
-pub Override is store.Row
+pub Override is Json { skip corrections_and_withdrawals }
+pub Override is store.Row { corrections_and_withdrawals as "amendments" }
 
 pub data Entry {
   boat: Text,

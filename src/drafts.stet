@@ -156,7 +156,7 @@ fn set_override(
       reason: ruling.reason,
       by: tx.user_id,
       at: tx.now,
-      amendments: state.amendments(boat),
+      corrections_and_withdrawals: state.corrections_and_withdrawals(boat),
     }
 
     revise(edit state, year, boat, override)

@@ -2,7 +2,7 @@
 import graph
 import json { Json }
 import ./ballot { Ballot }
-import ./links { Heat, Link, Pace, Support, appearances, tally, visit_heats }
+import ./links { Heat, Link, Pace, Support, appearances, races_per_club, visit_heats }
 import ./tethers { Tethers }
 
 // How a boat's races connect it to the reference.
@@ -150,7 +150,7 @@ type Fit {
 
 fn Fit.new(pass: Pass, take heats: List<Heat>, present: [F64]) -> Fit {
   heats_of = appearances(heats, present.size)
-  supports = heats_of.map(own => Support(tally(own.map(at => heats[at].club)).values()))
+  supports = heats_of.map(own => Support(races_per_club(own.map(at => heats[at].club)).values()))
   for edit heat in heats {
     heat.paces.sort_by(pace => (supports[pace.boat].rank(), pace.boat))
   }
@@ -173,7 +173,7 @@ fn Fit.align(edit self, group: [Size], is_rival: fn(Size) -> Bool) {
 // itself is held to what the clubs saw of those two, which no third kind can alter.
 fn Fit.hold_to(edit self, reference: Size, boat: Size) {
   direct = @compare([boat], rival => rival == reference)
-  if direct.has_most_of(tally(@heats_of[boat].map(at => @heats[at].club))) {
+  if direct.has_most_of(races_per_club(@heats_of[boat].map(at => @heats[at].club))) {
     @handicaps[boat] += direct.smallest_gap()
   }
 }

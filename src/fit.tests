@@ -42,9 +42,9 @@ test "chains match a plain search" (drawn: List<Drawn>) {
   }
 }
 
-// A race in which `to` was slower than `from` by `gap`.
-fn duel(club: Size, from: Size, to: Size, gap: F64) -> Heat {
-  Heat { club, paces: [Pace { boat: from, log_time: 8.0 }, Pace { boat: to, log_time: 8.0 + gap }] }
+// A race in which `to` was slower than `from` by `lag`.
+fn duel(club: Size, from: Size, to: Size, lag: F64) -> Heat {
+  Heat { club, paces: [Pace { boat: from, log_time: 8.0 }, Pace { boat: to, log_time: 8.0 + lag }] }
 }
 
 // How much slower each boat is than boat 0.

@@ -113,7 +113,7 @@ pub fn History.last_correction(self) -> Size? {
 }
 
 // How many times a correction has been made or withdrawn.
-pub fn History.amendments(self) -> Int {
+pub fn History.corrections_and_withdrawals(self) -> Int {
   @ratings.count(rating => rating.source is :corrected(_))
     + @ratings.count(rating => rating.ending is not none)
 }

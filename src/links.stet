@@ -82,35 +82,35 @@ pub fn visit_heats(heats: [Heat], positions: [Size], visit: fn(Heat)) {
 // The races that two kinds were both in.
 pub type Meetings {
   pub readonly sent: List<Size> = [],  // How many each club has.
-  gaps: List<F64> = [],                // One for each race, club by club.
+  lags: List<F64> = [],                // One for each race, club by club.
   last_club: Size? = none,
 }
 
 // A club's races have to be added one after another.
-fn Meetings.add(edit self, club: Size, gap: F64) {
+fn Meetings.add(edit self, club: Size, lag: F64) {
   if @last_club == club { @sent[@sent.size - 1] += 1 } else { @sent.push(1) }
-  @gaps.push(gap)
+  @lags.push(lag)
   @last_club = club
 }
 
-// Calls `visit` with each club's gaps.
+// Calls `visit` with each club's lags.
 pub fn Meetings.visit_clubs(self, visit: fn([F64])) {
   var end = 0
   for count in @sent {
     end += count
-    visit(@gaps[end - count..end])
+    visit(@lags[end - count..end])
   }
 }
 
 pub fn Meetings.map_clubs<T: Plain>(self, f: fn([F64]) -> T) -> List<T> {
   var results = List<T>()
   results.reserve(@sent.size)
-  @visit_clubs(gaps => results.push(f(gaps)))
+  @visit_clubs(lags => results.push(f(lags)))
   results
 }
 
-// Visits each pair of kinds that have met, the earlier first. A gap is how much slower the later
-// was.
+// Visits each pair of kinds that have met, the earlier first. A lag is how much slower the later
+// was, with no handicaps.
 pub fn visit_pairs(heats: [Heat], boat_count: Size, visit: fn(Size, Size, Meetings)) {
   // A large race has thousands of pairs, so only one boat's meetings are held at a time.
   var seen = List.filled(boat_count, List<(Size, F64)>()), met = Meetings {}
@@ -128,11 +128,11 @@ pub fn visit_pairs(heats: [Heat], boat_count: Size, visit: fn(Size, Size, Meetin
 
     for to, edit races in seen {
       if races.is_empty() { continue }
-      for (club, gap) in races { met.add(club, gap) }
+      for (club, lag) in races { met.add(club, lag) }
       races.clear()
       visit(from, to, met)
       met.sent.clear()
-      met.gaps.clear()
+      met.lags.clear()
       met.last_club = none
     }
   }
@@ -146,7 +146,7 @@ pub fn between_boats(heats: [Heat], boat_count: Size) -> List<Link> {
 }
 
 // Given each race's club, returns how many races each club has.
-pub fn tally(clubs: [Size]) -> Map<Size, Size> {
+pub fn races_per_club(clubs: [Size]) -> Map<Size, Size> {
   var sent = Map<Size, Size>()
   for club in clubs { sent.get_or_insert(club, 0) += 1 }
 

@@ -67,7 +67,7 @@ const boats = ["laser", "solo"]
 
 type Step = set | clear | correct | schedule | withdraw | redraft | set_clock_back | restart
 
-test "a list is refused just while it has an override from before its boat's last amendment" {
+test "a list is refused just while an override predates its boat's last correction or withdrawal" {
   set_time_limit(120s)
   var rng = random.new(each(0..24))
   with_override(root => {

@@ -417,15 +417,15 @@ test "a new list shows each exclusion that stands, with its reason, and no other
 }
 
 // The rule that's broken if a list has this override.
-fn broken_by_override(amended: State, at: Moment, amendments: Int?) -> Text? {
-  var before = copy amended
+fn broken_by_override(corrected: State, at: Moment, corrections_and_withdrawals: Int?) -> Text? {
+  var before = copy corrected
   var reviewed = solo_draft(before.latest_rating("solo")?.number else panic("it's registered"))
   expect reviewed.set_override("solo", Override {
     number: 1200,
     reason: "New rig",
     by: "chair",
     at,
-    amendments,
+    corrections_and_withdrawals,
   })
 
   before.drafts.put(2027, reviewed)
@@ -438,34 +438,34 @@ fn broken_by_override(amended: State, at: Moment, amendments: Int?) -> Text? {
 const stale_override = "a new list has no stale override"
 
 test "a new list's override has to follow each of its boat's corrections and withdrawals" {
-  var amended = corrected_state()
-  expect broken_by_override(amended, now, 0) == stale_override
-  expect broken_by_override(amended, now, 1) is none
-  mark_withdrawn(edit amended)
-  end_correction(edit amended)
-  expect broken_by_override(amended, now, 1) == stale_override
-  expect broken_by_override(amended, now, 2) is none
+  var corrected = corrected_state()
+  expect broken_by_override(corrected, now, 0) == stale_override
+  expect broken_by_override(corrected, now, 1) is none
+  mark_withdrawn(edit corrected)
+  end_correction(edit corrected)
+  expect broken_by_override(corrected, now, 1) == stale_override
+  expect broken_by_override(corrected, now, 2) is none
 }
 
 test "an override that an earlier release saved goes by its time" {
-  var amended = sample_state()
-  amended.corrections.put((2026, "0"), Correction {
+  var corrected = sample_state()
+  corrected.corrections.put((2026, "0"), Correction {
     ..solo_correction(),
     boat: "moth",
     published_at: now + 1h,
   })
 
-  expect broken_by_override(amended, now, none) is none
+  expect broken_by_override(corrected, now, none) is none
 
-  correct_solo(edit amended, now + 1h)
-  expect broken_by_override(amended, now, none) == stale_override
-  expect broken_by_override(amended, now + 1ms, none) is none
+  correct_solo(edit corrected, now + 1h)
+  expect broken_by_override(corrected, now, none) == stale_override
+  expect broken_by_override(corrected, now + 1ms, none) is none
 
   // The last to be withdrawn needn't be the last that was made.
   withdrawn = Withdrawal { reason: "Slip", by: "chair", at: now + 1m }
-  amended.corrections.put((2025, "1"), Correction { ..solo_correction(), withdrawn })
-  expect broken_by_override(amended, now + 1m, none) == stale_override
-  expect broken_by_override(amended, now + 1m + 1ms, none) is none
+  corrected.corrections.put((2025, "1"), Correction { ..solo_correction(), withdrawn })
+  expect broken_by_override(corrected, now + 1m, none) == stale_override
+  expect broken_by_override(corrected, now + 1m + 1ms, none) is none
 }
 
 fn breakdown_of(club: Str) -> Breakdown { Breakdown([], [club], []) }

@@ -1,7 +1,7 @@
 // Steps that change one boat's numbers with no server, for tests that need to choose the time of
 // each change, or to make thousands of them.
 import server/saved_state
-import ./corrections { Amendment, make_correction }
+import ./corrections { CorrectionRequest, make_correction }
 import ./draft { Draft, Policy }
 import ./history { History }
 import ./publishing { Approval, publish_draft }
@@ -37,7 +37,7 @@ pub fn correct_solo(
   number: Number = 1200,
 ) -> Correction {
   var tx = saved_state.fake_tx("chair", now)
-  make_correction(edit state, edit tx, Amendment {
+  make_correction(edit state, edit tx, CorrectionRequest {
     boat: "solo",
     number,
     reason: "New rig",

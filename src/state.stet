@@ -109,8 +109,8 @@ pub fn State.latest_rating(self, code: Str) -> Rating? {
   @boats.read(code, boat => boat.history.latest())
 }
 
-pub fn State.amendments(self, code: Str) -> Int? {
-  @boats.read(code, boat => boat.history.amendments())
+pub fn State.corrections_and_withdrawals(self, code: Str) -> Int? {
+  @boats.read(code, boat => boat.history.corrections_and_withdrawals())
 }
 
 // Whether a published list shows this correction.
@@ -122,18 +122,20 @@ pub spec fn State.has_filed(self, correction: Correction) -> Bool {
 
 // The first boat in a draft that has had a correction made or withdrawn since its override was set.
 pub fn State.first_stale_override(self, made: Draft) -> Text? {
-  amended_at = @last_amended()
+  last_times = @last_corrected_or_withdrawn()
   made.entries.first_where(entry => {
     ruling = entry.override else return false
-    if ruling.amendments is not none { return ruling.amendments != @amendments(entry.boat) }
+    if ruling.corrections_and_withdrawals is not none {
+      return ruling.corrections_and_withdrawals != @corrections_and_withdrawals(entry.boat)
+    }
 
     // An earlier release's override only has its time, and in a tie it may have come first.
-    amended_at.get(entry.boat) is some(last) and ruling.at <= last
+    last_times.get(entry.boat) is some(last) and ruling.at <= last
   })?.boat
 }
 
 // When each boat last had a correction made or withdrawn.
-fn State.last_amended(self) -> Map<Text, Moment> {
+fn State.last_corrected_or_withdrawn(self) -> Map<Text, Moment> {
   var found = Map<Text, Moment>()
   for row in @corrections.all() {
     filed = row.value()

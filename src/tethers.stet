@@ -5,21 +5,21 @@
 import ./ballot { exceeds, votes_for }
 import ./links { Heat, Meetings, Support }
 
-// Clubs with most of the votes find `to` slower than `from` by `gap`, give or take `slack`.
+// Clubs with most of the votes find `to` slower than `from` by `lag`, give or take `slack`.
 data Tether {
   from: Size,
   to: Size,
-  gap: F64,
+  lag: F64,
   slack: F64,
   backing: Int,   // Those clubs' races, capped as if no other club had any.
   is_firm: Bool,  // Whether the slack is ordinary scatter, and not just two clubs that disagree.
 }
 
 fn Tether.new(from: Size, to: Size, met: Meetings) -> Tether {
-  gap = ballot.median(votes_for(met.map_clubs(gaps => ballot.steady_mean(gaps)), met.sent))
-  distances = met.map_clubs(gaps => {
-    (low, high) = ballot.likely_range(gaps)
-    max(gap - low, high - gap)
+  lag = ballot.median(votes_for(met.map_clubs(lags => ballot.steady_mean(lags)), met.sent))
+  distances = met.map_clubs(lags => {
+    (low, high) = ballot.likely_range(lags)
+    max(lag - low, high - lag)
   })
 
   slack = ballot.middle_two(votes_for(distances, met.sent)).1
@@ -29,17 +29,17 @@ fn Tether.new(from: Size, to: Size, met: Meetings) -> Tether {
   }
 
   is_firm = backers.size >= ballot.quorum
-    or met.map_clubs(gaps => spread(gaps)).count(own => not exceeds(slack, 3.0 * own)) >= 2
-  Tether { from, to, gap, slack, backing: ballot.counted_races(backers).sum(), is_firm }
+    or met.map_clubs(lags => spread(lags)).count(own => not exceeds(slack, 3.0 * own)) >= 2
+  Tether { from, to, lag, slack, backing: ballot.counted_races(backers).sum(), is_firm }
 }
 
-fn spread(gaps: [F64]) -> F64 {
-  rising = gaps.sorted_by(gap => gap)
-  rising[gaps.size - 1] - rising[0]
+fn spread(lags: [F64]) -> F64 {
+  rising = lags.sorted_by(lag => lag)
+  rising[lags.size - 1] - rising[0]
 }
 
 fn Tether.leading_from(self, boat: Size) -> Tether {
-  if @from == boat { self } else { Tether { ..self, from: @to, to: @from, gap: -@gap } }
+  if @from == boat { self } else { Tether { ..self, from: @to, to: @from, lag: -@lag } }
 }
 
 // Its length in the search for the best raced chain, which only uses firm tethers.
@@ -89,14 +89,14 @@ pub fn Tethers.new(heats: [Heat], supports: [Support]) -> Tethers {
 pub fn Tethers.hold(self, edit handicaps: [F64], reference: Size) {
   // No club can make a boat's tightest chain slacker than one that two other clubs agree on.
   for step in @shortest_chains(reference, tether => tether.slack) {
-    handicaps[step.to] = pulled_in(handicaps[step.to], handicaps[step.from] + step.gap, step.slack)
+    handicaps[step.to] = pulled_in(handicaps[step.to], handicaps[step.from] + step.lag, step.slack)
   }
 
   // A few odd races can make a tighter one, so the best raced chain has the last word. It's taken
   // whole, or a boat that's loosely held could move one further on that's already right.
   var goals = copy handicaps, slacks = List.filled(handicaps.size, 0.0)
   for step in @shortest_chains(reference, tether => tether.weakness()) {
-    goals[step.to] = goals[step.from] + step.gap
+    goals[step.to] = goals[step.from] + step.lag
     slacks[step.to] = slacks[step.from] + step.slack
     handicaps[step.to] = pulled_in(handicaps[step.to], goals[step.to], slacks[step.to])
   }

@@ -1,7 +1,7 @@
 import tasks
 import server/saved_state
 import server/scenarios { TestClient, anonymous, wait }
-import ./corrections { Amendment, make_correction }
+import ./corrections { CorrectionRequest, make_correction }
 import ./lists { ListView }
 import ./scenes {
   correct, federation, make_draft, publish, publish_year, refusal_of, restart, send_race,
@@ -348,7 +348,7 @@ test "twin corrections from one millisecond are withdrawn one at a time, from ea
   var state = listed_solo()
   publish_solo(edit state, 2028, new_year)
   var tx = saved_state.fake_tx("chair", new_year)
-  twin = Amendment { boat: "solo", number: 1200, reason: "New rig", takes_effect: none }
+  twin = CorrectionRequest { boat: "solo", number: 1200, reason: "New rig", takes_effect: none }
   for _ in 0..2 { _ = make_correction(edit state, edit tx, twin) }
   for expected in [[false, true, false, true], [true, true, true, true]] {
     _ = withdraw_solo(edit state, new_year)
