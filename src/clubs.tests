@@ -38,11 +38,11 @@ test "someone who joins by an email address isn't left with an account that can'
   with_server(() => check_can_be_appointed("ann@example.com"))
 }
 
-test "nor is anyone else, whatever their name" (name: Text) {
+test "any name is either refused as it joins, or can be appointed" (name: Text) {
   with_server(() => check_can_be_appointed(name))
 }
 
-test "or whatever punctuation it has" {
+test "a name with any punctuation is either refused as it joins, or can be appointed" {
   mark = each("!\"#$%&'()*+,-./:;<=>?@[\\]^_`\{|}~ ".char_list())
   with_server(() => check_can_be_appointed("ann{mark}lee"))
 }

@@ -97,7 +97,7 @@ test "ADMIN_NAME gives an account that already exists no rights and no new passw
   })
 }
 
-test "the case of a name changes neither who's named nor who's dismissed" {
+test "the case of a name changes neither which admin ADMIN_NAME names nor who's dismissed" {
   with_server(() => {
     for name in ["second", "SECOND"] { restart_naming(name) }
     second = log_in("second")

@@ -1,8 +1,7 @@
 import tasks
-import server/scenarios { TestClient }
+import server/scenarios
 import ./scenes {
-  add_boat, add_club_with_secretary, drafted, federation, last_june, make_draft, restart,
-  sail_season, send_race, two_clubs, with_server,
+  federation, last_june, make_draft, restart, sail_season, send_race, two_clubs, with_server,
 }
 
 with scenarios
@@ -66,26 +65,6 @@ test "a draft takes 1 to 10 seasons and a min_races of 1 or more, and a refusal 
   })
 }
 
-test "an override needs a reason, outlasts a new draft and can be cleared" {
-  with_server(() => {
-    scenes.People { root, ann, .. } = federation()
-    _ = make_draft(root, 2027)
-    for unexplained in [`{"number":1200}`, `{"number":1200,"reason":" "}`] {
-      expect root.put("/drafts/2027/overrides/solo", unexplained).text_at("field") == "reason"
-    }
-
-    expect scenes.set_override(root, 2027, "ark", 1200).status() == 404
-    expect scenes.set_override(ann, 2027, "solo", 1200).status() == 403
-    expect scenes.set_override(root, 2027, "solo", 1200).int_at("revision") == 2
-
-    again = make_draft(root, 2027)
-    expect again.int_at("entries.1.number") == 1200 and again.int_at("entries.1.drafted") == 1100
-    expect again.text_at("entries.1.override.reason") == "Smaller sail"
-    expect root.delete("/drafts/2027/overrides/solo").int_at("revision") == 4
-    expect root.get("/drafts/2027").int_at("entries.1.number") == 1100
-  })
-}
-
 test "a slow draft doesn't replace a newer one" {
   with_server(() => {
     root = federation().root
@@ -128,99 +107,4 @@ fn drafts_in(replies: [scenarios.Reply]) -> List<DraftView> {
     .filter(reply => reply.status() == 200 or reply.text_at("error") != "overtaken")
     .map(reply => json.decode<DraftView>(reply.body))
     .sorted_by(made => made.revision)
-}
-
-// North and south each race a Laser and a Solo five times. East, west and lake have yet to race, as
-// have the kinds k1 to k40. Returns the admin.
-fn mixed_federation(solo_seconds: Int = 3300) -> TestClient {
-  people = federation()
-  for kind in 1..=40 {
-    expect add_boat(people.root, "k{kind}", 1000).status() == 201
-  }
-
-  for club in ["east", "west", "lake"] { _ = add_club_with_secretary(people.root, club, club) }
-
-  sail_season(people, 2026, [("laser", 3000), ("solo", solo_seconds)])
-  people.root
-}
-
-// Sends a race of `others`, and of a Laser and the kinds `first` to `last`, which take 3000 s.
-fn send_fleet(
-  root: TestClient,
-  club: Str,
-  others: [(Str, Int)],
-  first: Int,
-  last: Int,
-  name: Str = "Open",
-) {
-  codes = List.filled_by(last - first + 1, i => "k{first + i}")
-  var times: List<(Str, Int)> = [("laser", 3000)]
-  times.extend(others)
-  for code in codes { times.push((code, 3000)) }
-
-  expect send_race(root, club, "2026-06-01T00:00:00Z", times, name).status() == 201
-}
-
-test "one race of many kinds doesn't outvote two clubs" {
-  (solo_seconds, are_raced_elsewhere) = (each(3570, 3060), each(false, true))
-  with_server(() => {
-    root = mixed_federation()
-    send_fleet(root, "east", [("solo", solo_seconds)], 1, 20)
-    if are_raced_elsewhere {
-      for club in ["west", "lake"] {
-        for round in 1..=5 { send_fleet(root, club, [], 1, 20, "{round}") }
-      }
-    }
-
-    solo = drafted(root, "solo")
-    expect solo.evidence is Evidence { races: 11, clubs: 3, estimate: some(1100), .. }
-    expect solo.number == 1100 and solo.finding == :estimated
-  })
-}
-
-test "nor do many races, each with another kind" {
-  with_server(() => {
-    root = mixed_federation()
-    for kind in 1..=40 {
-      send_fleet(root, "east", [("solo", 3570)], kind, kind, "{kind}")
-    }
-
-    solo = drafted(root, "solo")
-    expect solo.evidence is Evidence { races: 50, counted_races: 15, estimate: some(1100), .. }
-    expect solo.number == 1100
-  })
-}
-
-test "a straggler in a race of many kinds is left out, and the good races are kept" {
-  solo_seconds = each(3900, 6000)
-  with_server(() => {
-    root = mixed_federation()
-    var others: List<(Str, Int)> = [("solo", solo_seconds)]
-    others.grow_by(4, ("laser", 3000))
-    send_fleet(root, "east", others, 1, 10)
-
-    solo = drafted(root, "solo")
-    expect solo.evidence is Evidence {
-      races: 10,
-      clubs: 2,
-      stragglers: 1,
-      chain: :several_clubs,
-      estimate: some(1100),
-      ..,
-    }
-
-    expect solo.number == 1100 and solo.finding == :estimated
-    expect drafted(root, "laser").evidence.stragglers == 0
-  })
-}
-
-test "a number that every club finds far wrong still moves" {
-  with_server(() => {
-    root = mixed_federation(solo_seconds: 4500)
-    send_fleet(root, "east", [("solo", 4500)], 1, 20)
-
-    solo = drafted(root, "solo")
-    expect solo.evidence is Evidence { stragglers: 0, estimate: some(1500), .. }
-    expect solo.number == 1122 and solo.finding == :limited
-  })
 }

@@ -56,7 +56,7 @@ test "an exclusion needs a club, its own race, a boat and a reason that can be r
   })
 }
 
-test "only the same club, race and boat is a repeat, even if both are sent at once" {
+test "an exclusion only repeats one of the same club, race and boat, even if they come at once" {
   with_server(() => {
     root = three_clubs().root
     id = first_race(root, "east")

@@ -1,4 +1,4 @@
-// Scenes about an override that a correction or a withdrawal has overtaken.
+// Scenes about overrides, and how a correction or a withdrawal makes one stale.
 import random
 import server/scenarios { Reply, TestClient, anonymous }
 import ./scenes {
@@ -7,6 +7,26 @@ import ./scenes {
 }
 
 with scenarios
+
+test "an override needs a reason, outlasts a new draft and can be cleared" {
+  with_server(() => {
+    scenes.People { root, ann, .. } = federation()
+    _ = make_draft(root, 2027)
+    for unexplained in [`{"number":1200}`, `{"number":1200,"reason":" "}`] {
+      expect root.put("/drafts/2027/overrides/solo", unexplained).text_at("field") == "reason"
+    }
+
+    expect set_override(root, 2027, "ark", 1200).status() == 404
+    expect set_override(ann, 2027, "solo", 1200).status() == 403
+    expect set_override(root, 2027, "solo", 1200).int_at("revision") == 2
+
+    again = make_draft(root, 2027)
+    expect again.int_at("entries.1.number") == 1200 and again.int_at("entries.1.drafted") == 1100
+    expect again.text_at("entries.1.override.reason") == "Smaller sail"
+    expect root.delete("/drafts/2027/overrides/solo").int_at("revision") == 4
+    expect root.get("/drafts/2027").int_at("entries.1.number") == 1100
+  })
+}
 
 fn override_in_2028(root: TestClient, boat: Str) {
   expect set_override(root, 2028, boat, 1110).status() == 200
@@ -56,7 +76,7 @@ test "an override from before a correction has to be set again or cleared" {
   })
 }
 
-test "another boat's correction only needs the draft to be made again" {
+test "another boat's correction doesn't make an override stale" {
   with_override(root => {
     _ = correct(root, "laser", 1200)
     expect publish_year(root, 2028).int_at("entries.1.number") == 1110

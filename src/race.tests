@@ -36,7 +36,7 @@ test "a fleet has bounds, and no boat twice" {
   expect not is_fleet([]) and not is_fleet([sailed(1), sailed(2)])
 }
 
-test "nor one whose sail is typed in two ways" {
+test "a fleet can't have one boat twice by typing its sail in two ways" {
   again = each("gbr 512", "GBR 512 ")
   expect not is_fleet([
     Starter { ..sailed(1), sail: "GBR 512" },

@@ -305,7 +305,7 @@ test "no withdrawal makes a waiting list move a number that it keeps" {
   }
 }
 
-test "nor takes away what a waiting list was drafted from, unless that overrides the boat" {
+test "no withdrawal takes away what a waiting list was drafted from, unless it overrides the boat" {
   (listed, at) = (each(as_drafted, as_overridden), each(now + 2h - 1ms, now + 2h))
   var waiting = sample_state()
   waiting.boats.put("solo", Boat { name: "Solo", history: History(1200) })

@@ -143,7 +143,7 @@ fn Season.check_draft(self, root: TestClient) -> Reply {
   made
 }
 
-test "so does the server's draft, from just the races that count" with scenarios {
+test "the server's draft follows the method, from just the races that count" with scenarios {
   set_time_limit(120s)
   season = untidy_season(each(0..6))
   with_server(() => {
@@ -258,14 +258,16 @@ test "one club can't take my boat beyond all that two others saw of it" (seed: u
   for error in [0.0, 0.02, 0.3] { check_one_against_two(Int(seed), error) }
 }
 
-test "nor in the seasons where it once could, by over 2%" {
+test "one club can't take my boat beyond two others in the seasons where it once did by over 2%" {
   for (seed, error) in [(844, 0.0), (8102, 0.0), (21_451, 0.02), (28_747, 0.02), (34_953, 0.3)] {
     check_one_against_two(seed, error)
   }
 }
 
 // With few kinds, club 2 often shares one with just one of the others, and so can sway it.
-test "nor cost my boat any of their races, whether or not it races my boat itself" (seed: u32) {
+test "one club can't cost my boat two others' races, whether or not it races my boat itself" (
+  seed: u32,
+) {
   var rng = random.new(seed)
   for round in 0..60 {
     kinds = 4 + rng.below(4)
@@ -310,7 +312,7 @@ test "one straggler leaves every estimate and count as if it had stayed ashore" 
   check_one_straggler(Int(seed), clubs: 2 + Int(seed) % 2, least: 1, error: 0.3)
   check_one_straggler(Int(seed), clubs: 1, least: 2, error: 0.3)
 
-  // With only one good race, the present numbers have to be about right, as the next test shows.
+  // With only one good race, the present numbers have to be about right, as a test below shows.
   check_one_straggler(Int(seed), clubs: 1, least: 1, error: 0.02)
 }
 
@@ -342,7 +344,7 @@ fn check_straggler_amid_scatter(edit rng: Rng) {
 }
 
 // The seeds are fixed, since enough bad luck could make a club's usual times as slow as this.
-test "so does one among clubs that don't quite agree, and have stragglers of their own" {
+test "one straggler changes nothing among clubs that don't quite agree, and have their own" {
   var rng = random.new(each(0..8))
   for _ in 0..250 { check_straggler_amid_scatter(edit rng) }
 }
@@ -433,14 +435,14 @@ test "one club can't move a boat when two others agree on each link of its chain
 }
 
 // The seeds are fixed, since enough bad luck could break this bound.
-test "with scatter, it sways the boat no further than that scatter could" {
+test "one club sways a boat on an agreed chain no further than the others' scatter could" {
   var rng = random.new(each(0..4))
   scatter = each(0.002, 0.01, 0.02)
   for _ in 0..100 { check_chain(edit rng, scatter, least: 4) }
 }
 
 // Club 4 races nothing on the chain but the reference, so its own races can't hide a loss.
-test "nor can it get their results along that chain thrown out" (seed: u32) {
+test "one club can't get results thrown out along a chain that two others agree on" (seed: u32) {
   var rng = random.new(seed)
   for round in 0..40 {
     Chained { season: honest, chain } = Chained(edit rng, [0.0, 0.01][round % 2], least: 1)
@@ -470,7 +472,7 @@ test "copying another club's odd race doesn't overrule a well raced chain" {
   }
 }
 
-test "nor does it move a boat that many clubs race against many kinds" {
+test "copying another club's odd race doesn't move a boat that many clubs race against many kinds" {
   var rng = random.new(each(0..10))
   var season = Season(edit rng, 41, error: 0.02)
   common: List<Int> = List.filled_by(40, kind => kind)

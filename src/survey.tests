@@ -50,7 +50,7 @@ test "a boat that's only a little slow isn't a straggler" {
     is Evidence { finishes: 20, stragglers: 0, estimate: some(1149), .. }
 }
 
-test "nor is one that's exactly 10% behind, however long the race" {
+test "a boat that's exactly 10% behind isn't a straggler, however long the race" {
   (tenth, extra) = (each(300..320), each(0, 1))
   var survey = new_survey()
   survey.add_season([("laser", 3000), ("solo", 10 * tenth), ("solo", 11 * tenth + extra)])
@@ -76,7 +76,7 @@ test "two clubs that are exactly twice 10% apart still meet halfway" {
   expect survey.evidence("laser")[1].races == 4
 }
 
-test "a straggler that's the only one of its kind is left out too" {
+test "a straggler that's the only one of its kind in a race is left out" {
   var survey = new_survey()
   survey.add_season([("laser", 3000), ("solo", 3300)])
   survey.add("east", race_of([("laser", 3000), ("solo", 5000)]))
@@ -131,7 +131,7 @@ test "a kind whose number is far too low isn't taken for stragglers" {
   expect survey.evidence("laser")[1] is Evidence { stragglers: 0, estimate: some(1500), .. }
 }
 
-test "nor is one that has no chain to the reference" {
+test "a kind with a far wrong number and no chain to the reference isn't taken for stragglers" {
   var survey = new_survey()
   survey.add_season([("solo", 3000), ("topper", 4000)])
   expect survey.evidence("laser")[2]
@@ -160,7 +160,7 @@ test "one club doesn't reach a boat through the kinds that it shares with each o
   expect survey.evidence("laser")[1].estimate == 1100
 }
 
-test "nor take it past both of them, just because they differ a little" {
+test "one club doesn't take a boat past two others, just because they differ a little" {
   var survey = new_survey()
   for _ in 0..5 {
     survey.add("north", race_of([("laser", 3000), ("solo", 3300), ("moth", 1800)]))
@@ -173,7 +173,7 @@ test "nor take it past both of them, just because they differ a little" {
   expect survey.evidence("laser")[1].estimate == 1100
 }
 
-test "nor get another club's races thrown out, by making a kind that they share look fast" {
+test "one club doesn't get another's races thrown out, by making a kind that they share look fast" {
   var survey = new_survey()
   for _ in 0..5 {
     survey.add("north", race_of([
@@ -190,7 +190,7 @@ test "nor get another club's races thrown out, by making a kind that they share 
     is Evidence { clubs: 3, stragglers: 0, estimate: some(1100), .. }
 }
 
-test "nor do that to a boat that it never races" {
+test "one club doesn't get races thrown out for a boat that it never races" {
   var survey = new_survey()
   for _ in 0..5 {
     survey.add("north", race_of([

@@ -165,7 +165,7 @@ test "a withdrawal can't leave a waiting list to pass the limit, but may follow 
   })
 }
 
-test "a waiting list that overrides the boat has its own reason, so the boat can go back" {
+test "a waiting list that overrides the boat doesn't stop a withdrawal" {
   with_list(root => {
     _ = correct(root, "solo", 1200, december)
     publish_overridden(root, 1300)
@@ -195,7 +195,7 @@ test "a withdrawal can't leave a waiting list to move a boat against its evidenc
   })
 }
 
-test "that mistake can be withdrawn if the list overrides the boat" {
+test "a correction that goes against the evidence can be withdrawn if the list overrides the boat" {
   with_mistake(root => {
     publish_overridden(root, 1090)
     expect scenes.withdraw(root, "solo").status() == 200
@@ -244,7 +244,7 @@ test "a waiting list relies on any correction that came before it, and none that
   })
 }
 
-test "of two waiting lists, both have to override the boat" {
+test "a withdrawal before two waiting lists needs both to override the boat" {
   overridden = each(2027, 2028)
   with_server(() => {
     scenarios.move_clock(-90 * 24h)

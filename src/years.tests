@@ -27,7 +27,7 @@ fn has_unexplained_move(spans: [Span]) -> Bool {
   })
 }
 
-test "over the years, a boat goes back unless a later list is waiting, and no list moves it" (
+test "over the years, withdrawals work unless a list is waiting, and no list moves a kept boat" (
   events: Events,
 ) {
   var state = listed_solo(), now = new_year

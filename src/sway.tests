@@ -1,10 +1,108 @@
-// Scenes about the links between the Solo and the reference, and what can sway them.
+// Scenes about the method: how far one club, one straggler or a thin link can sway a draft.
 import server/scenarios { TestClient }
 import ./drafts { EntryView }
-import ./scenes { add_boat, add_club, by_laser, drafted, last_june, log_in, send_race, with_server }
+import ./scenes {
+  add_boat, add_club, add_club_with_secretary, by_laser, drafted, federation, last_june, log_in,
+  sail_season, send_race, with_server,
+}
 import ./survey { Evidence }
 
 with scenarios
+
+// North and south each race a Laser and a Solo five times. East, west and lake have yet to race, as
+// have the kinds k1 to k40. Returns the admin.
+fn mixed_federation(solo_seconds: Int = 3300) -> TestClient {
+  people = federation()
+  for kind in 1..=40 {
+    expect add_boat(people.root, "k{kind}", 1000).status() == 201
+  }
+
+  for club in ["east", "west", "lake"] { _ = add_club_with_secretary(people.root, club, club) }
+
+  sail_season(people, 2026, [("laser", 3000), ("solo", solo_seconds)])
+  people.root
+}
+
+// Sends a race of `others`, and of a Laser and the kinds `first` to `last`, which take 3000 s.
+fn send_fleet(
+  root: TestClient,
+  club: Str,
+  others: [(Str, Int)],
+  first: Int,
+  last: Int,
+  name: Str = "Open",
+) {
+  codes = List.filled_by(last - first + 1, i => "k{first + i}")
+  var times: List<(Str, Int)> = [("laser", 3000)]
+  times.extend(others)
+  for code in codes { times.push((code, 3000)) }
+
+  expect send_race(root, club, "2026-06-01T00:00:00Z", times, name).status() == 201
+}
+
+test "one race of many kinds doesn't outvote two clubs" {
+  (solo_seconds, are_raced_elsewhere) = (each(3570, 3060), each(false, true))
+  with_server(() => {
+    root = mixed_federation()
+    send_fleet(root, "east", [("solo", solo_seconds)], 1, 20)
+    if are_raced_elsewhere {
+      for club in ["west", "lake"] {
+        for round in 1..=5 { send_fleet(root, club, [], 1, 20, "{round}") }
+      }
+    }
+
+    solo = drafted(root, "solo")
+    expect solo.evidence is Evidence { races: 11, clubs: 3, estimate: some(1100), .. }
+    expect solo.number == 1100 and solo.finding == :estimated
+  })
+}
+
+test "one club's many races, each with another kind, don't outvote two clubs" {
+  with_server(() => {
+    root = mixed_federation()
+    for kind in 1..=40 {
+      send_fleet(root, "east", [("solo", 3570)], kind, kind, "{kind}")
+    }
+
+    solo = drafted(root, "solo")
+    expect solo.evidence is Evidence { races: 50, counted_races: 15, estimate: some(1100), .. }
+    expect solo.number == 1100
+  })
+}
+
+test "a straggler in a race of many kinds is left out, and the good races are kept" {
+  solo_seconds = each(3900, 6000)
+  with_server(() => {
+    root = mixed_federation()
+    var others: List<(Str, Int)> = [("solo", solo_seconds)]
+    others.grow_by(4, ("laser", 3000))
+    send_fleet(root, "east", others, 1, 10)
+
+    solo = drafted(root, "solo")
+    expect solo.evidence is Evidence {
+      races: 10,
+      clubs: 2,
+      stragglers: 1,
+      chain: :several_clubs,
+      estimate: some(1100),
+      ..,
+    }
+
+    expect solo.number == 1100 and solo.finding == :estimated
+    expect drafted(root, "laser").evidence.stragglers == 0
+  })
+}
+
+test "a number that every club finds far wrong still moves" {
+  with_server(() => {
+    root = mixed_federation(solo_seconds: 4500)
+    send_fleet(root, "east", [("solo", 4500)], 1, 20)
+
+    solo = drafted(root, "solo")
+    expect solo.evidence is Evidence { stragglers: 0, estimate: some(1500), .. }
+    expect solo.number == 1122 and solo.finding == :limited
+  })
+}
 
 // The Solo starts at 1100, and every other kind at 1000. Returns the admin.
 fn chain_federation() -> TestClient {
@@ -43,7 +141,7 @@ test "a club that races neither Toppers nor Solos doesn't move them" {
   })
 }
 
-test "nor does it get their good results thrown out" {
+test "a club that races neither Toppers nor Solos doesn't get their good results thrown out" {
   with_server(() => {
     root = chain_federation()
     for club in ["north", "south"] { sail(root, club, 5, [("laser", 3000), ("topper", 3000)]) }
@@ -110,7 +208,7 @@ test "one slow boat in two races with the reference moves no number" {
   })
 }
 
-test "nor does one in a loop of single races" {
+test "one slow boat in a loop of single races moves no number" {
   with_server(() => {
     root = island()
     sail(root, "west", 1, [("laser", 3000), ("k2", 3000), ("solo", 3300)])
