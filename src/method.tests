@@ -1,5 +1,5 @@
-// "The method in full" in README.md, step by step and with no regard for speed. It shares no code
-// with the survey that it checks, and has to change whenever that section does.
+// The method in METHOD.md, step by step and with no regard for speed. It shares no code with the
+// survey that it checks, and has to change whenever that page does.
 import ./breakdown { Row }
 import ./fit { Chain }
 import ./survey { Evidence }

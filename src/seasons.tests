@@ -98,7 +98,7 @@ fn untidy_season(seed: Int) -> Season {
   season
 }
 
-test "estimates, counts and rows follow the method in README.md" (seed: u32) {
+test "estimates, counts and rows follow the method in METHOD.md" (seed: u32) {
   for round, min_races in [1, 2, 3, 10] {
     season = untidy_season(4 * Int(seed) + round)
     Report { evidence, rows, clubs } = season.report(min_races)

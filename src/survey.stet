@@ -1,4 +1,4 @@
-// Turns race results into evidence about each kind of boat.
+// Turns race results into evidence about each kind of boat, by the method in METHOD.md.
 import json { Json }
 import ./ballot
 import ./breakdown { Row, RowBuilder, scaled_number }

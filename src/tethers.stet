@@ -111,7 +111,7 @@ data Route { length: Int, last: Tether }
 
 // Returns the last tether of each boat's shortest chain, leading to that boat, with the nearest
 // boats first. A tether that has no length isn't used. This is Dijkstra's algorithm, written out
-// because README.md has to say how ties go.
+// because METHOD.md has to say how ties go.
 fn Tethers.shortest_chains(self, reference: Size, length_of: fn(Tether) -> F64?) -> List<Tether> {
   var steps = List<Tether>(), routes = Map<Size, Route>()
   var is_reached = List.filled(@kinds.size, false), boat = reference, length = 0
