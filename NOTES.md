@@ -20,15 +20,14 @@
 ## Other rules
 
 ### Races
-- A race is sent after it has started, in 1970 or later. A club can't have two with the same name and start, or one sail twice in a kind, whatever their case or the spaces around them. To mend a race, withdraw it and send it again.
+- A race can't have one sail twice in a kind. Sails, and the names of races, are compared whatever their case or the spaces around them. To mend a race, withdraw it and send it again.
 - Times are whole seconds, scaled to the most laps that a finisher sailed. Boats that tie share the better place.
 - Until a boat has a published number, its races are scored by its starting number, and `/handicaps` leaves it out.
 
 ### Drafts
-- Years are calendar years in UTC. A draft is for this year or the next.
+- Years are calendar years in UTC.
 - The yearly limit is rounded down, and applies to each list, however soon it follows the last. It's measured from each boat's last published number, including corrections that aren't withdrawn.
-- A draft is a snapshot: results sent or withdrawn later only count once it's made again. It has to be made again before publishing if a boat was added, a number has changed, the limit was lowered or other exclusions stand. One that's lifted and added again is another exclusion.
-- Of two drafts that are being made for one year at once, the second to finish is refused as `overtaken`, and can be asked for again.
+- A draft is a snapshot: results sent or withdrawn later only count once it's made again. An exclusion that's lifted and added again is another one, so it makes the draft stale.
 - A chain may pass through boats that have too little evidence themselves. Stragglers, boats that didn't finish and races of one kind make no chain.
 - Rule 2's thin links don't stop a draft that was saved before there was such a rule.
 - If two chains disagree, and clubs agree on every link of both, rule 4 holds for the better raced. Two clubs that sailed most of a boat's counted races against the reference itself come before a longer chain.
@@ -38,9 +37,7 @@
 - An exclusion of one race stands after that race is withdrawn, and covers nothing. An exclusion that's wrong in several ways gets its 400 before `duplicate_exclusion`, and that before `quota`.
 
 ### Lists, corrections and withdrawals
-- Lists are published once each, in order, and a year may be skipped.
-- A list takes effect within its own year, by default on 1 January, or at once if that has passed. A correction takes effect at once by default. Neither can be backdated, by the server's clock, and neither needs notice.
-- A list can't take effect until every scheduled correction has, or is withdrawn.
+- A year may go without a list. Neither a list nor a correction needs notice, and both go by the server's clock.
 - "At once" is the millisecond after the change. If the server's clock has been set back, such a number may only be in force once the clock has caught up with the last change or recorded race.
 - Of the numbers that have taken effect for a boat, the last to be published applies, leaving out any that were withdrawn by then. So from its own start, a correction replaces any number that's still to come for that boat, even a waiting list's, though both stay on the record.
 - `/handicaps` waits for any list, correction or withdrawal that's being saved.
@@ -49,7 +46,6 @@
 ### People and privacy
 - The last admin may leave. The operator then starts the server with an `ADMIN_NAME` that hasn't been used. Nobody can change a password.
 - A dismissed admin who's appointed again is an ordinary committee member.
-- Overrides, corrections and exclusions are published with their author's id. Only the committee can see whose that is.
 - A member with no post gets 403 for a list's rows, even if there's no such list or boat. A secretary sees the rows of the clubs that they serve now, in any year's list.
 - Rule 13 doesn't cover what can be worked out from a public list. An exclusion's `results` gives away how many finishes a club had, and where two clubs race a kind, each can subtract its own counts to get the other's.
 - A repeat of an `Idempotency-Key` can get its first reply even after that secretary is dismissed.
@@ -58,4 +54,4 @@
 ### Quotas
 - There may be 2,000 kinds, 2,000 clubs, 2,000 races for a club in a year, 500 boats of 100 kinds in a race, 1,000 laps and 366 days of elapsed time. Boats and clubs can't be renamed or removed.
 - A list may have 2,000 corrections. A full list still takes one that replaces a scheduled one at once, until one that it took that way for that boat is withdrawn.
-- A club's results count each boat in each race, finished or not. A club that's over its total can only withdraw races until it has room.
+- A club's results count each boat in each race, finished or not. A club that's over its 500,000 can only withdraw races until it has room.
